@@ -1,0 +1,88 @@
+// The links that a method has accepted so far. All three methods grow one of these, and the only
+// way to grow it is by the cheapest link out of a group. They differ in which group they ask next.
+import ./divides { Divide, is_cheapest_across, none_crosses }
+import ./links { Link, Town, max_towns }
+
+pub type Forest {
+  pub readonly offered: List<Link>,
+  pub readonly accepted: List<Link>,
+  // The divide that justified each accepted link.
+  pub readonly reasons: List<Divide>,
+  // Towns are in the same group if they have the same leader.
+  pub readonly leaders: [Town; max_towns],
+}
+  claim @reasons.size == @accepted.size
+  // Each accepted link is the cheapest across its divide, and was the first to cross it.
+  claim every i, link in @accepted { is_cheapest_across(link, @reasons[i], @offered) }
+  claim every later, divide in @reasons {
+    every earlier in 0..later { not divide.is_crossed_by(@accepted[earlier]) }
+  }
+  // Two towns are in the same group exactly when accepted links join them.
+  claim every link in @accepted { @leaders[link.a] == @leaders[link.b] }
+  claim every divide: Divide {
+    if none_crosses(@accepted, divide) { splits_no_group(divide, @leaders) }
+  }
+
+pub spec fn splits_no_group(divide: Divide, leaders: [Town; max_towns]) -> Bool {
+  every town in 0..max_towns { divide.inside[town] == divide.inside[leaders[town]] }
+}
+
+// Each town begins in a group of its own.
+pub fn Forest.new(offered: [Link]) -> Forest {
+  claim result.offered == offered and result.accepted.is_empty()
+
+  var leaders = [Town(0); max_towns]
+  for town in 0..max_towns { leaders[town] = town }
+  Forest { offered, accepted: [], reasons: [], leaders }
+}
+
+pub fn Forest.are_joined(self, one: Town, other: Town) -> Bool { @leaders[one] == @leaders[other] }
+
+pub fn Forest.would_loop(self, link: Link) -> Bool { @are_joined(link.a, link.b) }
+
+pub fn Forest.leaves_group(self, link: Link, town: Town) -> Bool {
+  @are_joined(link.a, town) != @are_joined(link.b, town)
+}
+
+// No link is left that could join two groups.
+pub fn Forest.is_finished(self) -> Bool { @offered.all(link => @would_loop(link)) }
+
+pub fn Forest.total(self) -> Int { @accepted.sum(link => link.price) }
+
+// The divide between a town's group and all the other towns.
+pub fn Forest.divide_around(self, town: Town) -> Divide {
+  claim every other in 0..max_towns { result.inside[other] == (@leaders[other] == @leaders[town]) }
+
+  var inside = [false; max_towns]
+  for other in 0..max_towns { inside[other] = @are_joined(other, town) }
+  Divide { inside }
+}
+
+// Accepts the cheapest link out of a town's group, and merges the groups at its ends.
+pub fn Forest.accept(edit self, link: Link, town: Town) {
+  proved require @offered.has(link) and @leaves_group(link, town)
+  proved require every other in @offered {
+    if @leaves_group(other, town) { link.rank() <= other.rank() }
+  }
+
+  claim @offered == old @offered and @accepted == old @accepted + [link]
+  claim @leaders == merged(old @leaders, link)
+
+  divide = @divide_around(town)
+  @reasons.push(divide)
+  @accepted.push(link)
+  @leaders = merged(@leaders, link)
+}
+
+fn merged(leaders: [Town; max_towns], link: Link) -> [Town; max_towns] {
+  claim every town in 0..max_towns {
+    result[town] == if leaders[town] == leaders[link.b] { leaders[link.a] } else { leaders[town] }
+  }
+
+  var after = leaders
+  for town in 0..max_towns {
+    if leaders[town] == leaders[link.b] { after[town] = leaders[link.a] }
+  }
+
+  after
+}

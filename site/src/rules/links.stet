@@ -1,0 +1,36 @@
+// Towns, the links between them, and the one order in which every method ranks those links.
+
+// Each town is named by a letter.
+pub const max_towns = 26
+pub const max_price = 9999
+
+pub type Town = Int where 0 <= it < max_towns
+pub type Price = Int where 0 <= it <= max_price
+
+// The ends are in alphabetical order, so there is only one way to write each link.
+pub data Link { a: Town, b: Town, price: Price } where a < b
+
+pub fn letter(town: Town) -> Text { "{Char(u8(65 + town))}" }
+
+pub fn Link.name(self) -> Text { "{letter(@a)}–{letter(@b)}" }
+
+pub fn Link.touches(self, town: Town) -> Bool { @a == town or @b == town }
+
+pub fn Link.joins(self, one: Town, other: Town) -> Bool {
+  (@a == one and @b == other) or (@a == other and @b == one)
+}
+
+// Links are ranked by price, and then by name.
+pub fn Link.rank(self) -> Int { (Int(@price) * max_towns + @a) * max_towns + @b }
+
+// The cheaper link always comes first, and no two links share a place in the order.
+pub proof fn ties_are_broken(one: Link, other: Link) {
+  claim if one.price < other.price { one.rank() < other.rank() }
+  claim if one.price == other.price {
+    (one.rank() < other.rank()) == ((one.a, one.b) < (other.a, other.b))
+  }
+
+  claim if one.rank() == other.rank() { one == other }
+}
+
+pub fn cheapest_first(links: [Link]) -> List<Link> { links.sorted_by(link => link.rank()) }
