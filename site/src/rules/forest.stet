@@ -1,7 +1,7 @@
 // The links that a method has accepted so far. All three methods grow one of these, and the only
 // way to grow it is by the cheapest link out of a group. They differ in which group they ask next.
 import ./divides { Divide, is_cheapest_across, none_crosses }
-import ./links { Link, Town, max_towns }
+import ./links { Link, Town, every_town, max_towns }
 
 pub type Forest {
   pub readonly offered: List<Link>,
@@ -48,6 +48,10 @@ pub fn Forest.leaves_group(self, link: Link, town: Town) -> Bool {
 pub fn Forest.is_finished(self) -> Bool { @offered.all(link => @would_loop(link)) }
 
 pub fn Forest.total(self) -> Int { @accepted.sum(link => link.price) }
+
+pub fn Forest.group_of(self, town: Town) -> List<Town> {
+  every_town.filter(other => @are_joined(other, town))
+}
 
 // The divide between a town's group and all the other towns.
 pub fn Forest.divide_around(self, town: Town) -> Divide {

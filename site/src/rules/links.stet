@@ -7,6 +7,8 @@ pub const max_price = 9999
 pub type Town = Int where 0 <= it < max_towns
 pub type Price = Int where 0 <= it <= max_price
 
+pub const every_town: List<Town> = List.filled_by(max_towns, town => Town(town))
+
 // The ends are in alphabetical order, so there is only one way to write each link.
 pub data Link { a: Town, b: Town, price: Price } where a < b
 

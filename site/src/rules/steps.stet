@@ -1,0 +1,35 @@
+// A method is run to its end at once, and leaves a list of steps for the page to move through.
+import ./divides { Divide, is_cheapest_across }
+import ./forest { Forest }
+import ./links { Link }
+
+pub type Event = begin | accept(link: Link, divide: Divide) | reject(link: Link) | finish
+
+pub type Step {
+  pub readonly event: Event,
+  // The forest as it is after the event.
+  pub readonly forest: Forest,
+  // The links that the method has lined up, in the order that it will look at them.
+  pub readonly waiting: List<Link>,
+}
+  claim is_justified(@event, @forest)
+
+pub fn Step.new(take event: Event, forest: Forest, waiting: [Link]) -> Step {
+  proved require is_justified(event, forest)
+
+  Step { event, forest, waiting }
+}
+
+pub spec fn is_justified(event: Event, forest: Forest) -> Bool {
+  match event {
+    :accept(link, divide) =>
+      forest.accepted.last() == link and is_cheapest_across(link, divide, forest.offered)
+    :reject(link) => forest.would_loop(link)
+    else => true
+  }
+}
+
+// The steps end with a finished forest for these links.
+pub spec fn solves(steps: [Step], offered: [Link]) -> Bool {
+  steps.last() is some(step) and step.forest.offered == offered and step.forest.is_finished()
+}
