@@ -20,6 +20,7 @@ pub fn story(steps: [Step]) -> Text {
   steps
     .map(step => match step.event {
       :begin => "begin"
+      :plant(root) => "plant:{letter(root)}"
       :accept(it, divide) =>
         "+{names([it])}/{every_town.filter(t => divide.has(t)).map(letter).join("")}"
       :reject(it) => "-{names([it])}"

@@ -1,9 +1,14 @@
 // A method is run to its end at once, and leaves a list of steps for the page to move through.
 import ./divides { Divide, is_cheapest_across }
 import ./forest { Forest }
-import ./links { Link }
+import ./links { Link, Town }
 
-pub type Event = begin | accept(link: Link, divide: Divide) | reject(link: Link) | finish
+pub type Event =
+  | begin
+  | plant(root: Town)
+  | accept(link: Link, divide: Divide)
+  | reject(link: Link)
+  | finish
 
 pub type Step {
   pub readonly event: Event,

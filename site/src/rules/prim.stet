@@ -1,0 +1,76 @@
+// Prim's method grows one tree, by the cheapest link in a priority queue of those that lead out.
+import ./forest { Forest }
+import ./links { Link, Town, cheapest_first }
+import ./steps { Step, solves }
+
+pub fn run(offered: [Link], start: Town) -> List<Step> {
+  claim solves(result, offered)
+
+  var forest = Forest(offered)
+  var steps: List<Step> = [Step(:begin, forest, [])]
+  if not offered.is_empty() { grow_tree(edit forest, edit steps, start) }
+
+  // Each piece that the first tree couldn't reach gets a tree of its own.
+  for at, link in offered {
+    invariant forest.offered == offered
+    invariant every earlier in offered[..at] { forest.would_loop(earlier) }
+
+    if not forest.would_loop(link) { grow_tree(edit forest, edit steps, link.a) }
+  }
+
+  steps.push(Step(:finish, forest, []))
+  steps
+}
+
+fn grow_tree(edit forest: Forest, edit steps: List<Step>, root: Town) {
+  claim forest.offered == old forest.offered
+  claim every link in forest.offered { not forest.leaves_group(link, root) }
+  claim every link in forest.offered {
+    if old forest.would_loop(link) { forest.would_loop(link) }
+  }
+
+  var queue = topped_up([], forest, root)
+  steps.push(Step(:plant(root), forest, queue))
+  while not queue.is_empty() {
+    invariant forest.offered == old forest.offered
+    invariant is_queue_for(queue, forest, root)
+    invariant every link in forest.offered {
+      if old forest.would_loop(link) { forest.would_loop(link) }
+    }
+
+    link = queue.remove(0)
+    if forest.would_loop(link) {
+      steps.push(Step(:reject(link), forest, queue))
+      continue
+    }
+
+    divide = forest.divide_around(root)
+    forest.accept(link, root)
+    queue = topped_up(queue, forest, root)
+    steps.push(Step(:accept(link, divide), forest, queue))
+  }
+}
+
+// Adds the links that have come to lead out of the tree. The queue is a sorted list and not a
+// heap, because the page shows it in order at every step.
+fn topped_up(queue: [Link], forest: Forest, root: Town) -> List<Link> {
+  proved require every link in queue { touches_tree(link, forest, root) }
+  claim is_queue_for(result, forest, root)
+
+  found = forest.offered.filter(link => forest.leaves_group(link, root) and not queue.has(link))
+  cheapest_first(found + queue)
+}
+
+spec fn touches_tree(link: Link, forest: Forest, root: Town) -> Bool {
+  forest.offered.has(link) and (forest.are_joined(link.a, root) or forest.are_joined(link.b, root))
+}
+
+spec fn is_queue_for(queue: [Link], forest: Forest, root: Town) -> Bool {
+  (every link in queue { touches_tree(link, forest, root) })
+    and (every link in forest.offered {
+      if forest.leaves_group(link, root) { queue.has(link) }
+    })
+    and every later in 0..queue.size {
+      every earlier in 0..later { queue[earlier].rank() <= queue[later].rank() }
+    }
+}
