@@ -12,6 +12,7 @@ pub type Forest {
   pub readonly leaders: [Town; max_towns],
 }
   claim @reasons.size == @accepted.size
+  claim every leader in @leaders { @leaders[leader] == leader }
   // Each accepted link is the cheapest across its divide, and was the first to cross it.
   claim every i, link in @accepted { is_cheapest_across(link, @reasons[i], @offered) }
   claim every later, divide in @reasons {
@@ -47,6 +48,9 @@ pub fn Forest.leaves_group(self, link: Link, town: Town) -> Bool {
 // No link is left that could join two groups.
 pub fn Forest.is_finished(self) -> Bool { @offered.all(link => @would_loop(link)) }
 
+// Each accepted link lowers this, which is why every method comes to an end.
+pub spec fn Forest.open_links(self) -> Int { @offered.count(link => not @would_loop(link)) }
+
 pub fn Forest.total(self) -> Int { @accepted.sum(link => link.price) }
 
 pub fn Forest.group_of(self, town: Town) -> List<Town> {
@@ -62,15 +66,18 @@ pub fn Forest.divide_around(self, town: Town) -> Divide {
   Divide { inside }
 }
 
-// Accepts the cheapest link out of a town's group, and merges the groups at its ends.
-pub fn Forest.accept(edit self, link: Link, town: Town) {
-  proved require @offered.has(link) and @leaves_group(link, town)
-  proved require every other in @offered {
+pub spec fn Forest.is_cheapest_out(self, link: Link, town: Town) -> Bool {
+  @offered.has(link) and @leaves_group(link, town) and every other in @offered {
     if @leaves_group(other, town) { link.rank() <= other.rank() }
   }
+}
 
+// Accepts the cheapest link out of a town's group, and merges the groups at its ends.
+pub fn Forest.accept(edit self, link: Link, town: Town) {
+  proved require @is_cheapest_out(link, town)
   claim @offered == old @offered and @accepted == old @accepted + [link]
   claim @leaders == merged(old @leaders, link)
+  claim @open_links() < old @open_links()
 
   divide = @divide_around(town)
   @reasons.push(divide)

@@ -21,10 +21,27 @@ pub fn story(steps: [Step]) -> Text {
     .map(step => match step.event {
       :begin => "begin"
       :plant(root) => "plant:{letter(root)}"
+      :pick(round, picks) => "round{round}({names(picks.map(pick => pick.link))})"
       :accept(it, divide) =>
         "+{names([it])}/{every_town.filter(t => divide.has(t)).map(letter).join("")}"
       :reject(it) => "-{names([it])}"
       :finish => "finish"
     })
     .join(" ")
+}
+
+// With so few towns and prices, generated networks are full of loops and ties.
+pub type FewTowns = Int where 0 <= it < 6
+pub type FewPrices = Int where 1 <= it <= 4
+pub type Sketch = List<(FewTowns, FewTowns, FewPrices)>
+
+pub fn links_from(sketch: Sketch) -> List<Link> {
+  var found = List<Link>()
+  for (one, other, price) in sketch {
+    if one != other and not found.any(it => it.joins(one, other)) {
+      found.push(Link { a: min(one, other), b: max(one, other), price })
+    }
+  }
+
+  found
 }

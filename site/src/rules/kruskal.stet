@@ -1,9 +1,10 @@
 // Kruskal's method goes down a sorted list, and accepts each link that joins two groups.
 import ./forest { Forest }
-import ./links { Link, cheapest_first }
+import ./links { Link, are_distinct, cheapest_first }
 import ./steps { Step, solves }
 
 pub fn run(offered: [Link]) -> List<Step> {
+  proved require are_distinct(offered)
   claim solves(result, offered)
   claim terminates
 
@@ -13,6 +14,7 @@ pub fn run(offered: [Link]) -> List<Step> {
   for at, link in sorted {
     invariant forest.offered == offered
     invariant every earlier in sorted[..at] { forest.would_loop(earlier) }
+    invariant every later in sorted[at..] { not forest.accepted.has(later) }
 
     waiting = sorted[at + 1..]
     if forest.would_loop(link) {

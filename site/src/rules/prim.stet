@@ -1,10 +1,12 @@
 // Prim's method grows one tree, by the cheapest link in a priority queue of those that lead out.
 import ./forest { Forest }
-import ./links { Link, Town, cheapest_first }
+import ./links { Link, Town, are_distinct, cheapest_first }
 import ./steps { Step, solves }
 
 pub fn run(offered: [Link], start: Town) -> List<Step> {
+  proved require are_distinct(offered)
   claim solves(result, offered)
+  claim terminates
 
   var forest = Forest(offered)
   var steps: List<Step> = [Step(:begin, forest, [])]
@@ -23,6 +25,7 @@ pub fn run(offered: [Link], start: Town) -> List<Step> {
 }
 
 fn grow_tree(edit forest: Forest, edit steps: List<Step>, root: Town) {
+  proved require are_distinct(forest.offered)
   claim forest.offered == old forest.offered
   claim every link in forest.offered { not forest.leaves_group(link, root) }
   claim every link in forest.offered {
@@ -37,6 +40,8 @@ fn grow_tree(edit forest: Forest, edit steps: List<Step>, root: Town) {
     invariant every link in forest.offered {
       if old forest.would_loop(link) { forest.would_loop(link) }
     }
+
+    decreases (forest.open_links(), queue.size)
 
     link = queue.remove(0)
     if forest.would_loop(link) {
@@ -54,19 +59,23 @@ fn grow_tree(edit forest: Forest, edit steps: List<Step>, root: Town) {
 // Adds the links that have come to lead out of the tree. The queue is a sorted list and not a
 // heap, because the page shows it in order at every step.
 fn topped_up(queue: [Link], forest: Forest, root: Town) -> List<Link> {
-  proved require every link in queue { touches_tree(link, forest, root) }
+  proved require are_distinct(forest.offered) and are_distinct(queue)
+  proved require every link in queue { may_wait(link, forest, root) }
   claim is_queue_for(result, forest, root)
 
   found = forest.offered.filter(link => forest.leaves_group(link, root) and not queue.has(link))
   cheapest_first(found + queue)
 }
 
-spec fn touches_tree(link: Link, forest: Forest, root: Town) -> Bool {
-  forest.offered.has(link) and (forest.are_joined(link.a, root) or forest.are_joined(link.b, root))
+spec fn may_wait(link: Link, forest: Forest, root: Town) -> Bool {
+  forest.offered.has(link)
+    and not forest.accepted.has(link)
+    and (forest.are_joined(link.a, root) or forest.are_joined(link.b, root))
 }
 
 spec fn is_queue_for(queue: [Link], forest: Forest, root: Town) -> Bool {
-  (every link in queue { touches_tree(link, forest, root) })
+  are_distinct(queue)
+    and (every link in queue { may_wait(link, forest, root) })
     and (every link in forest.offered {
       if forest.leaves_group(link, root) { queue.has(link) }
     })

@@ -3,9 +3,13 @@ import ./divides { Divide, is_cheapest_across }
 import ./forest { Forest }
 import ./links { Link, Town }
 
+// The cheapest link out of a town's group.
+pub data Pick { town: Town, link: Link }
+
 pub type Event =
   | begin
   | plant(root: Town)
+  | pick(round: Int, picks: List<Pick>)
   | accept(link: Link, divide: Divide)
   | reject(link: Link)
   | finish
@@ -29,7 +33,7 @@ pub spec fn is_justified(event: Event, forest: Forest) -> Bool {
   match event {
     :accept(link, divide) =>
       forest.accepted.last() == link and is_cheapest_across(link, divide, forest.offered)
-    :reject(link) => forest.would_loop(link)
+    :reject(link) => forest.would_loop(link) and not forest.accepted.has(link)
     else => true
   }
 }

@@ -1,0 +1,67 @@
+import ./helpers { Sketch, links_from }
+import ./links { cheapest_first, every_town }
+
+// Counts the pieces by flooding each one, which shares no code with the forest.
+fn count_pieces(chosen: [Link]) -> Int {
+  var reached = Set<Int>(), pieces = 0
+  for source in 0..6 {
+    if not reached.has(source) { pieces += 1 }
+    var edge: List<Int> = [source]
+    while edge.pop() is some(town) {
+      if not reached.add(town) { continue }
+      for link in chosen {
+        if link.a == town { edge.push(link.b) }
+        if link.b == town { edge.push(link.a) }
+      }
+    }
+  }
+
+  pieces
+}
+
+// Tries every way of leaving links out that doesn't split a piece.
+fn least_total(kept: [Link], undecided: [Link]) -> Int {
+  link = undecided.first() else return kept.sum(it => it.price)
+  rest = undecided[1..]
+  with_it = least_total(kept + [link], rest)
+  if count_pieces(kept + rest) > count_pieces(kept + undecided) { return with_it }
+  min(with_it, least_total(kept, rest))
+}
+
+fn verdicts(found: [Step]) -> List<Link> {
+  found.filter_map(step => match step.event {
+    :accept(link, _) | :reject(link) => some(link)
+    else => none
+  })
+}
+
+test "each method finds the least total, with a tree for each piece" (sketch: Sketch, start: Town) {
+  var offered = links_from(sketch)
+  offered.truncate(10)
+  least = least_total([], offered)
+  for method in Method.all {
+    found = method.run(offered, start)
+    forest = found[found.size - 1].forest
+    expect forest.total() == least
+    expect forest.accepted.size == 6 - count_pieces(offered)
+  }
+}
+
+test "each method gives every link exactly one verdict" (sketch: Sketch, start: Town) {
+  offered = links_from(sketch)
+  for method in Method.all {
+    expect cheapest_first(verdicts(method.run(offered, start))) == cheapest_first(offered)
+  }
+}
+
+test "the largest network, with every price the same, gives a star round A" {
+  var offered = List<Link>()
+  for b in every_town {
+    for a in 0..b { offered.push(Link { a, b, price: links.max_price }) }
+  }
+
+  found = each(Method.kruskal, Method.prim, Method.boruvka).run(offered, 25)
+  forest = found[found.size - 1].forest
+  expect verdicts(found).size == 325
+  expect forest.total() == 25 * 9999 and forest.accepted.all(link => link.a == 0)
+}
