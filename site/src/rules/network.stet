@@ -1,0 +1,93 @@
+// What the student has drawn: towns on a map, and priced links between them.
+import ./links { Link, Price, Town, every_town, max_towns }
+
+pub const map_width = 1000
+pub const map_height = 600
+
+// Towns keep this far from the edge and from each other, so that each can be seen and pressed.
+const margin = 40
+const spacing = 60
+
+pub type X = Int where margin <= it <= map_width - margin
+pub type Y = Int where margin <= it <= map_height - margin
+pub data Spot { x: X, y: Y }
+
+pub type Refusal = no_letters_left | too_close | no_such_town | already_linked
+
+pub type Network { spots: [Spot?; max_towns], pub readonly links: List<Link> }
+  claim every link in @links { @spots[link.a] is not none and @spots[link.b] is not none }
+  claim every later, link in @links {
+    every earlier in 0..later { not @links[earlier].joins(link.a, link.b) }
+  }
+
+// The spot on the map that's nearest to a point.
+pub fn Spot.near(x: F64, y: F64) -> Spot {
+  Spot {
+    x: x.round().to_int_clamped(margin, map_width - margin),
+    y: y.round().to_int_clamped(margin, map_height - margin),
+  }
+}
+
+pub fn Spot.distance_to(self, other: Spot) -> F64 { F64(@x - other.x).hypot(F64(@y - other.y)) }
+
+pub fn Network.new() -> Network { Network { spots: [none; max_towns], links: [] } }
+
+pub fn Network.has(self, town: Town) -> Bool { @spots[town] is not none }
+
+pub fn Network.towns(self) -> List<Town> { every_town.filter(town => @has(town)) }
+
+pub fn Network.spot(self, town: Town) -> Spot { @spots[town] else panic("there's no such town") }
+
+pub fn Network.link_between(self, one: Town, other: Town) -> Link? {
+  @links.first_where(link => link.joins(one, other))
+}
+
+// The nearest town that's too close to a spot for another to be built there.
+pub fn Network.town_near(self, spot: Spot, ignored: Town? = none) -> Town? {
+  near = @towns().filter(town => town != ignored and @spot(town).distance_to(spot) < F64(spacing))
+  near.min_by(town => @spot(town).distance_to(spot))
+}
+
+// The new town takes the first free letter.
+pub fn Network.add_town(edit self, spot: Spot) -> Town {
+  claim if fails { identical(self, old self) } else { not (old self).has(result) and @has(result) }
+
+  town = copy every_town.first_where(it => not @has(it)) else fail Refusal.no_letters_left
+  @place(town, spot)
+  town
+}
+
+pub fn Network.place(edit self, town: Town, spot: Spot) {
+  claim @links == old @links
+
+  if @town_near(spot, ignored: town) is not none { fail Refusal.too_close }
+  @spots[town] = spot
+}
+
+pub fn Network.remove_town(edit self, town: Town) {
+  @links.retain(link => not link.touches(town))
+  @spots[town] = none
+}
+
+pub fn Network.add_link(edit self, link: Link) {
+  if not @has(link.a) or not @has(link.b) { fail Refusal.no_such_town }
+  if @link_between(link.a, link.b) is not none { fail Refusal.already_linked }
+  @links.push(link)
+}
+
+// Adds a link that's priced by its length.
+pub fn Network.connect(edit self, one: Town, other: Town) {
+  if one == other or not @has(one) or not @has(other) { fail Refusal.no_such_town }
+  length = @spot(one).distance_to(@spot(other))
+  price = (length / 10.0).round().to_int_clamped(0, links.max_price)
+  @add_link(Link { a: min(one, other), b: max(one, other), price })
+}
+
+pub fn Network.remove_link(edit self, link: Link) {
+  @links.retain(other => not other.joins(link.a, link.b))
+}
+
+pub fn Network.set_price(edit self, link: Link, price: Price) {
+  at = @links.find_where(other => other.joins(link.a, link.b)) else return
+  @links[at] = Link { ..link, price }
+}
