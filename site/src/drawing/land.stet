@@ -1,0 +1,93 @@
+// Each piece of the network is drawn as an island, and each town owns the land that's nearest to
+// it. A group is then a country, and a divide is a border that links can be seen to cross.
+import ../rules/divides { Divide }
+import ../rules/forest { Forest }
+import ../rules/links { Town }
+import ../rules/network { Network }
+import ./points { Point, path_through }
+
+const shore_width = 78.0
+const channel_width = 34.0
+const coast_corners = 36
+const wobble_length = 12.0
+
+// The side that leads on from a corner is shared with a neighbor, or else it's coast.
+data Corner { point: Point, neighbor: Town? }
+pub data Side { points: List<Point>, neighbor: Town? }
+pub data Territory { key town: Town, sides: List<Side> }
+
+// The groups of `answer` are the network's pieces.
+pub fn territories(network: Network, answer: Forest) -> List<Territory> {
+  network.towns().map(town => territory_of(town, network, answer))
+}
+
+pub fn Territory.outline(self) -> Text { path_through(@sides.flat_map(side => side.points)) + "Z" }
+
+// The sides that have the divide's inside on one hand, and its outside on the other.
+pub fn border(land: [Territory], divide: Divide) -> List<Side> {
+  sides = land.filter(it => divide.has(it.town)).flat_map(it => it.sides)
+  sides.filter(side => side.neighbor is some(neighbor) and not divide.has(neighbor))
+}
+
+fn territory_of(town: Town, network: Network, answer: Forest) -> Territory {
+  home = Point.at(network.spot(town))
+  var corners = island_around(answer.group_of(town).map(it => Point.at(network.spot(it))))
+  for other in network.towns() {
+    if other == town { continue }
+    neighbor = if answer.are_joined(town, other) { some(other) } else { none }
+    corners = nearer_part(corners, home, Point.at(network.spot(other)), neighbor)
+  }
+
+  sides =
+    List.filled_by(corners.size, i => side_between(corners[i], corners[(i + 1) % corners.size]))
+  Territory { town, sides }
+}
+
+// In each direction, the coast is a shore's width beyond the town that's furthest that way.
+fn island_around(towns: [Point]) -> List<Corner> {
+  List.filled_by(coast_corners, i => {
+    angle = (F64(i) * 360.0 / F64(coast_corners)).to_radians()
+    (dx, dy) = (angle.cos() * shore_width, angle.sin() * shore_width)
+    furthest = towns.max_by(town => town.x * dx + town.y * dy) else panic("an island has a town")
+    Corner { point: Point { x: furthest.x + dx, y: furthest.y + dy }, neighbor: none }
+  })
+}
+
+// Cuts off the land that's nearer to `away`, and leaves a channel if that's on another island.
+fn nearer_part(corners: [Corner], home: Point, away: Point, neighbor: Town?) -> List<Corner> {
+  setback = if neighbor is none { channel_width / 2.0 } else { 0.0 }
+  depths = corners.map(corner => depth_toward(home, away, corner.point) - setback)
+  var kept = List<Corner>()
+  for i, corner in corners {
+    next = (i + 1) % corners.size
+    is_kept = depths[i] >= 0.0
+    if is_kept { kept.push(corner) }
+    if is_kept != (depths[next] >= 0.0) {
+      point = corner.point.toward(corners[next].point, depths[i] / (depths[i] - depths[next]))
+      kept.push(Corner { point, neighbor: if is_kept { neighbor } else { corner.neighbor } })
+    }
+  }
+
+  kept
+}
+
+// How far a point is on home's side of the line that's midway between the two towns.
+fn depth_toward(home: Point, away: Point, point: Point) -> F64 {
+  (near, far) = (point.distance_to(home), point.distance_to(away))
+  (far * far - near * near) / (2.0 * home.distance_to(away))
+}
+
+fn side_between(from: Corner, to: Corner) -> Side {
+  parts = (from.point.distance_to(to.point) / wobble_length).ceil().to_int_clamped(1, 200)
+  straight = List.filled_by(parts + 1, i => from.point.toward(to.point, F64(i) / F64(parts)))
+  Side { points: straight.map(wobbled), neighbor: from.neighbor }
+}
+
+// The shift depends only on the place, so two territories bend their shared side in the same way.
+fn wobbled(point: Point) -> Point {
+  Point { x, y } = point
+  Point {
+    x: x + 7.0 * (y / 37.0 + x / 91.0).sin() + 2.5 * (y / 13.0 - x / 29.0).sin(),
+    y: y + 7.0 * (x / 43.0 - y / 83.0).sin() + 2.5 * (x / 15.0 + y / 31.0).sin(),
+  }
+}
