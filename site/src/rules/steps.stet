@@ -42,3 +42,5 @@ pub spec fn is_justified(event: Event, forest: Forest) -> Bool {
 pub spec fn solves(steps: [Step], offered: [Link]) -> Bool {
   steps.last() is some(step) and step.forest.offered == offered and step.forest.is_finished()
 }
+
+pub fn answer_of(steps: [Step]) -> Forest { steps[steps.size - 1].forest }

@@ -1,0 +1,70 @@
+// What the map shows at one moment.
+import ../rules/divides { Divide }
+import ../rules/forest { Forest }
+import ../rules/links { Link, Town }
+import ../rules/routes { Route }
+import ../rules/steps { Step }
+
+pub type Verdict = undecided | accepted | rejected
+
+// The part that a link plays in what's being explained.
+pub type Role = plain | subject | crossing | looping | bystander
+
+pub type Reason = divide(Divide) | loop_through(Route)
+
+pub data Scene {
+  forest: Forest,
+  rejected: List<Link>,
+  subject: Link? = none,
+  reason: Reason? = none,
+}
+
+pub fn Scene.at(steps: [Step], position: Int) -> Scene {
+  step = steps[position]
+  var scene = Scene { forest: step.forest, rejected: rejected_in(steps[..position + 1]) }
+  if step.event is :accept(link, divide) {
+    scene.subject = link
+    scene.reason = :divide(divide)
+  } else if step.event is :reject(link) {
+    scene.subject = link
+    scene.reason = routes.way_round(link, step.forest.accepted).map(it => Reason.loop_through(it))
+  }
+
+  scene
+}
+
+fn rejected_in(steps: [Step]) -> List<Link> {
+  steps.filter_map(step => if step.event is :reject(link) { some(link) } else { none })
+}
+
+pub fn Scene.verdict(self, link: Link) -> Verdict {
+  if @forest.accepted.has(link) { return :accepted }
+  if @rejected.has(link) { :rejected } else { :undecided }
+}
+
+pub fn Scene.role(self, link: Link) -> Role {
+  if @subject == link { return :subject }
+  match @reason {
+    some(:divide(divide)) if divide.is_crossed_by(link) => :crossing
+    some(:loop_through(route)) if route.links.has(link) => :looping
+    some(_) => :bystander
+    none => :plain
+  }
+}
+
+// There's a hue for each of the 13 groups that 26 towns can found. Neighbors in the list contrast.
+const hues = [150, 65, 265, 355, 110, 310, 190, 35, 130, 285, 85, 335, 170]
+
+// A group gets a color when two lone towns found it, and the older color survives a merger.
+pub fn Scene.hue_of(self, town: Town) -> Int? {
+  accepted = @forest.accepted
+  founding = try accepted.find_where(link => @forest.are_joined(link.a, town))
+  var earlier_groups = 0
+  for at, link in accepted[..founding] {
+    if not accepted[..at].any(it => it.touches(link.a) or it.touches(link.b)) {
+      earlier_groups += 1
+    }
+  }
+
+  hues[earlier_groups]
+}

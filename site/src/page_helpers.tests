@@ -1,0 +1,12 @@
+import test_tabs { BrowserTab, css }
+
+// The prices on the map that have these classes, in the order that their links were drawn.
+pub fn prices(tab: BrowserTab, classes: Str = "") -> Text {
+  tab.texts(css(".tag{classes}")).join(" ")
+}
+
+pub fn towns(tab: BrowserTab, classes: Str = "") -> Text {
+  tab.texts(css(".town{classes}")).join("")
+}
+
+pub fn text_of(tab: BrowserTab, selector: Str) -> Text { tab.texts(css(selector)).join(" | ") }
