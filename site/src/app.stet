@@ -1,4 +1,5 @@
 import widgets/tooltips
+import ./views/explanation { StepExplanation }
 import ./views/map { NetworkMap }
 import ./views/transport { Transport }
 
@@ -8,6 +9,7 @@ view Page() {
     <main class="stage">
       <div class="sea"><NetworkMap/></div>
       <Transport/>
+      <div class="caption"><StepExplanation/></div>
     </main>
     <tooltips.Tooltips/>
   </div>

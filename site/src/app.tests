@@ -9,6 +9,8 @@ test "an accepted link shows its divide, and the dearer links that cross it" {
   expect prices(tab, ".as-subject.accepted") == "18"
   expect towns(tab, ".inside") == "DE"
   expect prices(tab, ".as-crossing") == "21 25 30"
+  expect text_of(tab, ".caption h2") == "Accept C–D at 18"
+  expect text_of(tab, ".exhibit") == "C–D 18 | A–D 21 | C–E 25 | E–G 30"
   expect prices(tab, ".accepted") == "12 9 18 7 11 16 8 15" and prices(tab, ".rejected") == "14"
   expect tab.count(css(".border")) == 1 and tab.count(css(".loop")) == 0
 }
@@ -18,6 +20,8 @@ test "a rejected link shows the loop that it would close" {
   tab.type("Step", "6")
   expect prices(tab, ".as-subject.rejected") == "14"
   expect towns(tab, ".looping") == "ABC" and prices(tab, ".as-looping") == "12 9"
+  expect text_of(tab, ".caption h2") == "Reject B–C at 14"
+  expect text_of(tab, ".exhibit") == "A–C 9 | A–B 12 | B–C 14"
   expect tab.attribute(css(".loop"), "d") == "M290.0,115.0 130.0,210.0 280.0,305.0Z"
   expect tab.count(css(".border")) == 0
 }

@@ -1,7 +1,7 @@
 // What the map shows at one moment.
 import ../rules/divides { Divide }
 import ../rules/forest { Forest }
-import ../rules/links { Link, Town }
+import ../rules/links { Link, Town, cheapest_first }
 import ../rules/routes { Route }
 import ../rules/steps { Step }
 
@@ -50,6 +50,11 @@ pub fn Scene.role(self, link: Link) -> Role {
     some(_) => :bystander
     none => :plain
   }
+}
+
+// The links across the divide or round the loop, which show why the subject won or lost.
+pub fn Scene.evidence(self) -> List<Link> {
+  cheapest_first(@forest.offered.filter(link => @role(link) is :subject | :crossing | :looping))
 }
 
 // There's a hue for each of the 13 groups that 26 towns can found. Neighbors in the list contrast.

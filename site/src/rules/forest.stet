@@ -57,6 +57,11 @@ pub fn Forest.group_of(self, town: Town) -> List<Town> {
   every_town.filter(other => @are_joined(other, town))
 }
 
+// One town from each group.
+pub fn Forest.leaders_among(self, towns: [Town]) -> List<Town> {
+  towns.filter(town => @leaders[town] == town)
+}
+
 // The divide between a town's group and all the other towns.
 pub fn Forest.divide_around(self, town: Town) -> Divide {
   claim every other in 0..max_towns { result.inside[other] == (@leaders[other] == @leaders[town]) }

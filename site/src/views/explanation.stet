@@ -1,0 +1,29 @@
+import ../rules/links { Link }
+import ../state/board
+import ../state/player
+import ../drawing/scene { Scene }
+import ../words/narration { narrate }
+import ../words/phrases { Caption }
+
+pub view StepExplanation() {
+  <Explanation caption={narrate(player.step, player.method, board.towns)} shown={player.moment}/>
+}
+
+pub view Explanation(caption: Caption, shown: Scene) {
+  <div class="explanation {caption.tone.name}">
+    <div role="status">
+      <h2>{caption.headline}</h2>
+      <p>{caption.detail}</p>
+    </div>
+    if shown.reason is some(reason) {
+      <ul class="evidence">
+        <li class="muted">
+          if reason is :divide(_) { "Across the divide" } else { "Round the loop" }
+        </li>
+        for link in shown.evidence() key link.name() {
+          <li class="exhibit as-{shown.role(link).name}">"{link.name()} " <b>"{link.price}"</b></li>
+        }
+      </ul>
+    }
+  </div>
+}

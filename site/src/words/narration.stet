@@ -1,0 +1,121 @@
+// Says what happened in a step, and why that was right.
+import ../rules/divides { Divide }
+import ../rules/forest { Forest }
+import ../rules/links { Link, Town, letter }
+import ../rules/margins { runner_up }
+import ../rules/methods { Method }
+import ../rules/routes { way_round }
+import ../rules/steps { Pick, Step }
+import ./phrases { Caption, list_towns, priced }
+
+pub fn narrate(step: Step, method: Method, towns: [Town]) -> Caption {
+  if step.forest.offered.is_empty() { return invitation(towns) }
+  match step.event {
+    :begin => Caption {
+      headline: "What's the cheapest way to join these {towns.size} towns?",
+      detail: plan_of(method),
+    }
+    :plant(root) => planting(root, step)
+    :pick(round, picks) => picking(round, picks)
+    :accept(link, divide) => acceptance(link, divide, step.forest, towns)
+    :reject(link) => rejection(link, step.forest)
+    :finish => conclusion(step.forest, towns)
+  }
+}
+
+table plan_of(method: Method) -> Str {
+  :kruskal => "Kruskal's method tries the links from cheapest to dearest, and keeps each one that makes no loop."
+  :prim    => "Prim's method grows a tree from one town, always by the cheapest link that leads out of it."
+  :boruvka => "In Borůvka's method, every group picks its cheapest link out, and they all merge along those."
+}
+
+fn invitation(towns: [Town]) -> Caption {
+  if towns.is_empty() {
+    return Caption {
+      headline: "Nothing but open sea",
+      detail: "With the Draw tool, click the map to build a town.",
+    }
+  }
+
+  Caption {
+    headline: "No links yet",
+    detail: "With the Draw tool, drag from one town to another to link them.",
+  }
+}
+
+fn planting(root: Town, step: Step) -> Caption {
+  name = letter(root)
+  if step.waiting.is_empty() {
+    return Caption {
+      headline: "Start a tree at {name}",
+      detail: "{name} has no links, so it's a tree all by itself.",
+    }
+  }
+
+  queued = "The queue starts with its {step.waiting.size.with_noun("link", "links")}."
+  if step.forest.accepted.is_empty() {
+    return Caption {
+      headline: "Start a tree at {name}",
+      detail: "The tree is just {name}. {queued}",
+    }
+  }
+
+  Caption {
+    headline: "Start another tree at {name}",
+    detail: "No link leads from the trees so far to {name}. {queued}",
+  }
+}
+
+fn picking(round: Int, picks: [Pick]) -> Caption {
+  // The cheapest pick of all is made from both of its ends, so some are always shared.
+  different = Set.of(picks.map(pick => pick.link)).size
+  Caption {
+    headline: "Round {round}: {picks.size} groups each pick their cheapest link out",
+    detail: "Two groups can pick the same link, so that makes {different.with_noun("link", "links")} to accept.",
+  }
+}
+
+fn acceptance(link: Link, divide: Divide, forest: Forest, towns: [Town]) -> Caption {
+  across = "across the divide around {list_towns(towns.filter(town => divide.has(town)))}"
+  detail = match runner_up(link, divide, forest.offered) {
+    none => "It's the only link {across}, so there's no doing without it."
+    some(rival) if rival.price == link.price => "It ties with {rival.name()} as the cheapest link {across}, and wins by coming first in the alphabet."
+    some(rival) =>
+      "Some link has to go {across}, and this is the cheapest. The next best is {priced(rival)}."
+  }
+
+  Caption { tone: :accepted, headline: "Accept {priced(link)}", detail }
+}
+
+fn rejection(link: Link, forest: Forest) -> Caption {
+  route = way_round(link, forest.accepted) else panic("a rejected link has a loop")
+  stops = (route.stops + [link.a]).map(letter).join("–")
+  why = if route.links.any(other => other.price == link.price) {
+    "It ties as the dearest link there, and loses by coming last in the alphabet."
+  } else {
+    "Every other link there is cheaper."
+  }
+
+  Caption {
+    tone: :rejected,
+    headline: "Reject {priced(link)}",
+    detail: "{list_towns([link.a, link.b])} are already joined, so it would close the loop {stops}. {why}",
+  }
+}
+
+fn conclusion(answer: Forest, towns: [Town]) -> Caption {
+  pieces = answer.leaders_among(towns).size
+  bill = "{answer.accepted.size.with_noun("link", "links")}, for a total of {answer.total()}"
+  next = "Select any link to see how far its price could move before this answer changes."
+  if pieces == 1 {
+    return Caption {
+      headline: "The {towns.size} towns are joined by {bill}",
+      detail: "No choice of links does it for less. {next}",
+    }
+  }
+
+  Caption {
+    headline: "{pieces} trees with {bill}",
+    detail: "The network is in {pieces} pieces, so each has a tree of its own. {next}",
+  }
+}
