@@ -26,6 +26,7 @@
 .masthead { grid-area: masthead; display: flex; align-items: center; gap: 0.25rem; padding: 0.5rem 1.25rem }
 .masthead h1 { margin: 0 auto 0 0; font-size: 1.4rem }
 .stage { grid-area: stage; display: flex; flex-direction: column; min-width: 0 }
+.sidebar { grid-area: side; display: flex; flex-direction: column; min-height: 0; border-left: 1px solid var(--border) }
 .sea { position: relative; flex: 1; min-height: 0; background: var(--sea) }
 
 /* The height is fixed so that the map never shifts under the pointer when the words change. */

@@ -1,6 +1,7 @@
 import widgets/tooltips
 import ./views/explanation { StepExplanation }
 import ./views/map { NetworkMap }
+import ./views/method_tabs { MethodTabs }
 import ./views/transport { Transport }
 
 view Page() {
@@ -11,6 +12,7 @@ view Page() {
       <Transport/>
       <div class="caption"><StepExplanation/></div>
     </main>
+    <aside class="sidebar"><MethodTabs/></aside>
     <tooltips.Tooltips/>
   </div>
 }

@@ -1,5 +1,5 @@
 import test_tabs { css, open_tab, wait }
-import ./page_helpers { prices, text_of, towns }
+import ./page_helpers { choose_method, prices, text_of, towns }
 
 with test_tabs
 
@@ -50,4 +50,23 @@ test "stepping by hand stops the playing" {
   tab.click("Step back")
   wait(10s)
   expect prices(tab, ".accepted") == "7"
+}
+
+test "the methods are compared link for link, and end on the same total" {
+  tab = open_tab("/")
+  tab.type("Step", "2")
+  expect text_of(tab, ".subtotal") == "Total 15 | Total 21 | Total 15"
+  expect tab.attribute(css("#built-prim"), "d")
+    == "M130.0,210.0 280.0,305.0M130.0,210.0 290.0,115.0"
+
+  choose_method(tab, "Prim")
+  expect prices(tab, ".accepted") == "12 9"
+
+  tab.click("Go to the end")
+  for title in ["Borůvka", "Kruskal", "Prim"] {
+    choose_method(tab, title)
+    expect prices(tab, ".accepted") == "12 9 23 18 7 11 16 19 22 8 15"
+    expect text_of(tab, ".subtotal") == "Total 160 | Total 160 | Total 160"
+    expect text_of(tab, ".caption h2") == "The 12 towns are joined by 11 links, for a total of 160"
+  }
 }

@@ -10,13 +10,18 @@ pub table Speed | label: Str | pause: Duration {
   fast          | "Fast"     | 500ms
 }
 
+// A finished run stays finished when the network changes, however many steps it comes to have.
+type Place = step(Int) | end
+
 pub var method = Method.kruskal
 pub var speed = Speed.steady
 pub var is_playing = false
-pub var position = 0
+var place = Place.step(0)
 
-pub live run = @method.run(board.links, 0)
+pub live runs = Method.all.map(it => it.run(board.links, 0))
+pub live run = @runs[Int(@method)]
 pub live last = @run.size - 1
+pub live position = if @place is :step(index) { min(index, @last) } else { @last }
 pub live step = @run[@position]
 pub live is_finished = @position == @last
 pub live answer = answer_of(@run)
@@ -24,18 +29,35 @@ pub live moment = Scene.at(@run, @position)
 
 pub fn go_to(wanted: Int) {
   @is_playing = false
-  @position = wanted.clamp(0, @last)
+  move_to(wanted)
+}
+
+// The step at which a method has accepted as many links as the one on show.
+pub fn position_in(other: Method) -> Int {
+  other_run = @runs[Int(other)]
+  if other == @method { return @position }
+  if @is_finished { return other_run.size - 1 }
+  accepted = @step.forest.accepted.size
+  other_run.find_where(it => it.forest.accepted.size == accepted) else panic("the methods disagree")
+}
+
+pub fn choose(other: Method) {
+  matching = position_in(other)
+  @method = other
+  go_to(matching)
 }
 
 pub fn set_speed(wanted: Speed) { @speed = wanted }
 
 pub fn play_or_pause() {
   @is_playing = not @is_playing
-  if @is_playing and @is_finished { @position = 0 } else if @is_playing { advance() }
+  if @is_playing {
+    move_to(if @is_finished { 0 } else { @position + 1 })
+  }
 }
 
-fn advance() {
-  @position += 1
+fn move_to(wanted: Int) {
+  @place = if wanted >= @last { :end } else { :step(max(wanted, 0)) }
   if @is_finished { @is_playing = false }
 }
 
@@ -45,6 +67,6 @@ task play {
 
   loop {
     await sleep(@speed.pause)
-    advance()
+    move_to(@position + 1)
   }
 }
