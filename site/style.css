@@ -27,12 +27,17 @@
 .masthead h1 { margin: 0 auto 0 0; font-size: 1.4rem }
 .stage { grid-area: stage; display: flex; flex-direction: column; min-width: 0 }
 .sidebar { grid-area: side; display: flex; flex-direction: column; min-height: 0; border-left: 1px solid var(--border) }
+.workings { display: flex; flex: 1; flex-direction: column; min-height: 0; margin: 0; padding: 0 }
+.workings hgroup { margin: 0.25rem 1.25rem 0.625rem }
+.workings h2 { font-size: 1.15rem }
+.workings hgroup p { margin: 0; font-size: 0.8125rem }
 .sea { position: relative; flex: 1; min-height: 0; background: var(--sea) }
 
 /* The height is fixed so that the map never shifts under the pointer when the words change. */
 .caption { height: 10rem; padding: 0.75rem 1.25rem; overflow-y: auto; border-top: 1px solid var(--border) }
 
 @media (width < 900px) {
+  .workings { max-height: 32rem }
   .caption { height: auto; min-height: 11rem }
   .app { display: block; height: auto }
   .masthead { padding-inline: 0.75rem }

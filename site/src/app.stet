@@ -1,8 +1,10 @@
+import widgets/tabs
 import widgets/tooltips
 import ./views/explanation { StepExplanation }
 import ./views/map { NetworkMap }
 import ./views/method_tabs { MethodTabs }
 import ./views/transport { Transport }
+import ./views/workings { Workings }
 
 view Page() {
   <div class="app">
@@ -12,7 +14,10 @@ view Page() {
       <Transport/>
       <div class="caption"><StepExplanation/></div>
     </main>
-    <aside class="sidebar"><MethodTabs/></aside>
+    <aside class="sidebar">
+      <MethodTabs/>
+      <tabs.Panel id="methods" class="workings"><Workings/></tabs.Panel>
+    </aside>
     <tooltips.Tooltips/>
   </div>
 }

@@ -55,7 +55,7 @@ test "stepping by hand stops the playing" {
 test "the methods are compared link for link, and end on the same total" {
   tab = open_tab("/")
   tab.type("Step", "2")
-  expect text_of(tab, ".subtotal") == "Total 15 | Total 21 | Total 15"
+  expect text_of(tab, ".subtotal") == "15 so far | 21 so far | 15 so far"
   expect tab.attribute(css("#built-prim"), "d")
     == "M130.0,210.0 280.0,305.0M130.0,210.0 290.0,115.0"
 

@@ -3,7 +3,7 @@ import ../rules/divides { Divide }
 import ../rules/forest { Forest }
 import ../rules/links { Link, Town, cheapest_first }
 import ../rules/routes { Route }
-import ../rules/steps { Step }
+import ../rules/steps { Pick, Step }
 
 pub type Verdict = undecided | accepted | rejected
 
@@ -15,13 +15,16 @@ pub type Reason = divide(Divide) | loop_through(Route)
 pub data Scene {
   forest: Forest,
   rejected: List<Link>,
+  picks: List<Pick>,
   subject: Link? = none,
   reason: Reason? = none,
 }
 
 pub fn Scene.at(steps: [Step], position: Int) -> Scene {
   step = steps[position]
-  var scene = Scene { forest: step.forest, rejected: rejected_in(steps[..position + 1]) }
+  so_far = steps[..position + 1]
+  picks = picks_in(so_far).filter(pick => not step.forest.accepted.has(pick.link))
+  var scene = Scene { forest: step.forest, rejected: rejected_in(so_far), picks }
   if step.event is :accept(link, divide) {
     scene.subject = link
     scene.reason = :divide(divide)
@@ -35,6 +38,14 @@ pub fn Scene.at(steps: [Step], position: Int) -> Scene {
 
 fn rejected_in(steps: [Step]) -> List<Link> {
   steps.filter_map(step => if step.event is :reject(link) { some(link) } else { none })
+}
+
+fn picks_in(steps: [Step]) -> List<Pick> {
+  for _, step in reverse steps {
+    if step.event is :pick(_, picks) { return picks }
+  }
+
+  []
 }
 
 pub fn Scene.verdict(self, link: Link) -> Verdict {
@@ -58,7 +69,7 @@ pub fn Scene.evidence(self) -> List<Link> {
 }
 
 // There's a hue for each of the 13 groups that 26 towns can found. Neighbors in the list contrast.
-const hues = [150, 65, 265, 355, 110, 310, 190, 35, 130, 285, 85, 335, 170]
+const hues = [150, 65, 265, 112, 355, 190, 310, 35, 130, 285, 85, 335, 170]
 
 // A group gets a color when two lone towns found it, and the older color survives a merger.
 pub fn Scene.hue_of(self, town: Town) -> Int? {

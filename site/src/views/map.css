@@ -10,6 +10,7 @@ path { stroke-linecap: round; stroke-linejoin: round }
 .as-crossing .line { stroke: var(--divide); stroke-width: 3.5; opacity: 1 }
 .as-subject.accepted .line { stroke: var(--accept); stroke-width: 11 }
 .as-subject.rejected .line { stroke: var(--loop); stroke-width: 6; stroke-dasharray: 8 12; opacity: 1 }
+.pick { fill: var(--waiting); pointer-events: none }
 
 .tag rect { fill: var(--paper); stroke: var(--track); stroke-width: 1.2 }
 .tag text { fill: var(--ink); font-size: 15px }

@@ -4,6 +4,7 @@ import ../drawing/roads { Road, roads_of }
 import ../drawing/scene { Scene }
 import ../rules/links { Town, letter }
 import ../rules/network { map_height, map_width }
+import ../rules/steps { Pick }
 import ../state/board
 import ../state/player
 import ./terrain { Terrain }
@@ -20,6 +21,7 @@ pub view NetworkMap() {
       <path class="loop" d="{path_through(corners)}Z"/>
     }
     for road in @all_roads key road.link.name() { <RoadLine road={road} shown={@shown}/> }
+    for pick in @shown.picks key pick.town { <PickArrow pick={pick} shown={@shown}/> }
     for road in @all_roads key road.link.name() { <PriceTag road={road} shown={@shown}/> }
     for town in board.towns {
       <TownMarker town={town} at={Point.at(board.network.spot(town))} shown={@shown}/>
@@ -33,6 +35,26 @@ view RoadLine(road: Road, shown: Scene) {
   <g class="road {shown.verdict(link).name} as-{shown.role(link).name}">
     <path class="line" d={path_through([road.from, road.to])}/>
   </g>
+}
+
+// Points out of a group, along the link that it has picked.
+view PickArrow(pick: Pick, shown: Scene) {
+  link = pick.link
+  ends = if shown.forest.are_joined(link.a, pick.town) {
+    [link.a, link.b]
+  } else {
+    [link.b, link.a]
+  }
+
+  (from, to) = (board.network.spot(ends[0]), board.network.spot(ends[1]))
+  degrees = F64(to.y - from.y).atan2(F64(to.x - from.x)).to_degrees()
+  length = max(from.distance_to(to) / 2.0 - 36.0, 20.0)
+
+  <path
+    class="pick"
+    transform="translate({from.x} {from.y}) rotate({degrees.to_fixed(0)})"
+    d="M0,-3.5 H{length} v-7 l19,10.5 l-19,10.5 v-7 H0 Z"
+  />
 }
 
 view PriceTag(road: Road, shown: Scene) {

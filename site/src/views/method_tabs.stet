@@ -23,7 +23,9 @@ pub view MethodTabs() {
         <path class="built" id="built-{method.name}" d={lines_for(forest.accepted)}/>
       </svg>
       <b>{method.title}</b>
-      <small class="subtotal">"Total {forest.total()}"</small>
+      <small class="subtotal">
+        if player.is_finished { "Total {forest.total()}" } else { "{forest.total()} so far" }
+      </small>
     }
   </tabs.Tabs>
 }

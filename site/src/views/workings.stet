@@ -1,0 +1,106 @@
+// What each method keeps track of: a sorted list, a priority queue or merging groups.
+import icons { Icon }
+import ../drawing/scene { Scene }
+import ../rules/links { Link, Town, letter }
+import ../state/board
+import ../state/player
+
+const row_pixels = 30
+
+pub view Workings() {
+  match player.method {
+    :kruskal => <SortedList shown={player.moment}/>
+    :prim => <PriorityQueue shown={player.moment}/>
+    :boruvka => <MergingGroups shown={player.moment}/>
+  }
+}
+
+view SortedList(shown: Scene) {
+  // The list scrolls itself, since scrolling a row into view would move the whole page on a phone.
+  task follow_the_step {
+    restart on player.position
+
+    Window.scroll("sorted", 0, max(player.position - 5, 0) * row_pixels)
+  }
+
+  <hgroup><h2>"Sorted list"</h2><p>"Cheapest first, with ties in alphabetical order."</p></hgroup>
+  <ol id="sorted" class="entries">
+    for link in player.run[0].waiting key link.name() {
+      verdict = shown.verdict(link)
+      <Entry
+        link={link}
+        shown={shown}
+        note={if verdict is :undecided { "" } else { verdict.name }}
+      />
+    }
+  </ol>
+}
+
+view PriorityQueue(shown: Scene) {
+  <hgroup><h2>"Priority queue"</h2><p>"A link joins it when the tree reaches one end."</p></hgroup>
+  if shown.subject is some(link) {
+    <ul class="entries taken" aria-label="Just taken from the queue">
+      <Entry link={link} shown={shown} note={shown.verdict(link).name}/>
+    </ul>
+  }
+
+  before = player.run[max(player.position - 1, 0)].waiting
+
+  <ol id="queue" class="entries">
+    for link in player.step.waiting key link.name() {
+      note = if shown.forest.would_loop(link) {
+        "both ends in"
+      } else if before.has(link) {
+        ""
+      } else {
+        "new"
+      }
+      <Entry link={link} shown={shown} note={note}/>
+    }
+  </ol>
+  if player.step.waiting.is_empty() { <p class="nothing">"The queue is empty."</p> }
+}
+
+view Entry(link: Link, shown: Scene, note: Str) {
+  dearest = board.links.map(it => it.price).max() else 0
+
+  <li
+    class="entry {shown.verdict(link).name}"
+    class.current={shown.subject == link}
+    style.height="{row_pixels}px"
+  >
+    <span class="name">{link.name()}</span>
+    <b>"{link.price}"</b>
+    <span class="bar" style.width="{100 * link.price / max(dearest, 1)}%"></span>
+    <small>{note}</small>
+  </li>
+}
+
+view MergingGroups(shown: Scene) {
+  leaders = shown.forest.leaders_among(board.towns)
+
+  <hgroup>
+    <h2>"Merging groups"</h2>
+    <p>
+      "{leaders.size.with_noun("group", "groups")} now. In a round, each picks its cheapest link out."
+    </p>
+  </hgroup>
+  <ul class="entries">
+    for leader in leaders { <Group leader={leader} shown={shown}/> }
+  </ul>
+}
+
+view Group(leader: Town, shown: Scene) {
+  hue = shown.hue_of(leader)
+
+  <li class="group" class.colored={hue is not none} style.--hue={hue else 0}>
+    <span class="members">
+      for town in shown.forest.group_of(leader) { <b>{letter(town)}</b> }
+    </span>
+    if shown.picks.first_where(it => shown.forest.are_joined(it.town, leader)) is some(pick) {
+      <span class="choice">
+        <Icon name={icons.arrow_right}/>"{pick.link.name()} at {pick.link.price}"
+      </span>
+    }
+  </li>
+}
