@@ -33,12 +33,8 @@
 .workings hgroup p { margin: 0; font-size: 0.8125rem }
 .sea { position: relative; flex: 1; min-height: 0; background: var(--sea) }
 
-/* The height is fixed so that the map never shifts under the pointer when the words change. */
-.caption { height: 10rem; padding: 0.75rem 1.25rem; overflow-y: auto; border-top: 1px solid var(--border) }
-
 @media (width < 900px) {
   .workings { max-height: 32rem }
-  .caption { height: auto; min-height: 11rem }
   .app { display: block; height: auto }
   .masthead { padding-inline: 0.75rem }
   .masthead h1 { font-size: 1.05rem }

@@ -1,6 +1,6 @@
 import widgets/tabs
 import widgets/tooltips
-import ./views/explanation { StepExplanation }
+import ./views/inspector { Inspector }
 import ./views/map { NetworkMap }
 import ./views/method_tabs { MethodTabs }
 import ./views/transport { Transport }
@@ -12,7 +12,7 @@ view Page() {
     <main class="stage">
       <div class="sea"><NetworkMap/></div>
       <Transport/>
-      <div class="caption"><StepExplanation/></div>
+      <Inspector/>
     </main>
     <aside class="sidebar">
       <MethodTabs/>

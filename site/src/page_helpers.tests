@@ -12,3 +12,5 @@ pub fn towns(tab: BrowserTab, classes: Str = "") -> Text {
 pub fn text_of(tab: BrowserTab, selector: Str) -> Text { tab.texts(css(selector)).join(" | ") }
 
 pub fn choose_method(tab: BrowserTab, title: Str) { tab.click(css("[role=tab]", showing: title)) }
+
+pub fn choose_link(tab: BrowserTab, name: Str) { tab.click(css(".tag[data-link='{name}']")) }

@@ -2,6 +2,7 @@
 import ../rules/divides { Divide }
 import ../rules/forest { Forest }
 import ../rules/links { Link, Town, cheapest_first }
+import ../rules/margins { Margin }
 import ../rules/routes { Route }
 import ../rules/steps { Pick, Step }
 
@@ -34,6 +35,16 @@ pub fn Scene.at(steps: [Step], position: Int) -> Scene {
   }
 
   scene
+}
+
+// The same scene, with the divide or the loop that limits a link's price.
+pub fn Scene.about(self, link: Link, margin: Margin) -> Scene {
+  reason: Reason = match margin {
+    :bridge(divide) | :may_rise(divide, _) => :divide(divide)
+    :may_fall(route, _) => :loop_through(route)
+  }
+
+  Scene { ..self, subject: link, reason }
 }
 
 fn rejected_in(steps: [Step]) -> List<Link> {

@@ -1,5 +1,6 @@
 // Which method is showing, and how far it has got.
 import ../drawing/scene { Scene }
+import ../rules/margins { Margin, margin_of }
 import ../rules/methods { Method }
 import ../rules/steps { answer_of }
 import ./board
@@ -18,19 +19,36 @@ pub var speed = Speed.steady
 pub var is_playing = false
 var place = Place.step(0)
 
-pub live runs = Method.all.map(it => it.run(board.links, 0))
+pub live runs = Method.all.map(it => it.run(board.offered, 0))
 pub live run = @runs[Int(@method)]
 pub live last = @run.size - 1
 pub live position = if @place is :step(index) { min(index, @last) } else { @last }
 pub live step = @run[@position]
 pub live is_finished = @position == @last
 pub live answer = answer_of(@run)
-pub live moment = Scene.at(@run, @position)
+
+pub live margin: Margin? = if @is_finished {
+  board.selected_link.map(link => margin_of(link, @answer))
+} else {
+  none
+}
+
+live step_scene = Scene.at(@run, @position)
+
+pub live moment = if board.selected_link is some(link) and @margin is some(margin) {
+  @step_scene.about(link, margin)
+} else {
+  @step_scene
+}
 
 pub fn go_to(wanted: Int) {
+  board.select(none)
   @is_playing = false
   move_to(wanted)
 }
+
+// Unlike other moves, this keeps the selection.
+pub fn finish() { move_to(@last) }
 
 // The step at which a method has accepted as many links as the one on show.
 pub fn position_in(other: Method) -> Int {
@@ -50,6 +68,7 @@ pub fn choose(other: Method) {
 pub fn set_speed(wanted: Speed) { @speed = wanted }
 
 pub fn play_or_pause() {
+  board.select(none)
   @is_playing = not @is_playing
   if @is_playing {
     move_to(if @is_finished { 0 } else { @position + 1 })
@@ -69,4 +88,19 @@ task play {
     await sleep(@speed.pause)
     move_to(@position + 1)
   }
+}
+
+// The steps that have been shown may not be true of the new links.
+task start_again {
+  restart on board.offered
+
+  @is_playing = false
+  if @place != :end { @place = :step(0) }
+}
+
+// What's said about the selection covers the steps' captions, so they'd be missed.
+task pause_for_selection {
+  run while board.selected_link is not none
+
+  @is_playing = false
 }

@@ -1,4 +1,4 @@
-.explanation { flex: 1 1 20rem; min-width: 0 }
+.explanation { flex: 1 1 12rem; min-width: 0 }
 .accepted { --tone: var(--accept); --reason: var(--divide) }
 .rejected { --tone: var(--loop); --reason: var(--loop) }
 h2 { margin: 0 0 0.25rem; font-size: 1.4rem; color: var(--tone, inherit) }

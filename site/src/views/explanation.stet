@@ -1,13 +1,5 @@
-import ../rules/links { Link }
-import ../state/board
-import ../state/player
 import ../drawing/scene { Scene }
-import ../words/narration { narrate }
 import ../words/phrases { Caption }
-
-pub view StepExplanation() {
-  <Explanation caption={narrate(player.step, player.method, board.towns)} shown={player.moment}/>
-}
 
 pub view Explanation(caption: Caption, shown: Scene) {
   <div class="explanation {caption.tone.name}">

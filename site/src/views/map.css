@@ -1,9 +1,13 @@
 #map { display: block; width: 100%; height: 100%; user-select: none; touch-action: none }
+g:focus:not(:focus-visible) { outline: none }
 text { text-anchor: middle; dominant-baseline: central; font-weight: 700 }
 path { stroke-linecap: round; stroke-linejoin: round }
 
 .loop { fill: var(--loop); fill-opacity: 0.14; stroke: var(--loop); stroke-opacity: 0.3; stroke-width: 20; pointer-events: none }
 
+.road, .tag { cursor: pointer }
+.verge { fill: none; stroke: var(--paper); stroke-width: 20; opacity: 0 }
+.road:hover .verge, .road.selected .verge { opacity: 0.8 }
 .line { fill: none; stroke: var(--track); stroke-width: 2.5; transition: stroke 0.3s, stroke-width 0.3s }
 .accepted .line { stroke: var(--ink); stroke-width: 7 }
 .rejected .line { stroke-dasharray: 1 7; opacity: 0.8 }

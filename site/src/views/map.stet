@@ -7,6 +7,7 @@ import ../rules/network { map_height, map_width }
 import ../rules/steps { Pick }
 import ../state/board
 import ../state/player
+import ../words/phrases { priced }
 import ./terrain { Terrain }
 
 pub view NetworkMap() {
@@ -32,7 +33,12 @@ pub view NetworkMap() {
 view RoadLine(road: Road, shown: Scene) {
   link = road.link
 
-  <g class="road {shown.verdict(link).name} as-{shown.role(link).name}">
+  <g
+    class="road {shown.verdict(link).name} as-{shown.role(link).name}"
+    class.selected={board.selected_link == link}
+    on.click={board.select(:link(link.a, link.b))}
+  >
+    <path class="verge" d={path_through([road.from, road.to])}/>
     <path class="line" d={path_through([road.from, road.to])}/>
   </g>
 }
@@ -65,6 +71,11 @@ view PriceTag(road: Road, shown: Scene) {
     class="tag {shown.verdict(link).name} as-{shown.role(link).name}"
     transform="translate({road.label.x} {road.label.y})"
     data-link={link.name()}
+    role="button"
+    tabindex="0"
+    aria-label="Link {priced(link)}, {shown.verdict(link).name}"
+    on.click={board.select(:link(link.a, link.b))}
+    on.keydown.enter={board.select(:link(link.a, link.b))}
   >
     <rect x={-half_width} y="-12" width={2 * half_width} height="24" rx="8"/>
     <text>"{link.price}"</text>

@@ -19,7 +19,7 @@ pub view MethodTabs() {
     view label(method) {
       forest = player.runs[Int(method)][player.position_in(method)].forest
       <svg viewBox="0 0 {map_width} {map_height}" aria-hidden="true">
-        <path class="offered" d={lines_for(board.links)}/>
+        <path class="offered" d={lines_for(board.offered)}/>
         <path class="built" id="built-{method.name}" d={lines_for(forest.accepted)}/>
       </svg>
       <b>{method.title}</b>

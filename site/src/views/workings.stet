@@ -62,7 +62,7 @@ view PriorityQueue(shown: Scene) {
 }
 
 view Entry(link: Link, shown: Scene, note: Str) {
-  dearest = board.links.map(it => it.price).max() else 0
+  dearest = board.offered.map(it => it.price).max() else 0
 
   <li
     class="entry {shown.verdict(link).name}"

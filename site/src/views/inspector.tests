@@ -1,0 +1,69 @@
+import test_tabs { BrowserTab, css, open_tab }
+import ../page_helpers { choose_link, prices, text_of, towns }
+
+with test_tabs
+
+fn finished() -> BrowserTab {
+  tab = open_tab("/")
+  tab.click("Go to the end")
+  tab
+}
+
+test "an accepted link holds to the price that the page gives, and no further" {
+  tab = finished()
+  choose_link(tab, "F–I")
+  expect text_of(tab, ".caption h2") == "F–I stays accepted up to 20"
+  expect text_of(tab, ".zones small") == "accepted to 20 | rejected from 21"
+  expect towns(tab, ".inside") == "IJKL" and prices(tab, ".as-crossing") == "24 28 20 26"
+
+  tab.type("Try another price", "20")
+  expect prices(tab, ".as-subject.accepted") == "20"
+  tab.type("Try another price", "21")
+  expect prices(tab, ".as-subject.rejected") == "21"
+  expect text_of(tab, ".zones small") == "accepted to 20 | rejected from 21"
+  expect text_of(tab, ".subtotal") == "Total 161 | Total 161 | Total 161"
+}
+
+test "a rejected link shows its loop, and the link that it could replace" {
+  tab = finished()
+  choose_link(tab, "E–G")
+  expect text_of(tab, ".caption h2") == "E–G stays rejected down to 23"
+  expect towns(tab, ".looping") == "ABCDEFG"
+  tab.type("Price", "22")
+  expect prices(tab, ".rejected[data-link='B–F']") == "23"
+  tab.click("Deselect")
+  expect text_of(tab, ".caption h2").ends_with("for a total of 159")
+}
+
+test "a price that isn't allowed is refused, and the field goes back to the real one" {
+  tab = finished()
+  choose_link(tab, "A–B")
+  tab.type("Price", each("", "-3", "2.5", "10000", "cheap"))
+  expect tab.is_visible("Use a whole number from 0 to 9999.")
+  tab.focus("Deselect")
+  expect tab.value("Price") == "12" and prices(tab, ".as-subject") == "12"
+}
+
+test "a new price in the middle of a run starts it again" {
+  tab = open_tab("/")
+  tab.type("Step", "5")
+  choose_link(tab, "A–B")
+  expect text_of(tab, ".count") == "5 / 22"
+  tab.type("Price", "1")
+  expect text_of(tab, ".count") == "0 / 22"
+  tab.click("Finish the run")
+  expect text_of(tab, ".caption h2") == "A–B stays accepted up to 14"
+  tab.click("Step back")
+  expect text_of(tab, ".caption h2") == "Reject E–G at 30"
+}
+
+test "selecting a link pauses the run" {
+  tab = open_tab("/")
+  tab.click("Play")
+  choose_link(tab, "A–B")
+  test_tabs.wait(10s)
+  expect text_of(tab, ".count") == "1 / 22"
+  tab.click("Play")
+  test_tabs.wait(2s)
+  expect text_of(tab, ".caption h2") == "Accept A–C at 9"
+}
