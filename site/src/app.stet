@@ -1,7 +1,10 @@
 import widgets/tabs
 import widgets/tooltips
+import ./state/board
+import ./state/player
 import ./views/inspector { Inspector }
 import ./views/map { NetworkMap }
+import ./views/margin_table { MarginTable }
 import ./views/method_tabs { MethodTabs }
 import ./views/transport { Transport }
 import ./views/workings { Workings }
@@ -16,7 +19,13 @@ view Page() {
     </main>
     <aside class="sidebar">
       <MethodTabs/>
-      <tabs.Panel id="methods" class="workings"><Workings/></tabs.Panel>
+      <tabs.Panel id="methods" class="workings">
+        if player.is_finished and not board.offered.is_empty() {
+          <MarginTable/>
+        } else {
+          <Workings/>
+        }
+      </tabs.Panel>
     </aside>
     <tooltips.Tooltips/>
   </div>

@@ -29,7 +29,7 @@ test "a rejected link shows its loop, and the link that it could replace" {
   choose_link(tab, "E–G")
   expect text_of(tab, ".caption h2") == "E–G stays rejected down to 23"
   expect towns(tab, ".looping") == "ABCDEFG"
-  tab.type("Price", "22")
+  tab.type(css("#price"), "22")
   expect prices(tab, ".rejected[data-link='B–F']") == "23"
   tab.click("Deselect")
   expect text_of(tab, ".caption h2").ends_with("for a total of 159")
@@ -38,10 +38,10 @@ test "a rejected link shows its loop, and the link that it could replace" {
 test "a price that isn't allowed is refused, and the field goes back to the real one" {
   tab = finished()
   choose_link(tab, "A–B")
-  tab.type("Price", each("", "-3", "2.5", "10000", "cheap"))
+  tab.type(css("#price"), each("", "-3", "2.5", "10000", "cheap"))
   expect tab.is_visible("Use a whole number from 0 to 9999.")
   tab.focus("Deselect")
-  expect tab.value("Price") == "12" and prices(tab, ".as-subject") == "12"
+  expect tab.value(css("#price")) == "12" and prices(tab, ".as-subject") == "12"
 }
 
 test "a new price in the middle of a run starts it again" {
@@ -49,7 +49,7 @@ test "a new price in the middle of a run starts it again" {
   tab.type("Step", "5")
   choose_link(tab, "A–B")
   expect text_of(tab, ".count") == "5 / 22"
-  tab.type("Price", "1")
+  tab.type(css("#price"), "1")
   expect text_of(tab, ".count") == "0 / 22"
   tab.click("Finish the run")
   expect text_of(tab, ".caption h2") == "A–B stays accepted up to 14"

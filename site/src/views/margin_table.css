@@ -1,0 +1,4 @@
+.margins { min-height: 0; max-height: 100%; margin: 0 0.75rem 0.75rem }
+.margins :global(td) { height: auto; padding-block: 0.25rem }
+.kept { color: var(--accept); font-weight: 600 }
+.dropped { color: var(--loop) }

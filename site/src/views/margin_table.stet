@@ -1,0 +1,60 @@
+// Every link's margin at a glance, once the run has finished.
+import fields
+import extra/data_table
+import ../rules/forest { Forest }
+import ../rules/links { Link, Town, cheapest_first, max_price }
+import ../rules/margins { Range, margin_of }
+import ../state/board
+import ../state/player
+
+pub data Line { a: Town, b: Town, name: Text, price: Int, verdict: Text, holds: Text }
+pub Line is fields.Fields
+
+pub view MarginTable() {
+  live columns = [
+    data_table.column("name", "Link"),
+    data_table.column("price", "Price", numeric: true),
+    data_table.column("verdict", "Stays"),
+    data_table.column("holds", "At prices", sortable: false),
+  ]
+  live lines = cheapest_first(board.offered).map(link => line_for(link, player.answer))
+  live table =
+    data_table.table(@lines, line => line.name, @columns, default_sort: "price", is_paged: false)
+
+  <hgroup>
+    <h2>"Room to move"</h2><p>"How far each price could go, if the others stay put."</p>
+  </hgroup>
+  <data_table.Table table={@table} label="Room to move" class="margins" cards={false}>
+    view cell(line, field) {
+      match field {
+        "name" => <button
+          class="plain row-link"
+          aria-current={board.selected_link?.name() == line.name}
+          on.click={board.select(:link(line.a, line.b))}
+        >
+          {line.name}
+        </button>
+        "verdict" => <span class={if line.verdict == "accepted" { "kept" } else { "dropped" }}>
+          {line.verdict}
+        </span>
+        else => "{@table.cell_text(line, field)}"
+      }
+    }
+  </data_table.Table>
+}
+
+fn line_for(link: Link, answer: Forest) -> Line {
+  Line {
+    a: link.a,
+    b: link.b,
+    name: link.name(),
+    price: link.price,
+    verdict: if answer.accepted.has(link) { "accepted" } else { "rejected" },
+    holds: range_text(margin_of(link, answer).range(link)),
+  }
+}
+
+fn range_text(range: Range) -> Text {
+  if range.highest < max_price { return "up to {range.highest}" }
+  if range.lowest > 0 { "down to {range.lowest}" } else { "any" }
+}
