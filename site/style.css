@@ -31,9 +31,10 @@
 .workings hgroup { margin: 0.25rem 1.25rem 0.625rem }
 .workings h2 { font-size: 1.15rem }
 .workings hgroup p { margin: 0; font-size: 0.8125rem }
-.sea { position: relative; flex: 1; min-height: 0; background: var(--sea) }
+.sea { position: relative; display: flex; flex: 1; min-height: 0; overflow: hidden; background: var(--sea) }
 
 @media (width < 900px) {
+  .sea { flex-direction: column }
   .workings { max-height: 32rem }
   .app { display: block; height: auto }
   .masthead { padding-inline: 0.75rem }

@@ -1,4 +1,5 @@
 import widgets/tabs
+import widgets/toasts
 import widgets/tooltips
 import ./state/board
 import ./state/player
@@ -6,6 +7,7 @@ import ./views/inspector { Inspector }
 import ./views/map { NetworkMap }
 import ./views/margin_table { MarginTable }
 import ./views/method_tabs { MethodTabs }
+import ./views/toolbar { Toolbar }
 import ./views/transport { Transport }
 import ./views/workings { Workings }
 
@@ -13,7 +15,7 @@ view Page() {
   <div class="app">
     <header class="masthead"><h1>"Cheapest Way to Connect"</h1></header>
     <main class="stage">
-      <div class="sea"><NetworkMap/></div>
+      <div class="sea"><Toolbar/><NetworkMap/></div>
       <Transport/>
       <Inspector/>
     </main>
@@ -27,6 +29,7 @@ view Page() {
         }
       </tabs.Panel>
     </aside>
+    <toasts.ToastList/>
     <tooltips.Tooltips/>
   </div>
 }

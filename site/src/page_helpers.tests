@@ -14,3 +14,20 @@ pub fn text_of(tab: BrowserTab, selector: Str) -> Text { tab.texts(css(selector)
 pub fn choose_method(tab: BrowserTab, title: Str) { tab.click(css("[role=tab]", showing: title)) }
 
 pub fn choose_link(tab: BrowserTab, name: Str) { tab.click(css(".tag[data-link='{name}']")) }
+
+pub fn move_pointer(tab: BrowserTab, to: (Int, Int)) {
+  tab.point_at(css("#map"), F64(to.0), F64(to.1))
+}
+
+pub fn start_drag(tab: BrowserTab, from: (Int, Int), to: (Int, Int)) {
+  move_pointer(tab, from)
+  tab.pointer_down()
+  move_pointer(tab, to)
+}
+
+pub fn drag(tab: BrowserTab, from: (Int, Int), to: (Int, Int)) {
+  start_drag(tab, from, to)
+  tab.pointer_up()
+}
+
+pub fn click_at(tab: BrowserTab, at: (Int, Int)) { drag(tab, at, at) }

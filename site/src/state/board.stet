@@ -1,21 +1,129 @@
-// The network that's on the map, and what's selected in it.
+// The network that's on the map, its history, and what's selected in it.
+import extra/undo
+import widgets/toasts
 import ../rules/examples { Example }
 import ../rules/links { Link, Price, Town }
+import ../rules/network { Network, Refusal, Spot }
 
 pub type Selection = town(Town) | link(Town, Town)
 
-pub var network = Example.island.network()
+var settled = Example.island.network()
+
+// The network as it would be if the town that's being dragged were let go.
+var preview: Network? = none
+var history = undo.History<Network>.new()
 var selection: Selection? = none
 
-pub live offered = @network.links
-pub live towns = @network.towns()
+// Changes to the selected link's price make a single step to undo.
+var is_repricing = false
 
-pub live selected_link: Link? = if @selection is some(:link(a, b)) {
-  @network.link_between(a, b)
-} else {
-  none
+pub live network = @preview else @settled
+pub live offered = @settled.links
+pub live towns = @settled.towns()
+pub live can_undo = @history.can_undo()
+pub live can_redo = @history.can_redo()
+
+pub live selected_link: Link? = match @selection {
+  some(:link(a, b)) => @settled.link_between(a, b)
+  else => none
 }
 
-pub fn select(wanted: Selection?) { @selection = wanted }
+pub live selected_town: Town? = match @selection {
+  some(:town(town)) if @settled.has(town) => town
+  else => none
+}
 
-pub fn set_price(link: Link, price: Price) { @network.set_price(link, price) }
+pub live has_selection = @selected_link is not none or @selected_town is not none
+
+pub fn select(wanted: Selection?) {
+  @selection = wanted
+  @is_repricing = false
+}
+
+pub fn add_town(spot: Spot) {
+  change((edit it) => { _ = it.add_town(spot) })
+}
+
+// Links two towns, if they aren't linked already, and selects the link.
+pub fn connect(one: Town, other: Town) {
+  if @settled.link_between(one, other) is none { change((edit it) => it.connect(one, other)) }
+  select(:link(one, other))
+}
+
+pub fn connect_to_new_town(from: Town, spot: Spot) {
+  var built: Town? = none
+  change((edit it) => {
+    town = it.add_town(spot)
+    it.connect(from, town)
+    built = town
+  })
+
+  select(built.map(town => Selection.link(from, town)))
+}
+
+pub fn remove(unwanted: Selection) {
+  select(none)
+  change((edit it) => match unwanted {
+    :town(town) => it.remove_town(town)
+    :link(a, b) => if it.link_between(a, b) is some(link) { it.remove_link(link) }
+  })
+}
+
+pub fn remove_selected() {
+  if @selection is some(unwanted) { remove(unwanted) }
+}
+
+pub fn set_price(link: Link, price: Price) {
+  if price == link.price { return }
+  if not @is_repricing { @history.record(@settled) }
+  @is_repricing = true
+  @settled.set_price(link, price)
+  settle()
+}
+
+// A town that's dragged onto another stays at the last spot that had room.
+pub fn preview_move(town: Town, spot: Spot) {
+  var moved = copy @settled
+  moved.place(town, spot) catch _ { return }
+  @preview = moved
+}
+
+pub fn finish_move() {
+  moved = copy @network
+  change((edit it) => { it = moved })
+}
+
+pub fn cancel_move() { @preview = none }
+
+pub fn undo_change() {
+  select(none)
+  @history.undo(edit @settled)
+  settle()
+}
+
+pub fn redo_change() {
+  select(none)
+  @history.redo(edit @settled)
+  settle()
+}
+
+fn change(make_change: fn(edit Network) fails Refusal) {
+  @is_repricing = false
+  var changed = copy @settled
+  make_change(edit changed) catch refusal {
+    toasts.show(explain(refusal))
+    return
+  }
+
+  if changed != @settled { @history.record(replace(edit @settled, changed)) }
+  settle()
+}
+
+fn settle() { @preview = none }
+
+table explain(refusal: Refusal) -> Str {
+  :no_letters_left => "The map is full: it has a town for every letter."
+  :too_close       => "That's too close to another town."
+  :no_such_town    => "That town is no longer on the map."
+  :already_linked  => "Those towns are linked already."
+}

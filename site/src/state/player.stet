@@ -100,7 +100,7 @@ task start_again {
 
 // What's said about the selection covers the steps' captions, so they'd be missed.
 task pause_for_selection {
-  run while board.selected_link is not none
+  run while board.has_selection
 
   @is_playing = false
 }

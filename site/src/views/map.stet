@@ -1,95 +1,68 @@
 import ../drawing/land
 import ../drawing/points { Point, path_through }
-import ../drawing/roads { Road, roads_of }
-import ../drawing/scene { Scene }
-import ../rules/links { Town, letter }
-import ../rules/network { map_height, map_width }
-import ../rules/steps { Pick }
-import ../state/board
+import ../drawing/roads { roads_of }
+import ../rules/network { Spot, map_height, map_width }
+import ../state/board { Selection }
+import ../state/gestures
 import ../state/player
-import ../words/phrases { priced }
+import ./markers { PickArrow, PriceTag, RoadLine, TownMarker }
 import ./terrain { Terrain }
 
 pub view NetworkMap() {
+  // A marker notes here that it was pressed, and then the event bubbles up to the map.
+  var pressed: Selection? = none
   live territories = land.territories(board.network, player.answer)
   live all_roads = roads_of(board.network)
   live shown = player.moment
 
-  <svg id="map" viewBox="0 0 {map_width} {map_height}" role="group" aria-label="Map of the network">
+  <svg
+    id="map"
+    class="tool-{gestures.tool.name}"
+    viewBox="0 0 {map_width} {map_height}"
+    role="group"
+    aria-label="Map of the network"
+    on.pointerdown={
+      target = @pressed.take()
+      if event.button == 0 { gestures.press(event.id, target, spot_under(event)) }
+    }
+    on.pointermove={gestures.drag(event.id, spot_under(event))}
+    on.pointerup={release(event)}
+    on.pointercancel={gestures.cancel()}
+  >
     <Terrain territories={@territories} shown={@shown}/>
     if @shown.reason is some(:loop_through(route)) {
       corners = route.stops.map(town => Point.at(board.network.spot(town)))
       <path class="loop" d="{path_through(corners)}Z"/>
     }
-    for road in @all_roads key road.link.name() { <RoadLine road={road} shown={@shown}/> }
+    for road in @all_roads key road.link.name() {
+      <RoadLine road={road} shown={@shown} on.press={@pressed = :link(road.link.a, road.link.b)}/>
+    }
     for pick in @shown.picks key pick.town { <PickArrow pick={pick} shown={@shown}/> }
-    for road in @all_roads key road.link.name() { <PriceTag road={road} shown={@shown}/> }
+    if gestures.sketch is some((from, to)) {
+      <path class="sketch" d={path_through([Point.at(from), Point.at(to)])}/>
+      <circle class="sketch" cx={to.x} cy={to.y} r="25"/>
+    }
+    for road in @all_roads key road.link.name() {
+      <PriceTag road={road} shown={@shown} on.press={@pressed = :link(road.link.a, road.link.b)}/>
+    }
     for town in board.towns {
-      <TownMarker town={town} at={Point.at(board.network.spot(town))} shown={@shown}/>
+      at = Point.at(board.network.spot(town))
+      <TownMarker town={town} at={at} shown={@shown} on.press={@pressed = :town(town)}/>
     }
   </svg>
 }
 
-view RoadLine(road: Road, shown: Scene) {
-  link = road.link
-
-  <g
-    class="road {shown.verdict(link).name} as-{shown.role(link).name}"
-    class.selected={board.selected_link == link}
-    on.click={board.select(:link(link.a, link.b))}
-  >
-    <path class="verge" d={path_through([road.from, road.to])}/>
-    <path class="line" d={path_through([road.from, road.to])}/>
-  </g>
+// A new link's price can be typed straight away, except where that would raise a keyboard.
+fn release(event: PointerEvent) {
+  if gestures.release(event.id) and not event.touch { Window.focus("price") }
 }
 
-// Points out of a group, along the link that it has picked.
-view PickArrow(pick: Pick, shown: Scene) {
-  link = pick.link
-  ends = if shown.forest.are_joined(link.a, pick.town) {
-    [link.a, link.b]
-  } else {
-    [link.b, link.a]
-  }
-
-  (from, to) = (board.network.spot(ends[0]), board.network.spot(ends[1]))
-  degrees = F64(to.y - from.y).atan2(F64(to.x - from.x)).to_degrees()
-  length = max(from.distance_to(to) / 2.0 - 36.0, 20.0)
-
-  <path
-    class="pick"
-    transform="translate({from.x} {from.y}) rotate({degrees.to_fixed(0)})"
-    d="M0,-3.5 H{length} v-7 l19,10.5 l-19,10.5 v-7 H0 Z"
-  />
-}
-
-view PriceTag(road: Road, shown: Scene) {
-  link = road.link
-  half_width = 8 + 5 * "{link.price}".size
-
-  <g
-    class="tag {shown.verdict(link).name} as-{shown.role(link).name}"
-    transform="translate({road.label.x} {road.label.y})"
-    data-link={link.name()}
-    role="button"
-    tabindex="0"
-    aria-label="Link {priced(link)}, {shown.verdict(link).name}"
-    on.click={board.select(:link(link.a, link.b))}
-    on.keydown.enter={board.select(:link(link.a, link.b))}
-  >
-    <rect x={-half_width} y="-12" width={2 * half_width} height="24" rx="8"/>
-    <text>"{link.price}"</text>
-  </g>
-}
-
-view TownMarker(town: Town, at: Point, shown: Scene) {
-  <g
-    class="town"
-    class.inside={shown.reason is some(:divide(divide)) and divide.has(town)}
-    class.looping={shown.reason is some(:loop_through(route)) and route.stops.has(town)}
-    transform="translate({at.x} {at.y})"
-  >
-    <circle r="19"/>
-    <text>{letter(town)}</text>
-  </g>
+// The map is scaled to fit its element, and centered there.
+fn spot_under(event: PointerEvent) -> Spot {
+  (width, height) = (F64(map_width), F64(map_height))
+  scale = min(event.width / width, event.height / height)
+  Spot.near(
+    (event.x - event.width / 2.0) / scale + width / 2.0,
+    (event.y - event.height / 2.0) / scale + height / 2.0,
+  )
 }

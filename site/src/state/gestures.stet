@@ -1,0 +1,96 @@
+// Turns presses and drags on the map into changes. Nothing changes until the pointer is let go.
+import ../rules/links { Town }
+import ../rules/network { Spot }
+import ./board { Selection }
+
+pub table Tool | label: Str | hint: Str {
+  draw         | "Draw"     | "Click to build a town. Drag from a town to link it."
+  move         | "Move"     | "Drag a town. Its prices stay the same."
+  erase        | "Erase"    | "Click a town or a link to remove it."
+}
+
+// A press that wanders less than this is still a click.
+const drag_distance = 14.0
+
+pub data Gesture { pointer: Int, target: Selection?, from: Spot, at: Spot, is_drag: Bool = false }
+
+pub var tool = Tool.draw
+var gesture: Gesture? = none
+
+// The link that's being drawn, which snaps to a town that it could end at.
+pub live sketch: (Spot, Spot)? = if @tool == :draw
+    and @gesture is some(held)
+    and held.is_drag
+    and held.target is some(:town(from)) {
+  end = board.network.town_near(held.at).map(town => board.network.spot(town)) else held.at
+  (board.network.spot(from), end)
+} else {
+  none
+}
+
+pub fn choose(wanted: Tool) {
+  cancel()
+  @tool = wanted
+}
+
+// A second finger calls off what the first was doing.
+pub fn press(pointer: Int, target: Selection?, spot: Spot) {
+  if @gesture is some(held) and held.pointer != pointer { return cancel() }
+  @gesture = Gesture { pointer, target, from: spot, at: spot }
+}
+
+pub fn drag(pointer: Int, spot: Spot) {
+  held = @gesture else return
+  if held.pointer != pointer { return }
+  is_drag = held.is_drag or held.from.distance_to(spot) >= drag_distance
+  @gesture = Gesture { ..held, at: spot, is_drag }
+  if is_drag and @tool == :move and held.target is some(:town(town)) {
+    board.preview_move(town, spot)
+  }
+}
+
+// Returns true if a link was drawn.
+pub fn release(pointer: Int) -> Bool {
+  held = @gesture else return false
+  if held.pointer != pointer { return false }
+  @gesture = none
+  match (@tool, held.target) {
+    (:draw, none) if not held.is_drag and not board.has_selection => board.add_town(held.at)
+    _ if not held.is_drag => activate(held.target)
+    (:draw, some(:town(from))) => return finish_link(from, held.at)
+    (:move, some(:town(_))) => board.finish_move()
+    else => {}
+  }
+
+  false
+}
+
+pub fn activate(target: Selection?) {
+  if @tool == :erase and target is some(unwanted) {
+    board.remove(unwanted)
+  } else {
+    board.select(target)
+  }
+}
+
+pub fn cancel() {
+  @gesture = none
+  board.cancel_move()
+}
+
+fn finish_link(from: Town, end: Spot) -> Bool {
+  match board.network.town_near(end) {
+    some(town) if town == from => return false
+    some(town) => board.connect(from, town)
+    none => board.connect_to_new_town(from, end)
+  }
+
+  true
+}
+
+// A key or another tab can remove the town that's being held.
+task let_go_of_lost_towns {
+  restart on board.towns
+
+  cancel()
+}

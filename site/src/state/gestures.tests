@@ -1,0 +1,91 @@
+import test_tabs { css, open_tab }
+import ../page_helpers { choose_link, click_at, prices, start_drag, text_of, towns }
+
+with test_tabs
+
+const town_c = (280, 305)
+const town_g = (510, 390)
+
+test "a click builds a town under the pointer, whatever the window's shape" {
+  tab = open_tab("/")
+  tab.resize(each(1000, 1800), 900)
+  click_at(tab, (900, 530))
+  expect tab.attribute("Town M", "transform") == "translate(900 530)"
+  click_at(tab, (935, 530))
+  expect tab.is_visible("That's too close to another town.") and towns(tab).size == 13
+}
+
+test "a drag links two towns at a price that can be typed over, and doesn't link them twice" {
+  tab = open_tab("/")
+  page_helpers.drag(tab, town_c, (500, 380))
+  expect prices(tab, "[data-link='C–G']") == "25" and tab.is_focused(css("#price"))
+  tab.press("6")
+  page_helpers.drag(tab, town_g, town_c)
+  expect prices(tab, "[data-link='C–G']") == "6"
+}
+
+test "a drag to an empty spot builds a linked town, as one step to undo" {
+  tab = open_tab("/")
+  page_helpers.drag(tab, town_g, (510, 540))
+  expect prices(tab, "[data-link='G–M']") == "15"
+  tab.click("Undo")
+  expect towns(tab) == "ABCDEFGHIJKL" and tab.is_disabled("Undo")
+  tab.click("Redo")
+  expect prices(tab, "[data-link='G–M']") == "15"
+}
+
+test "a drag back to its own town, a drag over the sea and a click to deselect change nothing" {
+  tab = open_tab("/")
+  start_drag(tab, town_c, (400, 350))
+  expect tab.count(css(".sketch")) == 2
+  page_helpers.move_pointer(tab, town_c)
+  tab.pointer_up()
+  page_helpers.drag(tab, (60, 60), (200, 50))
+  choose_link(tab, "A–B")
+  click_at(tab, (900, 530))
+  expect tab.is_disabled("Undo") and tab.count(css(".sketch")) == 0
+}
+
+test "moving a town keeps the prices and the step, and stops short of another town" {
+  tab = open_tab("/")
+  tab.type("Step", "4")
+  before = prices(tab)
+  tab.click("Move")
+  start_drag(tab, town_c, (400, 330))
+  page_helpers.move_pointer(tab, town_g)
+  tab.pointer_up()
+  expect tab.attribute("Town C", "transform") == "translate(400 330)"
+  expect prices(tab) == before and text_of(tab, ".count") == "4 / 22"
+  tab.click("Undo")
+  expect tab.attribute("Town C", "transform") == "translate(280 305)"
+}
+
+test "a second finger calls off a move" {
+  tab = open_tab("/")
+  tab.click("Move")
+  tab.finger_down(css("#map"), 280.0, 305.0)
+  tab.finger_move(css("#map"), 400.0, 330.0)
+  expect tab.attribute("Town C", "transform") != "translate(280 305)"
+  tab.finger_down(css("#map"), 900.0, 530.0, finger: 2)
+  tab.finger_up(finger: 2)
+  tab.finger_up()
+  expect tab.attribute("Town C", "transform") == "translate(280 305)" and tab.is_disabled("Undo")
+}
+
+test "erasing splits a finished network into a tree for each piece" {
+  tab = open_tab("/")
+  tab.click("Go to the end")
+  tab.click("Erase")
+  tab.click("Town F")
+  choose_link(tab, "E–G")
+  expect text_of(tab, ".caption h2") == "2 trees with 9 links, for a total of 135"
+  expect text_of(tab, ".subtotal") == "Total 135 | Total 135 | Total 135"
+}
+
+test "typing a price is one step to undo" {
+  tab = open_tab("/")
+  choose_link(tab, "A–B")
+  tab.type(css("#price"), "345")
+  tab.click("Undo")
+  expect prices(tab, "[data-link='A–B']") == "12" and tab.is_disabled("Undo")
+}

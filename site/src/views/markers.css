@@ -1,0 +1,39 @@
+g:focus:not(:focus-visible) { outline: none }
+text { text-anchor: middle; dominant-baseline: central; font-weight: 700 }
+path { stroke-linecap: round; stroke-linejoin: round }
+
+.road, .tag { cursor: pointer }
+.verge { fill: none; stroke: var(--paper); stroke-width: 20; opacity: 0 }
+.road:hover .verge, .road.selected .verge { opacity: 0.8 }
+.line { fill: none; stroke: var(--track); stroke-width: 2.5; transition: stroke 0.3s, stroke-width 0.3s }
+.accepted .line { stroke: var(--ink); stroke-width: 7 }
+.rejected .line { stroke-dasharray: 1 7; opacity: 0.8 }
+.as-crossing .line { stroke: var(--divide); stroke-width: 3.5; opacity: 1 }
+.as-subject.accepted .line { stroke: var(--accept); stroke-width: 11 }
+.as-subject.rejected .line { stroke: var(--loop); stroke-width: 6; stroke-dasharray: 8 12; opacity: 1 }
+.pick { fill: var(--waiting); pointer-events: none }
+
+.tag rect { fill: var(--paper); stroke: var(--track); stroke-width: 1.2 }
+.tag text { fill: var(--ink); font-size: 15px }
+.tag.accepted rect { fill: var(--ink); stroke: var(--ink) }
+.tag.accepted text { fill: var(--paper) }
+.tag.rejected rect { stroke: none; fill-opacity: 0.75 }
+.tag.rejected text { fill: var(--muted-foreground); font-weight: 400 }
+.tag.as-crossing rect { stroke: var(--divide); stroke-width: 2; fill-opacity: 1 }
+.tag.as-crossing text { fill: var(--divide); font-weight: 700 }
+.tag.as-subject { --emphasis: 1.25 }
+.tag.as-subject.accepted rect { fill: var(--accept); stroke: var(--paper) }
+.tag.as-subject.rejected rect { fill: var(--loop); fill-opacity: 1; stroke: var(--paper) }
+.tag.as-subject.rejected text { fill: var(--paper); font-weight: 700 }
+
+.town { cursor: var(--town-cursor, pointer) }
+.town:hover, .town.selected { --emphasis: 1.15 }
+.town circle { fill: var(--paper); stroke: var(--ink); stroke-width: 3; transition: fill 0.3s }
+.town text { fill: var(--ink); font-size: 19px }
+.town.inside circle { fill: var(--divide); stroke: var(--paper) }
+.town.inside text { fill: var(--paper) }
+.town.selected circle { stroke: var(--waiting); stroke-width: 5 }
+.town.looping circle { stroke: var(--loop); stroke-width: 4 }
+
+/* The whole map shrinks on a phone, so its towns and prices are enlarged to stay legible. */
+.town > *, .tag > * { scale: calc(var(--marker-scale, 1) * var(--emphasis, 1)) }

@@ -1,0 +1,79 @@
+// The things on the map: links, prices, picks and towns.
+import ../drawing/points { Point, path_through }
+import ../drawing/roads { Road }
+import ../drawing/scene { Scene }
+import ../rules/links { Town, letter }
+import ../rules/steps { Pick }
+import ../state/board
+import ../state/gestures
+import ../words/phrases { priced }
+
+pub view RoadLine(road: Road, shown: Scene, on.press) {
+  link = road.link
+
+  <g
+    class="road {shown.verdict(link).name} as-{shown.role(link).name}"
+    class.selected={board.selected_link == link}
+    on.pointerdown={on.press()}
+  >
+    <path class="verge" d={path_through([road.from, road.to])}/>
+    <path class="line" d={path_through([road.from, road.to])}/>
+  </g>
+}
+
+// Points out of a group, along the link that it has picked.
+pub view PickArrow(pick: Pick, shown: Scene) {
+  link = pick.link
+  ends = if shown.forest.are_joined(link.a, pick.town) {
+    [link.a, link.b]
+  } else {
+    [link.b, link.a]
+  }
+
+  (from, to) = (board.network.spot(ends[0]), board.network.spot(ends[1]))
+  degrees = F64(to.y - from.y).atan2(F64(to.x - from.x)).to_degrees()
+  length = max(from.distance_to(to) / 2.0 - 36.0, 20.0)
+
+  <path
+    class="pick"
+    transform="translate({from.x} {from.y}) rotate({degrees.to_fixed(0)})"
+    d="M0,-3.5 H{length} v-7 l19,10.5 l-19,10.5 v-7 H0 Z"
+  />
+}
+
+pub view PriceTag(road: Road, shown: Scene, on.press) {
+  link = road.link
+  half_width = 8 + 5 * "{link.price}".size
+
+  <g
+    class="tag {shown.verdict(link).name} as-{shown.role(link).name}"
+    transform="translate({road.label.x} {road.label.y})"
+    data-link={link.name()}
+    role="button"
+    tabindex="0"
+    aria-label="Link {priced(link)}, {shown.verdict(link).name}"
+    on.pointerdown={on.press()}
+    on.keydown.enter={gestures.activate(:link(link.a, link.b))}
+  >
+    <rect x={-half_width} y="-12" width={2 * half_width} height="24" rx="8"/>
+    <text>"{link.price}"</text>
+  </g>
+}
+
+pub view TownMarker(town: Town, at: Point, shown: Scene, on.press) {
+  <g
+    class="town"
+    class.inside={shown.reason is some(:divide(divide)) and divide.has(town)}
+    class.looping={shown.reason is some(:loop_through(route)) and route.stops.has(town)}
+    transform="translate({at.x} {at.y})"
+    class.selected={board.selected_town == town}
+    role="button"
+    tabindex="0"
+    aria-label="Town {letter(town)}"
+    on.pointerdown={on.press()}
+    on.keydown.enter={gestures.activate(:town(town))}
+  >
+    <circle r="19"/>
+    <text>{letter(town)}</text>
+  </g>
+}
