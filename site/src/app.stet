@@ -6,6 +6,7 @@ import ./state/player
 import ./views/inspector { Inspector }
 import ./views/map { NetworkMap }
 import ./views/margin_table { MarginTable }
+import ./views/masthead { Masthead }
 import ./views/method_tabs { MethodTabs }
 import ./views/toolbar { Toolbar }
 import ./views/transport { Transport }
@@ -13,7 +14,7 @@ import ./views/workings { Workings }
 
 view Page() {
   <div class="app">
-    <header class="masthead"><h1>"Cheapest Way to Connect"</h1></header>
+    <Masthead/>
     <main class="stage">
       <div class="sea"><Toolbar/><NetworkMap/></div>
       <Transport/>

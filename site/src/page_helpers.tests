@@ -31,3 +31,8 @@ pub fn drag(tab: BrowserTab, from: (Int, Int), to: (Int, Int)) {
 }
 
 pub fn click_at(tab: BrowserTab, at: (Int, Int)) { drag(tab, at, at) }
+
+pub fn open_map(tab: BrowserTab, title: Str) {
+  tab.click("New map")
+  tab.click(title)
+}

@@ -16,7 +16,7 @@ const island_links = "AB12_AC9_AD21_BC14_BF23_CD18_CE25_CF27_DE7_EG30_FG11"
   + "_FH16_FI19_GI24_GJ28_HI20_HK26_IJ29_IK22_JL8_KL15"
 
 const archipelago_towns = "A110x140_B300x110_C200x280_D390x260_E120x440_F640x120"
-  + "_G860x130_H700x270_I885x310_J440x490_K620x460_L870x505"
+  + "_G860x130_H700x270_I885x310_J470x490_K640x470_L870x495"
 
 const archipelago_links = "AB9_AC5_BC7_BD12_CD6_CE14_AE16_FG8_FH3_GH10_GI4_HI11_JK13"
 

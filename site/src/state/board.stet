@@ -40,6 +40,11 @@ pub fn select(wanted: Selection?) {
   @is_repricing = false
 }
 
+pub fn replace_with(other: Network) {
+  select(none)
+  change((edit it) => { it = other })
+}
+
 pub fn add_town(spot: Spot) {
   change((edit it) => { _ = it.add_town(spot) })
 }

@@ -1,0 +1,33 @@
+import icons { Icon }
+import widgets/menus
+import ../rules/examples { Example }
+import ../rules/invent
+import ../rules/network { Network }
+import ../state/board
+import ../state/gestures
+import ../state/player
+
+pub view Masthead() {
+  <header class="masthead">
+    <h1>"Cheapest Way to Connect"</h1>
+    <menus.Menu class="ghost" aria-label="New map">
+      view label() {
+        <Icon name={icons.map}/><span class="wide-only">"New map"</span>
+      }
+      <menus.MenuItem on.click={open(Network())}>"Blank"</menus.MenuItem>
+      <menus.MenuItem on.click={open(invent.random_network(Random.below(1 << 30)))}>
+        "Random"
+      </menus.MenuItem>
+      <hr/>
+      for example in Example.all {
+        <menus.MenuItem on.click={open(example.network())}>{example.title}</menus.MenuItem>
+      }
+    </menus.Menu>
+  </header>
+}
+
+fn open(network: Network) {
+  gestures.choose(:draw)
+  board.replace_with(network)
+  player.go_to(0)
+}
