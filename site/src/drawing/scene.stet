@@ -80,7 +80,7 @@ pub fn Scene.evidence(self) -> List<Link> {
 }
 
 // There's a hue for each of the 13 groups that 26 towns can found. Neighbors in the list contrast.
-const hues = [150, 65, 265, 112, 355, 190, 310, 35, 130, 285, 85, 335, 170]
+const hues = [150, 65, 305, 112, 355, 175, 35, 130, 285, 85, 330, 162, 15]
 
 // A group gets a color when two lone towns found it, and the older color survives a merger.
 pub fn Scene.hue_of(self, town: Town) -> Int? {

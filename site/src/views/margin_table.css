@@ -1,4 +1,5 @@
 .margins { min-height: 0; max-height: 100%; margin: 0 0.75rem 0.75rem }
 .margins :global(td) { height: auto; padding-block: 0.25rem }
+.margins :global(:is(td, th)) { padding-inline: 0.5rem }
 .kept { color: var(--accept); font-weight: 600 }
 .dropped { color: var(--loop) }

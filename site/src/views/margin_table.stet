@@ -12,10 +12,10 @@ pub Line is fields.Fields
 
 pub view MarginTable() {
   live columns = [
-    data_table.column("name", "Link"),
-    data_table.column("price", "Price", numeric: true),
-    data_table.column("verdict", "Stays"),
-    data_table.column("holds", "At prices", sortable: false),
+    data_table.column("name", "Link", width: 60),
+    data_table.column("price", "Price", width: 70, numeric: true),
+    data_table.column("verdict", "Stays", width: 82),
+    data_table.column("holds", "At prices", sortable: false, width: 108),
   ]
   live lines = cheapest_first(board.offered).map(link => line_for(link, player.answer))
   live table =
