@@ -26,7 +26,9 @@ pub fn Scene.at(steps: [Step], position: Int) -> Scene {
   so_far = steps[..position + 1]
   picks = picks_in(so_far).filter(pick => not step.forest.accepted.has(pick.link))
   var scene = Scene { forest: step.forest, rejected: rejected_in(so_far), picks }
-  if step.event is :accept(link, divide) {
+  if step.event is :plant(root) and not step.waiting.is_empty() {
+    scene.reason = :divide(step.forest.divide_around(root))
+  } else if step.event is :accept(link, divide) {
     scene.subject = link
     scene.reason = :divide(divide)
   } else if step.event is :reject(link) {

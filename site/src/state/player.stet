@@ -1,5 +1,6 @@
 // Which method is showing, and how far it has got.
 import ../drawing/scene { Scene }
+import ../rules/links { Town }
 import ../rules/margins { Margin, margin_of }
 import ../rules/methods { Method }
 import ../rules/steps { answer_of }
@@ -18,8 +19,15 @@ pub var method = Method.kruskal
 pub var speed = Speed.steady
 pub var is_playing = false
 var place = Place.step(0)
+var chosen_start: Town = 0
 
-pub live runs = Method.all.map(it => it.run(board.offered, 0))
+live start: Town = if board.towns.has(@chosen_start) {
+  @chosen_start
+} else {
+  board.towns.first() else 0
+}
+
+pub live runs = Method.all.map(it => it.run(board.offered, @start))
 pub live run = @runs[Int(@method)]
 pub live last = @run.size - 1
 pub live position = if @place is :step(index) { min(index, @last) } else { @last }
@@ -63,6 +71,12 @@ pub fn choose(other: Method) {
   matching = position_in(other)
   @method = other
   go_to(matching)
+}
+
+pub fn start_prim_at(town: Town) {
+  @chosen_start = town
+  @method = :prim
+  go_to(1)
 }
 
 pub fn set_speed(wanted: Speed) { @speed = wanted }

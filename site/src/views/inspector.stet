@@ -1,19 +1,22 @@
 // The panel below the map, which explains the current step or whatever is selected.
 import icons { Icon }
-import ../rules/links { Link, Price, max_price }
-import ../rules/margins { Margin }
+import widgets/menus
+import ../rules/links { Link, Town, letter }
 import ../state/board
 import ../state/player
 import ../words/leeway
-import ../words/narration { narrate }
+import ../words/narration { introduce, narrate }
 import ../words/phrases { Caption, priced }
 import ./explanation { Explanation }
 import ./price_field { PriceField }
+import ./price_slider { PriceSlider }
 
 pub view Inspector() {
   <div class="caption">
     if board.selected_link is some(link) {
       <LinkInspector key={link.name()} link={link}/>
+    } else if board.selected_town is some(town) {
+      <TownInspector town={town}/>
     } else {
       <Explanation
         caption={narrate(player.step, player.method, board.towns)}
@@ -27,15 +30,12 @@ view LinkInspector(link: Link) {
   // The slider reaches at least this far. It can't follow the price, or it would shrink mid-drag.
   var reach = link.price
 
-  caption = match player.margin {
-    some(margin) => leeway.describe(link, margin)
-    none => Caption {
-      headline: "Link {priced(link)}",
-      detail: "Once the run has finished, you can see how far its price could move.",
-    }
+  if player.margin is some(margin) {
+    <Explanation caption={leeway.describe(link, margin)} shown={player.moment}/>
+  } else {
+    detail = "Once the run has finished, you can see how far its price could move."
+    <Explanation caption={Caption { headline: "Link {priced(link)}", detail }}/>
   }
-
-  <Explanation caption={caption} shown={player.moment}/>
   <div class="controls">
     <div class="buttons">
       <PriceField
@@ -45,7 +45,7 @@ view LinkInspector(link: Link) {
           board.set_price(link, value)
         }
       />
-      <CloseButton/>
+      <SelectionButtons/>
     </div>
     if player.margin is some(margin) {
       <PriceSlider link={link} margin={margin} reach={max(@reach, link.price)}/>
@@ -55,7 +55,41 @@ view LinkInspector(link: Link) {
   </div>
 }
 
-view CloseButton() {
+view TownInspector(town: Town) {
+  <Explanation caption={introduce(town, board.offered)}/>
+  <div class="controls">
+    <div class="buttons"><LinkMenu town={town}/><SelectionButtons/></div>
+    <button on.click={player.start_prim_at(town)}>"Start Prim's method here"</button>
+  </div>
+}
+
+view LinkMenu(town: Town) {
+  strangers = board.towns.filter(it => it != town and board.network.link_between(town, it) is none)
+
+  <menus.Menu class="link-menu" disabled={strangers.is_empty()}>
+    view label() { "Link to…" }
+    for other in strangers {
+      <menus.MenuItem
+        on.click={
+          board.connect(town, other)
+          Window.focus("price")
+        }
+      >
+        "Link to {letter(other)}"
+      </menus.MenuItem>
+    }
+  </menus.Menu>
+}
+
+view SelectionButtons() {
+  <button
+    class="icon ghost"
+    aria-label="Remove"
+    data-tip="Remove"
+    on.click={board.remove_selected()}
+  >
+    <Icon name={icons.trash_2}/>
+  </button>
   <button
     class="icon ghost"
     aria-label="Deselect"
@@ -64,35 +98,4 @@ view CloseButton() {
   >
     <Icon name={icons.x}/>
   </button>
-}
-
-view PriceSlider(link: Link, margin: Margin, reach: Int) {
-  range = margin.range(link)
-  last_accepted = if margin is :may_fall(_, _) { range.lowest - 1 } else { Int(range.highest) }
-  rival_price = margin.rival()?.price else 0
-  top = (max(reach, rival_price) * 3 / 2).clamp(10, max_price)
-  share = ((F64(last_accepted) + 0.5) / F64(top)).clamp(-0.1, 1.1)
-
-  <div class="slider" style.--share={share}>
-    <input
-      type="range"
-      aria-label="Try another price"
-      min="0"
-      max={top}
-      value={link.price}
-      on.input={board.set_price(link, value)}
-    />
-    <div class="zones">
-      <small class="cheap">
-        if last_accepted == max_price {
-          "always accepted"
-        } else if last_accepted >= 0 {
-          "accepted to {last_accepted}"
-        }
-      </small>
-      <small class="dear">
-        if last_accepted < max_price { "rejected from {last_accepted + 1}" }
-      </small>
-    </div>
-  </div>
 }

@@ -38,17 +38,19 @@ test "a rejected link shows its loop, and the link that it could replace" {
 test "a price that isn't allowed is refused, and the field goes back to the real one" {
   tab = finished()
   choose_link(tab, "A–B")
-  tab.type(css("#price"), each("", "-3", "2.5", "10000", "cheap"))
-  expect tab.is_visible("Use a whole number from 0 to 9999.")
-  tab.focus("Deselect")
-  expect tab.value(css("#price")) == "12" and prices(tab, ".as-subject") == "12"
+  for text in ["", "-3", "2.5", "10000", "cheap"] {
+    tab.type(css("#price"), text)
+    expect tab.is_visible("Use a whole number from 0 to 9999.")
+    tab.focus("Deselect")
+    expect tab.value(css("#price")) == "12" and prices(tab, ".as-subject") == "12"
+  }
 }
 
 test "a new price in the middle of a run starts it again" {
   tab = open_tab("/")
   tab.type("Step", "5")
   choose_link(tab, "A–B")
-  expect text_of(tab, ".count") == "5 / 22"
+  expect text_of(tab, ".count") == "5 / 22" and text_of(tab, ".exhibit") == ""
   tab.type(css("#price"), "1")
   expect text_of(tab, ".count") == "0 / 22"
   tab.click("Finish the run")
@@ -66,4 +68,26 @@ test "selecting a link pauses the run" {
   tab.click("Play")
   test_tabs.wait(2s)
   expect text_of(tab, ".caption h2") == "Accept A–C at 9"
+}
+
+test "Prim's method can start at any town, and survives that town's removal" {
+  tab = open_tab("/")
+  tab.click("Town K")
+  expect text_of(tab, ".caption p").starts_with("Its cheapest link is K–L at 15")
+  tab.click("Start Prim's method here")
+  expect towns(tab, ".inside") == "K" and text_of(tab, "#queue .name") == "K–L | I–K | H–K"
+
+  tab.click("Town K")
+  tab.click("Remove")
+  tab.click("Step forward")
+  expect text_of(tab, ".caption h2") == "Start a tree at A"
+}
+
+test "towns can be linked without a pointer" {
+  tab = open_tab("/")
+  tab.press_in("Town C", "enter")
+  tab.click("Link to…")
+  expect not tab.is_visible("Link to A") and not tab.is_visible("Link to C")
+  tab.click("Link to G")
+  expect text_of(tab, ".caption h2") == "Link C–G at 25" and tab.is_focused(css("#price"))
 }

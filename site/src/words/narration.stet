@@ -23,6 +23,15 @@ pub fn narrate(step: Step, method: Method, towns: [Town]) -> Caption {
   }
 }
 
+pub fn introduce(town: Town, offered: [Link]) -> Caption {
+  detail = match offered.filter(link => link.touches(town)).min_by(link => link.rank()) {
+    some(link) => "Its cheapest link is {priced(link)}, so every method accepts that one."
+    none => "It has no links yet."
+  }
+
+  Caption { headline: "Town {letter(town)}", detail }
+}
+
 table plan_of(method: Method) -> Str {
   :kruskal => "Kruskal's method tries the links from cheapest to dearest, and keeps each one that makes no loop."
   :prim    => "Prim's method grows a tree from one town, always by the cheapest link that leads out of it."
@@ -56,7 +65,7 @@ fn planting(root: Town, step: Step) -> Caption {
   if step.forest.accepted.is_empty() {
     return Caption {
       headline: "Start a tree at {name}",
-      detail: "The tree is just {name}. {queued}",
+      detail: "The tree is just {name}. {queued} To start elsewhere, select a town.",
     }
   }
 

@@ -1,0 +1,34 @@
+import ../rules/links { Link, max_price }
+import ../rules/margins { Margin }
+import ../state/board
+
+pub view PriceSlider(link: Link, margin: Margin, reach: Int) {
+  range = margin.range(link)
+  last_accepted = if margin is :may_fall(_, _) { range.lowest - 1 } else { Int(range.highest) }
+  rival_price = margin.rival()?.price else 0
+  top = (max(reach, rival_price) * 3 / 2).clamp(10, max_price)
+  share = ((F64(last_accepted) + 0.5) / F64(top)).clamp(-0.1, 1.1)
+
+  <div class="slider" style.--share={share}>
+    <input
+      type="range"
+      aria-label="Try another price"
+      min="0"
+      max={top}
+      value={link.price}
+      on.input={board.set_price(link, value)}
+    />
+    <div class="zones">
+      <small class="cheap">
+        if last_accepted == max_price {
+          "always accepted"
+        } else if last_accepted >= 0 {
+          "accepted to {last_accepted}"
+        }
+      </small>
+      <small class="dear">
+        if last_accepted < max_price { "rejected from {last_accepted + 1}" }
+      </small>
+    </div>
+  </div>
+}
