@@ -1,13 +1,19 @@
 // The network that's on the map, its history, and what's selected in it.
+import storage
 import extra/undo
 import widgets/toasts
 import ../rules/examples { Example }
 import ../rules/links { Link, Price, Town }
 import ../rules/network { Network, Refusal, Spot }
+import ../rules/notation
 
 pub type Selection = town(Town) | link(Town, Town)
 
-var settled = Example.island.network()
+live saved = storage.slot<Text>("network", "", on.outside_change: follow_other_tab())
+live saved_network = notation.parse(@saved.value)
+pub live is_saved = @saved_network is not none
+
+var settled = @saved_network else Example.island.network()
 
 // The network as it would be if the town that's being dragged were let go.
 var preview: Network? = none
@@ -124,7 +130,17 @@ fn change(make_change: fn(edit Network) fails Refusal) {
   settle()
 }
 
-fn settle() { @preview = none }
+fn settle() {
+  @preview = none
+  @saved.set(notation.write(@settled))
+}
+
+fn follow_other_tab() {
+  select(none)
+  @preview = none
+  @history.clear()
+  @settled = @saved_network else Example.island.network()
+}
 
 table explain(refusal: Refusal) -> Str {
   :no_letters_left => "The map is full: it has a town for every letter."

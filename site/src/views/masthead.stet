@@ -6,6 +6,7 @@ import ../rules/network { Network }
 import ../state/board
 import ../state/gestures
 import ../state/player
+import ../state/sharing
 
 pub view Masthead() {
   <header class="masthead">
@@ -23,6 +24,9 @@ pub view Masthead() {
         <menus.MenuItem on.click={open(example.network())}>{example.title}</menus.MenuItem>
       }
     </menus.Menu>
+    <button class="ghost" aria-label="Share" on.click={sharing.copy_address()}>
+      <Icon name={icons.link}/><span class="wide-only">"Share"</span>
+    </button>
   </header>
 }
 

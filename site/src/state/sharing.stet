@@ -1,0 +1,47 @@
+// A network is shared as an address that holds all of it, so no server is needed.
+import browser
+import router
+import widgets/dialog
+import widgets/toasts
+import ../rules/notation
+import ./board
+
+pub action copy_address() {
+  skip if running
+
+  address = "{window.location.origin}{window.location.pathname}?map={notation.write(board.network)}"
+  if await Clipboard.write(address) {
+    toasts.show("Copied an address that opens this map.", kind: :success)
+  } else {
+    toasts.show("This browser wouldn't copy the address.", kind: :error)
+  }
+}
+
+task open_shared_map {
+  text = router.query("map") else return
+  await offer(text)
+
+  // Otherwise a reload would bring the shared map back over any changes.
+  router.replace("/")
+}
+
+fn offer(text: Str) {
+  shared = notation.parse(text) else {
+    toasts.show("The map in that address couldn't be read.", kind: :error)
+    return
+  }
+
+  if board.is_saved and board.network != shared {
+    detail = "It takes the place of the map that you have here."
+    if not await dialog.confirm(
+      "Open the shared map?",
+      detail: detail,
+      accept: "Open",
+      decline: "Keep mine",
+    ) {
+      return
+    }
+  }
+
+  board.replace_with(shared)
+}

@@ -1,0 +1,54 @@
+import test_tabs { css, open_tab }
+import ../page_helpers { choose_link, open_map, prices, towns }
+
+with test_tabs
+
+const shared_pair = "/?map=v1_A100x100_B400x100_AB30"
+
+test "the map outlasts a reload, and one that can't be read gives way to the first example" {
+  tab = open_tab(shared_pair)
+  choose_link(tab, "A–B")
+  tab.type(css("#price"), "8")
+  tab.reload()
+  expect prices(tab) == "8" and tab.address() == "/"
+
+  tab.store(:local, "network", `"v1_AB3"`)
+  tab.reload()
+  expect towns(tab) == "ABCDEFGHIJKL"
+}
+
+test "another tab's change shows here, and Undo can't erase it" {
+  (one, other) = (open_tab("/"), open_tab("/"))
+  open_map(one, "Five towns")
+  open_map(other, "Every price the same")
+  expect towns(one) == "ABCDEFG" and one.is_disabled("Undo")
+}
+
+test "drawing goes on when the storage is full" {
+  tab = open_tab("/")
+  tab.set_storage_full(true)
+  open_map(tab, "Five towns")
+  expect towns(tab) == "ABCDE"
+}
+
+test "a copied address opens the same map for a friend" {
+  tab = open_tab("/")
+  open_map(tab, "Five towns")
+  tab.click("Share")
+  address = tab.copied() else panic("nothing was copied")
+  query = address.cut('?').1 else panic("the address has no map")
+  expect prices(open_tab("/?{query}", browser: "friend")) == "4 5 1 7 9 2"
+}
+
+test "a shared map asks before it replaces a saved one" {
+  tab = open_tab("/")
+  open_map(tab, "Five towns")
+  tab.visit(shared_pair)
+  tab.click("Keep mine")
+  expect towns(tab) == "ABCDE"
+  tab.visit("/?map=nonsense")
+  expect tab.is_visible("The map in that address couldn't be read.") and towns(tab) == "ABCDE"
+  tab.visit(shared_pair)
+  tab.click("Open")
+  expect towns(tab) == "AB"
+}
