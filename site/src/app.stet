@@ -3,6 +3,7 @@ import widgets/tabs
 import widgets/toasts
 import widgets/tooltips
 import ./state/board
+import ./state/keys
 import ./state/player
 import ./views/inspector { Inspector }
 import ./views/map { NetworkMap }
@@ -14,7 +15,7 @@ import ./views/transport { Transport }
 import ./views/workings { Workings }
 
 view Page() {
-  <div class="app">
+  <div class="app" on.keydown={keys.press(event)}>
     <Masthead/>
     <main class="stage">
       <div class="sea"><Toolbar/><NetworkMap/></div>

@@ -7,8 +7,11 @@ import ../state/board
 import ../state/gestures
 import ../state/player
 import ../state/sharing
+import ./help { Help }
 
 pub view Masthead() {
+  var shows_help = false
+
   <header class="masthead">
     <h1>"Cheapest Way to Connect"</h1>
     <menus.Menu class="ghost" aria-label="New map">
@@ -27,6 +30,10 @@ pub view Masthead() {
     <button class="ghost" aria-label="Share" on.click={sharing.copy_address()}>
       <Icon name={icons.link}/><span class="wide-only">"Share"</span>
     </button>
+    <button class="ghost" aria-label="Help" on.click={@shows_help = true}>
+      <Icon name={icons.info}/><span class="wide-only">"Help"</span>
+    </button>
+    if @shows_help { <Help on.close={@shows_help = false}/> }
   </header>
 }
 

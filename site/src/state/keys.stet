@@ -1,0 +1,69 @@
+import widgets/shortcuts { Command }
+import ../rules/invent
+import ./board
+import ./gestures { Tool }
+import ./player
+
+pub type Action =
+  | play
+  | forward
+  | back
+  | start
+  | end
+  | tool(Tool)
+  | add_town
+  | remove
+  | undo
+  | redo
+  | deselect
+
+pub const commands: List<Command<Action>> = [
+  Command { id: Action.play, label: "Play or pause", keys: "p" },
+  Command { id: Action.forward, label: "Step forward", keys: "right" },
+  Command { id: Action.back, label: "Step back", keys: "left" },
+  Command { id: Action.start, label: "Go to the start", keys: "home" },
+  Command { id: Action.end, label: "Go to the end", keys: "end" },
+  Command { id: Action.tool(:draw), label: "Draw", keys: "d" },
+  Command { id: Action.tool(:move), label: "Move", keys: "m" },
+  Command { id: Action.tool(:erase), label: "Erase", keys: "e" },
+  Command { id: Action.add_town, label: "Build a town", keys: "t" },
+  Command { id: Action.remove, label: "Remove the selection", keys: "delete" },
+  Command { id: Action.undo, label: "Undo", keys: "mod+z" },
+  Command { id: Action.redo, label: "Redo", keys: "mod+shift+z" },
+  Command { id: Action.deselect, label: "Deselect, or stop a drag", keys: "escape" },
+]
+
+var listener = shortcuts.Listener()
+
+pub fn press(key: KeyEvent) {
+  if not is_for_focused_control(key) and @listener.press(key, commands) is some(wanted) {
+    perform(wanted)
+  }
+}
+
+// Tabs and sliders have their own use for the arrows, and a menu has one for every key.
+fn is_for_focused_control(key: KeyEvent) -> Bool {
+  is_movement = key.key.starts_with("Arrow") or key.key is "Home" | "End"
+  has_focus("[role=menu]") or (is_movement and has_focus("[role=tab], [type=range]"))
+}
+
+fn has_focus(selector: Str) -> Bool {
+  not Window.find(":is({selector}):focus-within", "").is_empty()
+}
+
+fn perform(wanted: Action) {
+  gestures.cancel()
+  match wanted {
+    :play => player.play_or_pause()
+    :forward => player.go_to(player.position + 1)
+    :back => player.go_to(player.position - 1)
+    :start => player.go_to(0)
+    :end => player.go_to(player.last)
+    :tool(tool) => gestures.choose(tool)
+    :add_town => board.add_town(invent.free_spot(board.network))
+    :remove => board.remove_selected()
+    :undo => board.undo_change()
+    :redo => board.redo_change()
+    :deselect => board.select(none)
+  }
+}

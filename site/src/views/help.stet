@@ -1,0 +1,39 @@
+import icons { Icon }
+import widgets/dialog
+import widgets/shortcuts
+import ../state/keys
+
+pub view Help(on.close) {
+  <dialog.Dialog class="help" aria-label="How it works" on.close={on.close()}>
+    <header>
+      <h2>"How it works"</h2>
+      <button class="icon ghost" aria-label="Close" on.click={on.close()}>
+        <Icon name={icons.x}/>
+      </button>
+    </header>
+    <p>
+      "The cheapest set of links that joins all the towns is called a "
+      <em>"minimum spanning tree"</em> ". "
+      "All three methods find the same one, because they rest on the same three rules."
+    </p>
+    <div class="rules">
+      <div class="divide">
+        <h3>"Divides"</h3>
+        <p>
+          "Split an island's towns in two, which textbooks call a " <em>"cut"</em> ". "
+          "The cheapest link across belongs in the tree."
+        </p>
+      </div>
+      <div class="cycle">
+        <h3>"Loops"</h3>
+        <p>"The dearest link on a loop is never needed, since there's another way round."</p>
+      </div>
+      <div class="tie">
+        <h3>"Ties"</h3>
+        <p>"Of two links at one price, the first in the alphabet always counts as the cheaper."</p>
+      </div>
+    </div>
+    <h3>"Keys"</h3>
+    <shortcuts.Sheet class="keys" commands={keys.commands}/>
+  </dialog.Dialog>
+}
