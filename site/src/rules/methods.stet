@@ -1,8 +1,10 @@
 import ./boruvka
 import ./kruskal
 import ./links { Link, Town, are_distinct }
+import ./network { Network }
 import ./prim
-import ./steps { Step, solves }
+import ./steps { Step, answer_of, solves }
+import ./theorems
 
 pub table Method | title: Str {
   kruskal        | "Kruskal"
@@ -21,4 +23,19 @@ pub fn Method.run(self, offered: [Link], start: Town) -> List<Step> {
     :prim => prim.run(offered, start)
     :boruvka => boruvka.run(offered)
   }
+}
+
+// The steps of each method, in the order of `Method.all`.
+pub fn run_all(network: Network, start: Town) -> [List<Step>; 3] {
+  claim every steps in result { solves(steps, network.links) }
+  claim every steps in result { answer_of(steps).total() == answer_of(result[0]).total() }
+
+  runs = [
+    Method.kruskal.run(network.links, start),
+    Method.prim.run(network.links, start),
+    Method.boruvka.run(network.links, start),
+  ]
+  proof theorems.all_agree(answer_of(runs[0]), answer_of(runs[1]))
+  proof theorems.all_agree(answer_of(runs[0]), answer_of(runs[2]))
+  runs
 }

@@ -13,7 +13,7 @@ live saved = storage.slot<Text>("network", "", on.outside_change: follow_other_t
 live saved_network = notation.parse(@saved.value)
 pub live is_saved = @saved_network is not none
 
-var settled = @saved_network else Example.island.network()
+pub var settled = @saved_network else Example.island.network()
 
 // The network as it would be if the town that's being dragged were let go.
 var preview: Network? = none

@@ -27,7 +27,7 @@ live start: Town = if board.towns.has(@chosen_start) {
   board.towns.first() else 0
 }
 
-pub live runs = Method.all.map(it => it.run(board.offered, @start))
+pub live runs = methods.run_all(board.settled, @start)
 pub live run = @runs[Int(@method)]
 pub live last = @run.size - 1
 pub live position = if @place is :step(index) { min(index, @last) } else { @last }
