@@ -4,7 +4,7 @@ import ../rules/network { Network }
 import ./points { Point }
 
 const label_shares = [0.5, 0.4, 0.6, 0.3, 0.7]
-const enough_room = 44.0
+const enough_room = 36.0
 
 pub data Road { link: Link, from: Point, to: Point, label: Point }
 
@@ -15,7 +15,7 @@ pub fn roads_of(network: Network) -> List<Road> {
   for link in network.links {
     (from, to) = (Point.at(network.spot(link.a)), Point.at(network.spot(link.b)))
     choices = label_shares.map(share => from.toward(to, share))
-    label = choices.first_where(choice => is_clear(choice, taken)) else choices[0]
+    label = copy choices.min_by(choice => crowding(choice, taken)) else panic("there are choices")
     taken.push(label)
     roads.push(Road { link, from, to, label })
   }
@@ -23,6 +23,12 @@ pub fn roads_of(network: Network) -> List<Road> {
   roads
 }
 
-fn is_clear(point: Point, taken: [Point]) -> Bool {
-  taken.all(other => other.distance_to(point) >= enough_room)
+// How far the nearest thing reaches into the square that a price needs.
+fn crowding(point: Point, taken: [Point]) -> F64 {
+  var room = enough_room
+  for other in taken {
+    room = min(room, max((other.x - point.x).abs(), (other.y - point.y).abs()))
+  }
+
+  enough_room - room
 }

@@ -89,3 +89,9 @@ test "typing a price is one step to undo" {
   tab.click("Undo")
   expect prices(tab, "[data-link='A–B']") == "12" and tab.is_disabled("Undo")
 }
+
+test "a link that's let go outside the map is dropped" {
+  tab = open_tab("/")
+  page_helpers.drag(tab, town_c, (1150, 300))
+  expect tab.is_disabled("Undo") and tab.count(css(".sketch")) == 0
+}

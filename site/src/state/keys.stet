@@ -28,6 +28,7 @@ pub const commands: List<Command<Action>> = [
   Command { id: Action.tool(:erase), label: "Erase", keys: "e" },
   Command { id: Action.add_town, label: "Build a town", keys: "t" },
   Command { id: Action.remove, label: "Remove the selection", keys: "delete" },
+  Command { id: Action.remove, label: "Remove it, on a Mac", keys: "backspace" },
   Command { id: Action.undo, label: "Undo", keys: "mod+z" },
   Command { id: Action.redo, label: "Redo", keys: "mod+shift+z" },
   Command { id: Action.deselect, label: "Deselect, or stop a drag", keys: "escape" },
@@ -36,9 +37,12 @@ pub const commands: List<Command<Action>> = [
 var listener = shortcuts.Listener()
 
 pub fn press(key: KeyEvent) {
-  if not is_for_focused_control(key) and @listener.press(key, commands) is some(wanted) {
-    perform(wanted)
-  }
+  if is_for_focused_control(key) { return }
+
+  // A new link leaves the focus in its price, where Undo should still take the link back.
+  is_undo = (key.ctrl or key.meta) and key.key is "z" | "Z"
+  heard = KeyEvent { ..key, in_text_field: key.in_text_field and not is_undo }
+  if @listener.press(heard, commands) is some(wanted) { perform(wanted) }
 }
 
 // Tabs and sliders have their own use for the arrows, and a menu has one for every key.

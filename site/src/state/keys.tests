@@ -50,3 +50,14 @@ test "the help lists the keys" {
   tab.click("Close")
   expect not tab.is_visible("Build a town")
 }
+
+test "the keys work straight after a link is drawn" {
+  tab = open_tab("/")
+  page_helpers.drag(tab, (280, 305), (510, 390))
+  tab.press("ctrl+z")
+  expect tab.count(css(".tag")) == 21
+
+  page_helpers.drag(tab, (280, 305), (510, 390))
+  for key in ["1", "enter", "right"] { tab.press(key) }
+  expect text_of(tab, ".caption h2") == "Accept C–G at 1"
+}

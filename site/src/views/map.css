@@ -1,4 +1,4 @@
-#map { width: 100%; min-width: 0; overflow: visible; user-select: none; touch-action: none }
+#map { width: 100%; min-width: 0; overflow: visible; outline: none; user-select: none; touch-action: none }
 .tool-draw { --town-cursor: crosshair; cursor: cell }
 .tool-move { --town-cursor: grab }
 

@@ -20,6 +20,7 @@ pub view NetworkMap() {
     class="tool-{gestures.tool.name}"
     viewBox="0 0 {map_width} {map_height}"
     role="group"
+    tabindex="-1"
     aria-label="Map of the network"
     on.pointerdown={
       target = @pressed.take()
@@ -52,8 +53,11 @@ pub view NetworkMap() {
   </svg>
 }
 
-// A new link's price can be typed straight away, except where that would raise a keyboard.
 fn release(event: PointerEvent) {
+  is_on_map = 0.0 <= event.x <= event.width and 0.0 <= event.y <= event.height
+  if gestures.tool == :draw and not is_on_map { return gestures.cancel() }
+
+  // A new link's price can be typed straight away, except where that would raise a keyboard.
   if gestures.release(event.id) and not event.touch { Window.focus("price") }
 }
 

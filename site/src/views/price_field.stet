@@ -32,6 +32,7 @@ pub view PriceField(price: Price, on.enter: Price) {
       value={@typing?.text else "{price}"}
       on.mount={select_on_focus(element)}
       on.input={accept_text(value)}
+      on.keydown.enter={Window.focus("map")}
       on.blur={@last_typed = none}
     />
   </label>
