@@ -23,17 +23,41 @@
   min-height: 36rem;
 }
 
-.masthead { grid-area: masthead; display: flex; align-items: center; gap: 0.25rem; padding: 0.5rem 1.25rem }
+.masthead {
+  grid-area: masthead;
+  display: flex;
+  align-items: center;
+  gap: 0.25rem;
+  padding: 0.5rem 1.25rem;
+}
+
 .masthead h1 { margin: 0 auto 0 0; font-size: 1.4rem }
 .stage { grid-area: stage; display: flex; flex-direction: column; min-width: 0 }
-.sidebar { grid-area: side; display: flex; flex-direction: column; min-height: 0; border-left: 1px solid var(--border) }
+
+.sidebar {
+  grid-area: side;
+  display: flex;
+  flex-direction: column;
+  min-height: 0;
+  border-left: 1px solid var(--border);
+}
+
 .workings { display: flex; flex: 1; flex-direction: column; min-height: 0; margin: 0; padding: 0 }
 .workings hgroup { margin: 0.25rem 1.25rem 0.625rem }
 .workings h2 { font-size: 1.15rem }
 .workings hgroup p { margin: 0; font-size: 0.8125rem }
-.sea { position: relative; display: flex; flex: 1; min-height: 0; overflow: hidden; background: var(--sea) }
+
+.sea {
+  position: relative;
+  display: flex;
+  flex: 1;
+  min-height: 0;
+  overflow: hidden;
+  background: var(--sea) url(/waves.svg);
+}
 
 @media (width < 900px) {
+  .sidebar { border-left: 0 }
   .sea { flex-direction: column }
   .workings { max-height: 32rem }
   .app { display: block; height: auto }

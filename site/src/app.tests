@@ -70,3 +70,36 @@ test "the methods are compared link for link, and end on the same total" {
     expect text_of(tab, ".caption h2") == "The 12 towns are joined by 11 links, for a total of 160"
   }
 }
+
+test "the page fits a phone, with a link selected" {
+  tab = open_tab("/")
+  tab.resize(360, 740)
+  tab.click("Go to the end")
+  tab.tap("Link E–G at 30, rejected")
+  expect tab.is_visible("Try another price") and not tab.overflows_horizontally(css("html"))
+}
+
+test "the largest network opens and finishes" {
+  set_time_limit(120s)
+  letters = "ABCDEFGHIJKLMNOPQRSTUVWXYZ"
+  var text = "v1"
+  for i in 0..26 {
+    text.add("_{letters[i..i + 1]}{100 + i % 7 * 130}x{90 + i / 7 * 140}")
+  }
+
+  for b in 0..26 {
+    for a in 0..b {
+      text.add("_{letters[a..a + 1]}{letters[b..b + 1]}{(b - a) * 100}")
+    }
+  }
+
+  tab = open_tab("/?map={text}")
+  tab.click("Go to the end")
+  expect text_of(tab, ".subtotal") == "Total 2500 | Total 2500 | Total 2500"
+}
+
+test "nothing that's clicked or typed makes the page panic" {
+  set_time_limit(120s)
+  tab = open_tab("/?map=v1_A170x170_B230x450_C480x280_D790x140_AB4_AC4_BC1")
+  tab.run_random_steps(80)
+}

@@ -9,7 +9,7 @@ import ../rules/steps { Pick, Step }
 pub type Verdict = undecided | accepted | rejected
 
 // The part that a link plays in what's being explained.
-pub type Role = plain | subject | crossing | looping | bystander
+pub type Role = plain | subject | crossing | looping
 
 pub type Reason = divide(Divide) | loop_through(Route)
 
@@ -71,8 +71,7 @@ pub fn Scene.role(self, link: Link) -> Role {
   match @reason {
     some(:divide(divide)) if divide.is_crossed_by(link) => :crossing
     some(:loop_through(route)) if route.links.has(link) => :looping
-    some(_) => :bystander
-    none => :plain
+    else => :plain
   }
 }
 
@@ -82,7 +81,7 @@ pub fn Scene.evidence(self) -> List<Link> {
 }
 
 // There's a hue for each of the 13 groups that 26 towns can found. Neighbors in the list contrast.
-const hues = [150, 65, 305, 112, 355, 175, 35, 130, 285, 85, 330, 162, 15]
+const hues = [150, 65, 305, 355, 112, 175, 35, 130, 285, 85, 330, 162, 15]
 
 // A group gets a color when two lone towns found it, and the older color survives a merger.
 pub fn Scene.hue_of(self, town: Town) -> Int? {

@@ -7,17 +7,31 @@ pub view Explanation(caption: Caption, shown: Scene? = none) {
       <h2>{caption.headline}</h2>
       <p>{caption.detail}</p>
     </div>
-    if shown is some(moment) and moment.reason is some(reason) {
-      <ul class="evidence">
-        <li class="muted">
-          if reason is :divide(_) { "Across the divide" } else { "Round the loop" }
-        </li>
-        for link in moment.evidence() key link.name() {
-          <li class="exhibit as-{moment.role(link).name}">
-            "{link.name()} " <b>"{link.price}"</b>
-          </li>
-        }
-      </ul>
+    if shown is some(moment) and moment.reason is not none {
+      <Evidence shown={moment}/>
+    } else {
+      <Legend/>
     }
   </div>
+}
+
+view Evidence(shown: Scene) {
+  <ul class="evidence">
+    <li class="muted">
+      if shown.reason is some(:divide(_)) { "Across the divide" } else { "Round the loop" }
+    </li>
+    for link in shown.evidence() key link.name() {
+      <li class="exhibit as-{shown.role(link).name}">"{link.name()} " <b>"{link.price}"</b></li>
+    }
+  </ul>
+}
+
+view Legend() {
+  <ul class="legend" aria-hidden="true">
+    <li class="for-accepted">"Accepted"</li>
+    <li class="for-rejected">"Rejected"</li>
+    <li class="for-divide">"Divide"</li>
+    <li class="for-loop">"Loop"</li>
+    <li class="for-group">"Joined towns share a color"</li>
+  </ul>
 }

@@ -1,5 +1,14 @@
 /* The height is fixed so that the map never shifts under the pointer when the words change. */
-.caption { display: flex; flex-wrap: wrap; gap: 0.75rem 1.5rem; height: 9.5rem; padding: 0.75rem 1.25rem; overflow-y: auto; border-top: 1px solid var(--border) }
+.caption {
+  display: flex;
+  flex-wrap: wrap;
+  gap: 0.75rem 1.5rem;
+  height: 9.5rem;
+  padding: 0.75rem 1.25rem;
+  overflow-y: auto;
+  border-top: 1px solid var(--border);
+}
+
 @media (width < 1200px) { .caption { height: 12rem } }
 
 .controls { display: flex; flex: 0 0 16rem; flex-direction: column; gap: 0.625rem }

@@ -1,8 +1,32 @@
-#map { width: 100%; min-width: 0; overflow: visible; outline: none; user-select: none; touch-action: none }
+#map {
+  width: 100%;
+  min-width: 0;
+  overflow: visible;
+  outline: none;
+  user-select: none;
+  touch-action: none;
+}
+
 .tool-draw { --town-cursor: crosshair; cursor: cell }
 .tool-move { --town-cursor: grab }
 
-.loop { fill: var(--loop); fill-opacity: 0.14; stroke: var(--loop); stroke-opacity: 0.3; stroke-width: 20; stroke-linejoin: round; pointer-events: none }
-.sketch { fill: none; stroke: var(--waiting); stroke-width: 4; stroke-dasharray: 7 6; pointer-events: none }
+.loop {
+  fill: light-dark(#ffe3e0, #632c30);
+  fill-opacity: 0.8;
+  stroke: var(--loop);
+  stroke-opacity: 0.4;
+  stroke-width: 20;
+  stroke-linejoin: round;
+  pointer-events: none;
+}
 
+.sketch {
+  fill: none;
+  stroke: var(--waiting);
+  stroke-width: 4;
+  stroke-dasharray: 7 6;
+  pointer-events: none;
+}
+
+@media (height < 760px) or (width < 1200px) { #map { --marker-scale: 1.2 } }
 @media (width < 600px) { #map { --marker-scale: 1.6 } }

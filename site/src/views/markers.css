@@ -5,12 +5,36 @@ path { stroke-linecap: round; stroke-linejoin: round }
 .road, .tag { cursor: pointer }
 .verge { fill: none; stroke: var(--paper); stroke-width: 20; opacity: 0 }
 .road:hover .verge, .road.selected .verge { opacity: 0.8 }
-.line { fill: none; stroke: var(--track); stroke-width: 2.5; transition: stroke 0.3s, stroke-width 0.3s }
+
+.line {
+  fill: none;
+  stroke: var(--track);
+  stroke-width: 2.5;
+  transition: stroke 0.3s, stroke-width 0.3s;
+}
+
 .accepted .line { stroke: var(--ink); stroke-width: 7 }
 .rejected .line { stroke-dasharray: 1 7; opacity: 0.8 }
 .as-crossing .line { stroke: var(--divide); stroke-width: 3.5; opacity: 1 }
-.as-subject.accepted .line { stroke: var(--accept); stroke-width: 11 }
-.as-subject.rejected .line { stroke: var(--loop); stroke-width: 6; stroke-dasharray: 8 12; opacity: 1 }
+
+.as-subject.accepted .line {
+  stroke: var(--accept);
+  stroke-width: 11;
+  animation: build 0.45s ease-out;
+}
+
+@keyframes build {
+  from { stroke-dasharray: 0 2; stroke-dashoffset: -0.5 }
+  to { stroke-dasharray: 1 2; stroke-dashoffset: 0 }
+}
+
+.as-subject.rejected .line {
+  stroke: var(--loop);
+  stroke-width: 6;
+  stroke-dasharray: 8 12;
+  opacity: 1;
+}
+
 .pick { fill: var(--waiting); pointer-events: none }
 
 .tag rect { fill: var(--paper); stroke: var(--track); stroke-width: 1.2 }

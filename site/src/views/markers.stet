@@ -17,7 +17,11 @@ pub view RoadLine(road: Road, shown: Scene, on.press) {
     on.pointerdown={on.press()}
   >
     <path class="verge" d={path_through([road.from, road.to])}/>
-    <path class="line" d={path_through([road.from, road.to])}/>
+    <path
+      class="line"
+      pathLength={if shown.verdict(link) is :accepted { some(1) } else { none }}
+      d={path_through([road.from, road.to])}
+    />
   </g>
 }
 

@@ -1,4 +1,13 @@
-.methods { display: grid; flex: none; grid-template-columns: repeat(3, 1fr); gap: 0.5rem; margin: 0; padding: 0.75rem; border: 0; box-shadow: none }
+.methods {
+  display: grid;
+  flex: none;
+  grid-template-columns: repeat(3, 1fr);
+  gap: 0.5rem;
+  margin: 0;
+  padding: 0.75rem;
+  border: 0;
+  box-shadow: none;
+}
 
 .methods :global([role=tab]) {
   display: flex;

@@ -9,7 +9,19 @@
 
 .slider input::-webkit-slider-runnable-track { height: 1.25rem; background: none }
 .slider input::-moz-range-track, .slider input::-moz-range-progress { background: none }
-.slider input::-webkit-slider-thumb { width: 1.25rem; height: 1.25rem; margin: 0; appearance: none; border: 3px solid var(--ink); border-radius: 50%; background: var(--paper); box-shadow: none; clip-path: none }
+
+.slider input::-webkit-slider-thumb {
+  width: 1.25rem;
+  height: 1.25rem;
+  margin: 0;
+  appearance: none;
+  border: 3px solid var(--ink);
+  border-radius: 50%;
+  background: var(--paper);
+  box-shadow: none;
+  clip-path: none;
+}
+
 .zones { display: flex; justify-content: space-between; font-weight: 600 }
 .cheap { color: var(--accept) }
 .dear { color: var(--loop) }
