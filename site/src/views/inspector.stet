@@ -27,7 +27,7 @@ pub view Inspector() {
 }
 
 view LinkInspector(link: Link) {
-  // The slider reaches at least this far. It can't follow the price, or it would shrink mid-drag.
+  // The slider reaches at least this far. If it followed the price, it would rescale mid-drag.
   var reach = link.price
 
   if player.margin is some(margin) {
@@ -48,7 +48,7 @@ view LinkInspector(link: Link) {
       <SelectionButtons/>
     </div>
     if player.margin is some(margin) {
-      <PriceSlider link={link} margin={margin} reach={max(@reach, link.price)}/>
+      <PriceSlider link={link} margin={margin} reach={@reach}/>
     } else {
       <button on.click={player.finish()}>"Finish the run"</button>
     }

@@ -91,3 +91,12 @@ test "towns can be linked without a pointer" {
   tab.click("Link to G")
   expect text_of(tab, ".caption h2") == "Link C–G at 25" and tab.is_focused(css("#price"))
 }
+
+test "the slider keeps its scale while it's dragged, and widens for a typed price" {
+  tab = finished()
+  choose_link(tab, "F–I")
+  tab.type("Try another price", "30")
+  expect tab.attribute("Try another price", "max") == "30"
+  tab.type(css("#price"), "500")
+  expect tab.value("Try another price") == "500"
+}
