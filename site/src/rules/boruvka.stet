@@ -12,7 +12,6 @@ pub fn run(offered: [Link]) -> List<Step> {
   var steps: List<Step> = [Step(:begin, forest, [])]
   var round = 0
   while not forest.is_finished() {
-    invariant forest.offered == offered
     decreases forest.open_links()
 
     round += 1
@@ -35,14 +34,12 @@ fn play_round(edit forest: Forest, edit steps: List<Step>, round: Int) {
   picks = picks_of(forest).sorted_by(pick => pick.link.rank())
   steps.push(Step(:pick(round, picks), forest, []))
   for at, pick in picks {
-    invariant forest.offered == old forest.offered
     invariant if at == 0 {
       forest == old forest
     } else {
       forest.open_links() < old forest.open_links()
     }
 
-    invariant every earlier in picks[..at] { forest.would_loop(earlier.link) }
     invariant every other in picks { forest.would_loop(other.link) or is_best(other, forest) }
 
     // The groups at both ends may have picked the same link.

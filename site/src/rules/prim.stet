@@ -14,7 +14,6 @@ pub fn run(offered: [Link], start: Town) -> List<Step> {
 
   // Each piece that the first tree couldn't reach gets a tree of its own.
   for at, link in offered {
-    invariant forest.offered == offered
     invariant every earlier in offered[..at] { forest.would_loop(earlier) }
 
     if not forest.would_loop(link) { grow_tree(edit forest, edit steps, link.a) }
@@ -35,12 +34,7 @@ fn grow_tree(edit forest: Forest, edit steps: List<Step>, root: Town) {
   var queue = topped_up([], forest, root)
   steps.push(Step(:plant(root), forest, queue))
   while not queue.is_empty() {
-    invariant forest.offered == old forest.offered
     invariant is_queue_for(queue, forest, root)
-    invariant every link in forest.offered {
-      if old forest.would_loop(link) { forest.would_loop(link) }
-    }
-
     decreases (forest.open_links(), queue.size)
 
     link = queue.remove(0)

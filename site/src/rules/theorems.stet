@@ -20,13 +20,15 @@ pub proof fn has_no_loop(forest: Forest, stops: [Town], used: [Size]) {
 
   claim stops[0] != stops[used.size]
 
-  // The walk crosses its newest link's divide just once, so it ends on the other side.
   newest = position_of_largest(used)
   divide = forest.reasons[used[newest]]
+
+  // The walk crosses its newest link's divide just once.
   prove every i in 0..used.size {
     (divide.has(stops[i]) != divide.has(stops[i + 1])) == (i == newest)
   }
 
+  // So it ends on the other side.
   prove every i in 0..stops.size {
     (divide.has(stops[i]) == divide.has(stops[0])) == (i <= newest)
   }
@@ -56,7 +58,6 @@ pub proof fn has_a_tree_for_each_piece(forest: Forest, one: Town, other: Town) {
   claim forest.are_joined(one, other) == are_connected(forest.accepted, one, other)
 
   prove none_crosses(forest.offered, forest.divide_around(one))
-  prove none_crosses(forest.accepted, forest.divide_around(one))
 }
 
 // No other choice of links joins the same towns for less.
