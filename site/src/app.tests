@@ -26,6 +26,15 @@ test "a rejected link shows the loop that it would close" {
   expect tab.count(css(".border")) == 0
 }
 
+test "the hatching is on the divide's side, and a link is drawn from town to town" {
+  tab = open_tab("/")
+  tab.type("Step", "9")
+  hatched = tab.bounding_box(css(".hatched"))
+  expect hatched.overlaps(tab.bounding_box("Town D"))
+  expect not hatched.overlaps(tab.bounding_box("Town K"))
+  expect tab.attribute(css(".as-subject .line"), "d") == "M280.0,305.0 140.0,420.0"
+}
+
 test "playing can be paused, stops at the end, and starts again from the top" {
   tab = open_tab("/")
   expect tab.is_disabled("Step back")

@@ -35,6 +35,17 @@ test "a link ends up over the drawn border just when it crosses the divide" {
   }
 }
 
+test "no border is drawn between two towns on the same side" {
+  drawn = Example.small.network()
+  steps = kruskal.run(drawn.links)
+  sides = border(territories(drawn, steps[steps.size - 1].forest), steps[2].forest.divide_around(3))
+  counts =
+    drawn.links.map(it => crossings(Point.at(drawn.spot(it.a)), Point.at(drawn.spot(it.b)), sides))
+
+  // The divide is around D and E, so only C–D and C–E meet it.
+  expect counts == [0, 0, 0, 1, 1, 0]
+}
+
 test "each town stands in its own territory and no other" (spots: List<network.Spot>) {
   var drawn = Network()
   for spot in spots {

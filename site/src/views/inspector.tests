@@ -97,6 +97,9 @@ test "the slider keeps its scale while it's dragged, and widens for a typed pric
   choose_link(tab, "F–I")
   tab.type("Try another price", "30")
   expect tab.attribute("Try another price", "max") == "30"
+
+  // The track changes color between 20 and 21.
+  expect tab.attribute(css(".slider"), "style") is some(style) and style.contains("0.683")
   tab.type(css("#price"), "500")
   expect tab.value("Try another price") == "500"
 }

@@ -31,7 +31,11 @@ pub view Terrain(territories: [Territory], shown: Scene) {
       >
         <rect width="2" height="9"/>
       </pattern>
-      <path fill="url(#hatching)" d={inside.map(territory => territory.outline()).join("")}/>
+      <path
+        class="hatched"
+        fill="url(#hatching)"
+        d={inside.map(territory => territory.outline()).join("")}
+      />
       <path class="border-glow" d={line}/>
       <path class="border" d={line}/>
     }

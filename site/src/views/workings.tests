@@ -39,3 +39,13 @@ test "Borůvka's groups show their picks until those are accepted" {
   expect text_of(tab, ".choice") == "I–K at 22 | I–K at 22"
   expect tab.count(css(".pick[transform^='translate(690 285) rotate(-34)']")) == 1
 }
+
+test "a pick's arrow starts at the group that made it" {
+  tab = open_tab("/")
+  choose_method(tab, "Borůvka")
+  tab.click("Step forward")
+
+  // B picks A–B, but A picks A–C.
+  expect tab.count(css(".pick[transform='translate(290 115) rotate(149)']")) == 1
+  expect tab.count(css(".pick[transform^='translate(130 210)']")) == 1
+}
