@@ -1,12 +1,56 @@
 # Cheapest Way to Connect
 
-A web page, written in Stet. Its tests and `stet run` need Node 22.15 or later.
+Draw towns and priced links, and watch Kruskal's, Prim's and Borůvka's methods find the cheapest set of links that joins them. Each piece of the network is an island, and each group of joined towns is a country. An accepted link shows the divide that it crosses most cheaply, as a border on the map. A rejected link shows the loop that it would close.
 
-    stet run --watch    # serves it at http://127.0.0.1:8080, and shows each change that you save
-    stet test           # checks the code and runs its tests
+It's a web page with no server, written in Stet. Stet's pages are experimental, and this one has been tried only in Chromium.
+
+    stet run --watch    # serves it, and prints its address (needs Node 22.15 or later)
+    stet test           # runs the tests, some of them in Chromium
+    stet prove          # proves the claims
     stet release        # writes the site to site/dist
 
-- site/ is the page. There, src/app.stet is its code, src/app.tests has its tests, index.html has its title and style.css has its styles.
-- `stet new src server` adds a server, if you need one. `stet run --watch` then serves the app at http://127.0.0.1:8081, and the release is out/main.
-- package.stet limits what the page can access.
-- AGENTS.md has instructions for coding agents. `stet doc first page` prints the guide to the language and to pages.
+## Using it
+
+- **Watch.** Choose a method, and press Play or step with the arrow keys. The panel at the side has its sorted list, priority queue or merging groups. The tabs show all three methods after the same number of accepted links.
+- **Draw.** Click to build a town, and drag from a town to link it. A new link is priced by its length, and you can type over that. New map has examples, a random network and a blank one.
+- **Ask "what if?"** When the run has finished, select a link to see how far its price could move, and which link it would swap with. Slide its price past that point to watch the answer change.
+- **Select a town** to start Prim's method there.
+
+The map is kept in your browser, and Share copies an address that holds it. Help lists the keys.
+
+## The rules that it keeps
+
+These are proved, for every network that can be drawn. The files are in site/src/rules.
+
+| Rule | Where |
+|-|-|
+| At every step, the accepted links form no loop. | `has_no_loop` in theorems.stet |
+| All three methods end with the same total, and the same links, wherever Prim's starts. | `run_all` in methods.stet, and `all_agree` |
+| No other choice of links joins the same towns for less. | `is_cheapest` |
+| At the end, accepted links join two towns just when the network does, so each piece has one tree. | `has_a_tree_for_each_piece` |
+| Links are ranked by price and then by name, and no two share a rank. | `ties_are_broken` in links.stet |
+| An accepted link ranks first of those across the divide that its step gives. | `Step` in steps.stet |
+| A rejected link isn't among the accepted ones, and those already join its ends. | `Step` |
+| No method runs forever. | `Method.run` |
+
+The proofs cover calls that don't panic, and say nothing about what's drawn. These are only tested:
+
+- **How far a price can move.** On generated networks, each link is repriced and the network is solved again. The answer must hold inside the range, and swap just the named link outside it. Only the arithmetic of a tie with that link is proved.
+- **The loop that's shown.** It's proved to follow accepted links from one end of the rejected link to the other. That one is always found, and that the rejected link ranks last on it, is tested.
+- **That each method takes its steps in its own order,** and gives every link one verdict.
+- **The page itself:** its map, captions, lists, gestures, undo, saving and sharing.
+
+## Choices that the brief left open
+
+- There are up to 26 towns, named A to Z, and at most one link between any two. Prices are whole numbers from 0 to 9999, so totals are exact.
+- Of two links at one price, the first in the alphabet counts as the cheaper.
+- "The answer changes" means that different links are accepted. The total, of course, follows any accepted link's price.
+- Kruskal's and Prim's methods go on until every link has its verdict, and Borůvka's rejects the links inside a group at the end of each round. Textbooks often skip those steps, but then some links would have no reason.
+- Changing the links in the middle of a run starts it again. A finished run stays finished, and follows the change.
+- Links are straight, so one may pass under a town that it doesn't join. Moving a town changes no price.
+
+## The code
+
+In site/src, rules/ has the network, the methods and the proofs, drawing/ has the map's geometry, and words/ has the captions. None of those has a var or a view. state/ has the vars, and views/ has the markup and its styles.
+
+The page uses Stet's look, icons, tabs, menus, dialog, toasts, tooltips, shortcuts, data_table and undo. It leaves out zoomable, since dragging and clicking on the map already draw on it, and panes, since the side panel needs only one width and has to move below the map on a phone. The sorted list and the queue are plain lists and not data tables, because their order is the method's and mustn't be changed.
