@@ -1,4 +1,5 @@
-import ./links { Link, Town, every_town, letter }
+import random
+import ./links { Link, Town, every_town, letter, max_price, max_towns }
 import ./steps { Step }
 
 pub fn town(name: Str) -> Town { Town(Int(name[0]) - 65) }
@@ -44,4 +45,44 @@ pub fn links_from(sketch: Sketch) -> List<Link> {
   }
 
   found
+}
+
+// A network on any of the letters, in one piece or several, with its links in no order. Its prices
+// are tied at one end of their range or at both, or are spread over it.
+pub fn wide_links(seed: Int) -> List<Link> {
+  var generator = random.new(seed)
+  var towns = copy every_town
+  generator.shuffle(edit towns)
+  towns.truncate(3 + generator.below(max_towns - 2))
+  pricing = generator.below(5)
+
+  var found = List<Link>()
+  for _ in 0..towns.size * (1 + generator.below(3)) {
+    (one, other) = (towns[generator.below(towns.size)], towns[generator.below(towns.size)])
+    price = match pricing {
+      0 => generator.below(3)
+      1 => max_price - generator.below(3)
+      2 => max_price * generator.below(2)
+      3 => generator.below(40)
+      else => generator.below(max_price + 1)
+    }
+
+    if one != other and not found.any(it => it.joins(one, other)) {
+      found.push(Link { a: min(one, other), b: max(one, other), price })
+    }
+  }
+
+  found
+}
+
+// A small network, which shrinks well if a test fails, and a wide one.
+pub fn networks_from(sketch: Sketch, seed: Int) -> List<List<Link>> {
+  [links_from(sketch), wide_links(seed)]
+}
+
+test "a few wide networks reach every town, and both ends of the prices" {
+  seen = List.filled_by(20, seed => wide_links(seed)).flat_map(offered => offered)
+  expect every_town.all(it => seen.any(other => other.touches(it)))
+  expect [0, 1, max_price - 1, max_price].all(price => seen.any(it => it.price == price))
+  expect seen.any(it => 1000 < it.price < 9000)
 }

@@ -1,4 +1,4 @@
-import ./helpers { Sketch, link, links_from, links_of }
+import ./helpers { Sketch, link, links_of, networks_from }
 import ./kruskal
 
 fn solve(offered: [Link]) -> Forest {
@@ -6,8 +6,21 @@ fn solve(offered: [Link]) -> Forest {
   steps[steps.size - 1].forest
 }
 
-fn accepted_names(offered: [Link]) -> Set<Text> {
-  Set.of(solve(offered).accepted.map(it => it.name()))
+// Whether each link is accepted. This shares no code with the methods, not even their ranking.
+fn plain_verdicts(offered: [Link]) -> List<Bool> {
+  order = List
+    .filled_by(offered.size, at => at)
+    .sorted_by(at => (offered[at].price, offered[at].a, offered[at].b))
+  var groups = List.filled_by(26, town => town)
+  var verdicts = List.filled(offered.size, false)
+  for at in order {
+    (one, other) = (groups[offered[at].a], groups[offered[at].b])
+    if one == other { continue }
+    verdicts[at] = true
+    groups = groups.map(group => if group == other { one } else { group })
+  }
+
+  verdicts
 }
 
 fn range_in(network: Str, chosen: Str) -> (Int, Int) {
@@ -21,21 +34,37 @@ expect range_in("AB4 AC7 BC1 CD3", "BC1") == (0, 6)
 expect range_in("AB4 AC7 BC1 CD3", "AC7") == (4, 9999)
 expect range_in("AB4 AC7 BC1 CD3", "CD3") == (0, 9999)
 
-test "the answer holds within the range, and outside it the rival swaps places" (sketch: Sketch) {
-  offered = links_from(sketch)
-  before = accepted_names(offered)
-  for at, chosen in offered {
-    margin = margin_of(chosen, solve(offered))
-    range = margin.range(chosen)
-    for price in [0, 1, 2, 3, 4, 5, max_price] {
-      var repriced = copy offered
-      repriced[at] = Link { ..chosen, price }
-      after = accepted_names(repriced)
-      changed = Set.of(offered.filter(it => before.has(it.name()) != after.has(it.name())))
-      if range.lowest <= price <= range.highest {
-        expect changed.is_empty()
-      } else {
-        expect margin.rival() is some(rival) and changed == Set.of([chosen, rival])
+// A rival counts even if it's free, at the top price, or goes to the last town.
+expect range_in("AB0 AC0 BC0", "AB0") == (0, 0)
+expect range_in("AB9999 AC1 BC1", "BC1") == (0, 9998)
+expect range_in("XY1 XZ2 YZ5", "XY1") == (0, 5)
+expect range_in("AB5 AZ0 BZ0", "AB5") == (1, 9999)
+
+test "the answer holds within the range, and outside it the rival swaps places" (
+  sketch: Sketch,
+  seed: Int,
+) {
+  for offered in networks_from(sketch, seed) {
+    (answer, before) = (solve(offered), plain_verdicts(offered))
+    expect offered.map(it => answer.accepted.has(it)) == before
+    for at, chosen in offered {
+      margin = margin_of(chosen, answer)
+      range = margin.range(chosen)
+      edges: List<Int> = [range.lowest - 1, range.lowest, range.highest, range.highest + 1]
+      for price in Set.of((edges + [0, 1, 2, 3, 4, 5, max_price]).filter_map(it => Price.of(it))) {
+        var repriced = copy offered
+        repriced[at] = Link { ..chosen, price }
+        after = plain_verdicts(repriced)
+        var changed = Set<Link>()
+        for i, other in offered {
+          if before[i] != after[i] { changed.add(other) }
+        }
+
+        if range.lowest <= price <= range.highest {
+          expect changed.is_empty()
+        } else {
+          expect margin.rival() is some(rival) and changed == Set.of([chosen, rival])
+        }
       }
     }
   }

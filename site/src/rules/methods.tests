@@ -1,10 +1,10 @@
-import ./helpers { Sketch, links_from }
+import ./helpers { Sketch, links_from, networks_from, wide_links }
 import ./links { cheapest_first, every_town }
 
 // Counts the pieces by flooding each one, which shares no code with the forest.
 fn count_pieces(chosen: [Link]) -> Int {
   var reached = Set<Int>(), pieces = 0
-  for source in 0..6 {
+  for source in 0..26 {
     if not reached.has(source) { pieces += 1 }
     var edge: List<Int> = [source]
     while edge.pop() is some(town) {
@@ -43,14 +43,24 @@ test "each method finds the least total, with a tree for each piece" (sketch: Sk
     found = method.run(offered, start)
     forest = found[found.size - 1].forest
     expect forest.total() == least
-    expect forest.accepted.size == 6 - count_pieces(offered)
+    expect forest.accepted.size == 26 - count_pieces(offered)
   }
 }
 
-test "each method gives every link exactly one verdict" (sketch: Sketch, start: Town) {
-  offered = links_from(sketch)
+test "a wide network gets a tree for each piece" (seed: Int, start: Town) {
+  offered = wide_links(seed)
+  pieces = count_pieces(offered)
   for method in Method.all {
-    expect cheapest_first(verdicts(method.run(offered, start))) == cheapest_first(offered)
+    answer = answer_of(method.run(offered, start))
+    expect count_pieces(answer.accepted) == pieces and answer.accepted.size == 26 - pieces
+  }
+}
+
+test "each method gives every link exactly one verdict" (sketch: Sketch, seed: Int, start: Town) {
+  for offered in networks_from(sketch, seed) {
+    for method in Method.all {
+      expect cheapest_first(verdicts(method.run(offered, start))) == cheapest_first(offered)
+    }
   }
 }
 

@@ -1,4 +1,4 @@
-import ./helpers { Sketch, links_from }
+import ./helpers { Sketch, links_from, wide_links }
 
 test "a network reads back as it was written" (spots: List<Spot>, sketch: Sketch, removed: Town) {
   var network = Network()
@@ -9,6 +9,16 @@ test "a network reads back as it was written" (spots: List<Spot>, sketch: Sketch
 
   for link in links_from(sketch) { network.add_link(link) }
   network.remove_town(removed)
+  expect parse(write(network)) == network
+}
+
+test "links between any towns, at any price, read back" (seed: Int) {
+  var network = Network()
+  for n in 0..26 {
+    _ = network.add_town(Spot { x: 100 + n % 13 * 60, y: 100 + n / 13 * 60 })
+  }
+
+  for link in wide_links(seed) { network.add_link(link) }
   expect parse(write(network)) == network
 }
 
