@@ -24,6 +24,13 @@ pub spec fn joins_ends(chosen: [Link], link: Link) -> Bool {
   }
 }
 
+// Two towns are in the same piece unless some divide that no link crosses comes between them.
+pub spec fn are_connected(chosen: [Link], one: Town, other: Town) -> Bool {
+  every divide: Divide {
+    if none_crosses(chosen, divide) { divide.has(one) == divide.has(other) }
+  }
+}
+
 // The chosen links join all the towns that the offered ones do.
 pub spec fn spans(chosen: [Link], offered: [Link]) -> Bool {
   every link in offered { joins_ends(chosen, link) }

@@ -1,6 +1,6 @@
 // What follows from a Forest's own claims. Every step of every method holds a Forest, and every
 // method ends on a finished one, so these are true of all three. None of this code runs.
-import ./divides { Divide, joins_ends, none_crosses, spans }
+import ./divides { Divide, are_connected, joins_ends, none_crosses, spans }
 import ./forest { Forest }
 import ./links { Link, Town, max_towns }
 
@@ -42,13 +42,6 @@ spec fn position_of_largest(numbers: [Size]) -> Int {
   if last == 0 { return 0 }
   best = position_of_largest(numbers[..last])
   if numbers[last] > numbers[best] { last } else { best }
-}
-
-// Two towns are in the same piece unless some divide that no link crosses comes between them.
-pub spec fn are_connected(links: [Link], one: Town, other: Town) -> Bool {
-  every divide: Divide {
-    if none_crosses(links, divide) { divide.has(one) == divide.has(other) }
-  }
 }
 
 // A finished forest has one tree for each piece of the network.
