@@ -2,6 +2,7 @@
 import ../rules/divides { Divide }
 import ../rules/forest { Forest }
 import ../rules/links { Link, Town, cheapest_first }
+import ../rules/loops { is_loop_for, loop_closed_by }
 import ../rules/margins { Margin }
 import ../rules/routes { Route }
 import ../rules/steps { Pick, Step }
@@ -22,6 +23,19 @@ pub data Scene {
 }
 
 pub fn Scene.at(steps: [Step], position: Int) -> Scene {
+  require 0 <= position < steps.size
+
+  // Every verdict comes with its reason.
+  claim match steps[position].event {
+    :accept(link, divide) => result.subject == link and result.reason == Reason.divide(divide)
+    :reject(link) => result.subject == link
+      and result.reason is some(:loop_through(route))
+      and is_loop_for(link, route, steps[position].forest)
+    else => result.subject is none
+  }
+
+  claim result.forest == steps[position].forest
+
   step = steps[position]
   so_far = steps[..position + 1]
   picks = picks_in(so_far).filter(pick => not step.forest.accepted.has(pick.link))
@@ -33,7 +47,7 @@ pub fn Scene.at(steps: [Step], position: Int) -> Scene {
     scene.reason = :divide(divide)
   } else if step.event is :reject(link) {
     scene.subject = link
-    scene.reason = routes.way_round(link, step.forest.accepted).map(it => Reason.loop_through(it))
+    scene.reason = :loop_through(loop_closed_by(link, step.forest))
   }
 
   scene

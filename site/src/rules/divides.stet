@@ -35,3 +35,14 @@ pub spec fn are_connected(chosen: [Link], one: Town, other: Town) -> Bool {
 pub spec fn spans(chosen: [Link], offered: [Link]) -> Bool {
   every link in offered { joins_ends(chosen, link) }
 }
+
+// A link crosses this divide if it crosses just one of the two.
+pub fn difference(one: Divide, other: Divide) -> Divide {
+  claim every town in 0..max_towns {
+    result.inside[town] == (one.inside[town] != other.inside[town])
+  }
+
+  var inside = [false; max_towns]
+  for town in 0..max_towns { inside[town] = one.has(town) != other.has(town) }
+  Divide { inside }
+}

@@ -89,14 +89,3 @@ proof fn stays_joined(other: Link, link: Link, kept: [Link], rest: [Link], at: I
   require is_joined_by(kept + [link], rest.without(at), rest[at])
   claim is_joined_by(kept + [link], rest.without(at), other)
 }
-
-// A link crosses this divide if it crosses just one of the two.
-fn difference(one: Divide, other: Divide) -> Divide {
-  claim every town in 0..max_towns {
-    result.inside[town] == (one.inside[town] != other.inside[town])
-  }
-
-  var inside = [false; max_towns]
-  for town in 0..max_towns { inside[town] = one.has(town) != other.has(town) }
-  Divide { inside }
-}

@@ -41,6 +41,10 @@ pub fn Forest.are_joined(self, one: Town, other: Town) -> Bool { @leaders[one] =
 
 pub fn Forest.would_loop(self, link: Link) -> Bool { @are_joined(link.a, link.b) }
 
+pub spec fn Forest.rejects(self, link: Link) -> Bool {
+  @offered.has(link) and @would_loop(link) and not @accepted.has(link)
+}
+
 pub fn Forest.leaves_group(self, link: Link, town: Town) -> Bool {
   @are_joined(link.a, town) != @are_joined(link.b, town)
 }

@@ -33,7 +33,7 @@ pub spec fn is_justified(event: Event, forest: Forest) -> Bool {
   match event {
     :accept(link, divide) =>
       forest.accepted.last() == link and is_cheapest_across(link, divide, forest.offered)
-    :reject(link) => forest.would_loop(link) and not forest.accepted.has(link)
+    :reject(link) => forest.rejects(link)
     else => true
   }
 }

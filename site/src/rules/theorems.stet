@@ -1,8 +1,8 @@
 // What follows from a Forest's own claims. Every step of every method holds a Forest, and every
 // method ends on a finished one, so these are true of all three. None of this code runs.
-import ./divides { Divide, are_connected, joins_ends, none_crosses, spans }
+import ./divides { Divide, are_connected, difference, joins_ends, none_crosses, spans }
 import ./forest { Forest }
-import ./links { Link, Town, max_towns }
+import ./links { Link, Town }
 
 part exchange
 

@@ -2,9 +2,9 @@
 import ../rules/divides { Divide }
 import ../rules/forest { Forest }
 import ../rules/links { Link, Town, letter }
+import ../rules/loops { loop_closed_by }
 import ../rules/margins { runner_up }
 import ../rules/methods { Method }
-import ../rules/routes { way_round }
 import ../rules/steps { Pick, Step }
 import ./phrases { Caption, list_towns, priced }
 
@@ -97,7 +97,9 @@ fn acceptance(link: Link, divide: Divide, forest: Forest, towns: [Town]) -> Capt
 }
 
 fn rejection(link: Link, forest: Forest) -> Caption {
-  route = way_round(link, forest.accepted) else panic("a rejected link has a loop")
+  proved require forest.rejects(link)
+
+  route = loop_closed_by(link, forest)
   stops = (route.stops + [link.a]).map(letter).join("–")
   why = if route.links.any(other => other.price == link.price) {
     "It ties as the dearest link there, and loses by coming last in the alphabet."
