@@ -1,7 +1,9 @@
 // How far one link's price can move, while the others stay put, before the accepted links change.
-import ./divides { Divide }
+import ./divides { Divide, none_crosses }
 import ./forest { Forest }
 import ./links { Link, Price, max_price }
+import ./loops { is_loop_for, loop_closed_by }
+import ./own_divides { is_own_divide, own_divide }
 import ./routes { Route }
 
 pub type Margin =
@@ -15,13 +17,42 @@ pub type Margin =
 // The prices that give the same answer, including both ends.
 pub data Range { lowest: Price, highest: Price }
 
+pub spec fn is_margin_of(link: Link, margin: Margin, answer: Forest) -> Bool {
+  match margin {
+    :bridge(divide) =>
+      is_own_divide(divide, link, answer) and is_alone_across(link, divide, answer.offered)
+    :may_rise(divide, rival) =>
+      is_own_divide(divide, link, answer) and is_runner_up(rival, link, divide, answer.offered)
+    :may_fall(route, rival) => answer.rejects(link)
+      and is_loop_for(link, route, answer)
+      and route.links.has(rival)
+      and every other in route.links { other.rank() <= rival.rank() }
+  }
+}
+
+pub spec fn is_alone_across(link: Link, divide: Divide, offered: [Link]) -> Bool {
+  every other in offered { other == link or not divide.is_crossed_by(other) }
+}
+
+pub spec fn is_runner_up(rival: Link, link: Link, divide: Divide, offered: [Link]) -> Bool {
+  offered.has(rival) and rival != link and divide.is_crossed_by(rival) and every other in offered {
+    if other != link and divide.is_crossed_by(other) { rival.rank() <= other.rank() }
+  }
+}
+
 pub fn margin_of(link: Link, answer: Forest) -> Margin {
+  require answer.offered.has(link) and answer.would_loop(link)
+  claim is_margin_of(link, result, answer)
+  claim never panics
+  claim terminates
+
   if not answer.accepted.has(link) {
-    route = routes.way_round(link, answer.accepted) else panic("the forest isn't finished")
+    route = loop_closed_by(link, answer)
     rival = copy route.links.max_by(other => other.rank()) else panic("a link has two ends")
     return :may_fall(route, rival)
   }
 
+  prove none_crosses(answer.accepted.filter(other => other != link), own_divide(link, answer))
   divide = routes.divide_without(link, answer.accepted)
   match runner_up(link, divide, answer.offered) {
     some(rival) => :may_rise(divide, rival)
@@ -31,6 +62,9 @@ pub fn margin_of(link: Link, answer: Forest) -> Margin {
 
 // The cheapest of the other links across a divide.
 pub fn runner_up(link: Link, divide: Divide, offered: [Link]) -> Link? {
+  claim (result is none) == is_alone_across(link, divide, offered)
+  claim if result is some(rival) { is_runner_up(rival, link, divide, offered) }
+
   others = offered.filter(other => other != link and divide.is_crossed_by(other))
   others.min_by(other => other.rank())
 }
@@ -43,6 +77,9 @@ pub fn Margin.rival(self) -> Link? {
 }
 
 pub fn Margin.range(self, link: Link) -> Range {
+  claim result.lowest <= link.price <= result.highest
+  claim never panics
+
   rival = @rival() else return Range { lowest: 0, highest: max_price }
   range_against(link, rival)
 }
