@@ -42,3 +42,12 @@ pub spec fn are_distinct(links: [Link]) -> Bool {
     every earlier in 0..later { links[earlier] != links[later] }
   }
 }
+
+// `after` has the same links as `before`, except that `moved` has taken the place of `link`.
+pub spec fn is_replaced(link: Link, moved: Link, before: [Link], after: [Link]) -> Bool {
+  before.has(link)
+    and after.has(moved)
+    and (moved == link or not before.has(moved))
+    and (every other in before { other == link or after.has(other) })
+    and every other in after { other == moved or (other != link and before.has(other)) }
+}

@@ -19,22 +19,25 @@ pub fn loop_closed_by(link: Link, forest: Forest) -> Route {
 
   prove joins_ends(forest.accepted, link)
   route = way_round(link, forest.accepted) else panic("a rejected link has a loop")
-  prove every at in 0..route.links.size { route.links[at].rank() < link.rank() } by {
-    comes_before(at, route, link, forest)
+  prove every other in route.links { other.rank() < link.rank() } by {
+    is_on_loop(other, route, link, forest)
+    comes_first(other, link, own_divide(other, forest), forest)
   }
 
   route
 }
 
-// The route crosses each of its links' own divides just once, so the rejected link crosses it too.
-proof fn comes_before(at: Int, route: Route, link: Link, forest: Forest) {
-  require forest.rejects(link) and is_way_round(route, link, forest.accepted)
-  require 0 <= at < route.links.size
-  claim route.links[at].rank() < link.rank()
+// An accepted link is on a link's loop just when that link crosses its own divide.
+pub proof fn is_on_loop(other: Link, route: Route, link: Link, forest: Forest) {
+  require forest.accepted.has(other) and is_way_round(route, link, forest.accepted)
+  claim route.links.has(other) == own_divide(other, forest).is_crossed_by(link)
 
-  divide = own_divide(route.links[at], forest)
-  prove every i in 0..route.links.size { (route.links[i] == route.links[at]) == (i == at) }
+  divide = own_divide(other, forest)
+  at = route.links.find(other) else route.links.size
+  prove every i in 0..route.links.size { (route.links[i] == other) == (i == at) }
   prove every i in 0..route.links.size { divide.is_crossed_by(route.links[i]) == (i == at) }
+
+  // The route changes sides at that link, and nowhere else.
   prove every i in 0..route.links.size {
     (divide.has(route.stops[i]) != divide.has(route.stops[i + 1])) == (i == at)
   }
@@ -42,6 +45,4 @@ proof fn comes_before(at: Int, route: Route, link: Link, forest: Forest) {
   prove every i in 0..route.stops.size {
     (divide.has(route.stops[i]) == divide.has(route.stops[0])) == (i <= at)
   }
-
-  comes_first(route.links[at], link, divide, forest)
 }

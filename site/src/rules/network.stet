@@ -1,5 +1,5 @@
 // What the student has drawn: towns on a map, and priced links between them.
-import ./links { Link, Price, Town, every_town, max_towns }
+import ./links { Link, Price, Town, every_town, is_replaced, max_towns }
 
 pub const map_width = 1000
 pub const map_height = 600
@@ -88,6 +88,10 @@ pub fn Network.remove_link(edit self, link: Link) {
 }
 
 pub fn Network.set_price(edit self, link: Link, price: Price) {
+  claim if old @links.has(link) {
+    is_replaced(link, Link { ..link, price }, old @links, @links)
+  }
+
   at = @links.find_where(other => other.joins(link.a, link.b)) else return
   @links[at] = Link { ..link, price }
 }

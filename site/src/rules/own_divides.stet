@@ -66,3 +66,23 @@ proof fn is_outranked_from(done: Int, link: Link, divide: Divide, forest: Forest
     is_outranked_from(done + 1, link, difference(divide, forest.reasons[done]), forest)
   }
 }
+
+pub proof fn is_cheapest_across_own(link: Link, forest: Forest) {
+  require forest.is_finished() and forest.accepted.has(link)
+  claim is_cheapest_across(link, own_divide(link, forest), forest.offered)
+
+  divide = own_divide(link, forest)
+  prove every other in forest.offered {
+    if divide.is_crossed_by(other) { link.rank() <= other.rank() }
+  } by {
+    comes_first(link, other, divide, forest)
+  }
+}
+
+// The cheapest link across any divide is accepted in the end, such as the cheapest out of a town.
+pub proof fn cheapest_is_accepted(link: Link, divide: Divide, forest: Forest) {
+  require forest.is_finished() and is_cheapest_across(link, divide, forest.offered)
+  claim forest.accepted.has(link)
+
+  is_outranked_from(0, link, divide, forest)
+}
