@@ -49,6 +49,10 @@ pub fn Forest.leaves_group(self, link: Link, town: Town) -> Bool {
   @are_joined(link.a, town) != @are_joined(link.b, town)
 }
 
+pub spec fn Forest.has_way_out(self, town: Town) -> Bool {
+  any link in @offered { @leaves_group(link, town) }
+}
+
 // No link is left that could join two groups.
 pub fn Forest.is_finished(self) -> Bool { @offered.all(link => @would_loop(link)) }
 

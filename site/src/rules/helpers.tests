@@ -31,6 +31,16 @@ pub fn story(steps: [Step]) -> Text {
     .join(" ")
 }
 
+// The towns that these links join to a town, in order. This shares no code with the forest.
+pub fn reached_from(start: Town, along: [Link]) -> List<Town> {
+  var reached: List<Town> = [start]
+  while along.first_where(it => reached.has(it.a) != reached.has(it.b)) is some(next) {
+    reached.push(if reached.has(next.a) { next.b } else { next.a })
+  }
+
+  reached.sorted()
+}
+
 // With so few towns and prices, generated networks are full of loops and ties.
 pub type FewTowns = Int where 0 <= it < 6
 pub type FewPrices = Int where 1 <= it <= 4

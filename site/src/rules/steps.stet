@@ -31,11 +31,27 @@ pub fn Step.new(take event: Event, forest: Forest, waiting: [Link]) -> Step {
 
 pub spec fn is_justified(event: Event, forest: Forest) -> Bool {
   match event {
+    :pick(_, picks) => are_picks_for(picks, forest)
     :accept(link, divide) =>
       forest.accepted.last() == link and is_cheapest_across(link, divide, forest.offered)
     :reject(link) => forest.rejects(link)
     else => true
   }
+}
+
+// Every group that has a way out picks just once, and picks the cheapest.
+pub spec fn are_picks_for(picks: [Pick], forest: Forest) -> Bool {
+  (every pick in picks { forest.is_cheapest_out(pick.link, pick.town) })
+    and (every town: Town {
+      if forest.has_way_out(town) {
+        any pick in picks { forest.are_joined(pick.town, town) }
+      }
+    })
+    and every later in 0..picks.size {
+      every earlier in 0..later {
+        not forest.are_joined(picks[earlier].town, picks[later].town)
+      }
+    }
 }
 
 // The steps end with a finished forest for these links.
