@@ -1,11 +1,12 @@
 // Kruskal's method goes down a sorted list, and accepts each link that joins two groups.
 import ./forest { Forest }
 import ./links { Link, are_distinct, cheapest_first }
-import ./steps { Step, solves }
+import ./steps { Step, has_judged, judges_each_once, solves }
 
 pub fn run(offered: [Link]) -> List<Step> {
   proved require are_distinct(offered)
   claim solves(result, offered)
+  claim judges_each_once(result)
   claim terminates
 
   sorted = cheapest_first(offered)
@@ -15,6 +16,7 @@ pub fn run(offered: [Link]) -> List<Step> {
     invariant forest.offered == offered
     invariant every earlier in sorted[..at] { forest.would_loop(earlier) }
     invariant every later in sorted[at..] { not forest.accepted.has(later) }
+    invariant has_judged(steps, forest, sorted[at..])
 
     waiting = sorted[at + 1..]
     if forest.would_loop(link) {

@@ -1,11 +1,12 @@
 // Prim's method grows one tree, by the cheapest link in a priority queue of those that lead out.
 import ./forest { Forest }
 import ./links { Link, Town, are_distinct, cheapest_first }
-import ./steps { Step, solves }
+import ./steps { Step, has_judged, judges_each_once, solves }
 
 pub fn run(offered: [Link], start: Town) -> List<Step> {
   proved require are_distinct(offered)
   claim solves(result, offered)
+  claim judges_each_once(result)
   claim terminates
 
   var forest = Forest(offered)
@@ -15,6 +16,7 @@ pub fn run(offered: [Link], start: Town) -> List<Step> {
   // Each piece that the first tree couldn't reach gets a tree of its own.
   for at, link in offered {
     invariant every earlier in offered[..at] { forest.would_loop(earlier) }
+    invariant has_judged(steps, forest, [])
 
     if not forest.would_loop(link) { grow_tree(edit forest, edit steps, link.a) }
   }
@@ -25,6 +27,8 @@ pub fn run(offered: [Link], start: Town) -> List<Step> {
 
 fn grow_tree(edit forest: Forest, edit steps: List<Step>, root: Town) {
   proved require are_distinct(forest.offered)
+  proved require has_judged(steps, forest, [])
+  claim has_judged(steps, forest, [])
   claim forest.offered == old forest.offered
   claim every link in forest.offered { not forest.leaves_group(link, root) }
   claim every link in forest.offered {
@@ -35,6 +39,7 @@ fn grow_tree(edit forest: Forest, edit steps: List<Step>, root: Town) {
   steps.push(Step(:plant(root), forest, queue))
   while not queue.is_empty() {
     invariant is_queue_for(queue, forest, root)
+    invariant has_judged(steps, forest, queue)
     decreases (forest.open_links(), queue.size)
 
     link = queue.remove(0)

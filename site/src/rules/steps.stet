@@ -59,4 +59,26 @@ pub spec fn solves(steps: [Step], offered: [Link]) -> Bool {
   steps.last() is some(step) and step.forest.offered == offered and step.forest.is_finished()
 }
 
+// Every link gets just one verdict, and it's the one that the answer gives it.
+pub spec fn judges_each_once(steps: [Step]) -> Bool {
+  steps.last() is some(step) and has_judged(steps, step.forest, [])
+}
+
+// Each link within a group has had its one verdict, unless that's still due, and no other has.
+pub spec fn has_judged(steps: [Step], forest: Forest, due: [Link]) -> Bool {
+  every link in forest.offered {
+    acceptances(link, steps) == (if forest.accepted.has(link) { 1 } else { 0 })
+      and rejections(link, steps)
+        == (if forest.rejects(link) and not due.has(link) { 1 } else { 0 })
+  }
+}
+
+spec fn acceptances(link: Link, steps: [Step]) -> Int {
+  steps.count(step => step.event is :accept(it, _) and it == link)
+}
+
+spec fn rejections(link: Link, steps: [Step]) -> Int {
+  steps.count(step => step.event is :reject(it) and it == link)
+}
+
 pub fn answer_of(steps: [Step]) -> Forest { steps[steps.size - 1].forest }
