@@ -1,4 +1,4 @@
-import ./helpers { links_of, names, story }
+import ./helpers { Sketch, links_of, names, networks_from, story }
 
 test "the links are judged from the cheapest to the dearest" {
   found = run(links_of("AB4 AC5 BC1 CD7 DE2 CE9"))
@@ -8,3 +8,15 @@ test "the links are judged from the cheapest to the dearest" {
 
 expect story(run(links_of("BC3 AC3 AB3"))) == "begin +AB/A +AC/C -BC finish"
 expect story(run([])) == "begin finish"
+
+test "each step judges the link at the top of the sorted list" (sketch: Sketch, seed: Int) {
+  for offered in networks_from(sketch, seed) {
+    sorted = offered.sorted_by(link => (link.price, link.a, link.b))
+    found = run(offered)
+    expect found.size == sorted.size + 2
+    for at, link in sorted {
+      expect found[at].waiting == sorted[at..]
+      expect found[at + 1].event is :accept(judged, _) | :reject(judged) and judged == link
+    }
+  }
+}

@@ -1,4 +1,4 @@
-import ./helpers { links_of, names, story, town }
+import ./helpers { Sketch, links_of, names, networks_from, reached_from, story, town }
 
 test "the tree grows from its start, by the cheapest link in the queue" {
   found = run(links_of("AB4 AC5 BC1 CD7 CE9 DE2"), town("A"))
@@ -13,3 +13,33 @@ test "each piece gets a tree, even if the start has no links" {
 }
 
 expect story(run([], town("A"))) == "begin finish"
+
+test "the queue has the tree's unjudged links in order, and its first goes next" (
+  sketch: Sketch,
+  seed: Int,
+  start: Town,
+) {
+  for offered in networks_from(sketch, seed) {
+    var unjudged = offered.sorted_by(link => (link.price, link.a, link.b))
+    var tree = List<Town>(), queue = List<Link>()
+    for step in run(offered, start) {
+      if step.event is :plant(root) {
+        expect queue.is_empty() and (root == start) == tree.is_empty()
+        tree = [root]
+      }
+
+      if step.event is :accept(_, divide) {
+        expect links.every_town.filter(it => divide.has(it)) == tree
+        tree = reached_from(tree[0], step.forest.accepted)
+      }
+
+      if step.event is :accept(judged, _) | :reject(judged) {
+        expect queue.first() == judged
+        unjudged.retain(link => link != judged)
+      }
+
+      queue = unjudged.filter(link => tree.has(link.a) or tree.has(link.b))
+      expect step.waiting == queue
+    }
+  }
+}
