@@ -35,6 +35,13 @@ test "the hatching is on the divide's side, and a link is drawn from town to tow
   expect tab.attribute(css(".as-subject .line"), "d") == "M280.0,305.0 140.0,420.0"
 }
 
+test "a link that crosses another piece still shows a border, right round its divide" {
+  tab = open_tab("/?map=v1_E800x100_F800x500_G700x300_H950x300_EF2_GH2")
+  tab.type("Step", "1")
+  line = tab.bounding_box(css(".border"))
+  expect line.overlaps(tab.bounding_box("Town E")) and not line.overlaps(tab.bounding_box("Town F"))
+}
+
 test "playing can be paused, stops at the end, and starts again from the top" {
   tab = open_tab("/")
   expect tab.is_disabled("Step back")

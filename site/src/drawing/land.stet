@@ -5,6 +5,7 @@ import ../rules/forest { Forest }
 import ../rules/links { Town }
 import ../rules/network { Network }
 import ./points { Point, path_through }
+import ./roads { Road }
 
 const shore_width = 78.0
 const channel_width = 34.0
@@ -23,10 +24,33 @@ pub fn territories(network: Network, answer: Forest) -> List<Territory> {
 
 pub fn Territory.outline(self) -> Text { path_through(@sides.flat_map(side => side.points)) + "Z" }
 
-// The sides that have the divide's inside on one hand, and its outside on the other.
-pub fn border(land: [Territory], divide: Divide) -> List<Side> {
+// The sides that have the divide's inside on one hand, and its outside on the other. Where pieces
+// are tangled, a link may leave the inside by sea, and then the border follows the coast as well.
+pub fn border(land: [Territory], divide: Divide, roads: [Road]) -> List<Side> {
   sides = land.filter(it => divide.has(it.town)).flat_map(it => it.sides)
-  sides.filter(side => side.neighbor is some(neighbor) and not divide.has(neighbor))
+  is_left_by_sea = sides.any(side => side.neighbor is none and roads.any(road => side.meets(road)))
+  sides.filter(side => match side.neighbor {
+    some(neighbor) => not divide.has(neighbor)
+    none => is_left_by_sea
+  })
+}
+
+fn Side.meets(self, road: Road) -> Bool {
+  for i in 1..@points.size {
+    (from, to) = (@points[i - 1], @points[i])
+    if separates(road.from, road.to, from, to) and separates(from, to, road.from, road.to) {
+      return true
+    }
+  }
+
+  false
+}
+
+// The line through `from` and `to` passes between the other two points.
+fn separates(from: Point, to: Point, one: Point, other: Point) -> Bool {
+  (dx, dy) = (to.x - from.x, to.y - from.y)
+  (dx * (one.y - from.y) > dy * (one.x - from.x))
+    != (dx * (other.y - from.y) > dy * (other.x - from.x))
 }
 
 fn territory_of(town: Town, network: Network, answer: Forest) -> Territory {
@@ -38,9 +62,40 @@ fn territory_of(town: Town, network: Network, answer: Forest) -> Territory {
     corners = nearer_part(corners, home, Point.at(network.spot(other)), neighbor)
   }
 
-  sides =
-    List.filled_by(corners.size, i => side_between(corners[i], corners[(i + 1) % corners.size]))
+  strangers = network.towns()
+    .filter(it => not answer.are_joined(town, it))
+    .map(it => Point.at(network.spot(it)))
+  var sides = List<Side>()
+  for i, corner in corners {
+    (from, to) = (corner.point, corners[(i + 1) % corners.size].point)
+    if corner.neighbor is some(neighbor)
+        and shared_stretch(from, to, Point.at(network.spot(neighbor)), strangers)
+          is some((first, last)) {
+      (start, end) = (from.toward(to, first), from.toward(to, last))
+      if first > 0.0 { sides.push(side_between(from, start, none)) }
+      sides.push(side_between(start, end, neighbor))
+      if last < 1.0 { sides.push(side_between(end, to, none)) }
+    } else {
+      sides.push(side_between(from, to, none))
+    }
+  }
+
   Territory { town, sides }
+}
+
+// A channel can cut further into a neighbor's land, which leaves an end of their side as coast.
+// This gives the stretch that the neighbor still has, as shares of the way along.
+fn shared_stretch(from: Point, to: Point, neighbor: Point, strangers: [Point]) -> (F64, F64)? {
+  var first = 0.0, last = 1.0
+  for away in strangers {
+    at_start = depth_toward(neighbor, away, from) - channel_width / 2.0
+    at_end = depth_toward(neighbor, away, to) - channel_width / 2.0
+    if at_start < 0.0 and at_end < 0.0 { return none }
+    if at_start < 0.0 { first = max(first, at_start / (at_start - at_end)) }
+    if at_end < 0.0 { last = min(last, at_start / (at_start - at_end)) }
+  }
+
+  if first < last { (first, last) } else { none }
 }
 
 // In each direction, the coast is a shore's width beyond the town that's furthest that way.
@@ -77,10 +132,10 @@ fn depth_toward(home: Point, away: Point, point: Point) -> F64 {
   (far * far - near * near) / (2.0 * home.distance_to(away))
 }
 
-fn side_between(from: Corner, to: Corner) -> Side {
-  parts = (from.point.distance_to(to.point) / wobble_length).ceil().to_int_clamped(1, 200)
-  straight = List.filled_by(parts + 1, i => from.point.toward(to.point, F64(i) / F64(parts)))
-  Side { points: straight.map(wobbled), neighbor: from.neighbor }
+fn side_between(from: Point, to: Point, neighbor: Town?) -> Side {
+  parts = (from.distance_to(to) / wobble_length).ceil().to_int_clamped(1, 200)
+  straight = List.filled_by(parts + 1, i => from.toward(to, F64(i) / F64(parts)))
+  Side { points: straight.map(wobbled), neighbor }
 }
 
 // The shift depends only on the place, so two territories bend their shared side in the same way.

@@ -1,5 +1,37 @@
+import random
 import ../rules/examples { Example }
+import ../rules/helpers { wide_links }
+import ../rules/invent
 import ../rules/kruskal
+import ../rules/links { every_town }
+import ../rules/methods
+import ../rules/network { Spot }
+import ../rules/notation
+import ../rules/routes { divide_without }
+import ../rules/steps { answer_of }
+
+fn map_of(text: Str) -> Network { notation.parse(text) else panic("{text} is miswritten") }
+
+// Puts a wide network's towns anywhere, so its links and its pieces cross each other.
+fn scattered(seed: Int) -> Network {
+  var generator = random.new(seed)
+  var offered = wide_links(seed)
+  offered.truncate(1 + generator.below(30))
+  var drawn = Network()
+  for town in every_town.filter(it => offered.any(link => link.touches(it)) or it == 0) {
+    while not drawn.has(town) {
+      spot = Spot { x: 40 + generator.below(921), y: 40 + generator.below(521) }
+      drawn.place(town, spot) catch _ { continue }
+    }
+  }
+
+  for link in offered { drawn.add_link(link) }
+  drawn
+}
+
+fn land_of(drawn: Network) -> List<Territory> {
+  territories(drawn, answer_of(kruskal.run(drawn.links)))
+}
 
 fn turn(from: Point, to: Point, point: Point) -> Bool {
   (to.x - from.x) * (point.y - from.y) > (to.y - from.y) * (point.x - from.x)
@@ -19,18 +51,46 @@ fn crossings(from: Point, to: Point, sides: [Side]) -> Int {
   count
 }
 
+// Tries the divides of all three methods, and those that go with the margins.
+fn expect_true_borders(drawn: Network, start: Town) {
+  (land, all_roads) = (land_of(drawn), roads.roads_of(drawn))
+  answers = methods.run_all(drawn, start).map(steps => answer_of(steps))
+  accepted = answers[0].accepted
+  shown = answers.flat_map(it => it.reasons) + accepted.map(it => divide_without(it, accepted))
+  for divide in Set.of(shown) {
+    sides = border(land, divide, all_roads)
+    for link in drawn.links {
+      count = crossings(Point.at(drawn.spot(link.a)), Point.at(drawn.spot(link.b)), sides)
+      expect (count % 2 == 1) == divide.is_crossed_by(link)
+    }
+  }
+}
+
 test "a link ends up over the drawn border just when it crosses the divide" {
-  for example in Example.all {
-    drawn = example.network()
-    steps = kruskal.run(drawn.links)
-    answer = steps[steps.size - 1].forest
-    land = territories(drawn, answer)
-    for divide in answer.reasons {
-      sides = border(land, divide)
-      for link in drawn.links {
-        count = crossings(Point.at(drawn.spot(link.a)), Point.at(drawn.spot(link.b)), sides)
-        expect (count % 2 == 1) == divide.is_crossed_by(link)
-      }
+  for example in Example.all { expect_true_borders(example.network(), 0) }
+}
+
+test "the borders are true on a random map" (seed: Int, start: Town) {
+  expect_true_borders(invent.random_network(seed), start)
+}
+
+test "the borders are true wherever the towns are" (seed: Int, start: Town) {
+  expect_true_borders(scattered(seed), start)
+}
+
+test "the borders are true where pieces are tangled" {
+  // Another piece cuts E off from F.
+  expect_true_borders(map_of("v1_E800x100_F800x500_G700x300_H950x300_EF2_GH2"), 4)
+
+  // A's channel cuts further into one of two neighbors, and a link goes through the notch.
+  expect_true_borders(map_of("v1_A628x490_C299x300_J585x182_R700x381_CJ14_CR39"), 0)
+}
+
+test "the border keeps off the coast when no link goes to sea" (seed: Int) {
+  for drawn in Example.all.map(it => it.network()) + [invent.random_network(seed)] {
+    (land, all_roads) = (land_of(drawn), roads.roads_of(drawn))
+    for divide in answer_of(kruskal.run(drawn.links)).reasons {
+      expect border(land, divide, all_roads).all(side => side.neighbor is not none)
     }
   }
 }
@@ -38,7 +98,7 @@ test "a link ends up over the drawn border just when it crosses the divide" {
 test "no border is drawn between two towns on the same side" {
   drawn = Example.small.network()
   steps = kruskal.run(drawn.links)
-  sides = border(territories(drawn, steps[steps.size - 1].forest), steps[2].forest.divide_around(3))
+  sides = border(land_of(drawn), steps[2].forest.divide_around(3), roads.roads_of(drawn))
   counts =
     drawn.links.map(it => crossings(Point.at(drawn.spot(it.a)), Point.at(drawn.spot(it.b)), sides))
 

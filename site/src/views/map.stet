@@ -30,7 +30,7 @@ pub view NetworkMap() {
     on.pointerup={release(event)}
     on.pointercancel={gestures.cancel()}
   >
-    <Terrain territories={@territories} shown={@shown}/>
+    <Terrain territories={@territories} all_roads={@all_roads} shown={@shown}/>
     if @shown.reason is some(:loop_through(route)) {
       corners = route.stops.map(town => Point.at(board.network.spot(town)))
       <path class="loop" d="{path_through(corners)}Z"/>

@@ -1,8 +1,9 @@
 import ../drawing/land { Territory, border }
 import ../drawing/points { path_through }
+import ../drawing/roads { Road }
 import ../drawing/scene { Scene }
 
-pub view Terrain(territories: [Territory], shown: Scene) {
+pub view Terrain(territories: [Territory], all_roads: [Road], shown: Scene) {
   live coast = territories.map(territory => territory.outline()).join("")
 
   <g class="terrain" aria-hidden="true">
@@ -21,7 +22,7 @@ pub view Terrain(territories: [Territory], shown: Scene) {
     }
     if shown.reason is some(:divide(divide)) {
       inside = territories.filter(territory => divide.has(territory.town))
-      line = border(territories, divide).map(side => path_through(side.points)).join("")
+      line = border(territories, divide, all_roads).map(side => path_through(side.points)).join("")
       <pattern
         id="hatching"
         width="9"
