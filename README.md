@@ -1,6 +1,6 @@
 # Cheapest Way to Connect
 
-Draw towns and priced links, and watch Kruskal's, Prim's and Borůvka's methods find the cheapest set of links that joins them. Each piece of the network is an island, and each group of joined towns is a country. An accepted link shows the divide that it crosses most cheaply, as a border on the map. A rejected link shows the loop that it would close.
+Draw towns and priced links, and watch Kruskal's, Prim's and Borůvka's methods find the cheapest set of links that joins them. Water keeps the pieces of the network apart, and each group of joined towns is a country. An accepted link shows the divide that it crosses most cheaply, as a border on the map. A rejected link shows the loop that it would close.
 
 It's a web page with no server, written in Stet. Stet's pages are experimental, and this one has been tried only in Chromium.
 
@@ -47,6 +47,7 @@ The proofs cover calls that don't panic, and say nothing about what's drawn. The
 - "The answer changes" means that different links are accepted. The total, of course, follows any accepted link's price.
 - Kruskal's and Prim's methods go on until every link has its verdict, and Borůvka's rejects the links inside a group at the end of each round. Textbooks often skip those steps, but then some links would have no reason.
 - Changing the links in the middle of a run starts it again. A finished run stays finished, and follows the change.
+- A piece is one island, unless another piece's towns get in its way. Then it's cut into several, with its links crossing the water, since two pieces never share land. If a link goes over the coast of a divide's inside, the border follows that coast too.
 - Links are straight, so one may pass under a town that it doesn't join. Moving a town changes no price.
 
 ## The code

@@ -1,5 +1,6 @@
-// Each piece of the network is drawn as an island, and each town owns the land that's nearest to
-// it. A group is then a country, and a divide is a border that links can be seen to cross.
+// Each piece of the network has land of its own, and each town owns the part that's nearest to it.
+// That's one island, unless another piece's towns get in the way. A group is then a country, and a
+// divide is a border that links can be seen to cross.
 import ../rules/divides { Divide }
 import ../rules/forest { Forest }
 import ../rules/links { Town }

@@ -1,9 +1,9 @@
 import random
 import ../rules/examples { Example }
-import ../rules/helpers { wide_links }
+import ../rules/helpers { reached_from, wide_links }
 import ../rules/invent
 import ../rules/kruskal
-import ../rules/links { every_town }
+import ../rules/links { Link, every_town, letter }
 import ../rules/methods
 import ../rules/network { Spot }
 import ../rules/notation
@@ -12,15 +12,21 @@ import ../rules/steps { answer_of }
 
 fn map_of(text: Str) -> Network { notation.parse(text) else panic("{text} is miswritten") }
 
-// Puts a wide network's towns anywhere, so its links and its pieces cross each other.
+// Puts a wide network's towns anywhere, so its links and its pieces cross each other. Half of the
+// maps are on a grid, where towns line up and several borders meet at a point.
 fn scattered(seed: Int) -> Network {
   var generator = random.new(seed)
   var offered = wide_links(seed)
   offered.truncate(1 + generator.below(30))
+  pitch = if generator.below(2) == 0 { 1 } else { 60 }
   var drawn = Network()
   for town in every_town.filter(it => offered.any(link => link.touches(it)) or it == 0) {
     while not drawn.has(town) {
-      spot = Spot { x: 40 + generator.below(921), y: 40 + generator.below(521) }
+      spot = Spot {
+        x: 40 + generator.below(921) / pitch * pitch,
+        y: 40 + generator.below(521) / pitch * pitch,
+      }
+
       drawn.place(town, spot) catch _ { continue }
     }
   }
@@ -119,6 +125,65 @@ test "each town stands in its own territory and no other" (spots: List<network.S
     for town in drawn.towns() {
       is_inside = crossings(Point.at(drawn.spot(town)), out_at_sea, territory.sides) % 2 == 1
       expect is_inside == (town == territory.town)
+    }
+  }
+}
+
+fn gap_between(one: Territory, other: Territory) -> F64 {
+  (near, far) = (one.sides.flat_map(it => it.points), other.sides.flat_map(it => it.points))
+  var least = 1e9
+  for p in near {
+    for q in far {
+      least = min(least, (p.x - q.x) * (p.x - q.x) + (p.y - q.y) * (p.y - q.y))
+    }
+  }
+
+  least.sqrt()
+}
+
+// The towns on each island, going by which outlines touch.
+fn islands(drawn: Network) -> List<Text> {
+  land = land_of(drawn)
+  var touching = List<Link>()
+  for at, later in land {
+    for earlier in land[..at] {
+      if gap_between(earlier, later) < 0.01 {
+        touching.push(Link { a: earlier.town, b: later.town, price: 0 })
+      }
+    }
+  }
+
+  firsts = drawn.towns().filter(town => reached_from(town, touching)[0] == town)
+  firsts.map(town => reached_from(town, touching).map(letter).join(""))
+}
+
+expect islands(Example.archipelago.network()) == ["ABCDE", "FGHI", "JK", "L"]
+
+test "where two pieces cross, one is cut in two so that they don't share an island" {
+  expect islands(map_of("v1_E800x100_F800x500_G700x300_H950x300_EF2_GH2")) == ["E", "F", "GH"]
+}
+
+test "there's always water between two pieces" (seed: Int) {
+  drawn = scattered(seed)
+  land = land_of(drawn)
+  for at, later in land {
+    piece = reached_from(later.town, drawn.links)
+
+    // Their two beaches take up 9 of this.
+    expect land[..at].all(it => piece.has(it.town) or gap_between(it, later) > 15.0)
+  }
+}
+
+test "a link's ends are on one island, unless another piece has a town near it" (seed: Int) {
+  drawn = scattered(seed)
+  found = islands(drawn)
+  for link in drawn.links {
+    (from, to) = (Point.at(drawn.spot(link.a)), Point.at(drawn.spot(link.b)))
+    (middle, reach) = (from.toward(to, 0.5), from.distance_to(to) / 2.0 + 35.0)
+    near = drawn.towns().filter(town => Point.at(drawn.spot(town)).distance_to(middle) < reach)
+    piece = reached_from(link.a, drawn.links)
+    if near.all(town => piece.has(town)) {
+      expect found.any(it => it.contains(letter(link.a)) and it.contains(letter(link.b)))
     }
   }
 }

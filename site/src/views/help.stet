@@ -20,7 +20,7 @@ pub view Help(on.close) {
       <div class="divide">
         <h3>"Divides"</h3>
         <p>
-          "Split an island's towns in two, which textbooks call a " <em>"cut"</em> ". "
+          "Split the towns in two, which textbooks call a " <em>"cut"</em> ". "
           "The cheapest link across belongs in the tree."
         </p>
       </div>
