@@ -64,9 +64,10 @@ pub spec fn judges_each_once(steps: [Step]) -> Bool {
   steps.last() is some(step) and has_judged(steps, step.forest, [])
 }
 
-// Each link within a group has had its one verdict, unless that's still due, and no other has.
+// The steps are all about this forest's links. Each link within a group has had its one verdict,
+// unless that's still due, and no other has.
 pub spec fn has_judged(steps: [Step], forest: Forest, due: [Link]) -> Bool {
-  every link in forest.offered {
+  (every step in steps { step.forest.offered == forest.offered }) and every link in forest.offered {
     acceptances(link, steps) == (if forest.accepted.has(link) { 1 } else { 0 })
       and rejections(link, steps)
         == (if forest.rejects(link) and not due.has(link) { 1 } else { 0 })

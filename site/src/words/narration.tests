@@ -1,4 +1,5 @@
-import ../rules/helpers { links_of }
+import ../drawing/scene { Scene }
+import ../rules/helpers { Sketch, links_of, networks_from }
 
 fn said(method: Method, network: Str, position: Int) -> Text {
   caption = narrate(method.run(links_of(network), 0)[position], method, [0, 1, 2, 3])
@@ -34,4 +35,34 @@ test "pieces are counted, including a town that has no links" {
 test "a round counts its groups and its links" {
   round = said(:boruvka, "AB4 AC5 BC1 CD7", 1)
   expect round.starts_with("Round 1: 4 groups") and round.ends_with("3 links to accept.")
+}
+
+test "each verdict's caption agrees with the links that the map picks out" (
+  sketch: Sketch,
+  seed: Int,
+  method: Method,
+  start: Town,
+) {
+  for offered in networks_from(sketch, seed) {
+    found = method.run(offered, start)
+    for position, step in found {
+      Caption { headline, detail, .. } = narrate(step, method, links.every_town)
+      shown = Scene.at(found, position)
+      evidence = shown.evidence()
+      is_tied = evidence.count(it => it.price == shown.subject?.price) > 1
+      if step.event is :accept(link, _) {
+        expect headline == "Accept {priced(link)}" and shown.verdict(link) == :accepted
+        expect evidence.first() == link and detail.contains("ties") == is_tied
+        expect detail.contains(evidence.get(1)?.name() else "the only link")
+      } else if step.event is :reject(link) {
+        expect headline == "Reject {priced(link)}" and shown.verdict(link) == :rejected
+        expect evidence.last() == link and detail.contains("ties") == is_tied
+        expect evidence.size >= 3
+        for other in evidence {
+          expect detail.contains(other.name())
+            or detail.contains("{letter(other.b)}–{letter(other.a)}")
+        }
+      }
+    }
+  }
 }
