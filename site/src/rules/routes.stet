@@ -79,10 +79,11 @@ fn Search.follow(edit self, from: Int, link: Link) {
 
   claim never panics
 
-  route = copy @routes[from]
+  route = @routes[from]
   next = if link.a == route.end { link.b } else { link.a }
   if not link.touches(route.end) or @reached.has(next) { return }
-  @routes.push(Route { stops: route.stops + [next], links: route.links + [link], end: next })
+  longer = Route { stops: route.stops + [next], links: route.links + [link], end: next }
+  @routes.push(longer)
   @reached.inside[next] = true
 }
 
