@@ -122,11 +122,7 @@ fn picks_of(forest: Forest) -> List<Pick> {
 
   var picks = List<Pick>()
   for town in 0..max_towns {
-    invariant every pick in picks { forest.is_cheapest_out(pick.link, pick.town) }
     invariant every pick in picks { pick.town < town and forest.leaders[pick.town] == pick.town }
-    invariant every later in 0..picks.size {
-      every earlier in 0..later { picks[earlier].town < picks[later].town }
-    }
 
     invariant every other: Town {
       if forest.leaders[other] < town and forest.has_way_out(other) {

@@ -19,6 +19,8 @@ proof fn is_no_dearer_from(done: Int, forest: Forest, rest: [Link]) {
     (kept, link) = (forest.accepted[..done], forest.accepted[done])
     at = place_for(link, forest.reasons[done], kept, rest)
     prove link.rank() <= rest[at].rank()
+
+    // After the swap, the same towns are joined.
     prove every other in forest.offered {
       is_joined_by(kept + [link], rest.without(at), other)
     } by {

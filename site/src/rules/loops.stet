@@ -1,5 +1,4 @@
 // The loop that's the reason for rejecting a link.
-import ./divides { Divide, joins_ends }
 import ./forest { Forest }
 import ./links { Link }
 import ./own_divides { comes_first, own_divide }
@@ -17,7 +16,6 @@ pub fn loop_closed_by(link: Link, forest: Forest) -> Route {
   claim never panics
   claim terminates
 
-  prove joins_ends(forest.accepted, link)
   route = way_round(link, forest.accepted) else panic("a rejected link has a loop")
   prove every other in route.links { other.rank() < link.rank() } by {
     is_on_loop(other, route, link, forest)
@@ -34,8 +32,6 @@ pub proof fn is_on_loop(other: Link, route: Route, link: Link, forest: Forest) {
 
   divide = own_divide(other, forest)
   at = route.links.find(other) else route.links.size
-  prove every i in 0..route.links.size { (route.links[i] == other) == (i == at) }
-  prove every i in 0..route.links.size { divide.is_crossed_by(route.links[i]) == (i == at) }
 
   // The route changes sides at that link, and nowhere else.
   prove every i in 0..route.links.size {

@@ -52,6 +52,7 @@ pub fn margin_of(link: Link, answer: Forest) -> Margin {
     return :may_fall(route, rival)
   }
 
+  // No other accepted links join its ends, so taking it away does open a divide.
   prove none_crosses(answer.accepted.filter(other => other != link), own_divide(link, answer))
   divide = routes.divide_without(link, answer.accepted)
   match runner_up(link, divide, answer.offered) {

@@ -57,8 +57,6 @@ proof fn is_outranked_from(done: Int, link: Link, divide: Divide, forest: Forest
   claim any other in forest.accepted { divide.is_crossed_by(other) and other.rank() <= link.rank() }
   decreases forest.accepted.size - done
 
-  prove not none_crosses(forest.accepted, divide)
-
   next = forest.accepted[done]
   if not divide.is_crossed_by(next) {
     is_outranked_from(done + 1, link, divide, forest)

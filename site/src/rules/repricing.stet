@@ -34,14 +34,13 @@ pub proof fn range_is_exact(
   }
 
   change = Change { link, moved: Link { ..link, price }, before, after }
+
+  // Inside the range, the link stays on the same side of its rival.
   prove if margin.rival() is some(rival) {
     is_inside == ((change.moved.rank() < rival.rank()) == (link.rank() < rival.rank()))
   }
 
-  if margin is :may_rise(divide, rival) {
-    comes_first(link, rival, divide, before)
-    prove link.rank() < rival.rank()
-  }
+  if margin is :may_rise(divide, rival) { comes_first(link, rival, divide, before) }
 
   match margin {
     :bridge(divide) => accepted_link_moves(change, divide, change.moved)
@@ -96,6 +95,8 @@ proof fn rejected_link_moves(change: Change, route: Route, rival: Link, winner: 
   claim change.swaps(rival, winner)
 
   divide = own_divide(rival, change.before)
+
+  // The rival is on the link's loop, so the link crosses that divide.
   loops.is_on_loop(rival, route, change.link, change.before)
   is_cheapest_across_own(rival, change.before)
   cheapest_is_accepted(winner, divide, change.after)

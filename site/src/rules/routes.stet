@@ -105,12 +105,6 @@ fn search_from(start: Town, along: [Link]) -> Search {
     decreases max_towns - explored
 
     for at, link in along {
-      invariant explored < search.routes.size
-      invariant is_search_from(start, search, along)
-      invariant every i in 0..explored {
-        leads_nowhere_new(search.routes[i].end, along, search.reached)
-      }
-
       invariant leads_nowhere_new(search.routes[explored].end, along[..at], search.reached)
 
       search.follow(explored, link)
