@@ -25,20 +25,29 @@ These are proved, for every network that can be drawn. The files are in site/src
 | Rule | Where |
 |-|-|
 | At every step, the accepted links form no loop. | `has_no_loop` in theorems.stet |
-| All three methods end with the same total, and the same links, wherever Prim's starts. | `run_all` in methods.stet, and `all_agree` |
-| No other choice of links joins the same towns for less. | `is_cheapest` |
+| All three methods end with the same total, and the same links, wherever Prim's starts. | `run_all` in methods.stet |
+| No other choice of links joins the same towns for less. | `is_cheapest` in theorems.stet |
 | At the end, accepted links join two towns just when the network does, so each piece has one tree. | `has_a_tree_for_each_piece` |
 | Links are ranked by price and then by name, and no two share a rank. | `ties_are_broken` in links.stet |
 | An accepted link ranks first of those across the divide that its step gives. | `Step` in steps.stet |
-| A rejected link isn't among the accepted ones, and those already join its ends. | `Step` |
-| No method runs forever. | `Method.run` |
+| A rejected link always has a loop to show. It goes from one end to the other by accepted links, comes to no town twice, and the rejected link ranks last on it. | `loop_closed_by` in loops.stet |
+| The scene that the map is given for a verdict has that divide or that loop. | `Scene.at` in ../drawing/scene.stet |
+| Each method gives every link just one verdict, which agrees with its answer. | `judges_each_once` in steps.stet |
+| In a round of Borůvka's method, every group with a way out picks once, and picks the cheapest. | `are_picks_for` |
+| The round accepts all of its picks and nothing else. Each one's divide is round a group that picked it, as that group was when it picked. | `keeps_to_picks` in boruvka.stet |
+| Every link of a finished run has a range of prices. An accepted link's rival is the cheapest other link across the gap that it would leave, if there is one. A rejected link's is the dearest other link on its loop. | `margin_of` in margins.stet |
+| At any price inside that range, solving again changes no verdict. At any price outside it, the link and its rival swap, and nothing else changes. | `range_is_exact` in repricing.stet |
+| No method runs forever. | `Method.run` in methods.stet |
 
-The proofs cover calls that don't panic, and say nothing about what's drawn. These are only tested:
+Finding a loop or a range is also proved not to panic. That a range is only asked for a link of the solved network is checked on every call. The other proofs cover calls that don't panic.
 
-- **How far a price can move.** On generated networks, each link is repriced and the network is solved again. The answer must hold inside the range, and swap just the named link outside it. Only the arithmetic of a tie with that link is proved.
-- **The loop that's shown.** It's proved to follow accepted links from one end of the rejected link to the other. That one is always found, and that the rejected link ranks last on it, is tested.
-- **That each method takes its steps in its own order,** and gives every link one verdict.
-- **The page itself:** its map, captions, lists, gestures, undo, saving and sharing.
+The proofs stop at those values, and say nothing about how they're drawn or worded. These are only tested:
+
+- **Each method's order:** Kruskal's sorted list, Prim's queue and where it starts, and the numbers of Borůvka's rounds. The generated networks use every letter, and prices at both ends of their range and between. The order of the verdicts within a round is tested only on fixed networks.
+- **The border.** A link goes over it an odd number of times just when it crosses the divide. That's tested on generated maps, including tangled ones, with the divides of all three methods and of the ranges.
+- **The islands.** On generated maps, there's always water between two pieces, and a link's ends are on one island unless another piece has a town near it.
+- **The captions.** Those of the verdicts are compared, on generated networks, with the links that the map picks out. The rest have fixed examples.
+- **The rest of the page:** its markers, lists, gestures, undo, saving and sharing.
 
 ## Choices that the brief left open
 
