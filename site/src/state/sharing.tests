@@ -52,3 +52,9 @@ test "a shared map asks before it replaces a saved one" {
   tab.click("Open")
   expect towns(tab) == "AB"
 }
+
+// A test can't kill its browser, but this is the one area that Stet brings back afterward.
+test "the map is kept where it outlasts a crash" {
+  tab = open_tab(shared_pair)
+  expect tab.stored(:unsent, "network") == `"v1_A100x100_B400x100_AB30"`
+}
