@@ -9,8 +9,10 @@ import ../rules/notation
 
 pub type Selection = town(Town) | link(Town, Town)
 
-live saved = storage.slot<Text>("network", "", on.outside_change: follow_other_tab())
-live saved_network = notation.parse(@saved.value)
+// `:unsent` outlasts a crash. A map that an earlier version left in the usual area is still read.
+live saved = storage.slot<Text>("network", "", area: :unsent, on.outside_change: follow_other_tab())
+live saved_earlier = storage.slot<Text>("network", "")
+live saved_network = notation.parse(@saved.found else @saved_earlier.value)
 pub live is_saved = @saved_network is not none
 
 pub var settled = @saved_network else Example.island.network()

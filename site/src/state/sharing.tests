@@ -1,4 +1,4 @@
-import test_tabs { css, open_tab }
+import test_tabs { css, open_blank_tab, open_tab }
 import ../page_helpers { choose_link, open_map, prices, towns }
 
 with test_tabs
@@ -12,7 +12,7 @@ test "the map outlasts a reload, and one that can't be read gives way to the fir
   tab.reload()
   expect prices(tab) == "8" and tab.address() == "/"
 
-  tab.store(:local, "network", `"v1_AB3"`)
+  tab.store(:unsent, "network", `"v1_AB3"`)
   tab.reload()
   expect towns(tab) == "ABCDEFGHIJKL"
 }
@@ -57,4 +57,13 @@ test "a shared map asks before it replaces a saved one" {
 test "the map is kept where it outlasts a crash" {
   tab = open_tab(shared_pair)
   expect tab.stored(:unsent, "network") == `"v1_A100x100_B400x100_AB30"`
+}
+
+test "a map that an earlier version saved still opens, and changes to it are kept" {
+  tab = open_blank_tab()
+  tab.store(:local, "network", `"v1_A100x100_B400x100_AB30"`)
+  tab.visit("/")
+  tab.press("t")
+  tab.reload()
+  expect towns(tab) == "ABC" and prices(tab) == "30"
 }
