@@ -67,3 +67,21 @@ test "a map that an earlier version saved still opens, and changes to it are kep
   tab.reload()
   expect towns(tab) == "ABC" and prices(tab) == "30"
 }
+
+test "a saved map that can't be read is set aside before it's saved over" {
+  newer = `"v2_A100x100_B400x100_AB30"`
+  tab = open_tab("/")
+  tab.store(:unsent, "network", newer)
+  tab.reload()
+  tab.press("t")
+  expect tab.stored(:unsent, "network.unread") == newer
+}
+
+test "the map on show stays if the saved one is damaged or cleared" {
+  tab = open_tab(shared_pair)
+  tab.store(:unsent, "network", each(some(`"v1_AB3"`), none))
+  expect towns(tab) == "AB"
+  tab.press("t")
+  tab.reload()
+  expect towns(tab) == "ABC"
+}
