@@ -1,4 +1,5 @@
 // The network that's on the map, its history, and what's selected in it.
+import json
 import storage
 import extra/undo
 import widgets/toasts
@@ -10,7 +11,7 @@ import ../rules/notation
 pub type Selection = town(Town) | link(Town, Town)
 
 // `:unsent` outlasts a crash. A map that an earlier version left in the usual area is still read.
-live saved = storage.slot<Text>("network", "", area: :unsent, on.outside_change: follow_other_tab())
+live saved = storage.slot<Text>("network", "", from_text: readable_map, area: :unsent, on.outside_change: follow_other_tab())
 live saved_earlier = storage.slot<Text>("network", "")
 live saved_network = notation.parse(@saved.found else @saved_earlier.value)
 pub live is_saved = @saved_network is not none
@@ -137,11 +138,17 @@ fn settle() {
   @saved.set(notation.write(@settled))
 }
 
+// The slot keeps a copy of whatever this refuses.
+fn readable_map(stored: Str) -> Text? {
+  text = try json.try_decode<Text>(stored)
+  if notation.parse(text) is none { none } else { text }
+}
+
 fn follow_other_tab() {
+  @settled = notation.parse(@saved.value) else return
   select(none)
   @preview = none
   @history.clear()
-  @settled = @saved_network else Example.island.network()
 }
 
 table explain(refusal: Refusal) -> Str {
