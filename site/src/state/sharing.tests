@@ -85,3 +85,12 @@ test "the map on show stays if the saved one is damaged or cleared" {
   tab.reload()
   expect towns(tab) == "ABC"
 }
+
+test "a tab that was asleep doesn't save its old map over a newer one" {
+  newer = `"v1_A100x100_B400x100_AB30"`
+  tab = open_tab("/")
+  tab.store(:unsent, "network", newer, is_heard: false)
+  tab.press("t")
+  expect tab.stored(:unsent, "network") == newer and towns(tab) == "AB"
+  expect tab.is_visible("The map was changed in another tab, so here it is as it now stands.")
+}
