@@ -11,7 +11,14 @@ import ../rules/notation
 pub type Selection = town(Town) | link(Town, Town)
 
 // `:unsent` outlasts a crash. A map that an earlier version left in the usual area is still read.
-live saved = storage.slot<Text>("network", "", from_text: readable_map, area: :unsent, on.outside_change: follow_other_tab())
+live saved = storage.slot<Text>(
+  "network",
+  "",
+  from_text: readable_map,
+  area: :unsent,
+  on.outside_change: follow_other_tab(),
+)
+
 live saved_earlier = storage.slot<Text>("network", "")
 live saved_network = notation.parse(@saved.found else @saved_earlier.value)
 pub live is_saved = @saved_network is not none
