@@ -140,8 +140,17 @@ fn change(make_change: fn(edit Network) fails Refusal) {
   settle()
 }
 
+// A tab that was asleep may have missed another's save. That outweighs the one edit made here.
 fn settle() {
   @preview = none
+  known = copy @saved.value
+  @saved.read_again()
+  if @saved.found is some(latest) and latest != known {
+    follow_other_tab()
+    toasts.show("The map was changed in another tab, so here it is as it now stands.")
+    return
+  }
+
   @saved.set(notation.write(@settled))
 }
 
