@@ -46,3 +46,11 @@ test "each random map is different" {
   open_map(tab, "Random")
   expect prices(tab) != first and towns(tab).size == 16
 }
+
+test "a look at an example doesn't cost a student their drawing" {
+  tab = open_tab("/?map=v1_A100x100_B400x100_AB30")
+  tab.press("t")
+  open_map(tab, "Five towns")
+  tab.reload()
+  expect towns(tab) == "ABC"
+}
