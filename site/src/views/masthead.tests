@@ -1,5 +1,6 @@
 import test_tabs { css, open_tab }
 import ../page_helpers { choose_method, open_map, prices, text_of, towns }
+import ../rules/examples { Example }
 
 with test_tabs
 
@@ -53,4 +54,20 @@ test "a look at an example doesn't cost a student their drawing" {
   open_map(tab, "Five towns")
   tab.reload()
   expect towns(tab) == "ABC"
+}
+
+test "every new map asks before it replaces a drawing, and does as it's told" {
+  tab = open_tab("/")
+  for title in ["Blank", "Random"] + Example.all.map(example => example.title) {
+    tab.press("t")
+    drawn = (towns(tab), prices(tab))
+    open_map(tab, title)
+    tab.click("Keep mine")
+    tab.reload()
+    expect (towns(tab), prices(tab)) == drawn
+
+    open_map(tab, title)
+    tab.click("Open")
+    expect (towns(tab), prices(tab)) != drawn
+  }
 }
