@@ -2,6 +2,7 @@
 import json
 import storage
 import extra/undo
+import widgets/dialog
 import widgets/toasts
 import ../rules/examples { Example }
 import ../rules/links { Link, Price, Town }
@@ -54,6 +55,13 @@ pub live has_selection = @selected_link is not none or @selected_town is not non
 pub fn select(wanted: Selection?) {
   @selection = wanted
   @is_repricing = false
+}
+
+// Only one map is kept, and Undo doesn't outlast a reload.
+pub fn may_replace(question: Str) -> Bool {
+  detail =
+    "It takes the place of the map that you have here. To keep both, first use Share to copy yours."
+  await dialog.confirm(question, detail: detail, accept: "Open", decline: "Keep mine")
 }
 
 pub fn replace_with(other: Network) {

@@ -1,7 +1,6 @@
 // A network is shared as an address that holds all of it, so no server is needed.
 import browser
 import router
-import widgets/dialog
 import widgets/toasts
 import ../rules/notation
 import ./board
@@ -32,15 +31,7 @@ fn offer(text: Str) {
   }
 
   if board.is_saved and board.network != shared {
-    detail = "It takes the place of the map that you have here."
-    if not await dialog.confirm(
-      "Open the shared map?",
-      detail: detail,
-      accept: "Open",
-      decline: "Keep mine",
-    ) {
-      return
-    }
+    if not await board.may_replace("Open the shared map?") { return }
   }
 
   board.replace_with(shared)

@@ -9,6 +9,8 @@ import ../state/player
 import ../state/sharing
 import ./help { Help }
 
+var last_opened: Network? = none
+
 pub view Masthead() {
   var shows_help = false
 
@@ -37,7 +39,18 @@ pub view Masthead() {
   </header>
 }
 
-fn open(network: Network) {
+// A map that's still just as New map made it has none of the student's work in it.
+fn is_ready_made(network: Network) -> Bool {
+  network.towns().is_empty()
+    or @last_opened == network
+    or Example.all.any(it => it.network() == network)
+}
+
+action open(network: Network) {
+  skip if running
+
+  if not is_ready_made(board.network) and not await board.may_replace("Open a new map?") { return }
+  @last_opened = network
   gestures.choose(:draw)
   board.replace_with(network)
   player.go_to(0)
