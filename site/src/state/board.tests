@@ -70,3 +70,10 @@ test "edits do the same when the storage is full, and are saved once there's roo
   full.reload()
   expect drawn_in(full) == drawn_in(roomy)
 }
+
+test "a price that's refused leaves nothing to undo, and keeps what could be redone" {
+  tab = open_tab("/")
+  for wanted in [Edit.build, :undo] { make(tab, wanted) }
+  type_price(tab, "2.5")
+  expect tab.is_disabled("Undo") and tab.is_enabled("Redo")
+}
