@@ -7,7 +7,7 @@ with test_tabs
 const triangle = "/?map=v1_A100x100_B400x100_C250x400_AB3_AC4_BC5"
 
 // Each way in which a change reaches the saved map.
-type Edit = build | remove | reprice | undo | redo
+type Edit = build | remove | reprice | mistype | undo | redo
 
 // A tab is slow to open, so these tests take a few long runs of edits, and not many short ones.
 fn edits_from(seed: Int) -> List<Edit> {
@@ -23,6 +23,7 @@ fn make(tab: BrowserTab, wanted: Edit) {
       tab.press("delete")
     }
     :reprice => type_price(tab, if prices(tab).starts_with("31") { "48" } else { "31" })
+    :mistype => type_price(tab, "2.5")
     :undo => tab.press("ctrl+z")
     :redo => tab.press("ctrl+shift+z")
   }
@@ -76,4 +77,25 @@ test "a price that's refused leaves nothing to undo, and keeps what could be red
   for wanted in [Edit.build, :undo] { make(tab, wanted) }
   type_price(tab, "2.5")
   expect tab.is_disabled("Undo") and tab.is_enabled("Redo")
+}
+
+test "Undo and Redo go through a plain list of the different maps that edits have left" {
+  tab = open_tab(triangle)
+  tab.reload()
+  var maps: List<Text> = [drawn_in(tab)], at = 0
+  for wanted in edits_from(each(0..6)) {
+    make(tab, wanted)
+    match wanted {
+      :undo => at = max(at - 1, 0)
+      :redo => at = min(at + 1, maps.size - 1)
+      else => if drawn_in(tab) != maps[at] {
+        at += 1
+        maps.truncate(at)
+        maps.push(drawn_in(tab))
+      }
+    }
+
+    expect drawn_in(tab) == maps[at]
+    expect tab.is_enabled("Undo") == (at > 0) and tab.is_enabled("Redo") == (at < maps.size - 1)
+  }
 }
