@@ -31,8 +31,10 @@ var preview: Network? = none
 var history = undo.History<Network>.new()
 var selection: Selection? = none
 
-// Changes to the selected link's price make a single step to undo.
-var is_repricing = false
+// Changes to the selected link's price make a single step to undo, or none if it ends where it
+// began.
+data Checkpoint { network: Network, history: undo.History<Network> }
+var before_repricing: Checkpoint? = none
 
 pub live network = @preview else @settled
 pub live offered = @settled.links
@@ -54,7 +56,7 @@ pub live has_selection = @selected_link is not none or @selected_town is not non
 
 pub fn select(wanted: Selection?) {
   @selection = wanted
-  @is_repricing = false
+  @before_repricing = none
 }
 
 // Only one map is kept, and Undo doesn't outlast a reload.
@@ -104,9 +106,11 @@ pub fn remove_selected() {
 
 pub fn set_price(link: Link, price: Price) {
   if price == link.price { return }
-  if not @is_repricing { @history.record(@settled) }
-  @is_repricing = true
+  before = @before_repricing.take() else Checkpoint { network: @settled, history: @history }
   @settled.set_price(link, price)
+  @history = before.history
+  if @settled != before.network { @history.record(before.network) }
+  @before_repricing = before
   settle()
 }
 
@@ -137,7 +141,7 @@ pub fn redo_change() {
 }
 
 fn change(make_change: fn(edit Network) fails Refusal) {
-  @is_repricing = false
+  @before_repricing = none
   var changed = copy @settled
   make_change(edit changed) catch refusal {
     toasts.show(explain(refusal))

@@ -29,9 +29,11 @@ fn make(tab: BrowserTab, wanted: Edit) {
   }
 }
 
+// This presses keys, since the field goes partway through if another tab's map is found.
 fn type_price(tab: BrowserTab, text: Str) {
   tab.press_in(css(".tag[data-link='A–B']"), "enter")
-  tab.type(css("#price"), text)
+  tab.press_in(css("#price"), "ctrl+a")
+  for key in text.chars { tab.press("{key}") }
   tab.press("escape")
 }
 
@@ -77,6 +79,8 @@ test "a price that's refused leaves nothing to undo, and keeps what could be red
   for wanted in [Edit.build, :undo] { make(tab, wanted) }
   type_price(tab, "2.5")
   expect tab.is_disabled("Undo") and tab.is_enabled("Redo")
+  type_price(tab, "25")
+  expect prices(tab).starts_with("25 ") and tab.is_enabled("Undo") and tab.is_disabled("Redo")
 }
 
 test "Undo and Redo go through a plain list of the different maps that edits have left" {
