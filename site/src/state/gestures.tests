@@ -95,3 +95,10 @@ test "a link that's let go outside the map is dropped" {
   page_helpers.drag(tab, town_c, (1150, 300))
   expect tab.is_disabled("Undo") and tab.count(css(".sketch")) == 0
 }
+
+test "dragging off a town at the edge of the map doesn't erase it" {
+  tab = open_tab("/?map=v1_A100x560_B400x100_AB30")
+  tab.click("Erase")
+  page_helpers.drag(tab, (100, 560), (100, 700))
+  expect towns(tab) == "AB"
+}
