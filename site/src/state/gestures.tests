@@ -102,3 +102,16 @@ test "dragging off a town at the edge of the map doesn't erase it" {
   page_helpers.drag(tab, (100, 560), (100, 700))
   expect towns(tab) == "AB"
 }
+
+test "a press is a click just when it barely moves, in any direction, at any corner" {
+  tab = open_tab("/?map=v1_A40x40_B960x40_C40x560_D960x560")
+  tab.click("Erase")
+  (x, y) = each((40, 40), (960, 40), (40, 560), (960, 560))
+  for (dx, dy) in [(1, 0), (0, 1), (-1, 0), (0, -1)] {
+    page_helpers.drag(tab, (x, y), (x + 20 * dx, y + 20 * dy))
+    expect towns(tab).size == 4
+    page_helpers.drag(tab, (x, y), (x + 8 * dx, y + 8 * dy))
+    expect towns(tab).size == 3
+    tab.click("Undo")
+  }
+}
