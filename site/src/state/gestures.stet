@@ -1,4 +1,5 @@
 // Turns presses and drags on the map into changes. Nothing changes until the pointer is let go.
+import ../drawing/points { Point }
 import ../rules/links { Town }
 import ../rules/network { Spot }
 import ./board { Selection }
@@ -12,7 +13,8 @@ pub table Tool | label: Str | hint: Str {
 // A press that wanders less than this is still a click.
 const drag_distance = 14.0
 
-pub data Gesture { pointer: Int, target: Selection?, from: Spot, at: Spot, is_drag: Bool = false }
+// `from` is just where the press was, and `at` is the nearest that a town could be to the pointer.
+pub data Gesture { pointer: Int, target: Selection?, from: Point, at: Spot, is_drag: Bool = false }
 
 pub var tool = Tool.draw
 var gesture: Gesture? = none
@@ -34,15 +36,16 @@ pub fn choose(wanted: Tool) {
 }
 
 // A second finger calls off what the first was doing.
-pub fn press(pointer: Int, target: Selection?, spot: Spot) {
+pub fn press(pointer: Int, target: Selection?, point: Point) {
   if @gesture is some(held) and held.pointer != pointer { return cancel() }
-  @gesture = Gesture { pointer, target, from: spot, at: spot }
+  @gesture = Gesture { pointer, target, from: point, at: Spot.near(point.x, point.y) }
 }
 
-pub fn drag(pointer: Int, spot: Spot) {
+pub fn drag(pointer: Int, point: Point) {
   held = @gesture else return
   if held.pointer != pointer { return }
-  is_drag = held.is_drag or held.from.distance_to(spot) >= drag_distance
+  is_drag = held.is_drag or held.from.distance_to(point) >= drag_distance
+  spot = Spot.near(point.x, point.y)
   @gesture = Gesture { ..held, at: spot, is_drag }
   if is_drag and @tool == :move and held.target is some(:town(town)) {
     board.preview_move(town, spot)

@@ -1,7 +1,7 @@
 import ../drawing/land
 import ../drawing/points { Point, path_through }
 import ../drawing/roads { roads_of }
-import ../rules/network { Spot, map_height, map_width }
+import ../rules/network { map_height, map_width }
 import ../state/board { Selection }
 import ../state/gestures
 import ../state/player
@@ -24,9 +24,9 @@ pub view NetworkMap() {
     aria-label="Map of the network"
     on.pointerdown={
       target = @pressed.take()
-      if event.button == 0 { gestures.press(event.id, target, spot_under(event)) }
+      if event.button == 0 { gestures.press(event.id, target, point_under(event)) }
     }
-    on.pointermove={gestures.drag(event.id, spot_under(event))}
+    on.pointermove={gestures.drag(event.id, point_under(event))}
     on.pointerup={release(event)}
     on.pointercancel={gestures.cancel()}
   >
@@ -62,11 +62,11 @@ fn release(event: PointerEvent) {
 }
 
 // The map is scaled to fit its element, and centered there.
-fn spot_under(event: PointerEvent) -> Spot {
+fn point_under(event: PointerEvent) -> Point {
   (width, height) = (F64(map_width), F64(map_height))
   scale = min(event.width / width, event.height / height)
-  Spot.near(
-    (event.x - event.width / 2.0) / scale + width / 2.0,
-    (event.y - event.height / 2.0) / scale + height / 2.0,
-  )
+  Point {
+    x: (event.x - event.width / 2.0) / scale + width / 2.0,
+    y: (event.y - event.height / 2.0) / scale + height / 2.0,
+  }
 }
