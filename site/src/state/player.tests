@@ -1,5 +1,5 @@
 import test_tabs { BrowserTab, open_tab }
-import ../page_helpers { text_of }
+import ../page_helpers { choose_method, prices, text_of }
 
 with test_tabs
 
@@ -16,4 +16,19 @@ test "a new town doesn't take over Prim's run by reusing the letter of an old st
   expect text_of(tab, ".caption h2") == "Accept C–D at 18"
   tab.press("t")
   expect text_of(tab, ".caption h2") == "Accept C–D at 18"
+}
+
+test "when a town comes or goes, the run either keeps its verdicts or starts again" {
+  // A has no links, so removing it changes none.
+  tab = open_tab("/?map=v1_A100x100_B300x100_C500x100_D500x400_E300x400_BC4_CD3_DE2_BE9")
+  at_town(tab, each("A", "D"), "Start Prim's method here")
+  choose_method(tab, each("Kruskal", "Prim", "Borůvka"))
+  for change in ["A", "build", "D", "build", "A", "build"] {
+    tab.type("Step", "2")
+    verdicts = (prices(tab, ".accepted"), prices(tab, ".rejected"))
+    if change == "build" { tab.press("t") } else { at_town(tab, change, "Remove") }
+    expect tab.value("Step") == "0"
+      or (prices(tab, ".accepted"), prices(tab, ".rejected")) == verdicts
+    if change == "build" { expect tab.value("Step") == "2" }
+  }
 }
