@@ -79,6 +79,12 @@ pub fn start_prim_at(town: Town) {
   go_to(1)
 }
 
+// Another map's towns have nothing to do with the start that was chosen.
+pub fn begin_new_map() {
+  @chosen_start = 0
+  go_to(0)
+}
+
 pub fn set_speed(wanted: Speed) { @speed = wanted }
 
 pub fn play_or_pause() {
@@ -104,12 +110,24 @@ task play {
   }
 }
 
-// The steps that have been shown may not be true of the new links.
-task start_again {
-  restart on board.offered
-
+fn start_again() {
   @is_playing = false
   if @place != :end { @place = :step(0) }
+}
+
+// The steps that have been shown may not be true of the new links.
+task follow_the_links {
+  restart on board.offered
+
+  start_again()
+}
+
+// Otherwise the next town to be built would take over as the start, along with its letter.
+task forget_a_removed_start {
+  run while @chosen_start != @start
+
+  if @method == :prim { start_again() }
+  @chosen_start = @start
 }
 
 // What's said about the selection covers the steps' captions, so they'd be missed.

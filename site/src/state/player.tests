@@ -1,5 +1,5 @@
 import test_tabs { BrowserTab, open_tab }
-import ../page_helpers { choose_method, prices, text_of }
+import ../page_helpers { choose_method, open_map, prices, text_of }
 
 with test_tabs
 
@@ -31,4 +31,12 @@ test "when a town comes or goes, the run either keeps its verdicts or starts aga
       or (prices(tab, ".accepted"), prices(tab, ".rejected")) == verdicts
     if change == "build" { expect tab.value("Step") == "2" }
   }
+}
+
+test "on a new map, Prim's method starts at the first town" {
+  tab = open_tab("/")
+  at_town(tab, "C", "Start Prim's method here")
+  open_map(tab, "Five towns")
+  tab.click("Step forward")
+  expect text_of(tab, ".caption h2") == "Start a tree at A"
 }

@@ -4,6 +4,7 @@ import router
 import widgets/toasts
 import ../rules/notation
 import ./board
+import ./player
 
 pub action copy_address() {
   skip if running
@@ -35,4 +36,5 @@ fn offer(text: Str) {
   }
 
   board.replace_with(shared)
+  player.begin_new_map()
 }

@@ -53,5 +53,5 @@ action open(network: Network) {
   @last_opened = network
   gestures.choose(:draw)
   board.replace_with(network)
-  player.go_to(0)
+  player.begin_new_map()
 }
