@@ -61,3 +61,11 @@ test "the keys work straight after a link is drawn" {
   for key in ["1", "enter", "right"] { tab.press(key) }
   expect text_of(tab, ".caption h2") == "Accept C–G at 1"
 }
+
+test "a town can be selected with Space and moved, without a pointer" {
+  tab = open_tab("/")
+  tab.press_in("Town C", "space")
+  tab.press("shift+right")
+  expect (towns(tab, ".selected"), tab.attribute("Town C", "transform") else "")
+    == ("C", "translate(300 305)")
+}
