@@ -69,3 +69,42 @@ test "a town can be selected with Space and moved, without a pointer" {
   expect (towns(tab, ".selected"), tab.attribute("Town C", "transform") else "")
     == ("C", "translate(300 305)")
 }
+
+test "with every tool, Enter and Space do what a click does to a town or a link" {
+  (by_hand, by_keys) = (open_tab("/"), open_tab("/", browser: "keys"))
+  key = each("enter", "space")
+  for tool in Tool.all {
+    for tab in [by_hand, by_keys] { tab.click(tool.label) }
+    for target in ["Town C", "Link A–B at 12, undecided"] {
+      by_hand.click(target)
+      by_keys.press_in(target, key)
+      expect by_keys.screen() == by_hand.screen()
+    }
+  }
+}
+
+test "Shift and an arrow do what a short drag does, up to an edge or another town" {
+  start = "/?map=v1_A50x100_B140x100_AB1"
+  (by_hand, by_keys) = (open_tab(start), open_tab(start, browser: "keys"))
+  for tab in [by_hand, by_keys] {
+    tab.click("Move")
+    tab.click("Step forward")
+    tab.press_in("Town A", "enter")
+  }
+
+  for (key, from, to) in [
+    ("right", (50, 100), (70, 100)),
+    ("right", (70, 100), (90, 100)),
+    ("down", (70, 100), (70, 120)),
+    ("left", (70, 120), (50, 120)),
+    ("left", (50, 120), (30, 120)),
+    ("up", (40, 120), (40, 100)),
+  ] {
+    page_helpers.drag(by_hand, from, to)
+    by_keys.press("shift+{key}")
+    expect by_keys.stored(:unsent, "network") == by_hand.stored(:unsent, "network")
+  }
+
+  expect by_keys.attribute("Town A", "transform") == "translate(40 100)"
+  expect by_keys.value("Step") == "1"
+}
