@@ -114,6 +114,12 @@ pub fn set_price(link: Link, price: Price) {
   settle()
 }
 
+pub fn move_selected(across: Int, down: Int) {
+  town = copy @selected_town else return
+  Spot { x, y } = @settled.spot(town)
+  change((edit it) => it.place(town, Spot.near(F64(x + across), F64(y + down))))
+}
+
 // A town that's dragged onto another stays at the last spot that had room.
 pub fn preview_move(town: Town, spot: Spot) {
   var moved = copy @settled

@@ -4,6 +4,8 @@ import ./board
 import ./gestures { Tool }
 import ./player
 
+const nudge_length = 20
+
 pub type Action =
   | play
   | forward
@@ -12,6 +14,7 @@ pub type Action =
   | end
   | tool(Tool)
   | add_town
+  | nudge(across: Int, down: Int)
   | remove
   | undo
   | redo
@@ -27,6 +30,10 @@ pub const commands: List<Command<Action>> = [
   Command { id: Action.tool(:move), label: "Move", keys: "m" },
   Command { id: Action.tool(:erase), label: "Erase", keys: "e" },
   Command { id: Action.add_town, label: "Build a town", keys: "t" },
+  Command { id: Action.nudge(-1, 0), label: "Move the selected town left", keys: "shift+left" },
+  Command { id: Action.nudge(1, 0), label: "Move it right", keys: "shift+right" },
+  Command { id: Action.nudge(0, -1), label: "Move it up", keys: "shift+up" },
+  Command { id: Action.nudge(0, 1), label: "Move it down", keys: "shift+down" },
   Command { id: Action.remove, label: "Remove the selection", keys: "delete" },
   Command { id: Action.remove, label: "Remove it, on a Mac", keys: "backspace" },
   Command { id: Action.undo, label: "Undo", keys: "mod+z" },
@@ -65,6 +72,7 @@ fn perform(wanted: Action) {
     :end => player.go_to(player.last)
     :tool(tool) => gestures.choose(tool)
     :add_town => board.add_town(invent.free_spot(board.network))
+    :nudge(across, down) => board.move_selected(across * nudge_length, down * nudge_length)
     :remove => board.remove_selected()
     :undo => board.undo_change()
     :redo => board.redo_change()

@@ -58,6 +58,7 @@ pub view PriceTag(road: Road, shown: Scene, on.press) {
     aria-label="Link {priced(link)}, {shown.verdict(link).name}"
     on.pointerdown={on.press()}
     on.keydown.enter={gestures.activate(:link(link.a, link.b))}
+    on.keydown.space.prevent={gestures.activate(:link(link.a, link.b))}
   >
     <rect x={-half_width} y="-12" width={2 * half_width} height="24" rx="8"/>
     <text>"{link.price}"</text>
@@ -76,6 +77,7 @@ pub view TownMarker(town: Town, at: Point, shown: Scene, on.press) {
     aria-label="Town {letter(town)}"
     on.pointerdown={on.press()}
     on.keydown.enter={gestures.activate(:town(town))}
+    on.keydown.space.prevent={gestures.activate(:town(town))}
   >
     <circle r="19"/>
     <text>{letter(town)}</text>
