@@ -42,6 +42,17 @@ test "a link that crosses another piece still shows a border, right round its di
   expect line.overlaps(tab.bounding_box("Town E")) and not line.overlaps(tab.bounding_box("Town F"))
 }
 
+test "three towns in a row still show a loop" {
+  tab = open_tab("/?map=v1_A200x150_B400x150_C600x150_AB5_BC9_AC3")
+  tab.type("Step", "3")
+  expect text_of(tab, ".caption h2") == "Reject B–C at 9"
+  expect tab.bounding_box(css(".loop")).height > tab.bounding_box("Town B").height
+
+  // This is on B–C, which mustn't be hidden under A–C.
+  page_helpers.click_at(tab, (450, 150))
+  expect text_of(tab, ".caption h2") == "Link B–C at 9"
+}
+
 test "playing can be paused, stops at the end, and starts again from the top" {
   tab = open_tab("/")
   expect tab.is_disabled("Step back")
