@@ -39,8 +39,9 @@ pub fn border(land: [Territory], divide: Divide, roads: [Road]) -> List<Side> {
 fn Side.meets(self, road: Road) -> Bool {
   for i in 1..@points.size {
     (from, to) = (@points[i - 1], @points[i])
-    if separates(road.from, road.to, from, to) and separates(from, to, road.from, road.to) {
-      return true
+    for j in 1..road.course.size {
+      (start, end) = (road.course[j - 1], road.course[j])
+      if separates(start, end, from, to) and separates(from, to, start, end) { return true }
     }
   }
 

@@ -1,39 +1,12 @@
-import random
 import ../rules/examples { Example }
-import ../rules/helpers { reached_from, wide_links }
+import ../rules/helpers { reached_from }
 import ../rules/invent
 import ../rules/kruskal
-import ../rules/links { Link, every_town, letter }
+import ../rules/links { Link, letter }
 import ../rules/methods
-import ../rules/network { Spot }
-import ../rules/notation
 import ../rules/routes { divide_without }
 import ../rules/steps { answer_of }
-
-fn map_of(text: Str) -> Network { notation.parse(text) else panic("{text} is miswritten") }
-
-// Puts a wide network's towns anywhere, so its links and its pieces cross each other. Half of the
-// maps are on a grid, where towns line up and several borders meet at a point.
-fn scattered(seed: Int) -> Network {
-  var generator = random.new(seed)
-  var offered = wide_links(seed)
-  offered.truncate(1 + generator.below(30))
-  pitch = if generator.below(2) == 0 { 1 } else { 60 }
-  var drawn = Network()
-  for town in every_town.filter(it => offered.any(link => link.touches(it)) or it == 0) {
-    while not drawn.has(town) {
-      spot = Spot {
-        x: 40 + generator.below(921) / pitch * pitch,
-        y: 40 + generator.below(521) / pitch * pitch,
-      }
-
-      drawn.place(town, spot) catch _ { continue }
-    }
-  }
-
-  for link in offered { drawn.add_link(link) }
-  drawn
-}
+import ./map_helpers { map_of, scattered }
 
 fn land_of(drawn: Network) -> List<Territory> {
   territories(drawn, answer_of(kruskal.run(drawn.links)))
@@ -65,9 +38,13 @@ fn expect_true_borders(drawn: Network, start: Town) {
   shown = answers.flat_map(it => it.reasons) + accepted.map(it => divide_without(it, accepted))
   for divide in Set.of(shown) {
     sides = border(land, divide, all_roads)
-    for link in drawn.links {
-      count = crossings(Point.at(drawn.spot(link.a)), Point.at(drawn.spot(link.b)), sides)
-      expect (count % 2 == 1) == divide.is_crossed_by(link)
+    for road in all_roads {
+      var count = 0
+      for i in 1..road.course.size {
+        count += crossings(road.course[i - 1], road.course[i], sides)
+      }
+
+      expect (count % 2 == 1) == divide.is_crossed_by(road.link)
     }
   }
 }

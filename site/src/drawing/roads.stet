@@ -6,7 +6,8 @@ import ./points { Point }
 const label_shares = [0.5, 0.4, 0.6, 0.3, 0.7]
 const enough_room = 36.0
 
-pub data Road { link: Link, from: Point, to: Point, label: Point }
+// The course goes from the link's first town to its second.
+pub data Road { link: Link, course: List<Point>, label: Point }
 
 // A price goes at the middle of its link, unless a town or another price is in the way.
 pub fn roads_of(network: Network) -> List<Road> {
@@ -17,7 +18,7 @@ pub fn roads_of(network: Network) -> List<Road> {
     choices = label_shares.map(share => from.toward(to, share))
     label = copy choices.min_by(choice => crowding(choice, taken)) else panic("there are choices")
     taken.push(label)
-    roads.push(Road { link, from, to, label })
+    roads.push(Road { link, course: [from, to], label })
   }
 
   roads

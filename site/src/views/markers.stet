@@ -16,11 +16,11 @@ pub view RoadLine(road: Road, shown: Scene, on.press) {
     class.selected={board.selected_link == link}
     on.pointerdown={on.press()}
   >
-    <path class="verge" d={path_through([road.from, road.to])}/>
+    <path class="verge" d={path_through(road.course)}/>
     <path
       class="line"
       pathLength={if shown.verdict(link) is :accepted { some(1) } else { none }}
-      d={path_through([road.from, road.to])}
+      d={path_through(road.course)}
     />
   </g>
 }
