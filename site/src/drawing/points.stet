@@ -11,6 +11,40 @@ pub fn Point.toward(self, other: Point, share: F64) -> Point {
   Point { x: @x + (other.x - @x) * share, y: @y + (other.y - @y) * share }
 }
 
+pub fn Point.degrees_to(self, other: Point) -> F64 {
+  (other.y - @y).atan2(other.x - @x).to_degrees()
+}
+
+pub fn Point.moved(self, distance: F64, degrees: F64) -> Point {
+  angle = degrees.to_radians()
+  Point { x: @x + distance * angle.cos(), y: @y + distance * angle.sin() }
+}
+
+// The nearest point on the straight line between two others.
+pub fn Point.nearest_between(self, from: Point, to: Point) -> Point {
+  (dx, dy) = (to.x - from.x, to.y - from.y)
+  along = (@x - from.x) * dx + (@y - from.y) * dy
+  if along <= 0.0 { from } else { from.toward(to, min(along / (dx * dx + dy * dy), 1.0)) }
+}
+
+pub fn length_of(line: [Point]) -> F64 {
+  var length = 0.0
+  for i in 1..line.size { length += line[i - 1].distance_to(line[i]) }
+  length
+}
+
+// The point that's this far along a line, or else its end.
+pub fn point_along(line: [Point], distance: F64) -> Point {
+  var left = distance
+  for i in 1..line.size {
+    stretch = line[i - 1].distance_to(line[i])
+    if left < stretch { return line[i - 1].toward(line[i], left / stretch) }
+    left -= stretch
+  }
+
+  line[line.size - 1]
+}
+
 // The `d` attribute of an SVG path through these points.
 pub fn path_through(points: [Point]) -> Text {
   "M" + points.map(point => "{point.x.to_fixed(1)},{point.y.to_fixed(1)}").join(" ")

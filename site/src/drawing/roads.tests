@@ -1,3 +1,5 @@
+import ../rules/examples { Example }
+import ../rules/invent
 import ../rules/notation
 import ./map_helpers { packed, scattered }
 
@@ -7,9 +9,16 @@ test "two links that cross at their middles keep their prices apart" {
     == [(250.0, 250.0), (310.0, 190.0)]
 }
 
-test "a price isn't hidden under a town, even where there's no clear place for it" {
+test "a link bows round a town that's in its way, and takes its price along" {
   row = notation.parse("v1_A100x100_B200x100_C300x100_AB1_BC2_AC3") else panic("unread")
-  expect roads_of(row).map(road => road.label.x) == [150.0, 250.0, 180.0]
+  expect roads_of(row).map(road => (road.label.x.round(), road.label.y.round()))
+    == [(150.0, 100.0), (250.0, 100.0), (200.0, 150.0)]
+}
+
+test "a link is straight where nothing's in its way" (seed: Int) {
+  for drawn in Example.all.map(it => it.network()) + [invent.random_network(seed)] {
+    expect roads_of(drawn).all(road => road.course.size == 2)
+  }
 }
 
 test "a link joins its own two towns, touches no other, and stays on the map" (seed: Int) {

@@ -6,7 +6,7 @@ pub const map_height = 600
 
 // Towns keep this far from the edge and from each other, so that each can be seen and pressed.
 const margin = 40
-const spacing = 60
+pub const spacing = 60
 
 pub type X = Int where margin <= it <= map_width - margin
 pub type Y = Int where margin <= it <= map_height - margin

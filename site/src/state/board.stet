@@ -4,6 +4,7 @@ import storage
 import extra/undo
 import widgets/dialog
 import widgets/toasts
+import ../drawing/roads { roads_of }
 import ../rules/examples { Example }
 import ../rules/links { Link, Price, Town }
 import ../rules/network { Network, Refusal, Spot }
@@ -37,6 +38,7 @@ data Checkpoint { network: Network, history: undo.History<Network> }
 var before_repricing: Checkpoint? = none
 
 pub live network = @preview else @settled
+pub live all_roads = roads_of(@network)
 pub live offered = @settled.links
 pub live towns = @settled.towns()
 pub live can_undo = @history.can_undo()

@@ -1,6 +1,6 @@
 import ../drawing/land
 import ../drawing/points { Point, path_through }
-import ../drawing/roads { roads_of }
+import ../drawing/roads { loop_round }
 import ../rules/network { map_height, map_width }
 import ../state/board { Selection }
 import ../state/gestures
@@ -12,7 +12,6 @@ pub view NetworkMap() {
   // A marker notes here that it was pressed, and then the event bubbles up to the map.
   var pressed: Selection? = none
   live territories = land.territories(board.network, player.answer)
-  live all_roads = roads_of(board.network)
   live shown = player.moment
 
   <svg
@@ -30,12 +29,11 @@ pub view NetworkMap() {
     on.pointerup={release(event)}
     on.pointercancel={gestures.cancel()}
   >
-    <Terrain territories={@territories} all_roads={@all_roads} shown={@shown}/>
+    <Terrain territories={@territories} all_roads={board.all_roads} shown={@shown}/>
     if @shown.reason is some(:loop_through(route)) {
-      corners = route.stops.map(town => Point.at(board.network.spot(town)))
-      <path class="loop" d="{path_through(corners)}Z"/>
+      <path class="loop" d="{path_through(loop_round(route, board.all_roads))}Z"/>
     }
-    for road in @all_roads key road.link.name() {
+    for road in board.all_roads key road.link.name() {
       <RoadLine road={road} shown={@shown} on.press={@pressed = :link(road.link.a, road.link.b)}/>
     }
     for pick in @shown.picks key pick.town { <PickArrow pick={pick} shown={@shown}/> }
@@ -43,7 +41,7 @@ pub view NetworkMap() {
       <path class="sketch" d={path_through([Point.at(from), Point.at(to)])}/>
       <circle class="sketch" cx={to.x} cy={to.y} r="25"/>
     }
-    for road in @all_roads key road.link.name() {
+    for road in board.all_roads key road.link.name() {
       <PriceTag road={road} shown={@shown} on.press={@pressed = :link(road.link.a, road.link.b)}/>
     }
     for town in board.towns {

@@ -1,6 +1,6 @@
 // The things on the map: links, prices, picks and towns.
-import ../drawing/points { Point, path_through }
-import ../drawing/roads { Road }
+import ../drawing/points { Point, length_of, path_through, point_along }
+import ../drawing/roads { Road, course_from }
 import ../drawing/scene { Scene }
 import ../rules/links { Town, letter }
 import ../rules/steps { Pick }
@@ -34,9 +34,12 @@ pub view PickArrow(pick: Pick, shown: Scene) {
     [link.b, link.a]
   }
 
-  (from, to) = (board.network.spot(ends[0]), board.network.spot(ends[1]))
-  degrees = F64(to.y - from.y).atan2(F64(to.x - from.x)).to_degrees()
-  length = max(from.distance_to(to) / 2.0 - 36.0, 20.0)
+  course = course_from(ends[0], ends[1], board.all_roads)
+  from = course[0]
+
+  // The arrow is straight, so on a link that bends it's kept short.
+  length = if course.size > 2 { 30.0 } else { max(length_of(course) / 2.0 - 36.0, 20.0) }
+  degrees = from.degrees_to(point_along(course, length + 19.0))
 
   <path
     class="pick"

@@ -1,6 +1,7 @@
 // Each method's tab has a small map of its own forest, with as many links as the one on show.
 import widgets/tabs
-import ../drawing/points { Point, path_through }
+import ../drawing/points { path_through }
+import ../drawing/roads { course_from }
 import ../rules/links { Link }
 import ../rules/methods { Method }
 import ../rules/network { map_height, map_width }
@@ -31,7 +32,5 @@ pub view MethodTabs() {
 }
 
 fn lines_for(chosen: [Link]) -> Text {
-  chosen
-    .map(link => path_through([link.a, link.b].map(town => Point.at(board.network.spot(town)))))
-    .join("")
+  chosen.map(link => path_through(course_from(link.a, link.b, board.all_roads))).join("")
 }

@@ -49,3 +49,13 @@ test "a pick's arrow starts at the group that made it" {
   expect tab.count(css(".pick[transform='translate(290 115) rotate(149)']")) == 1
   expect tab.count(css(".pick[transform^='translate(130 210)']")) == 1
 }
+
+test "a pick's arrow, and a tab's small map, follow a link that bends" {
+  tab = open_tab("/?map=v1_A200x150_B400x150_C600x150_AC3")
+  choose_method(tab, "Borůvka")
+  tab.click("Step forward")
+  expect tab.count(css(".pick[transform='translate(200 150) rotate(24)']")) == 1
+  expect tab.count(css(".pick[transform='translate(600 150) rotate(156)']")) == 1
+  tab.click("Step forward")
+  expect tab.attribute(css("#built-prim"), "d") == tab.attribute(css(".line"), "d")
+}
