@@ -1,4 +1,6 @@
-import test_tabs { open_tab }
+import test_tabs { css, open_tab }
+import ../drawing/map_helpers { packed, scattered }
+import ../rules/notation
 
 with test_tabs
 
@@ -7,4 +9,22 @@ test "a long price between two close towns can be read in full" {
   price = tab.bounding_box("Link G–H at 1234, undecided")
   expect not price.overlaps(tab.bounding_box("Town G"))
     and not price.overlaps(tab.bounding_box("Town H"))
+}
+
+test "no town covers any of a price, on a desktop, a small laptop or a phone" {
+  set_time_limit(120s)
+  seed = each(0..2)
+  tab = open_tab("/?map={notation.write(each(scattered(seed), packed(seed)))}")
+  for (width, height) in [(1280, 800), (1000, 700), (390, 800)] {
+    tab.resize(width, height)
+    towns = tab.bounding_boxes(css(".town circle"))
+    for price in tab.bounding_boxes(css(".tag rect")) {
+      for town in towns {
+        (x, y) = (town.x + town.width / 2.0, town.y + town.height / 2.0)
+        across = x - x.clamp(price.x, price.x + price.width)
+        down = y - y.clamp(price.y, price.y + price.height)
+        expect across.hypot(down) >= town.width / 2.0
+      }
+    }
+  }
 }
