@@ -5,13 +5,13 @@ import ./map_helpers { packed, scattered }
 
 test "two links that cross at their middles keep their prices apart" {
   square = notation.parse("v1_A100x100_B400x100_C400x400_D100x400_AC1_BD2") else panic("unread")
-  expect roads_of(square).map(road => (road.label.x, road.label.y))
+  expect roads_of(square).map(road => (road.label.at.x, road.label.at.y))
     == [(250.0, 250.0), (310.0, 190.0)]
 }
 
 test "a link bows round a town that's in its way, and takes its price along" {
   row = notation.parse("v1_A100x100_B200x100_C300x100_AB1_BC2_AC3") else panic("unread")
-  expect roads_of(row).map(road => (road.label.x.round(), road.label.y.round()))
+  expect roads_of(row).map(road => (road.label.at.x.round(), road.label.at.y.round()))
     == [(150.0, 100.0), (250.0, 100.0), (200.0, 150.0)]
 }
 
@@ -36,6 +36,27 @@ test "a link joins its own two towns, touches no other, and stays on the map" (s
           // A town's ring reaches 20.5 from its middle, and the thickest line 5.5 from its own.
           expect others.all(town => town.distance_to(point) > 26.0)
         }
+      }
+    }
+  }
+}
+
+test "a price is clear of the towns, and is on its link or tied to it" (seed: Int, is_phone: Bool) {
+  scale = if is_phone { 1.6 } else { 1.0 }
+  for drawn in [scattered(seed), packed(seed)] {
+    for Road { link, course, label } in roads_of(drawn, marker_scale: scale) {
+      foot = label.anchor else label.at
+      gaps = List.filled_by(
+        course.size - 1,
+        i => foot.distance_to(foot.nearest_between(course[i], course[i + 1])),
+      )
+      expect gaps.any(gap => gap < 0.01)
+
+      reach = F64(labels.tag_half_width(link.price)) * scale
+      for town in drawn.towns().map(it => Point.at(drawn.spot(it))) {
+        x = town.x.clamp(label.at.x - reach, label.at.x + reach)
+        y = town.y.clamp(label.at.y - 12.0 * scale, label.at.y + 12.0 * scale)
+        expect town.distance_to(Point { x, y }) >= 20.5 * scale
       }
     }
   }

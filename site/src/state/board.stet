@@ -1,9 +1,11 @@
 // The network that's on the map, its history, and what's selected in it.
 import json
 import storage
+import viewport
 import extra/undo
 import widgets/dialog
 import widgets/toasts
+import ../drawing/labels { marker_scale_for }
 import ../drawing/roads { roads_of }
 import ../rules/examples { Example }
 import ../rules/links { Link, Price, Town }
@@ -38,7 +40,8 @@ data Checkpoint { network: Network, history: undo.History<Network> }
 var before_repricing: Checkpoint? = none
 
 pub live network = @preview else @settled
-pub live all_roads = roads_of(@network)
+pub live marker_scale = marker_scale_for(viewport.width, viewport.height)
+pub live all_roads = roads_of(@network, marker_scale: @marker_scale)
 pub live offered = @settled.links
 pub live towns = @settled.towns()
 pub live can_undo = @history.can_undo()

@@ -27,6 +27,3 @@
   stroke-dasharray: 7 6;
   pointer-events: none;
 }
-
-@media (height < 760px) or (width < 1200px) { #map { --marker-scale: 1.2 } }
-@media (width < 600px) { #map { --marker-scale: 1.6 } }

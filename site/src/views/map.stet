@@ -18,6 +18,7 @@ pub view NetworkMap() {
     id="map"
     class="tool-{gestures.tool.name}"
     viewBox="0 0 {map_width} {map_height}"
+    style.--marker-scale={board.marker_scale}
     role="group"
     tabindex="-1"
     aria-label="Map of the network"

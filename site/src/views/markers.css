@@ -35,6 +35,7 @@ path { stroke-linecap: round; stroke-linejoin: round }
   opacity: 1;
 }
 
+.tether { stroke: var(--ink); stroke-width: 1.2 }
 .pick { fill: var(--waiting); pointer-events: none }
 
 .tag rect { fill: var(--paper); stroke: var(--track); stroke-width: 1.2 }
@@ -59,5 +60,4 @@ path { stroke-linecap: round; stroke-linejoin: round }
 .town.selected circle { stroke: var(--waiting); stroke-width: 5 }
 .town.looping circle { stroke: var(--loop); stroke-width: 4 }
 
-/* The whole map shrinks on a phone, so its towns and prices are enlarged to stay legible. */
 .town > *, .tag > * { scale: calc(var(--marker-scale, 1) * var(--emphasis, 1)) }

@@ -1,4 +1,5 @@
 // The things on the map: links, prices, picks and towns.
+import ../drawing/labels { tag_half_height, tag_half_width, town_radius }
 import ../drawing/points { Point, length_of, path_through, point_along }
 import ../drawing/roads { Road, course_from }
 import ../drawing/scene { Scene }
@@ -22,6 +23,9 @@ pub view RoadLine(road: Road, shown: Scene, on.press) {
       pathLength={if shown.verdict(link) is :accepted { some(1) } else { none }}
       d={path_through(road.course)}
     />
+    if road.label.anchor is some(anchor) {
+      <path class="tether" d={path_through([anchor, road.label.at])}/>
+    }
   </g>
 }
 
@@ -50,11 +54,11 @@ pub view PickArrow(pick: Pick, shown: Scene) {
 
 pub view PriceTag(road: Road, shown: Scene, on.press) {
   link = road.link
-  half_width = 8 + 5 * "{link.price}".size
+  half_width = tag_half_width(link.price)
 
   <g
     class="tag {shown.verdict(link).name} as-{shown.role(link).name}"
-    transform="translate({road.label.x} {road.label.y})"
+    transform="translate({road.label.at.x} {road.label.at.y})"
     data-link={link.name()}
     role="button"
     tabindex="0"
@@ -63,7 +67,13 @@ pub view PriceTag(road: Road, shown: Scene, on.press) {
     on.keydown.enter={gestures.activate(:link(link.a, link.b))}
     on.keydown.space.prevent={gestures.activate(:link(link.a, link.b))}
   >
-    <rect x={-half_width} y="-12" width={2 * half_width} height="24" rx="8"/>
+    <rect
+      x={-half_width}
+      y={-tag_half_height}
+      width={2 * half_width}
+      height={2 * tag_half_height}
+      rx="8"
+    />
     <text>"{link.price}"</text>
   </g>
 }
@@ -82,7 +92,7 @@ pub view TownMarker(town: Town, at: Point, shown: Scene, on.press) {
     on.keydown.enter={gestures.activate(:town(town))}
     on.keydown.space.prevent={gestures.activate(:town(town))}
   >
-    <circle r="19"/>
+    <circle r={town_radius}/>
     <text>{letter(town)}</text>
   </g>
 }

@@ -9,6 +9,7 @@ test "a long price between two close towns can be read in full" {
   price = tab.bounding_box("Link G–H at 1234, undecided")
   expect not price.overlaps(tab.bounding_box("Town G"))
     and not price.overlaps(tab.bounding_box("Town H"))
+  expect tab.attribute(css(".tether"), "d") == "M630.0,400.0 630.0,360.0"
 }
 
 test "no town covers any of a price, on a desktop, a small laptop or a phone" {
