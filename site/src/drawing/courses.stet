@@ -14,8 +14,13 @@ const bypass_radius = F64(spacing) / 2.0
 const least_room = bypass_radius - 1.0
 
 pub fn course_between(from: Point, to: Point, other_towns: [Point]) -> List<Point> {
-  if crowding([from, to], other_towns) == 0.0 { return [from, to] }
-  choices = bows.map(bow => bowed(from, to, bow)).filter(course => course.all(is_on_map))
+  in_the_way = other_towns.count(town => crowding([from, to], [town]) > 0.0)
+  if in_the_way == 0 { return [from, to] }
+
+  // Along a row, a link and the next longer one take opposite sides, so that they don't run
+  // together.
+  side = if in_the_way % 2 == 1 { 1.0 } else { -1.0 }
+  choices = bows.map(bow => bowed(from, to, bow * side)).filter(course => course.all(is_on_map))
   best =
     choices.min_by(it => crowding(it, other_towns)) else panic("a small bow fits in the margin")
 

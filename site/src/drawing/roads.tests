@@ -15,6 +15,11 @@ test "a link bows round a town that's in its way, and takes its price along" {
     == [(150.0, 100.0), (250.0, 100.0), (200.0, 150.0)]
 }
 
+test "two links that bow along one row take opposite sides" {
+  row = map_helpers.map_of("v1_A100x300_B300x300_C500x300_D700x300_AC1_AD2")
+  expect roads_of(row).map(road => road.label.at.y.round()) == [350.0, 250.0]
+}
+
 test "a link is straight where nothing's in its way" (seed: Int) {
   for drawn in Example.all.map(it => it.network()) + [invent.random_network(seed)] {
     expect roads_of(drawn).all(road => road.course.size == 2)
