@@ -48,9 +48,18 @@ pub fn Network.town_near(self, spot: Spot, ignored: Town? = none) -> Town? {
   near.min_by(town => @spot(town).distance_to(spot))
 }
 
+spec fn Network.keeps_towns_but(self, changed: Town, before: Network) -> Bool {
+  every town: Town { town == changed or @spots[town] == before.spots[town] }
+}
+
 // The new town takes the first free letter.
 pub fn Network.add_town(edit self, spot: Spot) -> Town {
   claim if fails { identical(self, old self) } else { not (old self).has(result) and @has(result) }
+  claim if succeeds {
+    @spots[result] == spot and @keeps_towns_but(result, old self)
+  }
+
+  claim @links == old @links
 
   town = copy every_town.first_where(it => not @has(it)) else fail Refusal.no_letters_left
   @place(town, spot)
@@ -58,18 +67,29 @@ pub fn Network.add_town(edit self, spot: Spot) -> Town {
 }
 
 pub fn Network.place(edit self, town: Town, spot: Spot) {
-  claim @links == old @links
+  claim if fails { identical(self, old self) } else { @spots[town] == spot }
+  claim @links == old @links and @keeps_towns_but(town, old self)
 
   if @town_near(spot, ignored: town) is not none { fail Refusal.too_close }
   @spots[town] = spot
 }
 
 pub fn Network.remove_town(edit self, town: Town) {
+  claim not @has(town) and @keeps_towns_but(town, old self)
+  claim every link: Link {
+    @links.has(link) == (old @links.has(link) and link.a != town and link.b != town)
+  }
+
   @links.retain(link => not link.touches(town))
   @spots[town] = none
 }
 
 pub fn Network.add_link(edit self, link: Link) {
+  spec is_new = every other in old @links { (other.a, other.b) != (link.a, link.b) }
+  claim succeeds == (@has(link.a) and @has(link.b) and is_new)
+  claim if fails { @links == old @links } else { @links == old @links + [link] }
+  claim @spots == old @spots
+
   if not @has(link.a) or not @has(link.b) { fail Refusal.no_such_town }
   if @link_between(link.a, link.b) is not none { fail Refusal.already_linked }
   @links.push(link)
@@ -77,6 +97,13 @@ pub fn Network.add_link(edit self, link: Link) {
 
 // Adds a link that's priced by its length.
 pub fn Network.connect(edit self, one: Town, other: Town) {
+  claim @spots == old @spots
+  claim if fails {
+    @links == old @links
+  } else {
+    @links.last() is some(link) and link.joins(one, other) and @links == old @links + [link]
+  }
+
   if one == other or not @has(one) or not @has(other) { fail Refusal.no_such_town }
   length = @spot(one).distance_to(@spot(other))
   price = (length / 10.0).round().to_int_clamped(0, links.max_price)
@@ -84,10 +111,16 @@ pub fn Network.connect(edit self, one: Town, other: Town) {
 }
 
 pub fn Network.remove_link(edit self, link: Link) {
+  claim @spots == old @spots
+  claim every other: Link {
+    @links.has(other) == (old @links.has(other) and (other.a, other.b) != (link.a, link.b))
+  }
+
   @links.retain(other => not other.joins(link.a, link.b))
 }
 
 pub fn Network.set_price(edit self, link: Link, price: Price) {
+  claim @spots == old @spots
   claim if old @links.has(link) {
     is_replaced(link, Link { ..link, price }, old @links, @links)
   }
