@@ -3,7 +3,7 @@ import ../rules/divides { Divide }
 import ../rules/forest { Forest }
 import ../rules/links { Link, Town, cheapest_first }
 import ../rules/loops { is_loop_for, loop_closed_by }
-import ../rules/margins { Margin }
+import ../rules/margins { Margin, is_margin_of }
 import ../rules/routes { Route }
 import ../rules/steps { Pick, Step }
 
@@ -36,6 +36,12 @@ pub fn Scene.at(steps: [Step], position: Int) -> Scene {
 
   claim result.forest == steps[position].forest
 
+  // A link is shown as rejected from its verdict on, and not before.
+  claim every link: Link {
+    result.rejected.has(link)
+      == any step in steps[..position + 1] { step.event is :reject(it) and it == link }
+  }
+
   step = steps[position]
   so_far = steps[..position + 1]
   picks = picks_in(so_far).filter(pick => not step.forest.accepted.has(pick.link))
@@ -55,6 +61,11 @@ pub fn Scene.at(steps: [Step], position: Int) -> Scene {
 
 // The same scene, with the divide or the loop that limits a link's price.
 pub fn Scene.about(self, link: Link, margin: Margin) -> Scene {
+  claim result.subject == link and result.forest == @forest and result.rejected == @rejected
+  claim if is_margin_of(link, margin, @forest) and margin.rival() is some(rival) {
+    result.role(rival) is :crossing | :looping
+  }
+
   reason: Reason = match margin {
     :bridge(divide) | :may_rise(divide, _) => :divide(divide)
     :may_fall(route, _) => :loop_through(route)

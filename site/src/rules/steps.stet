@@ -64,14 +64,29 @@ pub spec fn judges_each_once(steps: [Step]) -> Bool {
   steps.last() is some(step) and has_judged(steps, step.forest, [])
 }
 
-// The steps are all about this forest's links. Each link within a group has had its one verdict,
-// unless that's still due, and no other has.
+// The steps are all about this forest's links, and lead up to it. Each link within a group has had
+// its one verdict, unless that's still due, and no other has.
 pub spec fn has_judged(steps: [Step], forest: Forest, due: [Link]) -> Bool {
-  (every step in steps { step.forest.offered == forest.offered }) and every link in forest.offered {
-    acceptances(link, steps) == (if forest.accepted.has(link) { 1 } else { 0 })
-      and rejections(link, steps)
-        == (if forest.rejects(link) and not due.has(link) { 1 } else { 0 })
-  }
+  shows_what_was_accepted(steps)
+    and forest.accepted == accepted_in(steps)
+    and (every step in steps { step.forest.offered == forest.offered })
+    and every link in forest.offered {
+      acceptances(link, steps) == (if forest.accepted.has(link) { 1 } else { 0 })
+        and rejections(link, steps)
+          == (if forest.rejects(link) and not due.has(link) { 1 } else { 0 })
+    }
+}
+
+// Each step's forest has the links that have been accepted up to then, and no others.
+spec fn shows_what_was_accepted(steps: [Step]) -> Bool {
+  step = steps.last() else return true
+  step.forest.accepted == accepted_in(steps) and shows_what_was_accepted(steps[..steps.size - 1])
+}
+
+spec fn accepted_in(steps: [Step]) -> [Link] {
+  step = steps.last() else return []
+  earlier = accepted_in(steps[..steps.size - 1])
+  if step.event is :accept(link, _) { earlier + [link] } else { earlier }
 }
 
 spec fn acceptances(link: Link, steps: [Step]) -> Int {

@@ -53,10 +53,12 @@ pub proof fn has_a_tree_for_each_piece(forest: Forest, one: Town, other: Town) {
   prove none_crosses(forest.offered, forest.divide_around(one))
 }
 
-// No other choice of links joins the same towns for less.
+// The total is what the accepted links cost, and no other choice of links joins the same towns for
+// less.
 pub proof fn is_cheapest(forest: Forest, rival: [Link]) {
   require forest.is_finished()
   require (every link in rival { forest.offered.has(link) }) and spans(rival, forest.offered)
+  claim forest.total() == price_of(forest.accepted)
   claim forest.total() <= rival.sum(link => link.price)
 
   is_no_dearer_from(0, forest, rival)
