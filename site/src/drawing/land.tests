@@ -6,7 +6,7 @@ import ../rules/links { Link, letter }
 import ../rules/methods
 import ../rules/routes { divide_without }
 import ../rules/steps { answer_of }
-import ./map_helpers { map_of, scattered }
+import ./map_helpers { map_of, packed, scattered }
 
 fn land_of(drawn: Network) -> List<Territory> {
   territories(drawn, answer_of(kruskal.run(drawn.links)))
@@ -59,6 +59,10 @@ test "the borders are true on a random map" (seed: Int, start: Town) {
 
 test "the borders are true wherever the towns are" (seed: Int, start: Town) {
   expect_true_borders(scattered(seed), start)
+}
+
+test "the borders are true where links have to wind between the towns" {
+  expect_true_borders(packed(each(0..12)), 0)
 }
 
 test "the borders are true where pieces are tangled" {

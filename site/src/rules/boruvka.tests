@@ -35,3 +35,17 @@ test "every group with a way out picks, and its pick is shown round it" (
     }
   }
 }
+
+test "a round accepts and then rejects, each from the cheapest up" (sketch: Sketch, seed: Int) {
+  for offered in networks_from(sketch, seed) {
+    var round = 0, order = List<(Int, Bool, Int, Int, Int)>()
+    for step in run(offered) {
+      if step.event is :pick(_, _) { round += 1 }
+      if step.event is :accept(link, _) | :reject(link) {
+        order.push((round, step.event is :reject(_), link.price, link.a, link.b))
+      }
+    }
+
+    expect order == order.sorted()
+  }
+}
