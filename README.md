@@ -14,9 +14,9 @@ It's a web page with no server, written in Stet. Stet's pages are experimental, 
 - **Watch.** Choose a method, and press Play or step with the arrow keys. The panel at the side has its sorted list, priority queue or merging groups. The tabs show all three methods after the same number of accepted links.
 - **Draw.** Click to build a town, and drag from a town to link it. A new link is priced by its length, and you can type over that. New map has examples, a random network and a blank one.
 - **Ask "what if?"** When the run has finished, select a link to see how far its price could move, and which link it would swap with. Slide its price past that point to watch the answer change.
-- **Select a town** to start Prim's method there.
+- **Select a town** to start Prim's method there. Without a mouse, T builds a town, Enter or Space selects one, and Shift with an arrow moves it.
 
-The map is kept in your browser, and Share copies an address that holds it. Help lists the keys.
+One map is kept in your browser, even through a crash, and New map asks before it replaces one of your own. Share copies an address that holds it. Help lists the keys.
 
 ## The rules that it keeps
 
@@ -26,25 +26,28 @@ These are proved, for every network that can be drawn. The files are in site/src
 |-|-|
 | At every step, the accepted links form no loop. | `has_no_loop` in theorems.stet |
 | All three methods end with the same total, and the same links, wherever Prim's starts. | `run_all` in methods.stet |
-| No other choice of links joins the same towns for less. | `is_cheapest` in theorems.stet |
+| The total is what the accepted links cost, and no other choice of links joins the same towns for less. | `is_cheapest` in theorems.stet |
 | At the end, accepted links join two towns just when the network does, so each piece has one tree. | `has_a_tree_for_each_piece` |
 | Links are ranked by price and then by name, and no two share a rank. | `ties_are_broken` in links.stet |
 | An accepted link ranks first of those across the divide that its step gives. | `Step` in steps.stet |
 | A rejected link always has a loop to show. It goes from one end to the other by accepted links, comes to no town twice, and the rejected link ranks last on it. | `loop_closed_by` in loops.stet |
-| The scene that the map is given for a verdict has that divide or that loop. | `Scene.at` in ../drawing/scene.stet |
-| Each method gives every link just one verdict, which agrees with its answer. | `judges_each_once` in steps.stet |
+| The scene that the map is given for a verdict has that divide or that loop. It lists a link as rejected from its verdict on, and not before. | `Scene.at` in ../drawing/scene.stet |
+| Each method gives every link just one verdict, which agrees with its answer. Each step holds the links accepted up to then, and no others. | `judges_each_once` in steps.stet |
 | In a round of Borůvka's method, every group with a way out picks once, and picks the cheapest. | `are_picks_for` |
 | The round accepts all of its picks and nothing else. Each one's divide is round a group that picked it, as that group was when it picked. | `keeps_to_picks` in boruvka.stet |
 | Every link of a finished run has a range of prices. An accepted link's rival is the cheapest other link across the gap that it would leave, if there is one. A rejected link's is the dearest other link on its loop. | `margin_of` in margins.stet |
 | At any price inside that range, solving again changes no verdict. At any price outside it, the link and its rival swap, and nothing else changes. | `range_is_exact` in repricing.stet |
+| The scene for a range is about the selected link, and picks out its rival. | `Scene.about` in ../drawing/scene.stet |
+| Building, moving, linking, repricing or removing changes nothing else in the network, except that a removed town takes its links. | network.stet |
 | No method runs forever. | `Method.run` in methods.stet |
 
 Finding a loop or a range is also proved not to panic. That a range is only asked for a link of the solved network is checked on every call. The other proofs cover calls that don't panic.
 
 The proofs stop at those values, and say nothing about how they're drawn or worded. These are only tested:
 
-- **Each method's order:** Kruskal's sorted list, Prim's queue and where it starts, and the numbers of Borůvka's rounds. The generated networks use every letter, and prices at both ends of their range and between. The order of the verdicts within a round is tested only on fixed networks.
+- **Each method's order:** Kruskal's sorted list, Prim's queue and where it starts, and the numbers of Borůvka's rounds and the order within each. The generated networks use every letter, and prices at both ends of their range and between.
 - **The border.** A link goes over it an odd number of times just when it crosses the divide. That's tested on generated maps, including tangled ones, with the divides of all three methods and of the ranges.
+- **The links and prices.** On generated maps, including ones packed as tightly as they can be, a link stays more than 26 units from the middle of any third town, which clears its marker at full size. In a smaller window the markers are enlarged, and may touch it. No town covers a price at any of the three marker sizes, which is measured with nothing highlighted.
 - **The islands.** On generated maps, there's always water between two pieces, and a link's ends are on one island unless another piece has a town near it.
 - **The captions.** Those of the verdicts are compared, on generated networks, with the links that the map picks out. The rest have fixed examples.
 - **The rest of the page:** its markers, lists, gestures, undo, saving and sharing.
@@ -57,7 +60,12 @@ The proofs stop at those values, and say nothing about how they're drawn or word
 - Kruskal's and Prim's methods go on until every link has its verdict, and Borůvka's rejects the links inside a group at the end of each round. Textbooks often skip those steps, but then some links would have no reason.
 - Changing the links in the middle of a run starts it again. A finished run stays finished, and follows the change.
 - A piece is one island, unless another piece's towns get in its way. Then it's cut into several, with its links crossing the water, since two pieces never share land. If a link goes over the coast of a divide's inside, the border follows that coast too.
-- Links are straight, so one may pass under a town that it doesn't join. Moving a town changes no price.
+- A link is straight unless a town is in its way, and then it bends round. It may still pass through another group's land, and so go over a border and back. The links that really cross the divide are colored, and listed below the map.
+- A price with no room on its link stands beside it, on a thin line. On a crowded map, links and prices can still overlap each other. Moving a town changes no price.
+- The "what if?" slider changes the real price, and Undo puts it back. Undo lasts until a reload, or until another tab changes the map.
+- All tabs show the same map. If one has slept through another's change, its next edit is dropped, and it shows the newer map with a notice.
+- If the saved map can't be read, the first example opens, and the next save sets the old text aside under the key "network.unread".
+- Prim's method starts at a map's first town, until another is chosen. If its start is removed, it moves to the first town that's left.
 
 ## The code
 
