@@ -61,8 +61,11 @@ The proofs stop at those values, and say nothing about how they're drawn or word
 - Changing the links in the middle of a run starts it again. A finished run stays finished, and follows the change.
 - A piece is one island, unless another piece's towns get in its way. Then it's cut into several, with its links crossing the water, since two pieces never share land. If a link goes over the coast of a divide's inside, the border follows that coast too.
 - A link is straight unless a town is in its way, and then it bends round. It may still pass through another group's land, and so go over a border and back. The links that really cross the divide are colored, and listed below the map.
-- A price with no room on its link stands beside it, on a thin line. On a crowded map, links and prices can still overlap each other. Moving a town changes no price.
-- The "what if?" slider changes the real price, and Undo puts it back. Undo lasts until a reload, or until another tab changes the map.
+- A price stands clear of other links whenever its own link has a place that's clear of links, prices and towns. Where it has none, the price may overlap links and other prices. If towns leave it no room on its link, it stands beside it, on a thin line. Moving a town changes no price.
+- The link that's being judged or is selected is drawn over every other link and price, with its own price on top. If there's one of each, the selected one is uppermost, since the panel is about that one. The rest of the divide or loop goes over the links and prices that play no part. Towns are over them all, and the order of Tab doesn't change.
+- The "what if?" slider only tries a price. The map, verdicts, totals and ranges follow it, but it isn't saved, shared or seen by another tab. "Keep this price" makes it real, as one step to undo.
+- The real price comes back on "Put it back", on sliding back to it, on a reload, and when the link stops being selected. Any other edit ends the trial first, even one that's refused, and a town's drag does so as it begins. Undo during a trial only ends the trial.
+- Undo lasts until a reload, or until another tab changes the map.
 - All tabs show the same map. If one has slept through another's change, its next edit is dropped, and it shows the newer map with a notice.
 - If the saved map can't be read, the first example opens, and the next save sets the old text aside under the key "network.unread".
 - Prim's method starts at a map's first town, until another is chosen. If its start is removed, it moves to the first town that's left.
