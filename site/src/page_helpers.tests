@@ -1,5 +1,8 @@
 import test_tabs { BrowserTab, css }
 
+// Its answer is A–B, B–C and C–D, for 15.
+pub const square_map = "/?map=v1_A300x100_B700x100_C700x500_D300x500_AB4_BC5_CD6_AD7_AC8_BD9"
+
 // The prices on the map that have these classes, in the order that their links were drawn.
 pub fn prices(tab: BrowserTab, classes: Str = "") -> Text {
   tab.texts(css(".tag{classes}")).join(" ")

@@ -1,5 +1,5 @@
 import test_tabs { BrowserTab, css, open_tab }
-import ../page_helpers { choose_link, prices, text_of, towns }
+import ../page_helpers { choose_link, prices, square_map, text_of, towns }
 
 with test_tabs
 
@@ -57,6 +57,21 @@ test "a new price in the middle of a run starts it again" {
   expect text_of(tab, ".caption h2") == "A–B stays accepted up to 14"
   tab.click("Step back")
   expect text_of(tab, ".caption h2") == "Reject E–G at 30"
+}
+
+test "a refused price leaves the run at its step, and a valid one counts without Enter" {
+  tab = open_tab(square_map)
+  tab.type("Step", "2")
+  choose_link(tab, "A–B")
+  tab.type(css("#price"), "2.5")
+  tab.click("Deselect")
+  expect prices(tab) == "4 5 6 7 8 9" and tab.value("Step") == "2"
+  expect text_of(tab, ".caption h2") == "Accept B–C at 5"
+
+  choose_link(tab, "A–B")
+  tab.type(css("#price"), "3")
+  tab.click("Town D")
+  expect prices(tab) == "3 5 6 7 8 9" and tab.value("Step") == "0"
 }
 
 test "selecting a link pauses the run" {
