@@ -1,5 +1,6 @@
-import test_tabs { BrowserTab, open_tab }
-import ../page_helpers { choose_method, open_map, prices, text_of }
+import random
+import test_tabs { BrowserTab, css, open_tab }
+import ../page_helpers { choose_method, open_map, prices, square_map, text_of }
 
 with test_tabs
 
@@ -39,4 +40,48 @@ test "on a new map, Prim's method starts at the first town" {
   open_map(tab, "Five towns")
   tab.click("Step forward")
   expect text_of(tab, ".caption h2") == "Start a tree at A"
+}
+
+test "whatever is typed, an unfinished run starts again just when a price ends up different" {
+  set_time_limit(120s)
+  seed = each(0..Method.all.size)
+  var generator = random.new(seed)
+  tab = open_tab(square_map)
+  choose_method(tab, Method.all[seed].title)
+  for _ in 0..25 {
+    if generator.below(4) > 0 { tab.type("Step", "{1 + generator.below(5)}") }
+    (reached, before) = (tab.value("Step"), prices(tab))
+    page_helpers.choose_link(tab, ["A–B", "C–D"][generator.below(2)])
+
+    // Each of these may change the price on the way, and some bring it back.
+    (price, digit) = (tab.value(css("#price")), "{generator.below(10)}")
+    ways: List<List<Text>> = [
+      [digit],
+      [digit, ".", "5"],
+      [digit, "backspace"],
+      [digit, "backspace", price],
+      [price, digit, "backspace"],
+      ["1", "0", "0", "0", digit],
+      [digit, "x", "backspace"],
+    ]
+
+    tab.press_in(css("#price"), "ctrl+a")
+    for key in ways[generator.below(ways.size)] {
+      tab.press(key)
+      expect tab.value("Step") == if prices(tab) == before { reached } else { "0" }
+    }
+
+    tab.click(["Deselect", "Town D"][generator.below(2)])
+    expect tab.value("Step") == if prices(tab) == before { reached } else { "0" }
+  }
+}
+
+test "a run that's finished between two prices stays finished when the first comes back" {
+  tab = open_tab(square_map)
+  tab.type("Step", "2")
+  page_helpers.choose_link(tab, "A–B")
+  tab.type(css("#price"), "3")
+  tab.click("Finish the run")
+  tab.type(css("#price"), "4")
+  expect text_of(tab, ".count") == "7 / 7"
 }
