@@ -58,7 +58,7 @@ The proofs stop at those values, and say nothing about how they're drawn or word
 - Of two links at one price, the first in the alphabet counts as the cheaper.
 - "The answer changes" means that different links are accepted. The total, of course, follows any accepted link's price.
 - Kruskal's and Prim's methods go on until every link has its verdict, and Borůvka's rejects the links inside a group at the end of each round. Textbooks often skip those steps, but then some links would have no reason.
-- Changing the links in the middle of a run starts it again. A finished run stays finished, and follows the change.
+- Changing the links in the middle of a run starts it again, but typing that leaves a price as it began leaves the run at its step. A finished run stays finished, and follows the change.
 - A piece is one island, unless another piece's towns get in its way. Then it's cut into several, with its links crossing the water, since two pieces never share land. If a link goes over the coast of a divide's inside, the border follows that coast too.
 - A link is straight unless a town is in its way, and then it bends round. It may still pass through another group's land, and so go over a border and back. The links that really cross the divide are colored, and listed below the map.
 - A price stands clear of other links whenever its own link has a place that's clear of links, prices and towns. Where it has none, the price may overlap links and other prices. If towns leave it no room on its link, it stands beside it, on a thin line. Moving a town changes no price.

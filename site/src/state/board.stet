@@ -38,6 +38,8 @@ var selection: Selection? = none
 // began.
 data Checkpoint { network: Network, history: undo.History<Network> }
 var before_repricing: Checkpoint? = none
+pub live is_repricing = @before_repricing is not none
+pub live is_price_back = @before_repricing is some(before) and before.network == @settled
 
 pub live network = @preview else @settled
 pub live marker_scale = marker_scale_for(viewport.width, viewport.height)

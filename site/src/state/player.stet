@@ -1,6 +1,6 @@
 // Which method is showing, and how far it has got.
 import ../drawing/scene { Scene }
-import ../rules/links { Town }
+import ../rules/links { Link, Price, Town }
 import ../rules/margins { Margin, margin_of }
 import ../rules/methods { Method }
 import ../rules/steps { answer_of }
@@ -19,6 +19,7 @@ pub var method = Method.kruskal
 pub var speed = Speed.steady
 pub var is_playing = false
 var place = Place.step(0)
+var place_before_repricing = Place.step(0)
 var chosen_start: Town = 0
 
 live start: Town = if board.towns.has(@chosen_start) {
@@ -85,6 +86,11 @@ pub fn begin_new_map() {
   go_to(0)
 }
 
+pub fn type_price(link: Link, price: Price) {
+  if not board.is_repricing { @place_before_repricing = @place }
+  board.set_price(link, price)
+}
+
 pub fn set_speed(wanted: Speed) { @speed = wanted }
 
 pub fn play_or_pause() {
@@ -115,11 +121,13 @@ fn start_again() {
   if @place != :end { @place = :step(0) }
 }
 
-// The steps that have been shown may not be true of the new links.
+// The steps that have been shown may not be true of the new links. But typing can pass through
+// other prices and come back, as "2.5" does by way of 2, and then they're true again.
 task follow_the_links {
   restart on board.offered
 
   start_again()
+  if board.is_price_back and @place != :end { @place = @place_before_repricing }
 }
 
 // Otherwise the next town to be built would take over as the start, along with its letter.

@@ -42,7 +42,7 @@ view LinkInspector(link: Link) {
         price={link.price}
         on.enter={
           @reach = value
-          board.set_price(link, value)
+          player.type_price(link, value)
         }
       />
       <SelectionButtons/>
