@@ -128,3 +128,14 @@ pub fn Network.set_price(edit self, link: Link, price: Price) {
   at = @links.find_where(other => other.joins(link.a, link.b)) else return
   @links[at] = Link { ..link, price }
 }
+
+pub fn Network.with_price(self, link: Link, price: Price) -> Network {
+  claim result.spots == @spots
+  claim if @links.has(link) {
+    is_replaced(link, Link { ..link, price }, @links, result.links)
+  }
+
+  var changed = copy self
+  changed.set_price(link, price)
+  changed
+}

@@ -27,7 +27,18 @@ live saved_earlier = storage.slot<Text>("network", "")
 live saved_network = notation.parse(@saved.found else @saved_earlier.value)
 pub live is_saved = @saved_network is not none
 
+// The student's own map, which is the only one that's saved, shared or kept for Undo.
 pub var settled = @saved_network else Example.island.network()
+
+// Another price that's being tried for the selected link. `link` has the real one.
+pub data Trial { link: Link, price: Price }
+pub var trial: Trial? = none
+
+// The network that the methods solve, which has any tried price in place of the real one.
+pub live as_tried = match @trial {
+  some(tried) => @settled.with_price(tried.link, tried.price)
+  none => @settled
+}
 
 // The network as it would be if the town that's being dragged were let go.
 var preview: Network? = none
@@ -41,16 +52,16 @@ var before_repricing: Checkpoint? = none
 pub live is_repricing = @before_repricing is not none
 pub live is_price_back = @before_repricing is some(before) and before.network == @settled
 
-pub live network = @preview else @settled
+pub live network = @preview else @as_tried
 pub live marker_scale = marker_scale_for(viewport.width, viewport.height)
 pub live all_roads = roads_of(@network, marker_scale: @marker_scale)
-pub live offered = @settled.links
+pub live offered = @as_tried.links
 pub live towns = @settled.towns()
-pub live can_undo = @history.can_undo()
+pub live can_undo = @history.can_undo() or @trial is not none
 pub live can_redo = @history.can_redo()
 
 pub live selected_link: Link? = match @selection {
-  some(:link(a, b)) => @settled.link_between(a, b)
+  some(:link(a, b)) => @as_tried.link_between(a, b)
   else => none
 }
 
@@ -64,6 +75,7 @@ pub live has_selection = @selected_link is not none or @selected_town is not non
 pub fn select(wanted: Selection?) {
   @selection = wanted
   @before_repricing = none
+  if @selected_link?.name() != @trial?.link.name() { end_trial() }
 }
 
 // Only one map is kept, and Undo doesn't outlast a reload.
@@ -112,6 +124,7 @@ pub fn remove_selected() {
 }
 
 pub fn set_price(link: Link, price: Price) {
+  end_trial()
   if price == link.price { return }
   before = @before_repricing.take() else Checkpoint { network: @settled, history: @history }
   @settled.set_price(link, price)
@@ -121,6 +134,18 @@ pub fn set_price(link: Link, price: Price) {
   settle()
 }
 
+pub fn try_price(price: Price) {
+  link = copy (@trial?.link else @selected_link else return)
+  @trial = if price == link.price { none } else { Trial { link, price } }
+}
+
+pub fn keep_tried_price() {
+  Trial { link, price } = copy @trial else return
+  change((edit it) => it.set_price(link, price))
+}
+
+pub fn end_trial() { @trial = none }
+
 pub fn move_selected(across: Int, down: Int) {
   town = copy @selected_town else return
   Spot { x, y } = @settled.spot(town)
@@ -129,19 +154,21 @@ pub fn move_selected(across: Int, down: Int) {
 
 // A town that's dragged onto another stays at the last spot that had room.
 pub fn preview_move(town: Town, spot: Spot) {
+  end_trial()
   var moved = copy @settled
   moved.place(town, spot) catch _ { return }
   @preview = moved
 }
 
 pub fn finish_move() {
-  moved = copy @network
+  moved = copy (@preview else @settled)
   change((edit it) => { it = moved })
 }
 
 pub fn cancel_move() { @preview = none }
 
 pub fn undo_change() {
+  if @trial is not none { return end_trial() }
   select(none)
   @history.undo(edit @settled)
   settle()
@@ -154,6 +181,7 @@ pub fn redo_change() {
 }
 
 fn change(make_change: fn(edit Network) fails Refusal) {
+  end_trial()
   @before_repricing = none
   var changed = copy @settled
   make_change(edit changed) catch refusal {

@@ -28,7 +28,7 @@ live start: Town = if board.towns.has(@chosen_start) {
   board.towns.first() else 0
 }
 
-pub live runs = methods.run_all(board.settled, @start)
+pub live runs = methods.run_all(board.as_tried, @start)
 pub live run = @runs[Int(@method)]
 pub live last = @run.size - 1
 pub live position = if @place is :step(index) { min(index, @last) } else { @last }
@@ -124,7 +124,7 @@ fn start_again() {
 // The steps that have been shown may not be true of the new links. But typing can pass through
 // other prices and come back, as "2.5" does by way of 2, and then they're true again.
 task follow_the_links {
-  restart on board.offered
+  restart on board.settled.links
 
   start_again()
   if board.is_price_back and @place != :end { @place = @place_before_repricing }

@@ -9,7 +9,7 @@ import ./player
 pub action copy_address() {
   skip if running
 
-  address = "{window.location.origin}{window.location.pathname}?map={notation.write(board.network)}"
+  address = "{window.location.origin}{window.location.pathname}?map={notation.write(board.settled)}"
   if await Clipboard.write(address) {
     toasts.show("Copied an address that opens this map.", kind: :success)
   } else {
@@ -31,7 +31,7 @@ fn offer(text: Str) {
     return
   }
 
-  if board.is_saved and board.network != shared {
+  if board.is_saved and board.settled != shared {
     if not await board.may_replace("Open the shared map?") { return }
   }
 

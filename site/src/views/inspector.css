@@ -3,7 +3,7 @@
   display: flex;
   flex-wrap: wrap;
   gap: 0.75rem 1.5rem;
-  height: 9.5rem;
+  height: 10.5rem;
   padding: 0.75rem 1.25rem;
   overflow-y: auto;
   border-top: 1px solid var(--border);

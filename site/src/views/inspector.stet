@@ -29,6 +29,7 @@ pub view Inspector() {
 view LinkInspector(link: Link) {
   // The slider reaches at least this far. If it followed the price, it would rescale mid-drag.
   var reach = link.price
+  live real = board.trial?.link else link
 
   if player.margin is some(margin) {
     <Explanation caption={leeway.describe(link, margin)} shown={player.moment}/>
@@ -39,10 +40,10 @@ view LinkInspector(link: Link) {
   <div class="controls">
     <div class="buttons">
       <PriceField
-        price={link.price}
+        price={@real.price}
         on.enter={
           @reach = value
-          player.type_price(link, value)
+          player.type_price(@real, value)
         }
       />
       <SelectionButtons/>

@@ -49,7 +49,7 @@ fn is_ready_made(network: Network) -> Bool {
 action open(network: Network) {
   skip if running
 
-  if not is_ready_made(board.network) and not await board.may_replace("Open a new map?") { return }
+  if not is_ready_made(board.settled) and not await board.may_replace("Open a new map?") { return }
   @last_opened = network
   gestures.choose(:draw)
   board.replace_with(network)

@@ -25,3 +25,7 @@
 .zones { display: flex; justify-content: space-between; font-weight: 600 }
 .cheap { color: var(--accept) }
 .dear { color: var(--loop) }
+
+.trial { display: flex; flex-wrap: wrap; gap: 0.125rem 0.5rem; margin-top: 0.25rem }
+.trial p { width: 100%; margin: 0; color: var(--waiting); font-weight: 700 }
+.trial button { flex: 1 }

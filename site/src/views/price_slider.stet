@@ -1,6 +1,6 @@
 import ../rules/links { Link, max_price }
 import ../rules/margins { Margin }
-import ../state/board
+import ../state/board { Trial }
 
 pub view PriceSlider(link: Link, margin: Margin, reach: Int) {
   range = margin.range(link)
@@ -11,12 +11,13 @@ pub view PriceSlider(link: Link, margin: Margin, reach: Int) {
 
   <div class="slider" style.--share={share}>
     <input
+      id="tried-price"
       type="range"
       aria-label="Try another price"
       min="0"
       max={top}
       value={link.price}
-      on.input={board.set_price(link, value)}
+      on.input={board.try_price(value)}
     />
     <div class="zones">
       <small class="cheap">
@@ -30,5 +31,31 @@ pub view PriceSlider(link: Link, margin: Margin, reach: Int) {
         if last_accepted < max_price { "rejected from {last_accepted + 1}" }
       </small>
     </div>
+    if board.trial is some(trial) { <TrialChoice trial={trial}/> }
+  </div>
+}
+
+// Either button goes once it's pressed, so it hands the focus back to the slider.
+view TrialChoice(trial: Trial) {
+  <div class="trial">
+    <p>"Trying {trial.price} in place of {trial.link.price}"</p>
+    <button
+      class="small"
+      on.click={
+        Window.focus("tried-price")
+        board.keep_tried_price()
+      }
+    >
+      "Keep this price"
+    </button>
+    <button
+      class="small"
+      on.click={
+        Window.focus("tried-price")
+        board.end_trial()
+      }
+    >
+      "Put it back"
+    </button>
   </div>
 }

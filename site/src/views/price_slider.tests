@@ -1,0 +1,96 @@
+import test_tabs { BrowserTab, css, open_tab }
+import ../page_helpers { choose_link, prices, square_map, text_of }
+
+with test_tabs
+
+fn finished_square() -> BrowserTab {
+  tab = open_tab(square_map)
+  tab.click("Go to the end")
+  tab
+}
+
+fn try_price(tab: BrowserTab, name: Str, price: Int) {
+  choose_link(tab, name)
+  tab.type("Try another price", "{price}")
+}
+
+fn has_total(tab: BrowserTab, total: Int) -> Bool {
+  text_of(tab, ".subtotal") == "Total {total} | Total {total} | Total {total}"
+}
+
+test "the page follows a tried price, until another link is selected" {
+  tab = finished_square()
+  try_price(tab, "A–B", 8)
+  expect tab.is_visible("Trying 8 in place of 4") and tab.value(css("#price")) == "4"
+  expect tab.is_visible("Link A–B at 8, rejected") and tab.is_visible("Link A–D at 7, accepted")
+  expect has_total(tab, 18)
+
+  choose_link(tab, "A–B")
+  expect tab.is_visible("Trying 8 in place of 4")
+
+  choose_link(tab, "B–C")
+  expect tab.is_visible("Link A–B at 4, accepted") and has_total(tab, 15)
+  expect text_of(tab, ".caption h2") == "B–C stays accepted up to 6"
+}
+
+test "a tried price isn't shared, seen by another tab or saved" {
+  tab = finished_square()
+  try_price(tab, "A–B", 8)
+  tab.click("Share")
+  expect tab.copied() is some(address) and address.ends_with(square_map)
+  expect prices(open_tab("/")) == "4 5 6 7 8 9" and tab.is_visible("Trying 8 in place of 4")
+  tab.reload()
+  tab.click("Go to the end")
+  expect has_total(tab, 15)
+}
+
+test "a kept price is one step to undo, and one that's put back leaves Redo working" {
+  tab = finished_square()
+  try_price(tab, "A–B", 7)
+  expect tab.is_visible("Link A–B at 7, accepted") and has_total(tab, 18)
+  tab.type("Try another price", "8")
+  tab.click("Keep this price")
+  expect text_of(tab, ".caption h2") == "A–B stays rejected down to 8"
+  expect tab.value(css("#price")) == "8" and tab.is_focused("Try another price")
+  expect prices(open_tab("/")) == "8 5 6 7 8 9"
+  tab.click("Undo")
+  expect prices(tab) == "4 5 6 7 8 9" and has_total(tab, 15)
+
+  try_price(tab, "B–C", 7)
+  expect has_total(tab, 17)
+  tab.click("Put it back")
+  expect text_of(tab, ".caption h2") == "B–C stays accepted up to 6"
+  expect tab.value("Try another price") == "5" and tab.is_focused("Try another price")
+  tab.click("Redo")
+  expect prices(tab) == "8 5 6 7 8 9" and has_total(tab, 18)
+}
+
+test "Undo only ends a trial, and a typed price ends it first" {
+  tab = finished_square()
+  choose_link(tab, "C–D")
+  tab.type(css("#price"), "3")
+  expect has_total(tab, 12)
+  try_price(tab, "A–B", 8)
+  expect has_total(tab, 15)
+  tab.click("Undo")
+  expect prices(tab) == "4 5 3 7 8 9" and has_total(tab, 12)
+
+  tab.type("Try another price", "8")
+  tab.type(css("#price"), "2")
+  expect not tab.is_visible("Put it back") and has_total(tab, 10)
+  tab.click("Undo")
+  expect prices(tab) == "4 5 3 7 8 9"
+}
+
+test "a price that's kept is a step of its own, between two that are typed" {
+  tab = finished_square()
+  choose_link(tab, "A–B")
+  tab.type(css("#price"), "3")
+  tab.type("Try another price", "8")
+  tab.click("Keep this price")
+  tab.type(css("#price"), "2")
+  for price in ["8", "3", "4"] {
+    tab.click("Undo")
+    expect prices(tab) == "{price} 5 6 7 8 9"
+  }
+}
