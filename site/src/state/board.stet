@@ -34,6 +34,10 @@ pub var settled = @saved_network else Example.island.network()
 pub data Trial { link: Link, price: Price }
 pub var trial: Trial? = none
 
+tested claim if @trial is some(tried) {
+  @settled.links.has(tried.link) and @selected_link?.name() == tried.link.name()
+}
+
 // The network that the methods solve, which has any tried price in place of the real one.
 pub live as_tried = match @trial {
   some(tried) => @settled.with_price(tried.link, tried.price)
@@ -135,6 +139,8 @@ pub fn set_price(link: Link, price: Price) {
 }
 
 pub fn try_price(price: Price) {
+  claim never uses Storage
+
   link = copy (@trial?.link else @selected_link else return)
   @trial = if price == link.price { none } else { Trial { link, price } }
 }

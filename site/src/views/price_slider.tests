@@ -1,5 +1,7 @@
 import test_tabs { BrowserTab, css, open_tab }
+import ../drawing/map_helpers { scattered }
 import ../page_helpers { choose_link, prices, square_map, text_of }
+import ../rules/notation
 
 with test_tabs
 
@@ -92,5 +94,100 @@ test "a price that's kept is a step of its own, between two that are typed" {
   for price in ["8", "3", "4"] {
     tab.click("Undo")
     expect prices(tab) == "{price} 5 6 7 8 9"
+  }
+}
+
+test "a trial shows every verdict, total and range just as typing that price does" {
+  set_time_limit(120s)
+  drawn = scattered(each(0..3))
+  address = "/?map={notation.write(drawn)}"
+  (trying, typing) = (open_tab(address), open_tab(address, browser: "typing"))
+  for tab in [trying, typing] { tab.click("Go to the end") }
+  for link in drawn.links[..min(drawn.links.size, 3)] {
+    for tab in [trying, typing] {
+      tab.press_in(css(".tag[data-link='{link.name()}']"), "enter")
+    }
+
+    for key in ["home", "end", "left"] {
+      trying.press_in("Try another price", key)
+      typing.type(css("#price"), trying.value("Try another price"))
+      for part in [".tag", ".tag.accepted", ".explanation", ".zones", ".subtotal", "td"] {
+        expect text_of(trying, part) == text_of(typing, part)
+      }
+
+      expect trying.stored(:unsent, "network") == "\"{notation.write(drawn)}\""
+    }
+
+    typing.type(css("#price"), "{link.price}")
+  }
+}
+
+// What a student can do next, apart from keeping the price.
+type Move =
+  | put_back
+  | slide_back
+  | undo
+  | redo
+  | deselect
+  | select_town
+  | step_back
+  | change_method
+  | build
+  | link
+  | drag_town
+  | remove
+  | retype
+  | mistype
+  | new_map
+  | other_tab
+  | reload
+
+fn make(tab: BrowserTab, wanted: Move) {
+  match wanted {
+    :put_back => tab.click("Put it back")
+    :slide_back => tab.type("Try another price", "12")
+    :undo => tab.click("Undo")
+    :redo => tab.click("Redo")
+    :deselect => tab.press("escape")
+    :select_town => tab.click("Town C")
+    :step_back => tab.click("Step back")
+    :change_method => page_helpers.choose_method(tab, "Prim")
+    :build => tab.press_in(css("#map"), "t")
+    :link => page_helpers.drag(tab, (280, 305), (510, 390))
+    :drag_town => {
+      tab.click("Move")
+      page_helpers.drag(tab, (280, 305), (330, 305))
+    }
+    :remove => tab.click("Remove")
+    :retype => tab.paste(css("#price"), "12")
+    :mistype => tab.type(css("#price"), "x")
+    :new_map => page_helpers.open_map(tab, "Five towns")
+    :other_tab => tab.store(:unsent, "network", `"v1_A100x100_B400x100_AB30"`)
+    :reload => tab.reload()
+  }
+}
+
+test "whatever follows a trial, the page goes on as one does that never had it" {
+  set_time_limit(120s)
+  (tried, untried) = (open_tab("/"), open_tab("/", browser: "untried"))
+  for tab in [tried, untried] {
+    // This leaves something to redo, and nothing to undo.
+    for key in ["end", "t", "ctrl+z"] { tab.press(key) }
+    choose_link(tab, "A–B")
+  }
+
+  tried.type("Try another price", "20")
+  expect tried.is_visible("Trying 20 in place of 12")
+  wanted = Move.all[each(0..Move.all.size)]
+  make(tried, wanted)
+  if wanted is not :put_back | :slide_back | :undo { make(untried, wanted) }
+
+  for key in ["ctrl+z", "ctrl+shift+z", "escape"] {
+    for part in [".stage", ".sidebar", ".toolbar :disabled"] {
+      expect text_of(tried, part) == text_of(untried, part)
+    }
+
+    expect tried.stored(:unsent, "network") == untried.stored(:unsent, "network")
+    for tab in [tried, untried] { tab.press(key) }
   }
 }
