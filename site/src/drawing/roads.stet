@@ -3,20 +3,27 @@ import ../rules/links { Link, Town }
 import ../rules/network { Network }
 import ../rules/routes { Route }
 import ./courses { course_between }
-import ./labels { Label, place_label }
+import ./labels { Label, Obstacles, place_label }
 import ./points { Point }
+import ./stretches { Stretches }
 
 // The course goes from the link's first town to its second.
 pub data Road { link: Link, course: List<Point>, label: Label }
 
 pub fn roads_of(network: Network, marker_scale: F64 = 1.0) -> List<Road> {
   towns = network.towns().map(town => Point.at(network.spot(town)))
+  all_courses = network.links.map(link => {
+    (from, to) = (Point.at(network.spot(link.a)), Point.at(network.spot(link.b)))
+    course_between(from, to, towns.filter(town => town != from and town != to))
+  })
+
+  lines = Stretches.of(all_courses)
   var placed = List<Label>()
   var roads = List<Road>()
-  for link in network.links {
-    (from, to) = (Point.at(network.spot(link.a)), Point.at(network.spot(link.b)))
-    course = course_between(from, to, towns.filter(town => town != from and town != to))
-    label = place_label(link.price, course, towns, placed, marker_scale)
+  for at, link in network.links {
+    course = all_courses[at]
+    obstacles = Obstacles { towns, lines, own_line: at, placed }
+    label = place_label(link.price, course, obstacles, marker_scale)
     placed.push(label)
     roads.push(Road { link, course, label })
   }

@@ -1,5 +1,6 @@
-import test_tabs { css, open_tab }
+import test_tabs { BoundingBox, css, open_tab }
 import ../drawing/map_helpers { packed, scattered }
+import ../page_helpers { square_map }
 import ../rules/notation
 
 with test_tabs
@@ -27,5 +28,22 @@ test "no town covers any of a price, on a desktop, a small laptop or a phone" {
         expect across.hypot(down) >= town.width / 2.0
       }
     }
+  }
+}
+
+fn middle_of(box: BoundingBox) -> Point {
+  Point { x: box.x + box.width / 2.0, y: box.y + box.height / 2.0 }
+}
+
+test "each diagonal of a square has its price on it, and clear of the other" {
+  tab = open_tab(square_map)
+  tab.resize(each(1280, 390), 800)
+  corners = tab.bounding_boxes(css(".town circle")).map(middle_of)
+  for own, name in ["A–C", "B–D"] {
+    price = tab.bounding_box(css(".tag[data-link='{name}']"))
+    at = middle_of(price)
+    expect at.distance_to(at.nearest_between(corners[own], corners[own + 2])) < 1.0
+    expect at.distance_to(at.nearest_between(corners[1 - own], corners[3 - own]))
+      > price.width.hypot(price.height) / 2.0 + 4.0
   }
 }
