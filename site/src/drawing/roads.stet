@@ -31,9 +31,13 @@ pub fn roads_of(network: Network, marker_scale: F64 = 1.0) -> List<Road> {
   roads
 }
 
+pub fn road_between(one: Town, other: Town, roads: [Road]) -> read Road {
+  roads.first_where(it => it.link.joins(one, other)) else panic("the towns are linked")
+}
+
 // The course of the link between two towns, in that direction.
 pub fn course_from(one: Town, other: Town, roads: [Road]) -> List<Point> {
-  road = roads.first_where(it => it.link.joins(one, other)) else panic("the towns are linked")
+  road = road_between(one, other, roads)
   if road.link.a == one { road.course } else { road.course.reversed() }
 }
 

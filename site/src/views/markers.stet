@@ -1,7 +1,7 @@
 // The things on the map: links, prices, picks and towns.
 import ../drawing/labels { tag_half_height, tag_half_width, town_radius }
-import ../drawing/points { Point, length_of, path_through, point_along }
-import ../drawing/roads { Road, course_from }
+import ../drawing/points { Point, path_through, point_along }
+import ../drawing/roads { Road, course_from, road_between }
 import ../drawing/scene { Scene }
 import ../rules/links { Town, letter }
 import ../rules/steps { Pick }
@@ -41,8 +41,10 @@ pub view PickArrow(pick: Pick, shown: Scene) {
   course = course_from(ends[0], ends[1], board.all_roads)
   from = course[0]
 
-  // The arrow is straight, so on a link that bends it's kept short.
-  length = if course.size > 2 { 30.0 } else { max(length_of(course) / 2.0 - 36.0, 20.0) }
+  // The arrow stops short of the price. It's straight, so on a link that bends it's kept shorter.
+  label = road_between(link.a, link.b, board.all_roads).label
+  to_price = from.distance_to(label.anchor else label.at)
+  length = if course.size > 2 { 30.0 } else { max(to_price - 36.0, 20.0) }
   degrees = from.degrees_to(point_along(course, length + 19.0))
 
   <path

@@ -59,3 +59,12 @@ test "a pick's arrow, and a tab's small map, follow a link that bends" {
   tab.click("Step forward")
   expect tab.attribute(css("#built-prim"), "d") == tab.attribute(css(".line"), "d")
 }
+
+test "a pick's arrow stops short of a price that has moved off the middle" {
+  tab = open_tab("/?map=v1_A200x300_B600x300_C400x100_D400x500_AB1_CD2")
+  choose_method(tab, "Borůvka")
+  tab.click("Step forward")
+  expect tab.attribute("Link A–B at 1, undecided", "transform") == "translate(360 300)"
+  price = tab.bounding_box("Link A–B at 1, undecided")
+  expect tab.bounding_boxes(css(".pick")).all(arrow => not arrow.overlaps(price))
+}
