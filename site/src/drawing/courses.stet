@@ -6,7 +6,8 @@ import ./points { Point }
 const wanted_room = 38.0
 
 // How far the middle of a link may swing to one side, in order of preference.
-const bows = [50.0, -50.0, 25.0, -25.0, 70.0, -70.0]
+const bows = [50.0, -50.0, 25.0, -25.0, widest_bow, -widest_bow]
+const widest_bow = 70.0
 const bow_parts = 14
 
 // Circles of this size never overlap, so there's always a way round one.
@@ -21,8 +22,11 @@ pub fn course_between(from: Point, to: Point, other_towns: [Point]) -> List<Poin
   // together.
   side = if in_the_way % 2 == 1 { 1.0 } else { -1.0 }
   choices = bows.map(bow => bowed(from, to, bow * side)).filter(course => course.all(is_on_map))
-  best =
-    choices.min_by(it => crowding(it, other_towns)) else panic("a small bow fits in the margin")
+  in_reach = other_towns.filter(town => {
+    town.distance_to(town.nearest_between(from, to)) <= widest_bow + wanted_room
+  })
+
+  best = choices.min_by(it => crowding(it, in_reach)) else panic("a small bow fits in the margin")
 
   stops = best.map(point => kept_clear(point, other_towns))
   var course: List<Point> = [from]
