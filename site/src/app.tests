@@ -32,7 +32,7 @@ test "the hatching is on the divide's side, and a link is drawn from town to tow
   hatched = tab.bounding_box(css(".hatched"))
   expect hatched.overlaps(tab.bounding_box("Town D"))
   expect not hatched.overlaps(tab.bounding_box("Town K"))
-  expect tab.attribute(css(".as-subject .line"), "d") == "M280.0,305.0 140.0,420.0"
+  expect tab.attribute(css(".raised .as-subject .line"), "d") == "M280.0,305.0 140.0,420.0"
 }
 
 test "a link that crosses another piece still shows a border, right round its divide" {

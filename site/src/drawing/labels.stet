@@ -18,8 +18,15 @@ const wanted_gap = 10.0
 const gaps = [2.0, 5.0, wanted_gap]
 const least_stride = 0.5
 
-// A price that has no room on its link stands aside, and is tied to it at `anchor`.
-pub data Label { at: Point, half_width: F64, half_height: F64, anchor: Point? = none }
+// A price that has no room on its link stands aside, and is tied to it at `anchor`. One that
+// `is_clear` is off every other link, and every price that was placed before it.
+pub data Label {
+  at: Point,
+  half_width: F64,
+  half_height: F64,
+  anchor: Point? = none,
+  is_clear: Bool = false,
+}
 
 // What a price should keep off: the towns, the other links, and the prices that are placed so far.
 pub data Obstacles { towns: [Point], lines: read Stretches, own_line: Int, placed: [Label] }
@@ -38,7 +45,9 @@ pub fn place_label(price: Price, course: [Point], obstacles: Obstacles, scale: F
   }
 
   on_link = shares.map(share => Label { ..usual, at: point_along(course, share * length) })
-  if clear_place(on_link, course, obstacles, scale) is some(label) { return label }
+  if clear_place(on_link, course, obstacles, scale) is some(label) {
+    return Label { ..label, is_clear: true }
+  }
 
   Obstacles { towns, placed, .. } = obstacles
   if best_of(on_link, towns, placed, scale) is some(label) { return label }
@@ -70,12 +79,22 @@ fn clear_place(preferred: [Label], course: [Point], obstacles: Obstacles, scale:
 }
 
 // Works outward from the middle, both ways, to the nearest place that has this gap round it.
-fn search_along(course: [Point], usual: Label, obstacles: Obstacles, gap: F64, scale: F64) -> Label? {
+fn search_along(
+  course: [Point],
+  usual: Label,
+  obstacles: Obstacles,
+  gap: F64,
+  scale: F64,
+) -> Label? {
   half = length_of(course) / 2.0
   var back = 0.0, ahead = 0.0
   while min(back, ahead) < half {
     is_back = back <= ahead
-    label = Label { ..usual, at: point_along(course, if is_back { half - back } else { half + ahead }) }
+    label = Label {
+      ..usual,
+      at: point_along(course, if is_back { half - back } else { half + ahead }),
+    }
+
     depth = label.depth_in(obstacles, gap, scale)
     if depth == 0.0 { return label }
     stride = max(depth, least_stride)
@@ -87,7 +106,8 @@ fn search_along(course: [Point], usual: Label, obstacles: Obstacles, gap: F64, s
 
 // The label has to move at least this far to have the gap round it. It's 0 if it has that already.
 fn Label.depth_in(self, obstacles: Obstacles, gap: F64, scale: F64) -> F64 {
-  in_links = obstacles.lines.depth_in(obstacles.own_line, @at, @half_width + gap, @half_height + gap)
+  in_links =
+    obstacles.lines.depth_in(obstacles.own_line, @at, @half_width + gap, @half_height + gap)
   if in_links > 0.0 { return in_links }
 
   for other in obstacles.placed {

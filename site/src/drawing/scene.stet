@@ -12,6 +12,9 @@ pub type Verdict = undecided | accepted | rejected
 // The part that a link plays in what's being explained.
 pub type Role = plain | subject | crossing | looping
 
+// From the bottom up. Each has its links, and then their prices.
+pub type Layer = ground | evidence | judged | selected
+
 pub type Reason = divide(Divide) | loop_through(Route)
 
 pub data Scene {
@@ -97,6 +100,25 @@ pub fn Scene.role(self, link: Link) -> Role {
     some(:divide(divide)) if divide.is_crossed_by(link) => :crossing
     some(:loop_through(route)) if route.links.has(link) => :looping
     else => :plain
+  }
+}
+
+pub fn Scene.layer(self, link: Link, selected: Link?) -> Layer {
+  if selected == link { return :selected }
+  match @role(link) {
+    :subject => :judged
+    :crossing | :looping => :evidence
+    :plain => :ground
+  }
+}
+
+// The panel explains the selected link, or else the one that's being judged.
+pub proof fn explained_is_on_top(scene: Scene, selected: Link?, link: Link, other: Link) {
+  spec is_over = Int(scene.layer(link, selected)) > Int(scene.layer(other, selected))
+  claim if selected == link and other != link { is_over }
+  claim if scene.subject == link and other != link and selected != other { is_over }
+  claim if scene.role(link) != :plain and scene.role(other) == :plain and selected != other {
+    is_over
   }
 }
 

@@ -1,11 +1,12 @@
 import ../drawing/land
 import ../drawing/points { Point, path_through }
 import ../drawing/roads { loop_round }
+import ../drawing/scene { Layer }
 import ../rules/network { map_height, map_width }
 import ../state/board { Selection }
 import ../state/gestures
 import ../state/player
-import ./markers { PickArrow, PriceTag, RoadLine, TownMarker }
+import ./markers { PickArrow, PriceTag, RaisedLinks, RoadLine, TownMarker }
 import ./terrain { Terrain }
 
 pub view NetworkMap() {
@@ -44,6 +45,9 @@ pub view NetworkMap() {
     }
     for road in board.all_roads key road.link.name() {
       <PriceTag road={road} shown={@shown} on.press={@pressed = :link(road.link.a, road.link.b)}/>
+    }
+    for layer in Layer.all.filter(it => it != :ground) {
+      <RaisedLinks layer={layer} shown={@shown} on.press={@pressed = :link(value.a, value.b)}/>
     }
     for town in board.towns {
       at = Point.at(board.network.spot(town))

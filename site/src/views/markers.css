@@ -2,7 +2,7 @@ g:focus:not(:focus-visible) { outline: none }
 text { text-anchor: middle; dominant-baseline: central; font-weight: 700 }
 path { stroke-linecap: round; stroke-linejoin: round }
 
-.road, .tag { cursor: pointer }
+.road, .price { cursor: pointer }
 .verge { fill: none; stroke: var(--paper); stroke-width: 20; opacity: 0 }
 .road:hover .verge, .road.selected .verge { opacity: 0.8 }
 
@@ -38,18 +38,23 @@ path { stroke-linecap: round; stroke-linejoin: round }
 .tether { stroke: var(--ink); stroke-width: 1.2 }
 .pick { fill: var(--waiting); pointer-events: none }
 
-.tag rect { fill: var(--paper); stroke: var(--track); stroke-width: 1.2 }
-.tag text { fill: var(--ink); font-size: 15px }
-.tag.accepted rect { fill: var(--ink); stroke: var(--ink) }
-.tag.accepted text { fill: var(--paper) }
-.tag.rejected rect { stroke: none; fill-opacity: 0.75 }
-.tag.rejected text { fill: var(--muted-foreground); font-weight: 400 }
-.tag.as-crossing rect { stroke: var(--divide); stroke-width: 2; fill-opacity: 1 }
-.tag.as-crossing text { fill: var(--divide); font-weight: 700 }
-.tag.as-subject { --emphasis: 1.25 }
-.tag.as-subject.accepted rect { fill: var(--accept); stroke: var(--paper) }
-.tag.as-subject.rejected rect { fill: var(--loop); fill-opacity: 1; stroke: var(--paper) }
-.tag.as-subject.rejected text { fill: var(--paper); font-weight: 700 }
+.price rect { fill: var(--paper); stroke: var(--track); stroke-width: 1.2 }
+.price text { fill: var(--ink); font-size: 15px }
+.price.accepted rect { fill: var(--ink); stroke: var(--ink) }
+.price.accepted text { fill: var(--paper) }
+.price.rejected rect { stroke: none; fill-opacity: 0.75 }
+.price.rejected text { fill: var(--muted-foreground); font-weight: 400 }
+.price.as-crossing rect { stroke: var(--divide); stroke-width: 2; fill-opacity: 1 }
+.price.as-crossing text { fill: var(--divide); font-weight: 700 }
+.price.as-subject { --emphasis: 1.25 }
+.price.as-subject.accepted rect { fill: var(--accept); stroke: var(--paper) }
+.price.as-subject.rejected rect { fill: var(--loop); fill-opacity: 1; stroke: var(--paper) }
+.price.as-subject.rejected text { fill: var(--paper); font-weight: 700 }
+
+.raised .price.rejected rect { fill-opacity: 1 }
+
+/* A press goes through a copy to the real button, unless another price could be in between. */
+.raised:not(.crowded), .raised .verge { pointer-events: none }
 
 .town { cursor: var(--town-cursor, pointer) }
 .town:hover, .town.selected { --emphasis: 1.15 }
@@ -60,4 +65,4 @@ path { stroke-linecap: round; stroke-linejoin: round }
 .town.selected circle { stroke: var(--waiting); stroke-width: 5 }
 .town.looping circle { stroke: var(--loop); stroke-width: 4 }
 
-.town > *, .tag > * { scale: calc(var(--marker-scale, 1) * var(--emphasis, 1)) }
+.town > *, .price > * { scale: calc(var(--marker-scale, 1) * var(--emphasis, 1)) }

@@ -2,8 +2,8 @@
 import ../drawing/labels { tag_half_height, tag_half_width, town_radius }
 import ../drawing/points { Point, path_through, point_along }
 import ../drawing/roads { Road, course_from, road_between }
-import ../drawing/scene { Scene }
-import ../rules/links { Town, letter }
+import ../drawing/scene { Layer, Scene }
+import ../rules/links { Link, Price, Town, letter }
 import ../rules/steps { Pick }
 import ../state/board
 import ../state/gestures
@@ -54,12 +54,36 @@ pub view PickArrow(pick: Pick, shown: Scene) {
   />
 }
 
+// SVG draws in the page's order, which is also Tab's. So a link that has to be on top stays where
+// it is, and a copy is drawn later, which Tab and screen readers pass over.
+pub view RaisedLinks(layer: Layer, shown: Scene, on.press: Link) {
+  live raised = board.all_roads.filter(road => shown.layer(road.link, board.selected_link) == layer)
+  live is_crowded = board.all_roads.any(road => not road.label.is_clear)
+
+  <g class="raised" class.crowded={@is_crowded} aria-hidden="true">
+    for road in @raised key road.link.name() {
+      <RoadLine road={road} shown={shown} on.press={on.press(road.link)}/>
+    }
+    for pick in shown.picks key pick.town {
+      if @raised.any(road => road.link == pick.link) { <PickArrow pick={pick} shown={shown}/> }
+    }
+    for road in @raised key road.link.name() {
+      <g
+        class="price {shown.verdict(road.link).name} as-{shown.role(road.link).name}"
+        transform="translate({road.label.at.x} {road.label.at.y})"
+        on.pointerdown={on.press(road.link)}
+      >
+        <PriceFace price={road.link.price}/>
+      </g>
+    }
+  </g>
+}
+
 pub view PriceTag(road: Road, shown: Scene, on.press) {
   link = road.link
-  half_width = tag_half_width(link.price)
 
   <g
-    class="tag {shown.verdict(link).name} as-{shown.role(link).name}"
+    class="tag price {shown.verdict(link).name} as-{shown.role(link).name}"
     transform="translate({road.label.at.x} {road.label.at.y})"
     data-link={link.name()}
     role="button"
@@ -69,15 +93,21 @@ pub view PriceTag(road: Road, shown: Scene, on.press) {
     on.keydown.enter={gestures.activate(:link(link.a, link.b))}
     on.keydown.space.prevent={gestures.activate(:link(link.a, link.b))}
   >
-    <rect
-      x={-half_width}
-      y={-tag_half_height}
-      width={2 * half_width}
-      height={2 * tag_half_height}
-      rx="8"
-    />
-    <text>"{link.price}"</text>
+    <PriceFace price={link.price}/>
   </g>
+}
+
+view PriceFace(price: Price) {
+  half_width = tag_half_width(price)
+
+  <rect
+    x={-half_width}
+    y={-tag_half_height}
+    width={2 * half_width}
+    height={2 * tag_half_height}
+    rx="8"
+  />
+  <text>"{price}"</text>
 }
 
 pub view TownMarker(town: Town, at: Point, shown: Scene, on.press) {

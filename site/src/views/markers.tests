@@ -1,6 +1,6 @@
-import test_tabs { BoundingBox, css, open_tab }
+import test_tabs { BoundingBox, BrowserTab, css, open_tab }
 import ../drawing/map_helpers { packed, scattered }
-import ../page_helpers { square_map }
+import ../page_helpers { click_at, square_map, text_of }
 import ../rules/notation
 
 with test_tabs
@@ -46,4 +46,74 @@ test "each diagonal of a square has its price on it, and clear of the other" {
     expect at.distance_to(at.nearest_between(corners[1 - own], corners[3 - own]))
       > price.width.hypot(price.height) / 2.0 + 4.0
   }
+}
+
+// Twelve towns in three rows, all linked, at prices from 100 up.
+fn grid_map() -> Text {
+  var text = "/?map=v1", price = 100
+  for town in 0..12 {
+    text.add("_{letter(town)}{200 + town % 4 * 200}x{100 + town / 4 * 200}")
+  }
+
+  for a in 0..12 {
+    for b in a + 1..12 {
+      text.add("_{letter(a)}{letter(b)}{price}")
+      price += 1
+    }
+  }
+
+  text
+}
+
+// Whatever comes later in the page is drawn on top.
+fn is_drawn_last(tab: BrowserTab, upper: Str, among: Str) -> Bool {
+  (top, all) = (tab.bounding_boxes(css(upper)), tab.bounding_boxes(css(among)))
+  all[all.size - top.size..] == top
+}
+
+test "nothing is drawn over the link that's being judged, and a press on it selects it" {
+  set_time_limit(120s)
+  tab = open_tab(grid_map())
+  tab.resize(each(1280, 390), 800)
+
+  // These are on A–G, at its own price and where it goes over 113, 119 and 134.
+  for spot in [(400, 200), (330, 165), (492, 246), (520, 260)] {
+    tab.type("Step", "5")
+    tab.type("Step", "6")
+    expect text_of(tab, ".caption h2") == "Accept A–G at 105"
+    expect is_drawn_last(tab, ".raised .as-subject", among: ".road, .price")
+    expect tab.texts(css(".road, .price")).last() == "105"
+    click_at(tab, spot)
+    expect text_of(tab, ".caption h2") == "Link A–G at 105"
+  }
+}
+
+test "each method draws the verdict over its evidence, and that over the rest, in one Tab order" {
+  set_time_limit(120s)
+  tab = open_tab("/")
+  page_helpers.choose_method(tab, each("Kruskal", "Prim", "Borůvka"))
+  stops = text_of(tab, "#map [tabindex]")
+  for step in 1..22 {
+    tab.type("Step", "{step}")
+    expect text_of(tab, "#map [tabindex]") == stops
+    judged = tab.texts(css(".exhibit.as-subject b"))
+    if judged.is_empty() { continue }
+
+    evidence = tab.texts(css(".exhibit b"))
+    expect tab.texts(css(".raised .price")).sorted() == evidence.sorted()
+    expect tab.count(css(".raised .road")) == evidence.size
+    expect is_drawn_last(tab, ".raised > g", among: ".road, .price")
+    expect is_drawn_last(tab, ".raised .as-subject, .town", among: ".road, .price, .pick, .town")
+    expect tab.texts(css(".road, .price")).last() == judged[0]
+  }
+}
+
+test "a selected link goes over everything, even the one that's being judged, and keeps the focus" {
+  tab = open_tab(grid_map())
+  tab.type("Step", each("0", "6", "67"))
+  tab.press_in(css(".tag[data-link='C–E']"), "enter")
+  expect tab.texts(css(".road, .price")).last() == "122"
+  expect is_drawn_last(tab, ".raised .selected, .raised .selected + .price", among: ".road, .price")
+  tab.press("tab")
+  expect tab.is_focused(css(".tag[data-link='C–F']"))
 }

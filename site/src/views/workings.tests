@@ -57,7 +57,7 @@ test "a pick's arrow, and a tab's small map, follow a link that bends" {
   expect tab.count(css(".pick[transform='translate(200 150) rotate(24)']")) == 1
   expect tab.count(css(".pick[transform='translate(600 150) rotate(156)']")) == 1
   tab.click("Step forward")
-  expect tab.attribute(css("#built-prim"), "d") == tab.attribute(css(".line"), "d")
+  expect tab.attribute(css("#built-prim"), "d") == tab.attribute(css("#map > .road .line"), "d")
 }
 
 test "a pick's arrow stops short of a price that has moved off the middle" {
