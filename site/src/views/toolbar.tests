@@ -1,4 +1,4 @@
-import test_tabs { css, open_tab }
+import test_tabs { BoundingBox, css, open_tab }
 
 with test_tabs
 
@@ -6,4 +6,42 @@ test "the toolbar leaves the hint in view in a short window" {
   tab = open_tab("/")
   tab.resize(920, 600)
   expect not tab.bounding_box(css(".toolbar")).overlaps(tab.bounding_box(css(".hint")))
+}
+
+fn is_inside(inner: BoundingBox, outer: BoundingBox) -> Bool {
+  outer.x <= inner.x <= outer.x + outer.width - inner.width
+    and outer.y <= inner.y <= outer.y + outer.height - inner.height
+}
+
+// The sizes are the least that's allowed, and those on each side of where the layout changes.
+test "the toolbar and each hint are whole and apart, in any window from 360 by 560" {
+  set_time_limit(120s)
+  tab = open_tab("/")
+  tab.click(Tool.all[each(0..Tool.all.size)].label)
+  for width in [360, 599, 600, 899, 900, 920, 1000, 1199, 1200, 1920] {
+    for height in [560, 600, 659, 660, 800] {
+      tab.resize(width, height)
+      [sea, tools, hint] =
+        tab.bounding_boxes(css(".sea, .toolbar, .hint")) else panic("one is hidden")
+
+      // The sea cuts off whatever sticks out of it.
+      expect is_inside(tools, sea) and is_inside(hint, sea) and not tools.overlaps(hint)
+    }
+  }
+}
+
+test "all five buttons can be pressed in a small window" {
+  tab = open_tab("/")
+  (width, height) = each((920, 600), (920, 560), (360, 560))
+  tab.resize(width, height)
+  for tool in Tool.all {
+    tab.click(tool.label)
+    expect tab.is_visible(tool.hint) and not tab.overflows_horizontally(css(".hint"))
+  }
+
+  tab.press("t")
+  tab.click("Undo")
+  expect not tab.is_visible("Town M")
+  tab.click("Redo")
+  expect tab.is_visible("Town M")
 }
