@@ -48,8 +48,8 @@
 .workings hgroup p { margin: 0; font-size: 0.8125rem }
 
 .sea {
-  position: relative;
-  display: flex;
+  display: grid;
+  grid-template: "tools map" minmax(0, 1fr) "tools hint" auto / auto minmax(0, 1fr);
   flex: 1;
   min-height: 0;
   overflow: hidden;
@@ -58,7 +58,7 @@
 
 @media (width < 900px) {
   .sidebar { border-left: 0 }
-  .sea { flex-direction: column }
+  .sea { display: flex; flex-direction: column }
   .workings { max-height: 32rem }
   .app { display: block; height: auto }
   .masthead { padding-inline: 0.75rem }

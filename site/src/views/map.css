@@ -1,6 +1,7 @@
 #map {
+  grid-area: map;
   width: 100%;
-  min-width: 0;
+  height: 100%;
   overflow: visible;
   outline: none;
   user-select: none;

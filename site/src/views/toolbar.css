@@ -1,4 +1,5 @@
 .toolbar {
+  grid-area: tools;
   z-index: 1;
   display: flex;
   flex-direction: column;
@@ -22,10 +23,10 @@ button {
 button[aria-pressed=true] { background: var(--ink); color: var(--paper) }
 
 .hint {
-  position: absolute;
-  bottom: 0.375rem;
-  left: 0.5rem;
-  margin: 0;
+  grid-area: hint;
+  order: 1;
+  justify-self: center;
+  margin: 0 0 0.25rem;
   padding: 0.125rem 0.625rem;
   border-radius: 1rem;
   background: color-mix(in srgb, var(--sea) 80%, transparent);
@@ -34,8 +35,10 @@ button[aria-pressed=true] { background: var(--ink); color: var(--paper) }
   pointer-events: none;
 }
 
+@media (width >= 900px) and (height < 660px) { button { padding-block: 0.125rem } }
+
 @media (width < 900px) {
   .toolbar { flex-direction: row; margin: 0.5rem 0 0 }
   button { flex-direction: row; gap: 0.25rem }
-  .hint { position: static; order: 1; text-align: center }
+  .hint { margin: 0; text-align: center }
 }
