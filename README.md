@@ -13,7 +13,7 @@ It's a web page with no server, written in Stet. Stet's pages are experimental, 
 
 - **Watch.** Choose a method, and press Play or step with the arrow keys. The panel at the side has its sorted list, priority queue or merging groups. The tabs show all three methods after the same number of accepted links.
 - **Draw.** Click to build a town, and drag from a town to link it. A new link is priced by its length, and you can type over that. New map has examples, a random network and a blank one.
-- **Ask "what if?"** When the run has finished, select a link to see how far its price could move, and which link it would swap with. Slide its price past that point to watch the answer change.
+- **Ask "what if?"** When the run has finished, select a link to see how far its price could move, and which link it would swap with. Slide its price past that point to watch the answer change. That's only a trial, until you press "Keep this price".
 - **Select a town** to start Prim's method there. Without a mouse, T builds a town, Enter or Space selects one, and Shift with an arrow moves it.
 
 One map is kept in your browser, even through a crash, and New map asks before it replaces one of your own. Share copies an address that holds it. Help lists the keys.
@@ -39,6 +39,9 @@ These are proved, for every network that can be drawn. The files are in site/src
 | At any price inside that range, solving again changes no verdict. At any price outside it, the link and its rival swap, and nothing else changes. | `range_is_exact` in repricing.stet |
 | The scene for a range is about the selected link, and picks out its rival. | `Scene.about` in ../drawing/scene.stet |
 | Building, moving, linking, repricing or removing changes nothing else in the network, except that a removed town takes its links. | network.stet |
+| The network that a trial solves is the student's, with just that link's price replaced. So the rules above hold for the tried price. | `Network.with_price` in network.stet |
+| Setting a tried price saves nothing. | `try_price` in ../state/board.stet |
+| A selected link has a higher layer than every other link. The judged link's is next, and then that of the rest of the divide or loop. | `explained_is_on_top` in ../drawing/scene.stet |
 | No method runs forever. | `Method.run` in methods.stet |
 
 Finding a loop or a range is also proved not to panic. That a range is only asked for a link of the solved network is checked on every call. The other proofs cover calls that don't panic.
@@ -48,6 +51,10 @@ The proofs stop at those values, and say nothing about how they're drawn or word
 - **Each method's order:** Kruskal's sorted list, Prim's queue and where it starts, and the numbers of Borůvka's rounds and the order within each. The generated networks use every letter, and prices at both ends of their range and between.
 - **The border.** A link goes over it an odd number of times just when it crosses the divide. That's tested on generated maps, including tangled ones, with the divides of all three methods and of the ranges.
 - **The links and prices.** On generated maps, including ones packed as tightly as they can be, a link stays more than 26 units from the middle of any third town, which clears its marker at full size. In a smaller window the markers are enlarged, and may touch it. No town covers a price at any of the three marker sizes, which is measured with nothing highlighted.
+- **Clear prices.** On those maps and at those sizes, a price is on another link only if its own has no clear place. Both are measured point by point.
+- **What's on top,** and the order of Tab: at every step of each method on the first example, and at a few steps of a crowded map.
+- **Trials.** On a few generated maps, a tried price shows the same verdicts, totals and ranges as a typed one. After each of 17 ways to end a trial, the page, the saved map, Undo and Redo match a page that never had it.
+- **The toolbar and the hint** are whole and apart in 50 sizes of window, from 360 by 560 up.
 - **The islands.** On generated maps, there's always water between two pieces, and a link's ends are on one island unless another piece has a town near it.
 - **The captions.** Those of the verdicts are compared, on generated networks, with the links that the map picks out. The rest have fixed examples.
 - **The rest of the page:** its markers, lists, gestures, undo, saving and sharing.
@@ -61,7 +68,7 @@ The proofs stop at those values, and say nothing about how they're drawn or word
 - Changing the links in the middle of a run starts it again, but typing that leaves a price as it began leaves the run at its step. A finished run stays finished, and follows the change.
 - A piece is one island, unless another piece's towns get in its way. Then it's cut into several, with its links crossing the water, since two pieces never share land. If a link goes over the coast of a divide's inside, the border follows that coast too.
 - A link is straight unless a town is in its way, and then it bends round. It may still pass through another group's land, and so go over a border and back. The links that really cross the divide are colored, and listed below the map.
-- A price stands clear of other links whenever its own link has a place that's clear of links, prices and towns. Where it has none, the price may overlap links and other prices. If towns leave it no room on its link, it stands beside it, on a thin line. Moving a town changes no price.
+- A price stands clear of other links whenever its own link has a place that's clear of links, prices and towns. A place counts if it has 4 units to spare all round, on a map 1000 wide, and in so tight a place a thick link may still graze the price's edge. Where there's none, the price may overlap links and other prices. If towns leave it no room on its link, it stands beside it, on a thin line. Moving a town changes no price.
 - The link that's being judged or is selected is drawn over every other link and price, with its own price on top. If there's one of each, the selected one is uppermost, since the panel is about that one. The rest of the divide or loop goes over the links and prices that play no part. Towns are over them all, and the order of Tab doesn't change.
 - The "what if?" slider only tries a price. The map, verdicts, totals and ranges follow it, but it isn't saved, shared or seen by another tab. "Keep this price" makes it real, as one step to undo.
 - The real price comes back on "Put it back", on sliding back to it, on a reload, and when the link stops being selected. Any other edit ends the trial first, even one that's refused, and a town's drag does so as it begins. Undo during a trial only ends the trial.

@@ -43,10 +43,10 @@ test "Escape calls off a drag, and so does undoing the town that it began at" {
   expect tab.count(css(".tag")) == 21 and tab.count(css(".sketch")) == 0
 }
 
-test "the help lists the keys" {
+test "the help lists the keys, and says how to keep a tried price" {
   tab = open_tab("/")
   tab.click("Help")
-  expect tab.is_visible("Build a town")
+  expect tab.is_visible("Build a town") and tab.is_visible("Keep this price")
   tab.click("Close")
   expect not tab.is_visible("Build a town")
 }

@@ -33,6 +33,17 @@ pub view Help(on.close) {
         <p>"Of two links at one price, the first in the alphabet always counts as the cheaper."</p>
       </div>
     </div>
+    <h3>"Reading the map"</h3>
+    <p>
+      "A price stands clear of other links if there's room. "
+      "Where it's crowded, select a link to bring it and its price to the top."
+    </p>
+    <h3>"What if?"</h3>
+    <p>
+      "When the run has finished, select a link and slide to try another price. "
+      "Your map changes only if you press " <b>"Keep this price"</b> ". "
+      "The real price returns with " <b>"Put it back"</b> " or Undo, or when you leave the link or make another edit."
+    </p>
     <h3>"Keys"</h3>
     <shortcuts.Sheet class="keys" commands={keys.commands}/>
   </dialog.Dialog>
