@@ -42,7 +42,9 @@ pub view Help(on.close) {
     <p>
       "When the run has finished, select a link and slide to try another price. "
       "Your map changes only if you press " <b>"Keep this price"</b> ". "
-      "The real price returns with " <b>"Put it back"</b> " or Undo, or when you leave the link or make another edit."
+      "The real price returns with "
+      <b>"Put it back"</b>
+      " or Undo, or when you leave the link or make another edit."
     </p>
     <h3>"Keys"</h3>
     <shortcuts.Sheet class="keys" commands={keys.commands}/>
