@@ -39,7 +39,7 @@ These are proved, for every network that can be drawn. The files are in site/src
 | At any price inside that range, solving again changes no verdict. At any price outside it, the link and its rival swap, and nothing else changes. | `range_is_exact` in repricing.stet |
 | The scene for a range is about the selected link, and picks out its rival. | `Scene.about` in ../drawing/scene.stet |
 | Building, moving, linking, repricing or removing changes nothing else in the network, except that a removed town takes its links. | network.stet |
-| The network that a trial solves is the student's, with just that link's price replaced. So the rules above hold for the tried price. | `Network.with_price` in network.stet |
+| Laying a tried price over a network replaces just that link's price, and the rules above hold for the result. That the page uses it, and keeps it apart from the student's map, is only tested. | `Network.with_price` in network.stet |
 | Setting a tried price saves nothing. | `try_price` in ../state/board.stet |
 | A selected link has a higher layer than every other link. The judged link's is next, and then that of the rest of the divide or loop. | `explained_is_on_top` in ../drawing/scene.stet |
 | No method runs forever. | `Method.run` in methods.stet |
