@@ -75,7 +75,21 @@ The proofs stop at those values, and say nothing about how they're drawn or word
 - Undo lasts until a reload, or until another tab changes the map.
 - All tabs show the same map. If one has slept through another's change, its next edit is dropped, and it shows the newer map with a notice.
 - If the saved map can't be read, the first example opens, and the next save sets the old text aside under the key "network.unread".
-- Prim's method starts at a map's first town, until another is chosen. If its start is removed, it moves to the first town that's left.
+- Prim's method starts at a map's first town, until another is chosen. If its start is removed, it moves to the first town that's left. Each later tree starts at the first town in the alphabet that has a link and isn't yet in a tree.
+- In the middle of a run, a selected link that has been judged shows its verdict, with the divide or loop from its own step in place of the current step's. The other verdicts, the countries and the side panel stay at the current step. A link that isn't judged yet gives nothing away.
+
+## Typing a map, and copying its working
+
+You get exactly the towns and prices that you typed, or the map doesn't change. Any map's own list reads back as the same towns and prices, though a blank map's is empty, and so is refused. The working never depends on the order in which links were typed or drawn.
+
+- **A list** has entries parted by new lines, commas or semicolons. An entry is a lone town's letter, or two letters and a price: `AB4`, `a b 4`, `B–A 4` or `A-B 4`. A link that's repeated at the same price counts once.
+- **A table** begins with a line of two or more different letters, parted by spaces or tabs. A row follows for each, in that order: its letter, and then a cell for every column, or for those up to and including its own. In a row with tabs, a cell may be empty. A pair's two cells must agree, unless one is empty or left off. If both are, there's no link.
+- **In a table, a dash or 0 means no link, so a table can't give a link that's free.** Use a list for that, as in `A-B 0`.
+- Lower case is fine, and blank lines and empty entries are ignored. A dash may be `-`, `–`, `—` or `−`, and a no-break space counts as a space. A price is only digits.
+- Anything else is refused, with the first bad line's number, counting blank lines. A missing row is laid to the table's first line.
+- **"Change this map"** keeps the spots of the towns that stay, and the run responds as to any edit. If the text means the present map, the run, Undo and Redo stay as they were.
+- **"Open as a new map"** asks and starts as New map does, and the same towns and prices always get the same spots. A typed map is the student's own, so New map asks before it replaces one.
+- Either button ends a trial, even if the text is refused. Opening the box, Cancel and "Copy the working" don't, and the box and the working always have the real prices.
 
 ## The code
 
