@@ -1,4 +1,5 @@
-import ./helpers { Sketch, links_from, networks_from, wide_links }
+import random
+import ./helpers { Sketch, links_from, networks_from, story, wide_links }
 import ./links { cheapest_first, every_town }
 
 // Counts the pieces by flooding each one, which shares no code with the forest.
@@ -60,6 +61,16 @@ test "each method gives every link exactly one verdict" (sketch: Sketch, seed: I
   for offered in networks_from(sketch, seed) {
     for method in Method.all {
       expect cheapest_first(verdicts(method.run(offered, start))) == cheapest_first(offered)
+    }
+  }
+}
+
+test "no method's steps depend on the order of the links" (sketch: Sketch, seed: Int, start: Town) {
+  var generator = random.new(seed)
+  for offered in networks_from(sketch, seed) {
+    shuffled = generator.sample(offered, offered.size)
+    for method in Method.all {
+      expect story(method.run(shuffled, start)) == story(method.run(offered, start))
     }
   }
 }

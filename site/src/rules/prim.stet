@@ -1,6 +1,6 @@
 // Prim's method grows one tree, by the cheapest link in a priority queue of those that lead out.
 import ./forest { Forest }
-import ./links { Link, Town, are_distinct, cheapest_first }
+import ./links { Link, Town, are_distinct, cheapest_first, max_towns }
 import ./steps { Step, has_judged, judges_each_once, solves }
 
 pub fn run(offered: [Link], start: Town) -> List<Step> {
@@ -13,12 +13,14 @@ pub fn run(offered: [Link], start: Town) -> List<Step> {
   var steps: List<Step> = [Step(:begin, forest, [])]
   if not offered.is_empty() { grow_tree(edit forest, edit steps, start) }
 
-  // Each piece that the first tree couldn't reach gets a tree of its own.
-  for at, link in offered {
-    invariant every earlier in offered[..at] { forest.would_loop(earlier) }
+  // Each piece that the first tree couldn't reach gets a tree of its own, from its first town.
+  for town in 0..max_towns {
+    invariant every link in offered { link.a >= town or forest.would_loop(link) }
     invariant has_judged(steps, forest, [])
 
-    if not forest.would_loop(link) { grow_tree(edit forest, edit steps, link.a) }
+    if offered.any(link => link.touches(town) and not forest.would_loop(link)) {
+      grow_tree(edit forest, edit steps, town)
+    }
   }
 
   steps.push(Step(:finish, forest, []))

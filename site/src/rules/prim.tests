@@ -12,6 +12,11 @@ test "each piece gets a tree, even if the start has no links" {
   expect story(run(links_of("AB1"), town("C"))) == "begin plant:C plant:A +AB/A finish"
 }
 
+test "later trees start in alphabetical order, however the links were drawn" {
+  expect story(run(links_of("XY1 ST2 PS3 AB4"), town("B")))
+    == "begin plant:B +AB/B plant:P +PS/P +ST/PS plant:X +XY/X finish"
+}
+
 expect story(run([], town("A"))) == "begin finish"
 
 test "the queue has the tree's unjudged links in order, and its first goes next" (
@@ -25,6 +30,7 @@ test "the queue has the tree's unjudged links in order, and its first goes next"
     for step in run(offered, start) {
       if step.event is :plant(root) {
         expect queue.is_empty() and (root == start) == tree.is_empty()
+        if not tree.is_empty() { expect unjudged.map(link => link.a).min() == root }
         tree = [root]
       }
 
