@@ -50,7 +50,7 @@ test "three towns in a row still show a loop" {
 
   // This is on B–C, which mustn't be hidden under A–C.
   page_helpers.click_at(tab, (450, 150))
-  expect text_of(tab, ".caption h2") == "Link B–C at 9"
+  expect text_of(tab, ".caption h2") == "B–C at 9 was rejected at step 3"
 }
 
 test "playing can be paused, stops at the end, and starts again from the top" {

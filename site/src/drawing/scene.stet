@@ -77,6 +77,14 @@ pub fn Scene.about(self, link: Link, margin: Margin) -> Scene {
   Scene { ..self, subject: link, reason }
 }
 
+// The same scene, with the link and the divide or loop of an earlier one.
+pub fn Scene.recalling(self, earlier: Scene) -> Scene {
+  claim result.subject == earlier.subject and result.reason == earlier.reason
+  claim every link: Link { result.verdict(link) == @verdict(link) }
+
+  Scene { ..self, subject: earlier.subject, reason: earlier.reason }
+}
+
 fn rejected_in(steps: [Step]) -> List<Link> {
   steps.filter_map(step => if step.event is :reject(link) { some(link) } else { none })
 }

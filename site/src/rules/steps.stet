@@ -98,3 +98,15 @@ spec fn rejections(link: Link, steps: [Step]) -> Int {
 }
 
 pub fn answer_of(steps: [Step]) -> Forest { steps[steps.size - 1].forest }
+
+// The position of a link's verdict, if that has come by this position.
+pub fn judged_by(position: Int, link: Link, steps: [Step]) -> Int? {
+  require 0 <= position < steps.size
+  spec so_far = steps[..position + 1]
+  claim (result is none) == (acceptances(link, so_far) == 0 and rejections(link, so_far) == 0)
+  claim if result is some(at) {
+    0 <= at <= position and steps[at].event is :accept(it, _) | :reject(it) and it == link
+  }
+
+  steps[..position + 1].find_where(step => step.event is :accept(it, _) | :reject(it) and it == link)
+}

@@ -3,7 +3,7 @@ import ../drawing/scene { Scene }
 import ../rules/links { Link, Price, Town }
 import ../rules/margins { Margin, margin_of }
 import ../rules/methods { Method }
-import ../rules/steps { answer_of }
+import ../rules/steps { answer_of, judged_by }
 import ./board
 
 pub table Speed | label: Str | pause: Duration {
@@ -42,10 +42,19 @@ pub live margin: Margin? = if @is_finished {
   none
 }
 
-live step_scene = Scene.at(@run, @position)
+// The step that judged the selected link, if the run has got that far.
+pub live verdict_position: Int? = if board.selected_link is some(link) {
+  judged_by(@position, link, @run)
+} else {
+  none
+}
+
+pub live step_scene = Scene.at(@run, @position)
 
 pub live moment = if board.selected_link is some(link) and @margin is some(margin) {
   @step_scene.about(link, margin)
+} else if @verdict_position is some(earlier) {
+  @step_scene.recalling(Scene.at(@run, earlier))
 } else {
   @step_scene
 }

@@ -5,7 +5,7 @@ import ../rules/links { Link, Town, letter }
 import ../state/board
 import ../state/player
 import ../words/leeway
-import ../words/narration { introduce, narrate }
+import ../words/narration { introduce, narrate, recall }
 import ../words/phrases { Caption, priced }
 import ./explanation { Explanation }
 import ./price_field { PriceField }
@@ -33,6 +33,11 @@ view LinkInspector(link: Link) {
 
   if player.margin is some(margin) {
     <Explanation caption={leeway.describe(link, margin)} shown={player.moment}/>
+  } else if player.verdict_position is some(position) {
+    <Explanation
+      caption={recall(player.run, position, player.method, board.towns)}
+      shown={player.moment}
+    />
   } else {
     detail = "Once the run has finished, you can see how far its price could move."
     <Explanation caption={Caption { headline: "Link {priced(link)}", detail }}/>

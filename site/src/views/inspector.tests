@@ -1,5 +1,5 @@
 import test_tabs { BrowserTab, css, open_tab }
-import ../page_helpers { choose_link, prices, square_map, text_of, towns }
+import ../page_helpers { choose_link, choose_method, prices, square_map, text_of, towns }
 
 with test_tabs
 
@@ -50,7 +50,8 @@ test "a new price in the middle of a run starts it again" {
   tab = open_tab("/")
   tab.type("Step", "5")
   choose_link(tab, "A–B")
-  expect text_of(tab, ".count") == "5 / 22" and text_of(tab, ".exhibit") == ""
+  expect text_of(tab, ".count") == "5 / 22"
+  expect text_of(tab, ".caption h2") == "A–B at 12 was accepted at step 5"
   tab.type(css("#price"), "1")
   expect text_of(tab, ".count") == "0 / 22"
   tab.click("Finish the run")
@@ -117,4 +118,43 @@ test "the slider keeps its scale while it's dragged, and widens for a typed pric
   expect tab.attribute(css(".slider"), "style") is some(style) and style.contains("0.683")
   tab.type(css("#price"), "500")
   expect tab.value("Try another price") == "500"
+}
+
+test "a judged link shows its own step's divide or loop, and the run stays where it is" {
+  tab = open_tab(square_map)
+  tab.type("Step", "5")
+  choose_link(tab, "B–C")
+  expect text_of(tab, ".caption h2") == "B–C at 5 was accepted at step 2"
+  expect text_of(tab, ".caption p").contains("the divide around C,")
+  expect text_of(tab, ".exhibit") == "B–C 5 | C–D 6 | A–C 8"
+  expect towns(tab, ".inside") == "C" and tab.count(css(".border")) == 1
+  expect prices(tab, ".as-subject") == "5" and prices(tab, ".as-crossing") == "6 8"
+  expect prices(tab, ".accepted") == "4 5 6" and prices(tab, ".rejected") == "7 8"
+  expect tab.count(css(".loop")) == 0
+
+  choose_link(tab, "A–D")
+  expect text_of(tab, ".caption h2") == "A–D at 7 was rejected at step 4"
+  expect text_of(tab, ".caption p").contains("the loop A–B–C–D–A.")
+  expect towns(tab, ".looping") == "ABCD" and tab.count(css(".loop")) == 1
+  expect prices(tab, ".accepted") == "4 5 6" and prices(tab, ".rejected") == "7 8"
+
+  choose_link(tab, "B–D")
+  expect text_of(tab, ".caption h2") == "Link B–D at 9" and text_of(tab, ".exhibit") == ""
+  expect prices(tab, ".as-subject") == "8" and towns(tab, ".looping") == "ABC"
+  expect prices(tab, ".accepted") == "4 5 6" and prices(tab, ".rejected") == "7 8"
+
+  tab.click("Deselect")
+  expect text_of(tab, ".caption h2") == "Reject A–C at 8" and tab.value("Step") == "5"
+}
+
+test "looking back uses the chosen method's step, and leaves the side panel alone" {
+  (method, step, inside) = each(("Kruskal", 2, "C"), ("Prim", 3, "AB"), ("Borůvka", 3, "C"))
+  tab = open_tab(square_map)
+  choose_method(tab, method)
+  tab.type("Step", "5")
+  side = (text_of(tab, ".sidebar"), text_of(tab, ".entry.current"))
+  choose_link(tab, "B–C")
+  expect text_of(tab, ".caption h2") == "B–C at 5 was accepted at step {step}"
+  expect towns(tab, ".inside") == inside
+  expect (text_of(tab, ".sidebar"), text_of(tab, ".entry.current")) == side
 }

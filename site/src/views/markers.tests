@@ -84,7 +84,7 @@ test "nothing is drawn over the link that's being judged, and a press on it sele
     expect is_drawn_last(tab, ".raised .as-subject", among: ".road, .price")
     expect tab.texts(css(".road, .price")).last() == "105"
     click_at(tab, spot)
-    expect text_of(tab, ".caption h2") == "Link A–G at 105"
+    expect text_of(tab, ".caption h2") == "A–G at 105 was accepted at step 6"
   }
 }
 

@@ -9,9 +9,9 @@ const row_pixels = 30
 
 pub view Workings() {
   match player.method {
-    :kruskal => <SortedList shown={player.moment}/>
-    :prim => <PriorityQueue shown={player.moment}/>
-    :boruvka => <MergingGroups shown={player.moment}/>
+    :kruskal => <SortedList shown={player.step_scene}/>
+    :prim => <PriorityQueue shown={player.step_scene}/>
+    :boruvka => <MergingGroups shown={player.step_scene}/>
   }
 }
 

@@ -23,6 +23,17 @@ pub fn narrate(step: Step, method: Method, towns: [Town]) -> Caption {
   }
 }
 
+// Looks back at the verdict that was given at a position in the run.
+pub fn recall(run: [Step], position: Int, method: Method, towns: [Town]) -> Caption {
+  verdict = match run[position].event {
+    :accept(link, _) => "{priced(link)} was accepted"
+    :reject(link) => "{priced(link)} was rejected"
+    else => panic("that step gave no verdict")
+  }
+
+  Caption { ..narrate(run[position], method, towns), headline: "{verdict} at step {position}" }
+}
+
 pub fn introduce(town: Town, offered: [Link]) -> Caption {
   detail = match offered.filter(link => link.touches(town)).min_by(link => link.rank()) {
     some(link) => "Its cheapest link is {priced(link)}, so every method accepts that one."
