@@ -42,6 +42,7 @@
   border-left: 1px solid var(--border);
 }
 
+.copy-working { flex: none; margin: 0 0.75rem 0.5rem }
 .workings { display: flex; flex: 1; flex-direction: column; min-height: 0; margin: 0; padding: 0 }
 .workings hgroup { margin: 0.25rem 1.25rem 0.625rem }
 .workings h2 { font-size: 1.15rem }

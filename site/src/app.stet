@@ -1,3 +1,4 @@
+import icons { Icon }
 import widgets/dialog
 import widgets/tabs
 import widgets/toasts
@@ -5,6 +6,7 @@ import widgets/tooltips
 import ./state/board
 import ./state/keys
 import ./state/player
+import ./state/sharing
 import ./views/inspector { Inspector }
 import ./views/map { NetworkMap }
 import ./views/margin_table { MarginTable }
@@ -24,6 +26,13 @@ view Page() {
     </main>
     <aside class="sidebar">
       <MethodTabs/>
+      <button
+        class="small copy-working"
+        disabled={board.offered.is_empty()}
+        on.click={sharing.copy_working()}
+      >
+        <Icon name={icons.clipboard_copy}/>"Copy the working"
+      </button>
       <tabs.Panel id="methods" class="workings">
         if player.is_finished and not board.offered.is_empty() {
           <MarginTable/>

@@ -22,6 +22,9 @@ pub fn Link.joins(self, one: Town, other: Town) -> Bool {
   (@a == one and @b == other) or (@a == other and @b == one)
 }
 
+// Where the link's name comes in the alphabet.
+pub fn Link.pair(self) -> Int { Int(@a) * max_towns + @b }
+
 // Links are ranked by price, and then by name.
 pub fn Link.rank(self) -> Int { (Int(@price) * max_towns + @a) * max_towns + @b }
 
@@ -40,6 +43,12 @@ pub fn cheapest_first(links: [Link]) -> List<Link> { links.sorted_by(link => lin
 pub spec fn are_distinct(links: [Link]) -> Bool {
   every later in 0..links.size {
     every earlier in 0..later { links[earlier] != links[later] }
+  }
+}
+
+pub spec fn are_between_different_pairs(links: [Link]) -> Bool {
+  every later, link in links {
+    every earlier in 0..later { not links[earlier].joins(link.a, link.b) }
   }
 }
 

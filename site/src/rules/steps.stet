@@ -108,5 +108,7 @@ pub fn judged_by(position: Int, link: Link, steps: [Step]) -> Int? {
     0 <= at <= position and steps[at].event is :accept(it, _) | :reject(it) and it == link
   }
 
-  steps[..position + 1].find_where(step => step.event is :accept(it, _) | :reject(it) and it == link)
+  steps[..position + 1].find_where(
+    step => step.event is :accept(it, _) | :reject(it) and it == link
+  )
 }

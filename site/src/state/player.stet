@@ -22,7 +22,7 @@ var place = Place.step(0)
 var place_before_repricing = Place.step(0)
 var chosen_start: Town = 0
 
-live start: Town = if board.towns.has(@chosen_start) {
+pub live start: Town = if board.towns.has(@chosen_start) {
   @chosen_start
 } else {
   board.towns.first() else 0

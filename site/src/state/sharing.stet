@@ -1,8 +1,11 @@
-// A network is shared as an address that holds all of it, so no server is needed.
+// A network is shared as an address that holds all of it, so no server is needed. Its working is
+// shared as plain text.
 import browser
 import router
 import widgets/toasts
 import ../rules/notation
+import ../rules/problem { Problem }
+import ../words/working { working_for }
 import ./board
 import ./player
 
@@ -14,6 +17,16 @@ pub action copy_address() {
     toasts.show("Copied an address that opens this map.", kind: :success)
   } else {
     toasts.show("This browser wouldn't copy the address.", kind: :error)
+  }
+}
+
+pub action copy_working() {
+  skip if running
+
+  if await Clipboard.write(working_for(Problem.on(board.settled), player.method, player.start)) {
+    toasts.show("Copied the working.", kind: :success)
+  } else {
+    toasts.show("This browser wouldn't copy the working.", kind: :error)
   }
 }
 

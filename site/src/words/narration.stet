@@ -6,7 +6,7 @@ import ../rules/loops { loop_closed_by }
 import ../rules/margins { runner_up }
 import ../rules/methods { Method }
 import ../rules/steps { Pick, Step }
-import ./phrases { Caption, list_towns, priced }
+import ./phrases { Caption, list_towns, name_divide, name_loop, priced }
 
 pub fn narrate(step: Step, method: Method, towns: [Town]) -> Caption {
   if step.forest.offered.is_empty() { return invitation(towns) }
@@ -96,7 +96,7 @@ fn picking(round: Int, picks: [Pick]) -> Caption {
 }
 
 fn acceptance(link: Link, divide: Divide, forest: Forest, towns: [Town]) -> Caption {
-  across = "across the divide around {list_towns(towns.filter(town => divide.has(town)))}"
+  across = "across the {name_divide(divide, towns)}"
   detail = match runner_up(link, divide, forest.offered) {
     none => "It's the only link {across}, so there's no doing without it."
     some(rival) if rival.price == link.price => "It ties with {rival.name()} as the cheapest link {across}, and wins by coming first in the alphabet."
@@ -111,7 +111,6 @@ fn rejection(link: Link, forest: Forest) -> Caption {
   proved require forest.rejects(link)
 
   route = loop_closed_by(link, forest)
-  stops = (route.stops + [link.a]).map(letter).join("–")
   why = if route.links.any(other => other.price == link.price) {
     "It ties as the dearest link there, and loses by coming last in the alphabet."
   } else {
@@ -121,7 +120,7 @@ fn rejection(link: Link, forest: Forest) -> Caption {
   Caption {
     tone: :rejected,
     headline: "Reject {priced(link)}",
-    detail: "{list_towns([link.a, link.b])} are already joined, so it would close the loop {stops}. {why}",
+    detail: "{list_towns([link.a, link.b])} are already joined, so it would close the {name_loop(route)}. {why}",
   }
 }
 

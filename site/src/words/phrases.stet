@@ -1,4 +1,6 @@
+import ../rules/divides { Divide }
 import ../rules/links { Link, Town, letter }
+import ../rules/routes { Route }
 
 pub type Tone = neutral | accepted | rejected
 pub data Caption { tone: Tone = :neutral, headline: Text, detail: Text }
@@ -11,5 +13,13 @@ pub fn list_towns(towns: [Town]) -> Text {
 }
 
 pub fn priced(link: Link) -> Text { "{link.name()} at {link.price}" }
+
+pub fn name_divide(divide: Divide, towns: [Town]) -> Text {
+  "divide around {list_towns(towns.filter(town => divide.has(town)))}"
+}
+
+pub fn name_loop(route: Route) -> Text {
+  "loop {(route.stops + [route.stops[0]]).map(letter).join("–")}"
+}
 
 expect list_towns([0]) == "A" and list_towns([0, 1, 25]) == "A, B and Z"
