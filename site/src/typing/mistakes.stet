@@ -1,0 +1,27 @@
+// What can be wrong with a typed map.
+import ../rules/links { Link, Price, Town, letter, max_price }
+
+pub type Fault =
+  | no_towns
+  | not_an_entry(Text)
+  | not_a_price(Text)
+  | linked_to_itself(Town)
+  | two_prices(first: Link, second: Price)
+
+// Lines count from 1.
+pub data Mistake { line: Size?, fault: Fault }
+
+pub fn Mistake.explanation(self) -> Text {
+  if @line is some(line) { "Line {line}: {explain(@fault)}" } else { explain(@fault) }
+}
+
+fn explain(fault: Fault) -> Text {
+  match fault {
+    :no_towns => "There are no towns. Type at least one, or a link such as A-B 4."
+    :not_an_entry(entry) =>
+      "“{entry}” isn't a town's letter, or two letters and a price such as A-B 4."
+    :not_a_price(word) => "“{word}” isn't a price. Use a whole number from 0 to {max_price}."
+    :linked_to_itself(town) => "{letter(town)} can't be linked to itself."
+    :two_prices(first, second) => "{first.name()} has two prices, {first.price} and {second}."
+  }
+}
