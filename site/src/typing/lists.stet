@@ -1,8 +1,10 @@
 // A map as a list of links and lone towns, such as "A-B 4, C".
-import ../rules/links { Link, Town, are_between_different_pairs, letter }
+import ../rules/links { Link, Town, letter }
 import ../rules/problem { Problem }
 import ./mistakes { Fault, Mistake }
-import ./tokens { Line, link_of, read_price, town_at_start, town_named }
+import ./tokens { Line, Prices, link_of, read_price, town_at_start, town_named }
+
+const separators = ascii_set(",;")
 
 pub fn write_list(problem: Problem) -> Text {
   linked = problem.links.map(link => "{letter(link.a)}-{letter(link.b)} {link.price}")
@@ -11,30 +13,23 @@ pub fn write_list(problem: Problem) -> Text {
 }
 
 pub fn read_list(lines: [Line]) -> Problem {
-  var listed = Listed {}
+  var lone = List<Town>(), prices = Prices()
   for line in lines {
     for entry in line.text.split_in(separators) {
-      listed.add(entry.trim()) catch fault { fail Mistake { line: line.number, fault } }
+      read_entry(entry.trim(), edit lone, edit prices) catch fault {
+        fail Mistake { line: line.number, fault }
+      }
     }
   }
 
-  Problem(listed.lone, listed.links)
+  Problem(lone, prices.links)
 }
 
-const separators = ascii_set(",;")
-
-type Listed { lone: List<Town> = [], links: List<Link> = [] }
-  claim are_between_different_pairs(@links)
-
-fn Listed.add(edit self, entry: Str) {
+fn read_entry(entry: Str, edit lone: List<Town>, edit prices: Prices) {
   if entry.is_empty() { return }
-  if town_named(entry) is some(town) { return @lone.push(town) }
-
+  if town_named(entry) is some(town) { return lone.push(town) }
   link = read_link(entry)
-  match @links.first_where(it => it.joins(link.a, link.b)) {
-    none => @links.push(link)
-    some(earlier) => if earlier != link { fail Fault.two_prices(earlier, link.price) }
-  }
+  if prices.note(link) is some(earlier) { fail Fault.two_prices(earlier, link.price) }
 }
 
 fn read_link(entry: Str) -> Link {

@@ -72,6 +72,61 @@ test "a list means the same however it's spelled" (seed: Int, lone: Town) {
   expect read_problem(text + letter(lone)) == Problem([lone], offered)
 }
 
+test "a table may be full, a triangle or from a spreadsheet" {
+  text = each(
+    "CD 4, AD 5, BC 2, AB 3",
+    "A B C D\nA 0 3 0 5\nB 3 0 2 –\nC - 2 0 4\nD 5 0 4 0",
+    "\tA\tB\tC\tD\nA\t\t3\t\t5\nB\t\t\t2\t\nC\t\t\t\t4\nD\t\t\t\t",
+    "\n d c\tb a\r\nd -\r\n\r\nc 4 -\r\n b - 2 0 3\r\na\t5\t \t\t\r\n\t\t\r\n",
+  )
+
+  expect meaning(text) == "A-B 3, A-D 5, B-C 2, C-D 4"
+}
+
+expect meaning("A B C\nA -\nB 0 -\nC 7 - -") == "A-C 7, B"
+
+test "a table is refused at its first bad line" {
+  expect meaning("A B C\nA - 3 5\nB 3 - 2\nC - 2 -")
+    == "Line 4: The two cells for A–C disagree: 5 and no link."
+  expect meaning("A B\nA - 0\nB 3 -") == "Line 3: The two cells for A–B disagree: no link and 3."
+  expect meaning("\nB A\n\nB - 3\nA 4 -\nC") == "Line 5: The two cells for A–B disagree: 3 and 4."
+  expect meaning("A B C\nA - 3\nB 3 - 2\nC 5 2 -")
+    == "Line 2: A's row has 2 cells, where it needs 1 or 3."
+  expect meaning("A B\nA -\nB\t3\t\t") == "Line 3: B's row has 3 cells, where it needs 2."
+  expect meaning("A B C\nA - 3 5\nB 3 - 2") == "Line 1: This begins a table, but C has no row."
+  expect meaning("A B a\nA -") == "Line 1: This begins a table, but it has A twice."
+  expect meaning("A B\nB 3 -\nA - 3").starts_with("Line 2: A's row comes next")
+  expect meaning("A B\nA -\nB 3 -\nCD 4").starts_with("Line 4: The table already has a row")
+  expect meaning("A B\nA 1\nB 3 -") == "Line 2: A can't be linked to itself."
+  for cell in ["2.5", "-4", "10000", "1,200", "x"] {
+    expect meaning("A B\nA -\nB {cell} -").starts_with("Line 3: “{cell}” isn't a price.")
+  }
+}
+
+test "a table gives the links that its cells show, and no others" (seed: Int, lone: Town) {
+  var generator = random.new(seed)
+  offered = wide_links(seed).filter(link => link.price > 0)
+  columns = generator.sample(Problem([0, 1, lone], offered).towns, every_town.size)
+  var text = columns.map(letter).join(" ")
+  var shown = List<Link>()
+  for at, town in columns {
+    (has_tabs, is_short) = (generator.chance(0.5), generator.chance(0.5))
+    text.add("\n{letter(town)}")
+    for other in columns[..if is_short { at + 1 } else { columns.size }] {
+      text.add(if has_tabs { "\t" } else { "  " })
+      if has_tabs and generator.chance(0.3) { continue }
+      if offered.first_where(it => it.joins(town, other)) is some(link) {
+        text.add("{link.price}")
+        shown.push(link)
+      } else {
+        text.add(["-", "–", "0"][generator.below(3)])
+      }
+    }
+  }
+
+  expect read_problem(text) == Problem(columns, offered.filter(link => shown.has(link)))
+}
+
 test "no text makes the reader panic" (text: Text) {
-  for start in ["", "A", "A-B"] { _ = meaning(start + text) }
+  for start in ["", "A", "A-B", "A B\n", "A B\nA\t"] { _ = meaning(start + text) }
 }

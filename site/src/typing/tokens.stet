@@ -1,5 +1,5 @@
 // The small parts that lists and tables are both made of.
-import ../rules/links { Link, Price, Town }
+import ../rules/links { Link, Price, Town, are_between_different_pairs }
 import ./mistakes { Fault }
 
 pub data Line { number: Size, text: Text }
@@ -32,4 +32,23 @@ pub fn read_price(word: Str) -> Price {
 pub fn link_of(one: Town, other: Town, price: Price) -> Link {
   if one == other { fail Fault.linked_to_itself(one) }
   Link { a: min(one, other), b: max(one, other), price }
+}
+
+// The links that have been read so far.
+pub type Prices { pub readonly links: List<Link> }
+  claim are_between_different_pairs(@links)
+
+pub fn Prices.new() -> Prices { Prices { links: [] } }
+
+// A repeat counts once. If the pair already has another price, this returns that link.
+pub fn Prices.note(edit self, link: Link) -> Link? {
+  claim (result is none)
+    == every other in old @links { other == link or not other.joins(link.a, link.b) }
+  claim every other: Link {
+    @links.has(other) == (old @links.has(other) or (other == link and result is none))
+  }
+
+  earlier = copy @links.first_where(it => it.joins(link.a, link.b))
+  if earlier is none { @links.push(link) }
+  if earlier == link { none } else { earlier }
 }
