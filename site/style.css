@@ -57,6 +57,9 @@
   background: var(--sea) url(/waves.svg);
 }
 
+/* Beside the side panel, a fourth label would push the title onto a third line. */
+@media (900px <= width < 1020px) { .type-the-map span { display: none } }
+
 @media (width < 900px) {
   .sidebar { border-left: 0 }
   .sea { display: flex; flex-direction: column }

@@ -1,5 +1,7 @@
 // What the student has drawn: towns on a map, and priced links between them.
-import ./links { Link, Price, Town, every_town, is_replaced, max_towns }
+import ./links {
+  Link, Price, Town, are_between_different_pairs, every_town, is_replaced, max_towns,
+}
 
 pub const map_width = 1000
 pub const map_height = 600
@@ -127,6 +129,19 @@ pub fn Network.set_price(edit self, link: Link, price: Price) {
 
   at = @links.find_where(other => other.joins(link.a, link.b)) else return
   @links[at] = Link { ..link, price }
+}
+
+// Links that stay keep their order, so asking for the same links in another order changes nothing.
+pub fn Network.set_links(edit self, wanted: [Link]) {
+  proved require are_between_different_pairs(wanted)
+  proved require every link in wanted { @has(link.a) and @has(link.b) }
+  claim @spots == old @spots
+  claim every link: Link { @links.has(link) == wanted.has(link) }
+  claim if (every link: Link { old @links.has(link) == wanted.has(link) }) { @links == old @links }
+
+  kept = @links.filter_map(link => wanted.first_where(it => it.joins(link.a, link.b)))
+  added = wanted.filter(link => @link_between(link.a, link.b) is none)
+  @links = kept + added
 }
 
 pub fn Network.with_price(self, link: Link, price: Price) -> Network {

@@ -1,6 +1,7 @@
 // A network as homework gives it: towns and prices, but no spots, and nothing about what came
 // first.
-import ./links { Link, Town, are_between_different_pairs, every_town }
+import ./invent { free_spot }
+import ./links { Link, Town, are_between_different_pairs, every_town, max_towns }
 import ./network { Network }
 
 // Both lists are in alphabetical order, so two problems are equal if they mean the same.
@@ -26,6 +27,29 @@ pub fn Problem.on(network: Network) -> Problem {
   claim result.is_on(network)
 
   Problem(network.towns(), network.links)
+}
+
+// The network, changed to have this problem on it. New towns go where there's room.
+pub fn Problem.laid_over(self, network: Network) -> Network {
+  claim @is_on(result)
+  claim every town in @towns {
+    if network.has(town) { result.spot(town) == network.spot(town) }
+  }
+
+  claim if @is_on(network) { result == network }
+
+  var changed = copy network
+  for town in 0..max_towns {
+    if not @towns.has(town) { changed.remove_town(town) }
+  }
+
+  for town in @towns {
+    if changed.has(town) { continue }
+    changed.place(town, free_spot(changed)) catch _ { panic("the map has room for every letter") }
+  }
+
+  changed.set_links(@links)
+  changed
 }
 
 // The network has just these towns, and just these links at these prices.

@@ -8,10 +8,12 @@ import ../state/gestures
 import ../state/player
 import ../state/sharing
 import ./help { Help }
+import ./map_box { MapBox }
 
 var last_opened: Network? = none
 
 pub view Masthead() {
+  var shows_box = false
   var shows_help = false
 
   <header class="masthead">
@@ -29,12 +31,16 @@ pub view Masthead() {
         <menus.MenuItem on.click={open(example.network())}>{example.title}</menus.MenuItem>
       }
     </menus.Menu>
+    <button class="ghost type-the-map" aria-label="Type the map" on.click={@shows_box = true}>
+      <Icon name={icons.keyboard}/><span class="wide-only">"Type the map"</span>
+    </button>
     <button class="ghost" aria-label="Share" on.click={sharing.copy_address()}>
       <Icon name={icons.link}/><span class="wide-only">"Share"</span>
     </button>
     <button class="ghost" aria-label="Help" on.click={@shows_help = true}>
       <Icon name={icons.info}/><span class="wide-only">"Help"</span>
     </button>
+    if @shows_box { <MapBox on.close={@shows_box = false}/> }
     if @shows_help { <Help on.close={@shows_help = false}/> }
   </header>
 }

@@ -1,0 +1,84 @@
+// The box in which a map is typed.
+import extra/code_view { CodeField, Mark }
+import widgets/dialog
+import ../rules/problem { Problem }
+import ../state/board
+import ../typing/lists { write_list }
+import ../typing/mistakes { Mistake }
+import ../typing/reader { read_problem }
+
+const list_example = "A-B 3\nA-C 5, B-C 2\nD"
+const table_example = "  A B C D\nA -\nB 3 -\nC 5 2 -\nD - - - -"
+
+pub view MapBox(on.close) {
+  var text = write_list(Problem.on(board.settled))
+  var mistake: Mistake? = none
+  var marks: List<Mark> = []
+
+  // Like any other edit, this ends a trial even if it's refused.
+  fn read_text() -> Problem? {
+    board.end_trial()
+    @mistake = none
+    read_problem(@text) catch found {
+      @mistake = found
+      if found.line is some(line) {
+        @marks = [Mark { line, start: 0, end: @text.lines()[line - 1].size }]
+      }
+
+      return none
+    }
+  }
+
+  fn change_map() {
+    typed = read_text() else return
+    board.replace_with(typed.laid_over(board.settled))
+    close_if_showing(typed)
+  }
+
+  // An edit gives way to another tab's newer map, and then the text is still wanted.
+  fn close_if_showing(typed: Problem) {
+    if Problem.on(board.settled) == typed { on.close() }
+  }
+
+  // A stray click outside mustn't throw the text away.
+  <dialog.AlertDialog class="map-box" aria-label="Your map as text" on.close={on.close()}>
+    <h2>"Your map as text"</h2>
+    <div class="sides">
+      <div class="field">
+        <CodeField
+          id="typed"
+          aria-label="Towns and links"
+          aria-invalid={@mistake is not none}
+          autofocus
+          indent=""
+          marks={@marks}
+          value={edit @text}
+          on.keydown={leave_on_tab(event)}
+          on.input={@marks = []}
+        />
+      </div>
+      <div class="examples">
+        <figure>
+          <figcaption><b>"A list"</b> " has links, and any towns without one."</figcaption>
+          <pre>{list_example}</pre>
+        </figure>
+        <figure>
+          <figcaption><b>"A table"</b> " has a dash or 0 for no link."</figcaption>
+          <pre>{table_example}</pre>
+        </figure>
+      </div>
+    </div>
+    if @mistake is some(found) { <p class="danger" role="alert">{found.explanation()}</p> }
+    <footer>
+      <button id="first-choice" on.click={on.close()}>"Cancel"</button>
+      <button id="last-choice" class="primary" on.click={change_map()}>"Change this map"</button>
+    </footer>
+  </dialog.AlertDialog>
+}
+
+// The field would keep Tab until Escape is pressed, but here Escape cancels.
+fn leave_on_tab(event: KeyEvent) {
+  if event.key != "Tab" { return }
+  event.prevent_default()
+  Window.focus(if event.shift { "last-choice" } else { "first-choice" })
+}
