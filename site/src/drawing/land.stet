@@ -5,7 +5,7 @@ import ../rules/divides { Divide }
 import ../rules/forest { Forest }
 import ../rules/links { Town }
 import ../rules/network { Network }
-import ./points { Point, path_through }
+import ./points { Point, lines_cross, path_through }
 import ./roads { Road }
 
 const shore_width = 78.0
@@ -40,19 +40,11 @@ fn Side.meets(self, road: Road) -> Bool {
   for i in 1..@points.size {
     (from, to) = (@points[i - 1], @points[i])
     for j in 1..road.course.size {
-      (start, end) = (road.course[j - 1], road.course[j])
-      if separates(start, end, from, to) and separates(from, to, start, end) { return true }
+      if lines_cross(from, to, road.course[j - 1], road.course[j]) { return true }
     }
   }
 
   false
-}
-
-// The line through `from` and `to` passes between the other two points.
-fn separates(from: Point, to: Point, one: Point, other: Point) -> Bool {
-  (dx, dy) = (to.x - from.x, to.y - from.y)
-  (dx * (one.y - from.y) > dy * (one.x - from.x))
-    != (dx * (other.y - from.y) > dy * (other.x - from.x))
 }
 
 fn territory_of(town: Town, network: Network, answer: Forest) -> Territory {

@@ -1,11 +1,13 @@
 import ../rules/examples { Example }
-import ../rules/helpers { reached_from }
+import ../rules/helpers { Sketch, networks_from, reached_from }
 import ../rules/invent
 import ../rules/kruskal
 import ../rules/links { Link, letter }
 import ../rules/methods
+import ../rules/problem { Problem }
 import ../rules/routes { divide_without }
 import ../rules/steps { answer_of }
+import ./layout { lay_out }
 import ./map_helpers { map_of, packed, scattered }
 
 fn land_of(drawn: Network) -> List<Territory> {
@@ -167,4 +169,19 @@ test "a link's ends are on one island, unless another piece has a town near it" 
       expect found.any(it => it.contains(letter(link.a)) and it.contains(letter(link.b)))
     }
   }
+}
+
+test "a typed map has one island for each piece" (sketch: Sketch, seed: Int, lone: List<Town>) {
+  for offered in networks_from(sketch, seed) {
+    // Links are dropped so that there are several pieces.
+    classes = 1 + seed.floor_mod(3)
+    drawn = lay_out(Problem(lone, offered.filter(link => link.a % classes == link.b % classes)))
+    pieces = drawn.towns().filter(town => reached_from(town, drawn.links)[0] == town)
+    expect islands(drawn).size == pieces.size
+  }
+}
+
+test "a small piece of a typed map keeps together among many lone towns" {
+  drawn = lay_out(Problem(links.every_town[..23], helpers.links_of("AD1 BC1 BD1")))
+  expect islands(drawn)[0] == "ABCD" and islands(drawn).size == 20
 }

@@ -49,3 +49,14 @@ pub fn point_along(line: [Point], distance: F64) -> Point {
 pub fn path_through(points: [Point]) -> Text {
   "M" + points.map(point => "{point.x.to_fixed(1)},{point.y.to_fixed(1)}").join(" ")
 }
+
+pub fn lines_cross(from: Point, to: Point, start: Point, end: Point) -> Bool {
+  separates(start, end, from, to) and separates(from, to, start, end)
+}
+
+// The line through `from` and `to` passes between the other two points.
+fn separates(from: Point, to: Point, one: Point, other: Point) -> Bool {
+  (dx, dy) = (to.x - from.x, to.y - from.y)
+  (dx * (one.y - from.y) > dy * (one.x - from.x))
+    != (dx * (other.y - from.y) > dy * (other.x - from.x))
+}

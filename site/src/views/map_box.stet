@@ -1,8 +1,10 @@
 // The box in which a map is typed.
 import extra/code_view { CodeField, Mark }
 import widgets/dialog
+import ../drawing/layout { lay_out }
 import ../rules/problem { Problem }
 import ../state/board
+import ../state/new_maps
 import ../typing/lists { write_list }
 import ../typing/mistakes { Mistake }
 import ../typing/reader { read_problem }
@@ -33,6 +35,11 @@ pub view MapBox(on.close) {
     typed = read_text() else return
     board.replace_with(typed.laid_over(board.settled))
     close_if_showing(typed)
+  }
+
+  fn open_new_map() {
+    typed = read_text() else return
+    if await new_maps.open(lay_out(typed)) { close_if_showing(typed) }
   }
 
   // An edit gives way to another tab's newer map, and then the text is still wanted.
@@ -71,6 +78,7 @@ pub view MapBox(on.close) {
     if @mistake is some(found) { <p class="danger" role="alert">{found.explanation()}</p> }
     <footer>
       <button id="first-choice" on.click={on.close()}>"Cancel"</button>
+      <button on.click={await open_new_map()}>"Open as a new map"</button>
       <button id="last-choice" class="primary" on.click={change_map()}>"Change this map"</button>
     </footer>
   </dialog.AlertDialog>

@@ -1,5 +1,6 @@
 import test_tabs { BrowserTab, css, open_tab }
-import ../page_helpers { choose_link, prices, square_map, text_of, towns }
+import ../page_helpers { choose_link, choose_method, open_map, prices, square_map, text_of, towns }
+import ../rules/links { every_town, letter }
 
 with test_tabs
 
@@ -19,6 +20,11 @@ fn type_map(tab: BrowserTab, text: Str, button: Str) {
 
 fn saved(tab: BrowserTab) -> Text {
   tab.stored(:unsent, "network") else panic("nothing is saved")
+}
+
+fn working(tab: BrowserTab) -> Text {
+  tab.click("Copy the working")
+  tab.copied() else panic("nothing was copied")
 }
 
 expect read_problem(list_example) == read_problem(table_example)
@@ -59,6 +65,7 @@ test "a refused text stays in the box, and nothing else changes" {
   tab.type("Step", "2")
   before = saved(tab)
   tab.click("Type the map")
+  button = each("Change this map", "Open as a new map")
   for (text, complaint) in [
     ("AB 4\n\nBC 2.5", "Line 3:"),
     ("AB 4\nBC 5\nBA 6", "Line 3: A–B has two prices, 4 and 6."),
@@ -73,7 +80,7 @@ test "a refused text stays in the box, and nothing else changes" {
     ("", "There are no towns"),
   ] {
     enter(tab, text)
-    tab.click("Change this map")
+    tab.click(button)
     expect text_of(tab, "dialog [role=alert]").contains(complaint) and tab.value(field) == text
   }
 
@@ -125,4 +132,120 @@ test "the box works by keyboard, and its keys aren't the map's" {
   expect tab.is_focused("Type the map") and towns(tab) == "ABCD"
   for key in ["enter", "ctrl+a", "p", "t", "7", "shift+tab", "enter"] { tab.press(key) }
   expect towns(tab) == "PT" and prices(tab) == "7"
+}
+
+test "a list opens at the same spots when it's typed in the reverse order" {
+  (tab, other) = (open_tab("/"), open_tab("/", browser: "friend"))
+  type_map(tab, "Y-X 0\ns t 7; SP3, p–q 2\n\nQ-T 4, PT 4, TS 7,\nM", "Open as a new map")
+  type_map(other, "M\nTS 7, PT 4, Q-T 4\n\np–q 2, SP3; s t 7\nY-X 0", "Open as a new map")
+  expect towns(tab) == "MPQSTXY" and prices(tab) == "2 3 4 4 7 0" and saved(tab) == saved(other)
+  choose_method(tab, "Prim")
+  expect working(tab).starts_with("Prim's method\n1. Start a tree at M\n2. Start a tree at P\n")
+}
+
+test "seven towns from a table have every price clear, and Prim's working follows its start" {
+  set_time_limit(120s)
+  distances = """
+        A   B   C   D   E   F   G
+    A   -
+    B  48   -
+    C 117  92   -
+    D  92  63  35   -
+    E  70  55  88  63   -
+    F 141 109  42  57  96   -
+    G  66  81 130 104  39 125   -
+    """
+
+  tab = open_tab("/")
+  tab.resize(1280, 800)
+  type_map(tab, distances, "Open as a new map")
+  boxes = tab.bounding_boxes(css(".tag"))
+  expect boxes.size == 21
+  for at, box in boxes { expect not boxes[..at].any(other => other.overlaps(box)) }
+
+  tab.click("Go to the end")
+  expect text_of(tab, ".subtotal") == "Total 282 | Total 282 | Total 282"
+  choose_method(tab, "Prim")
+  expect working(tab).ends_with("\nAccepted in order: A–B, B–E, E–G, B–D, C–D, C–F")
+  tab.press_in("Town F", "enter")
+  tab.click("Start Prim's method here")
+  expect working(tab).ends_with("\nAccepted in order: C–F, C–D, B–D, A–B, B–E, E–G")
+}
+
+test "a list, a table and a spreadsheet's cells open the same map" {
+  var maps = Set<Text>()
+  for text in [
+    "CD 4, AD 5, BC 2, AB 3",
+    "A B C D\nA 0 3 0 5\nB 3 0 2 –\nC - 2 0 4\nD 5 0 4 0",
+    "\tA\tB\tC\tD\nA\t\t3\t\t5\nB\t\t\t2\t\nC\t\t\t\t4\nD\t\t\t\t",
+  ] {
+    tab = open_tab("/")
+    type_map(tab, text, "Open as a new map")
+    expect prices(tab) == "3 5 2 4"
+    _ = maps.add(saved(tab))
+    tab.click("Undo")
+    tab.close()
+  }
+
+  expect maps.size == 1
+}
+
+test "the first example's own list opens as the same towns and links" {
+  tab = open_tab("/")
+  before = (towns(tab), text_of(tab, ".entry"))
+  tab.type("Step", "3")
+  tab.click("Type the map")
+  tab.click("Open as a new map")
+  expect (towns(tab), text_of(tab, ".entry")) == before and tab.value("Step") == "0"
+}
+
+test "a full table of every letter opens, and outlasts a reload" {
+  set_time_limit(120s)
+  var text = every_town.map(letter).join(" ")
+  for town in every_town {
+    text.add("\n{letter(town)}{" 7".repeat(town)} -{" 7".repeat(25 - town)}")
+  }
+
+  tab = open_tab("/")
+  type_map(tab, text, "Open as a new map")
+  opened = saved(tab)
+  tab.reload()
+  expect tab.count(css(".tag")) == 325 and saved(tab) == opened
+  expect working(tab).contains("326. The 26 towns are joined by 25 links, for a total of 175\n")
+}
+
+test "opening asks first, keeps the text if declined, and makes a map that's the student's own" {
+  set_time_limit(120s)
+  tab = open_tab(square_map)
+  tab.click("Erase")
+  tab.click("Go to the end")
+  type_map(tab, "xy1, yz2", "Open as a new map")
+  if each(false, true) { tab.click("Keep mine") } else { tab.press("escape") }
+  expect tab.value(field) == "xy1, yz2" and towns(tab) == "ABCD"
+  expect tab.is_focused("Open as a new map")
+
+  tab.press("enter")
+  tab.click("Open")
+  expect towns(tab) == "XYZ" and tab.value("Step") == "0" and tab.is_focused("Type the map")
+  expect tab.attribute("Draw", "aria-pressed") == "true"
+
+  open_map(tab, "Five towns")
+  tab.click("Keep mine")
+  tab.click("Undo")
+  expect prices(tab) == "4 5 6 7 8 9"
+}
+
+test "the box fits a phone, with a long line and a complaint in it" {
+  tab = open_tab("/")
+  tab.resize(360, each(560, 740))
+  tab.tap("Type the map")
+  enter(tab, "W".repeat(200))
+  tab.tap("Open as a new map")
+  box = tab.bounding_box(css("dialog"))
+  expect box.x >= 0.0 and box.x + box.width <= 360.0
+  expect not tab.overflows_horizontally(css("dialog"))
+  expect box.overlaps(tab.bounding_box(css("dialog [role=alert]")))
+  enter(tab, "AB 4")
+  tab.tap("Open as a new map")
+  expect working(tab).ends_with("Accepted in order: A–B")
 }
