@@ -78,6 +78,7 @@ pub fn Network.place(edit self, town: Town, spot: Spot) {
 
 pub fn Network.remove_town(edit self, town: Town) {
   claim not @has(town) and @keeps_towns_but(town, old self)
+  claim if not (old self).has(town) { self == old self }
   claim every link: Link {
     @links.has(link) == (old @links.has(link) and link.a != town and link.b != town)
   }

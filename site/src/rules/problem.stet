@@ -40,10 +40,18 @@ pub fn Problem.laid_over(self, network: Network) -> Network {
 
   var changed = copy network
   for town in 0..max_towns {
+    invariant if @is_on(network) { changed == network }
+
     if not @towns.has(town) { changed.remove_town(town) }
   }
 
   for town in @towns {
+    invariant every kept in @towns {
+      if network.has(kept) {
+        changed.has(kept) and changed.spot(kept) == network.spot(kept)
+      }
+    }
+
     if changed.has(town) { continue }
     changed.place(town, free_spot(changed)) catch _ { panic("the map has room for every letter") }
   }

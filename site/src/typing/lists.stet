@@ -7,9 +7,16 @@ import ./tokens { Line, Prices, link_of, read_price, town_at_start, town_named }
 const separators = ascii_set(",;")
 
 pub fn write_list(problem: Problem) -> Text {
-  linked = problem.links.map(link => "{letter(link.a)}-{letter(link.b)} {link.price}")
+  linked = problem.links.map(write_link)
   lone = problem.towns.filter(town => not problem.links.any(link => link.touches(town)))
   (linked + lone.map(letter)).join("\n")
+}
+
+fn write_link(link: Link) -> Text { "{letter(link.a)}-{letter(link.b)} {link.price}" }
+
+pub proof fn entries_read_back(link: Link, town: Town) {
+  claim read_link(write_link(link)) == link
+  claim town_named(letter(town)) == town
 }
 
 pub fn read_list(lines: [Line]) -> Problem {
