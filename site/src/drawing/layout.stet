@@ -20,13 +20,14 @@ const crowded_link = 5.0
 const stiffness = 0.5
 
 const first_heat = 4.0
-const cooling = 0.9
-const stages = 50
 const most_moves_per_stage = 8
 const most_attempts = 6
 
-// A search compares about this many pairs of links, so a dense piece gets fewer moves.
-const effort = 10_000_000
+// A stage compares about this many pairs of links, so a dense piece gets fewer moves.
+const effort = 200_000
+
+// Nothing can untangle this many links, so the search only spreads the towns, and cools quickly.
+const hopeless_links = 120
 
 // The fewest links that lead from each town to each other.
 type Hops = [[F64; max_towns]; max_towns]
@@ -51,7 +52,7 @@ pub fn lay_out(problem: Problem) -> Network {
 
 fn search(plot: Plot, offered: [Link]) -> Draft {
   size = offered.size + plot.towns.size
-  affordable = effort / (stages * size * size)
+  affordable = effort / (size * size)
   moves = affordable.clamp(1, most_moves_per_stage)
   attempts = (affordable / most_moves_per_stage).clamp(1, most_attempts)
   blank = Draft(plot, offered)
@@ -106,6 +107,7 @@ fn anneal(blank: Draft, moves: Int, seed: Int) -> Draft {
     }
   }
 
+  (stages, cooling) = if draft.links.size < hopeless_links { (50, 0.9) } else { (15, 0.7) }
   var heat = first_heat
   for _ in 0..stages {
     reach = (heat / first_heat).sqrt()
