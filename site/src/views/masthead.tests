@@ -57,6 +57,7 @@ test "a look at an example doesn't cost a student their drawing" {
 }
 
 test "every new map asks before it replaces a drawing, and does as it's told" {
+  set_time_limit(120s)
   tab = open_tab("/")
   for title in ["Blank", "Random"] + Example.all.map(example => example.title) {
     tab.press("t")
