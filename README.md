@@ -11,8 +11,10 @@ It's a web page with no server, written in Stet. Stet's pages are experimental, 
 
 ## Using it
 
-- **Watch.** Choose a method, and press Play or step with the arrow keys. The panel at the side has its sorted list, priority queue or merging groups. The tabs show all three methods after the same number of accepted links.
+- **Watch.** Choose a method, and press Play or step with the arrow keys. The panel at the side has its sorted list, priority queue or merging groups. The tabs show all three methods after the same number of accepted links. Select a link that's been judged to see its divide or loop again.
 - **Draw.** Click to build a town, and drag from a town to link it. A new link is priced by its length, and you can type over that. New map has examples, a random network and a blank one.
+- **Type the map** as a list of links or a table of distances, to change your map or to open a new one.
+- **Copy the working** of the chosen method's whole run, as plain text.
 - **Ask "what if?"** When the run has finished, select a link to see how far its price could move, and which link it would swap with. Slide its price past that point to watch the answer change. That's only a trial, until you press "Keep this price".
 - **Select a town** to start Prim's method there. Without a mouse, T builds a town, Enter or Space selects one, and Shift with an arrow moves it.
 
@@ -42,6 +44,11 @@ These are proved, for every network that can be drawn. The files are in site/src
 | Laying a tried price over a network replaces just that link's price, and the rules above hold for the result. That the page uses it, and keeps it apart from the student's map, is only tested. | `Network.with_price` in network.stet |
 | Setting a tried price saves nothing. | `try_price` in ../state/board.stet |
 | A selected link has a higher layer than every other link. The judged link's is next, and then that of the rest of the divide or loop. | `explained_is_on_top` in ../drawing/scene.stet |
+| Once a text has been read, the map that's made from it has just those towns, links and prices, whether it's changed or new. | `Problem.laid_over` in problem.stet, `lay_out` in ../drawing/layout.stet |
+| In a changed map, the towns that stay keep their spots. If it's given the towns and prices that it had, in any order, it comes out exactly as it was. | `Problem.laid_over` |
+| Any one link or town, as the box writes it, reads back as itself. Cutting a whole text into its entries is only tested. | `entries_read_back` in ../typing/lists.stet |
+| Two maps with the same towns and prices, in whatever order, are the same `Problem`. That's all that the list, the working and the layout are told about a map. | `order_is_forgotten` in problem.stet |
+| Looking back finds a link's verdict just when the run has reached it. Showing an earlier step's divide or loop changes no verdict on the map. | `judged_by` in steps.stet, `Scene.recalling` in ../drawing/scene.stet |
 | No method runs forever. | `Method.run` in methods.stet |
 
 Finding a loop or a range is also proved not to panic. That a range is only asked for a link of the solved network is checked on every call. The other proofs cover calls that don't panic.
@@ -57,6 +64,9 @@ The proofs stop at those values, and say nothing about how they're drawn or word
 - **The toolbar and the hint** are whole and apart in 50 sizes of window, from 360 by 560 up.
 - **The islands.** On generated maps, there's always water between two pieces, and a link's ends are on one island unless another piece has a town near it.
 - **The captions.** Those of the verdicts are compared, on generated networks, with the links that the map picks out. The rest have fixed examples.
+- **Reading a text.** Generated lists and tables, in many spellings, give the links that they were made from, and generated maps' own lists read back. Refusals and their line numbers have fixed examples, and so does their leaving the page as it was.
+- **A typed map's layout.** On generated problems, each piece is one island, and there's room for each new town. The first example and ten random maps get at most two crossings. Up to seven towns, all linked at one price of up to three digits, have no price on another at full size. The search isn't sure to find the fewest crossings.
+- **The working.** Its wording has fixed examples. No method's steps depend on the order of the links, on generated networks, so they're the ones that the page shows.
 - **The rest of the page:** its markers, lists, gestures, undo, saving and sharing.
 
 ## Choices that the brief left open
@@ -86,13 +96,14 @@ You get exactly the towns and prices that you typed, or the map doesn't change. 
 - **A table** begins with a line of two or more different letters, parted by spaces or tabs. A row follows for each, in that order: its letter, and then a cell for every column, or for those up to and including its own. In a row with tabs, a cell may be empty. A pair's two cells must agree, unless one is empty or left off. If both are, there's no link.
 - **In a table, a dash or 0 means no link, so a table can't give a link that's free.** Use a list for that, as in `A-B 0`.
 - Lower case is fine, and blank lines and empty entries are ignored. A dash may be `-`, `–`, `—` or `−`, and a no-break space counts as a space. A price is only digits.
-- Anything else is refused, with the first bad line's number, counting blank lines. A missing row is laid to the table's first line.
+- Anything else is refused, with the first bad line's number, counting blank lines. A missing row is reported at the table's first line.
 - **"Change this map"** keeps the spots of the towns that stay, and the run responds as to any edit. If the text means the present map, the run, Undo and Redo stay as they were.
 - **"Open as a new map"** asks and starts as New map does, and the same towns and prices always get the same spots. A typed map is the student's own, so New map asks before it replaces one.
 - Either button ends a trial, even if the text is refused. Opening the box, Cancel and "Copy the working" don't, and the box and the working always have the real prices.
+- In the box, Tab goes to the buttons and Escape cancels, but a click outside does nothing. If the edit is dropped for another tab's newer map, the box stays open with its text.
 
 ## The code
 
-In site/src, rules/ has the network, the methods and the proofs, drawing/ has the map's geometry, and words/ has the captions. None of those has a var or a view. state/ has the vars, and views/ has the markup and its styles.
+In site/src, rules/ has the network, the methods and the proofs, drawing/ has the map's geometry and layout, typing/ reads lists and tables, and words/ has the captions and the working. None of those has a var or a view. state/ has the vars, and views/ has the markup and its styles.
 
-The page uses Stet's look, icons, tabs, menus, dialog, toasts, tooltips, shortcuts, data_table and undo. It leaves out zoomable, since dragging and clicking on the map already draw on it, and panes, since the side panel needs only one width and has to move below the map on a phone. The sorted list and the queue are plain lists and not data tables, because their order is the method's and mustn't be changed.
+The page uses Stet's look, icons, tabs, menus, dialog, toasts, tooltips, shortcuts, data_table, undo, and code_view's field for its numbered lines. It leaves out zoomable, since dragging and clicking on the map already draw on it, and panes, since the side panel needs only one width and has to move below the map on a phone. The sorted list and the queue are plain lists and not data tables, because their order is the method's and mustn't be changed.

@@ -36,7 +36,20 @@ pub view Help(on.close) {
     <h3>"Reading the map"</h3>
     <p>
       "A price stands clear of other links if there's room. "
-      "Where it's crowded, select a link to bring it and its price to the top."
+      "Where it's crowded, select a link to bring it and its price to the top. "
+      "In the middle of a run, select a link that's been judged to see its divide or loop again."
+    </p>
+    <h3>"Homework"</h3>
+    <p>
+      <b>"Type the map"</b> " takes a list of links, such as " <code>"A-B 4, B-C 5"</code>
+      ", or a table of distances, in which a dash or 0 means no link. "
+      <b>"Change this map"</b> " leaves your towns where they are, and "
+      <b>"Open as a new map"</b> " spreads them out afresh."
+    </p>
+    <p>
+      <b>"Copy the working"</b> " copies every step of the chosen method as text. "
+      "To start Prim's method at another town, select that town first. "
+      "Any later trees start in alphabetical order."
     </p>
     <h3>"What if?"</h3>
     <p>
