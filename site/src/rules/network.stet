@@ -50,6 +50,10 @@ pub fn Network.town_near(self, spot: Spot, ignored: Town? = none) -> Town? {
   near.min_by(town => @spot(town).distance_to(spot))
 }
 
+pub spec fn Network.keeps_town(self, town: Town, before: Network) -> Bool {
+  @spots[town] == before.spots[town]
+}
+
 spec fn Network.keeps_towns_but(self, changed: Town, before: Network) -> Bool {
   every town: Town { town == changed or @spots[town] == before.spots[town] }
 }

@@ -33,23 +33,19 @@ pub fn Problem.on(network: Network) -> Problem {
 pub fn Problem.laid_over(self, network: Network) -> Network {
   claim @is_on(result)
   claim every town in @towns {
-    if network.has(town) { result.spot(town) == network.spot(town) }
+    if network.has(town) { result.keeps_town(town, network) }
   }
 
   claim if @is_on(network) { result == network }
 
   var changed = copy network
   for town in 0..max_towns {
-    invariant if @is_on(network) { changed == network }
-
     if not @towns.has(town) { changed.remove_town(town) }
   }
 
   for town in @towns {
     invariant every kept in @towns {
-      if network.has(kept) {
-        changed.has(kept) and changed.spot(kept) == network.spot(kept)
-      }
+      if network.has(kept) { changed.keeps_town(kept, network) }
     }
 
     if changed.has(town) { continue }
