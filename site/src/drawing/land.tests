@@ -185,3 +185,8 @@ test "a small piece of a typed map keeps together among many lone towns" {
   drawn = lay_out(Problem(links.every_town[..23], helpers.links_of("AD1 BC1 BD1")))
   expect islands(drawn)[0] == "ABCD" and islands(drawn).size == 20
 }
+
+test "a typed map in three pieces is on three islands" {
+  drawn = lay_out(Problem([helpers.town("M")], helpers.links_of("XY0 ST7 PS3 PQ2 QT4 PT4")))
+  expect islands(drawn) == ["M", "PQST", "XY"]
+}
