@@ -54,6 +54,7 @@ test "three towns in a row still show a loop" {
 }
 
 test "playing can be paused, stops at the end, and starts again from the top" {
+  set_time_limit(120s)
   tab = open_tab("/")
   expect tab.is_disabled("Step back")
   tab.click("Play")

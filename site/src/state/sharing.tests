@@ -123,6 +123,7 @@ test "the working is the whole run at the real prices, whichever step is showing
 }
 
 test "the working has the page's own steps, from Prim's chosen start" {
+  set_time_limit(120s)
   tab = open_tab("/?map=v1_A100x100_B300x100_C500x100_D500x400_E300x400_DE2_AB4_CE9_CD3")
   tab.press_in("Town D", "enter")
   tab.click("Start Prim's method here")

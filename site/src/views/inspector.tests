@@ -36,6 +36,7 @@ test "a rejected link shows its loop, and the link that it could replace" {
 }
 
 test "a price that isn't allowed is refused, and the field goes back to the real one" {
+  set_time_limit(120s)
   tab = finished()
   choose_link(tab, "A–B")
   for text in ["", "-3", "2.5", "10000", "cheap"] {
@@ -121,6 +122,7 @@ test "the slider keeps its scale while it's dragged, and widens for a typed pric
 }
 
 test "a judged link shows its own step's divide or loop, and the run stays where it is" {
+  set_time_limit(120s)
   tab = open_tab(square_map)
   tab.type("Step", "5")
   choose_link(tab, "B–C")

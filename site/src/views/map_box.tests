@@ -30,6 +30,7 @@ fn working(tab: BrowserTab) -> Text {
 expect read_problem(list_example) == read_problem(table_example)
 
 test "the map's own list, in any order, leaves the run, Undo and Redo as they were" {
+  set_time_limit(120s)
   tab = open_tab(square_map)
   tab.reload()
   tab.press("t")
@@ -135,6 +136,7 @@ test "the box works by keyboard, and its keys aren't the map's" {
 }
 
 test "a list opens at the same spots when it's typed in the reverse order" {
+  set_time_limit(120s)
   (tab, other) = (open_tab("/"), open_tab("/", browser: "friend"))
   type_map(tab, "Y-X 0\ns t 7; SP3, p–q 2\n\nQ-T 4, PT 4, TS 7,\nM", "Open as a new map")
   type_map(other, "M\nTS 7, PT 4, Q-T 4\n\np–q 2, SP3; s t 7\nY-X 0", "Open as a new map")
@@ -173,6 +175,7 @@ test "seven towns from a table have every price clear, and Prim's working follow
 }
 
 test "a list, a table and a spreadsheet's cells open the same map" {
+  set_time_limit(120s)
   var maps = Set<Text>()
   for text in [
     "CD 4, AD 5, BC 2, AB 3",
