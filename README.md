@@ -86,11 +86,22 @@ The proofs stop at those values, and say nothing about how they're drawn or word
 - All tabs show the same map. If one has slept through another's change, its next edit is dropped, and it shows the newer map with a notice.
 - If the saved map can't be read, the first example opens, and the next save sets the old text aside under the key "network.unread".
 - Prim's method starts at a map's first town, until another is chosen. If its start is removed, it moves to the first town that's left. Each later tree starts at the first town in the alphabet that has a link and isn't yet in a tree.
-- In the middle of a run, a selected link that has been judged shows its verdict, with the divide or loop from its own step in place of the current step's. The other verdicts, the countries and the side panel stay at the current step. A link that isn't judged yet gives nothing away.
+- In the middle of a run, a selected link that has been judged shows its verdict, with the divide or loop from its own step in place of the current step's. The other verdicts, the countries and the side panel stay at the current step. A link across that divide that has since been accepted stays thick, in the divide's color, and keeps an accepted link's price tag. A link that isn't judged yet gives nothing away.
+
+## Links that must be built
+
+No other choice that includes your ticked links joins the same towns for less. With nothing ticked, every answer is what it was before there were ticks, and older saved maps and addresses still open.
+
+- Every method ranks ticked links ahead of the rest, and among themselves by price and then name. A ticked link is accepted whatever it costs, its price counts in the total, and no other link can replace it. Its step says that it must be built, and shows no divide.
+- **Ticked links that make a loop by themselves can't all be accepted,** since accepted links never form a loop. The last of them in rank is rejected, and left out of the total. It keeps its tick, and its step, the working and the last caption all say why. Only then does a ticked link have a rival, which is another ticked link.
+- An unticked link whose loop is otherwise all ticked stays rejected at any price.
+- A ticked link has a star beside its price, on the map and in the panels.
+- Ticking or unticking is one step to undo, and the run responds as to a new price. Like any edit, it ends a trial. Ticks are saved and shared, and outlast a typed, tried or kept price.
+- In a typed list, a star after the price ticks the link, as in `B-D 9*` or `B-D 9 *`. A repeated link is ticked if any copy is. The box writes the stars, and "Change this map" leaves just the text's ticks. A table has none, and a star anywhere else is refused.
 
 ## Typing a map, and copying its working
 
-You get exactly the towns and prices that you typed, or the map doesn't change. Any map's own list reads back as the same towns and prices, though a blank map's is empty, and so is refused. The working never depends on the order in which links were typed or drawn.
+You get exactly the towns, prices and ticks that you typed, or the map doesn't change. Any map's own list reads back as the same towns, prices and ticks, though a blank map's is empty, and so is refused. The working never depends on the order in which links were typed or drawn.
 
 - **A list** has entries parted by new lines, commas or semicolons. An entry is a lone town's letter, or two letters and a price: `AB4`, `a b 4`, `B–A 4` or `A-B 4`. A link that's repeated at the same price counts once.
 - **A table** begins with a line of two or more different letters, parted by spaces or tabs. A row follows for each, in that order: its letter, and then a cell for every column, or for those up to and including its own. In a row with tabs, a cell may be empty. A pair's two cells must agree, unless one is empty or left off. If both are, there's no link.
