@@ -15,7 +15,8 @@ path { stroke-linecap: round; stroke-linejoin: round }
 
 .accepted .line { stroke: var(--ink); stroke-width: 7 }
 .rejected .line { stroke-dasharray: 1 7; opacity: 0.8 }
-.as-crossing .line { stroke: var(--divide); stroke-width: 3.5; opacity: 1 }
+.as-crossing .line { stroke: var(--divide); opacity: 1 }
+.as-crossing:not(.accepted) .line { stroke-width: 3.5 }
 
 .as-subject.accepted .line {
   stroke: var(--accept);
@@ -45,7 +46,8 @@ path { stroke-linecap: round; stroke-linejoin: round }
 .price.rejected rect { stroke: none; fill-opacity: 0.75 }
 .price.rejected text { fill: var(--muted-foreground); font-weight: 400 }
 .price.as-crossing rect { stroke: var(--divide); stroke-width: 2; fill-opacity: 1 }
-.price.as-crossing text { fill: var(--divide); font-weight: 700 }
+.price.as-crossing:not(.accepted) text { fill: var(--divide); font-weight: 700 }
+.price.as-crossing.accepted rect { stroke-width: 7; paint-order: stroke }
 .price.as-subject { --emphasis: 1.25 }
 .price.as-subject.accepted rect { fill: var(--accept); stroke: var(--paper) }
 .price.as-subject.rejected rect { fill: var(--loop); fill-opacity: 1; stroke: var(--paper) }

@@ -117,3 +117,13 @@ test "a selected link goes over everything, even the one that's being judged, an
   tab.press("tab")
   expect tab.is_focused(css(".tag[data-link='C–F']"))
 }
+
+// A test can't read a line's width or a color, so the styles for these were checked in pictures.
+test "looking back, a link that has since been accepted is both accepted and across the divide" {
+  tab = open_tab(square_map)
+  tab.type("Step", "5")
+  page_helpers.choose_link(tab, "B–C")
+  expect text_of(tab, ".raised .price.accepted.as-crossing") == "6"
+  expect tab.attribute(css(".raised .accepted.as-crossing .line"), "d")
+    == "M700.0,500.0 300.0,500.0"
+}
