@@ -1,4 +1,4 @@
-import ./helpers { Sketch, links_of, networks_from, reached_from, story }
+import ./helpers { Sketch, links_of, networks_with_ticks, place_of, reached_from, story }
 import ./links { every_town }
 
 test "every group picks, and a link that two groups pick is accepted once" {
@@ -10,13 +10,18 @@ test "three towns with equal prices don't pick their way round the triangle" {
   expect story(run(links_of("BC3 AC3 AB3"))) == "begin round1(AB AB AC) +AB/A +AC/C -BC finish"
 }
 
+test "a group picks a ticked link before a cheaper one" {
+  expect story(run(links_of("AB4 BC5 CD6 AD7 AC8 BD9*")))
+    == "begin round1(BD BD AB BC) +BD/B +AB/A +BC/C -CD -AD -AC finish"
+}
+
 expect story(run([])) == "begin finish"
 
 test "every group with a way out picks, and its pick is shown round it" (
   sketch: Sketch,
   seed: Int,
 ) {
-  for offered in networks_from(sketch, seed) {
+  for offered in networks_with_ticks(sketch, seed) {
     var rounds = 0, wanted = Set<(List<Town>, Link)>()
     for step in run(offered) {
       if step.event is :pick(round, picks) {
@@ -24,7 +29,7 @@ test "every group with a way out picks, and its pick is shown round it" (
         groups = every_town.map(town => reached_from(town, step.forest.accepted))
         wanted = Set.of(groups.filter_map(group => {
           ways_out = offered.filter(link => group.has(link.a) != group.has(link.b))
-          some((group, try ways_out.min_by(link => (link.price, link.a, link.b))))
+          some((group, try ways_out.min_by(place_of)))
         }))
 
         expect round == rounds and picks.size == wanted.size
@@ -37,12 +42,12 @@ test "every group with a way out picks, and its pick is shown round it" (
 }
 
 test "a round accepts and then rejects, each from the cheapest up" (sketch: Sketch, seed: Int) {
-  for offered in networks_from(sketch, seed) {
-    var round = 0, order = List<(Int, Bool, Int, Int, Int)>()
+  for offered in networks_with_ticks(sketch, seed) {
+    var round = 0, order = List<(Int, Bool, (Bool, Int, Int, Int))>()
     for step in run(offered) {
       if step.event is :pick(_, _) { round += 1 }
       if step.event is :accept(link, _) | :reject(link) {
-        order.push((round, step.event is :reject(_), link.price, link.a, link.b))
+        order.push((round, step.event is :reject(_), place_of(link)))
       }
     }
 

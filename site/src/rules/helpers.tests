@@ -4,10 +4,10 @@ import ./steps { Step }
 
 pub fn town(name: Str) -> Town { Town(Int(name[0]) - 65) }
 
-// Reads a link such as "AB7".
+// Reads a link such as "AB7", or "AB7*" if it's ticked.
 pub fn link(text: Str) -> Link {
-  price = text[2..].to_int() else panic("{text} has no price")
-  Link { a: town(text), b: town(text[1..]), price }
+  price = text[2..].trim_suffix("*").to_int() else panic("{text} has no price")
+  Link { a: town(text), b: town(text[1..]), price, is_ticked: text.ends_with("*") }
 }
 
 pub fn links_of(text: Str) -> List<Link> { text.words().list().map(word => link(word)) }
@@ -89,6 +89,23 @@ pub fn wide_links(seed: Int) -> List<Link> {
 pub fn networks_from(sketch: Sketch, seed: Int) -> List<List<Link>> {
   [links_from(sketch), wide_links(seed)]
 }
+
+// Ticks a few of the links, or so many that they make loops by themselves.
+pub fn with_ticks(offered: [Link], seed: Int) -> List<Link> {
+  var generator = random.new(seed)
+  share = [0.15, 0.4, 0.8][generator.below(3)]
+  var ticked: List<Link> = offered
+  for edit it in ticked { it.is_ticked = generator.chance(share) }
+  ticked
+}
+
+// The same networks, both without ticks and with them.
+pub fn networks_with_ticks(sketch: Sketch, seed: Int) -> List<List<Link>> {
+  networks_from(sketch, seed).flat_map(offered => [offered, with_ticks(offered, seed)])
+}
+
+// The order that the methods should keep to. This shares no code with `Link.rank`.
+pub fn place_of(it: Link) -> (Bool, Int, Int, Int) { (not it.is_ticked, it.price, it.a, it.b) }
 
 test "a few wide networks reach every town, and both ends of the prices" {
   seen = List.filled_by(20, seed => wide_links(seed)).flat_map(offered => offered)

@@ -9,8 +9,9 @@ pub type Price = Int where 0 <= it <= max_price
 
 pub const every_town: List<Town> = List.filled_by(max_towns, town => Town(town))
 
-// The ends are in alphabetical order, so there is only one way to write each link.
-pub data Link { a: Town, b: Town, price: Price } where a < b
+// The ends are in alphabetical order, so there is only one way to write each link. A link is
+// ticked if it must be built.
+pub data Link { a: Town, b: Town, price: Price, is_ticked: Bool = false } where a < b
 
 pub fn letter(town: Town) -> Text { "{Char(u8(65 + town))}" }
 
@@ -25,13 +26,21 @@ pub fn Link.joins(self, one: Town, other: Town) -> Bool {
 // Where the link's name comes in the alphabet.
 pub fn Link.pair(self) -> Int { Int(@a) * max_towns + @b }
 
-// Links are ranked by price, and then by name.
-pub fn Link.rank(self) -> Int { (Int(@price) * max_towns + @a) * max_towns + @b }
+// Ticked links rank ahead of the rest, and then links go by price and by name. All through the
+// rules, the "cheapest" link is the first in this order, and the "dearest" is the last.
+pub fn Link.rank(self) -> Int {
+  handicap = if @is_ticked { 0 } else { max_price + 1 }
+  ((handicap + @price) * max_towns + @a) * max_towns + @b
+}
 
-// The cheaper link always comes first, and no two links share a place in the order.
+// A ticked link comes first, or else the cheaper one, and no two links share a place in the order.
 pub proof fn ties_are_broken(one: Link, other: Link) {
-  claim if one.price < other.price { one.rank() < other.rank() }
-  claim if one.price == other.price {
+  claim if one.is_ticked and not other.is_ticked { one.rank() < other.rank() }
+  claim if one.is_ticked == other.is_ticked and one.price < other.price {
+    one.rank() < other.rank()
+  }
+
+  claim if one.is_ticked == other.is_ticked and one.price == other.price {
     (one.rank() < other.rank()) == ((one.a, one.b) < (other.a, other.b))
   }
 

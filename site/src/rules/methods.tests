@@ -1,5 +1,7 @@
 import random
-import ./helpers { Sketch, links_from, networks_from, story, wide_links }
+import ./helpers {
+  Sketch, links_from, links_of, names, networks_with_ticks, story, wide_links, with_ticks,
+}
 import ./links { cheapest_first, every_town }
 
 // Counts the pieces by flooding each one, which shares no code with the forest.
@@ -48,6 +50,34 @@ test "each method finds the least total, with a tree for each piece" (sketch: Sk
   }
 }
 
+test "each method finds the least total that has the ticked links, unless they make a loop" (
+  sketch: Sketch,
+  seed: Int,
+  start: Town,
+) {
+  var offered = with_ticks(links_from(sketch), seed)
+  offered.truncate(10)
+  ticked = offered.filter(link => link.is_ticked)
+  least = least_total(ticked, offered.filter(link => not link.is_ticked))
+
+  // This is nothing, unless ticked links make a loop by themselves.
+  left_out = ticked.sum(link => link.price) - least_total([], ticked)
+  for method in Method.all {
+    answer = answer_of(method.run(offered, start))
+    expect answer.total() == least - left_out
+    expect answer.accepted.count(link => link.is_ticked) == 26 - count_pieces(ticked)
+    expect answer.accepted.size == 26 - count_pieces(offered)
+  }
+}
+
+test "of ticked links that make a loop, the last in rank is rejected" (
+  method: Method,
+  start: Town,
+) {
+  answer = answer_of(method.run(links_of("AB8* AC5* BC8* CD6 BD1"), start))
+  expect names(cheapest_first(answer.accepted)) == "AC AB BD" and answer.total() == 14
+}
+
 test "a wide network gets a tree for each piece" (seed: Int, start: Town) {
   offered = wide_links(seed)
   pieces = count_pieces(offered)
@@ -58,7 +88,7 @@ test "a wide network gets a tree for each piece" (seed: Int, start: Town) {
 }
 
 test "each method gives every link exactly one verdict" (sketch: Sketch, seed: Int, start: Town) {
-  for offered in networks_from(sketch, seed) {
+  for offered in networks_with_ticks(sketch, seed) {
     for method in Method.all {
       expect cheapest_first(verdicts(method.run(offered, start))) == cheapest_first(offered)
     }
@@ -67,7 +97,7 @@ test "each method gives every link exactly one verdict" (sketch: Sketch, seed: I
 
 test "no method's steps depend on the order of the links" (sketch: Sketch, seed: Int, start: Town) {
   var generator = random.new(seed)
-  for offered in networks_from(sketch, seed) {
+  for offered in networks_with_ticks(sketch, seed) {
     shuffled = generator.sample(offered, offered.size)
     for method in Method.all {
       expect story(method.run(shuffled, start)) == story(method.run(offered, start))

@@ -1,4 +1,6 @@
-import ./helpers { Sketch, links_of, names, networks_from, reached_from, story, town }
+import ./helpers {
+  Sketch, links_of, names, networks_with_ticks, place_of, reached_from, story, town,
+}
 
 test "the tree grows from its start, by the cheapest link in the queue" {
   found = run(links_of("AB4 AC5 BC1 CD7 CE9 DE2"), town("A"))
@@ -17,6 +19,12 @@ test "later trees start in alphabetical order, however the links were drawn" {
     == "begin plant:B +AB/B plant:P +PS/P +ST/PS plant:X +XY/X finish"
 }
 
+test "a ticked link goes to the front of the queue, once the tree reaches it" {
+  found = run(links_of("AB4 BC5 CD6 AD7 AC8 BD9*"), town("A"))
+  expect story(found) == "begin plant:A +AB/A +BD/AB +BC/ABD -CD -AD -AC finish"
+  expect names(found[2].waiting) == "BD BC AD AC"
+}
+
 expect story(run([], town("A"))) == "begin finish"
 
 test "the queue has the tree's unjudged links in order, and its first goes next" (
@@ -24,8 +32,8 @@ test "the queue has the tree's unjudged links in order, and its first goes next"
   seed: Int,
   start: Town,
 ) {
-  for offered in networks_from(sketch, seed) {
-    var unjudged = offered.sorted_by(link => (link.price, link.a, link.b))
+  for offered in networks_with_ticks(sketch, seed) {
+    var unjudged = offered.sorted_by(place_of)
     var tree = List<Town>(), queue = List<Link>()
     for step in run(offered, start) {
       if step.event is :plant(root) {

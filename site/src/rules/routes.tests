@@ -1,4 +1,4 @@
-import ./helpers { Sketch, link, links_of, networks_from }
+import ./helpers { Sketch, link, links_of, networks_with_ticks }
 import ./methods { Method }
 
 expect way_round(link("AD9"), links_of("CD1 BE1 AB1 BC1"))?.links == links_of("AB1 BC1 CD1")
@@ -9,7 +9,7 @@ test "a rejected link closes a loop on which it comes last" (
   seed: Int,
   start: Town,
 ) {
-  for offered in networks_from(sketch, seed) {
+  for offered in networks_with_ticks(sketch, seed) {
     for step in Method.all.flat_map(method => method.run(offered, start)) {
       :reject(rejected) = step.event else continue
       route = way_round(rejected, step.forest.accepted) else panic("there's no loop")
