@@ -77,6 +77,11 @@ pub fn Margin.rival(self) -> Link? {
   }
 }
 
+// The link is ticked, and is on no loop of ticked links, so its tick is all the reason it needs.
+pub fn Margin.rests_on_tick(self, link: Link) -> Bool {
+  link.is_ticked and @rival()?.is_ticked != true
+}
+
 pub fn Margin.range(self, link: Link) -> Range {
   claim result.lowest <= link.price <= result.highest
   claim never panics
@@ -86,13 +91,14 @@ pub fn Margin.range(self, link: Link) -> Range {
 }
 
 // The prices at which a link stays on the same side of its rival. Whether that includes the
-// rival's own price depends on which of them wins a tie.
+// rival's own price depends on which of them wins a tie. No price gets past a tick.
 fn range_against(link: Link, rival: Link) -> Range {
   claim every price: Price {
     (result.lowest <= price <= result.highest)
       == ((Link { ..link, price }.rank() < rival.rank()) == (link.rank() < rival.rank()))
   }
 
+  if link.is_ticked != rival.is_ticked { return Range { lowest: 0, highest: max_price } }
   wins_tie = (link.a, link.b) < (rival.a, rival.b)
   last_winning_price = if wins_tie { Int(rival.price) } else { rival.price - 1 }
   if link.rank() < rival.rank() {

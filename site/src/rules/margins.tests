@@ -1,4 +1,4 @@
-import ./helpers { Sketch, link, links_of, networks_from }
+import ./helpers { Sketch, link, links_of, networks_with_ticks, place_of }
 import ./kruskal
 
 fn solve(offered: [Link]) -> Forest {
@@ -8,9 +8,7 @@ fn solve(offered: [Link]) -> Forest {
 
 // Whether each link is accepted. This shares no code with the methods, not even their ranking.
 fn plain_verdicts(offered: [Link]) -> List<Bool> {
-  order = List
-    .filled_by(offered.size, at => at)
-    .sorted_by(at => (offered[at].price, offered[at].a, offered[at].b))
+  order = List.filled_by(offered.size, at => at).sorted_by(at => place_of(offered[at]))
   var groups = List.filled_by(26, town => town)
   var verdicts = List.filled(offered.size, false)
   for at in order {
@@ -40,11 +38,18 @@ expect range_in("AB9999 AC1 BC1", "BC1") == (0, 9998)
 expect range_in("XY1 XZ2 YZ5", "XY1") == (0, 5)
 expect range_in("AB5 AZ0 BZ0", "AB5") == (1, 9999)
 
+// A ticked link is out of reach of the rest, unless ticked links make a loop by themselves.
+expect range_in("AB9* AC7 BC1", "AB9*") == (0, 9999)
+expect range_in("AB9* AC7 BC1", "AC7") == (2, 9999)
+expect range_in("AB9* AC7* BC1", "BC1") == (0, 9999)
+expect range_in("AB9* AC7* BC1*", "AB9*") == (8, 9999)
+expect range_in("AB9* AC7* BC1*", "AC7*") == (0, 8)
+
 test "the answer holds within the range, and outside it the rival swaps places" (
   sketch: Sketch,
   seed: Int,
 ) {
-  for offered in networks_from(sketch, seed) {
+  for offered in networks_with_ticks(sketch, seed) {
     (answer, before) = (solve(offered), plain_verdicts(offered))
     expect offered.map(it => answer.accepted.has(it)) == before
     for at, chosen in offered {
@@ -64,6 +69,7 @@ test "the answer holds within the range, and outside it the rival swaps places" 
           expect changed.is_empty()
         } else {
           expect margin.rival() is some(rival) and changed == Set.of([chosen, rival])
+          expect margin.rival()?.is_ticked == chosen.is_ticked
         }
       }
     }

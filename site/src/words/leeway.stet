@@ -4,6 +4,10 @@ import ../rules/margins { Margin }
 import ./phrases { Caption, priced }
 
 pub fn describe(link: Link, margin: Margin) -> Caption {
+  if margin.rests_on_tick(link) {
+    return always_accepted(link, "It must be built, so nothing could take its place.")
+  }
+
   range = margin.range(link)
   match margin {
     :bridge(_) =>
@@ -19,7 +23,8 @@ fn always_accepted(link: Link, why: Str) -> Caption {
 
 fn rising(link: Link, rival: Link, highest: Int) -> Caption {
   if highest == max_price {
-    return always_accepted(link, "Even at the top price it would win the tie with {priced(rival)}.")
+    why = "Even at the top price it would win the tie with {priced(rival)}."
+    return always_accepted(link, "{loop_of_ticks(link)}{why}")
   }
 
   room = if highest == link.price {
@@ -31,17 +36,23 @@ fn rising(link: Link, rival: Link, highest: Int) -> Caption {
   Caption {
     tone: :accepted,
     headline: "{link.name()} stays accepted up to {highest}",
-    detail: "Its price {room}, and no fall would matter. At {highest + 1}, {priced(rival)} would "
-      + "{by_tie(highest + 1, rival)}take its place.",
+    detail: "{loop_of_ticks(link)}Its price {room}, and no fall would matter. "
+      + "At {highest + 1}, {priced(rival)} would {by_tie(highest + 1, rival)}take its place.",
   }
 }
 
 fn falling(link: Link, rival: Link, lowest: Int) -> Caption {
   if lowest == 0 {
+    why = if rival.is_ticked and not link.is_ticked {
+      "Every other link on its loop must be built, so there's none that it could replace."
+    } else {
+      "Even for free it would lose the tie with {priced(rival)}."
+    }
+
     return Caption {
       tone: :rejected,
       headline: "{link.name()} stays rejected at any price",
-      detail: "Even for free it would lose the tie with {priced(rival)}.",
+      detail: "{loop_of_ticks(link)}{why}",
     }
   }
 
@@ -54,8 +65,17 @@ fn falling(link: Link, rival: Link, lowest: Int) -> Caption {
   Caption {
     tone: :rejected,
     headline: "{link.name()} stays rejected down to {lowest}",
-    detail: "Its price {room}, and no rise would matter. At {lowest - 1}, it would "
-      + "{by_tie(lowest - 1, rival)}replace {priced(rival)}.",
+    detail: "{loop_of_ticks(link)}Its price {room}, and no rise would matter. "
+      + "At {lowest - 1}, it would {by_tie(lowest - 1, rival)}replace {priced(rival)}.",
+  }
+}
+
+// That's the only way for a ticked link's price to matter.
+fn loop_of_ticks(link: Link) -> Text {
+  if link.is_ticked {
+    "It's on a loop of ticked links, which can't all be accepted. "
+  } else {
+    ""
   }
 }
 

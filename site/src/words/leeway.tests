@@ -22,3 +22,20 @@ expect said("AB3 AC3 BC3", "BC3").contains("can't fall at all")
 expect said("AB4", "AB4").starts_with("A–B stays accepted at any price. No other link")
 expect said("AB1 AC1 BC9999", "AB1").starts_with("A–B stays accepted at any price. Even at")
 expect said("AB0 AC0 BC5", "BC5").starts_with("B–C stays rejected at any price.")
+
+expect said(each("AB9*", "AB9* AC7 BC1", "AB9* AC7* BC1"), "AB9*")
+  == "A–B stays accepted at any price. It must be built, so nothing could take its place."
+
+expect said("AB9* AC7 BC2", "AC7").ends_with("At 2, it would win the tie and replace B–C at 2.")
+
+expect said("AB9* AC7* BC1", "BC1")
+  == "B–C stays rejected at any price. "
+    + "Every other link on its loop must be built, so there's none that it could replace."
+
+test "a ticked link whose price matters says that it's on a loop of ticked links" {
+  why = "It's on a loop of ticked links, which can't all be accepted."
+  expect said("AB4* AC7* BC1*", "AB4*").starts_with("A–B stays accepted up to 7. {why} Its price")
+  expect said("AB4* AC7* BC1*", "AC7*").starts_with("A–C stays rejected down to 4. {why} Its price")
+  expect said("AB1* AC1* BC9999*", "AB1*").starts_with("A–B stays accepted at any price. {why}")
+  expect said("AB0* AC0* BC5*", "BC5*").starts_with("B–C stays rejected at any price. {why}")
+}
