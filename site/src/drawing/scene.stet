@@ -28,8 +28,9 @@ pub data Scene {
 pub fn Scene.at(steps: [Step], position: Int) -> Scene {
   require 0 <= position < steps.size
 
-  // Every verdict comes with its reason.
+  // Every verdict comes with its reason. A ticked link needs no divide.
   claim match steps[position].event {
+    :accept(link, _) if link.is_ticked => result.subject == link and result.reason is none
     :accept(link, divide) => result.subject == link and result.reason == Reason.divide(divide)
     :reject(link) => result.subject == link
       and result.reason is some(:loop_through(route))
@@ -53,7 +54,7 @@ pub fn Scene.at(steps: [Step], position: Int) -> Scene {
     scene.reason = :divide(step.forest.divide_around(root))
   } else if step.event is :accept(link, divide) {
     scene.subject = link
-    scene.reason = :divide(divide)
+    if not link.is_ticked { scene.reason = :divide(divide) }
   } else if step.event is :reject(link) {
     scene.subject = link
     scene.reason = :loop_through(loop_closed_by(link, step.forest))
@@ -62,13 +63,19 @@ pub fn Scene.at(steps: [Step], position: Int) -> Scene {
   scene
 }
 
-// The same scene, with the divide or the loop that limits a link's price.
+// The same scene, with the divide or the loop that limits a link's price, unless it rests on a
+// tick.
 pub fn Scene.about(self, link: Link, margin: Margin) -> Scene {
   claim result.subject == link and result.forest == @forest and result.rejected == @rejected
   claim if is_margin_of(link, margin, @forest) and margin.rival() is some(rival) {
-    result.role(rival) is :crossing | :looping
+    if link.is_ticked and not rival.is_ticked {
+      result.reason is none
+    } else {
+      result.role(rival) is :crossing | :looping
+    }
   }
 
+  if margin.rests_on_tick(link) { return Scene { ..self, subject: link, reason: none } }
   reason: Reason = match margin {
     :bridge(divide) | :may_rise(divide, _) => :divide(divide)
     :may_fall(route, _) => :loop_through(route)

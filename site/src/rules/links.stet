@@ -49,6 +49,8 @@ pub proof fn ties_are_broken(one: Link, other: Link) {
 
 pub fn cheapest_first(links: [Link]) -> List<Link> { links.sorted_by(link => link.rank()) }
 
+pub fn has_ticks(links: [Link]) -> Bool { links.any(link => link.is_ticked) }
+
 pub spec fn are_distinct(links: [Link]) -> Bool {
   every later in 0..links.size {
     every earlier in 0..later { links[earlier] != links[later] }

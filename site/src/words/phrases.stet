@@ -6,11 +6,14 @@ pub type Tone = neutral | accepted | rejected
 pub data Caption { tone: Tone = :neutral, headline: Text, detail: Text }
 
 // Gives "A", "A and B" or "A, B and C".
-pub fn list_towns(towns: [Town]) -> Text {
-  letters = towns.map(letter)
-  if letters.size <= 1 { return letters.join("") }
-  "{letters[..letters.size - 1].join(", ")} and {letters[letters.size - 1]}"
+fn list_names(names: [Text]) -> Text {
+  if names.size <= 1 { return names.join("") }
+  "{names[..names.size - 1].join(", ")} and {names[names.size - 1]}"
 }
+
+pub fn list_towns(towns: [Town]) -> Text { list_names(towns.map(letter)) }
+
+pub fn list_links(listed: [Link]) -> Text { list_names(listed.map(link => link.name())) }
 
 pub fn priced(link: Link) -> Text { "{link.name()} at {link.price}" }
 

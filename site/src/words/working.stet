@@ -20,8 +20,12 @@ pub fn working_for(problem: Problem, method: Method, start: Town) -> Text {
 
 fn reason_for(step: Step, towns: [Town]) -> Text {
   match step.event {
+    :accept(link, _) if link.is_ticked => " (must be built)"
     :accept(_, divide) => " ({name_divide(divide, towns)})"
-    :reject(link) => " ({name_loop(loop_closed_by(link, step.forest))})"
+    :reject(link) => {
+      all_ticked = if link.is_ticked { ", whose links are all ticked" } else { "" }
+      " ({name_loop(loop_closed_by(link, step.forest))}{all_ticked})"
+    }
     else => ""
   }
 }

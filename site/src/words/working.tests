@@ -31,3 +31,21 @@ test "Borůvka's working gives its rounds" {
     Accepted in order: B–C, A–B, C–D
     """
 }
+
+test "the working says which links must be built, and why a ticked one is rejected" {
+  expect working_for(Problem([], links_of("AB4* BC5* AC8* CD1 BD2")), :kruskal, 0) == """
+    Kruskal's method
+    1. Accept A–B at 4 (must be built)
+    2. Accept B–C at 5 (must be built)
+    3. Reject A–C at 8 (loop A–B–C–A, whose links are all ticked)
+    4. Accept C–D at 1 (divide around D)
+    5. Reject B–D at 2 (loop B–C–D–B)
+    6. The 4 towns are joined by 3 links, for a total of 10
+    Accepted in order: A–B, B–C, C–D
+    """
+}
+
+test "Borůvka's working doesn't call a ticked pick the cheapest" {
+  expect working_for(Problem([], links_of("AB4 BC5 CD6 AD7 AC8 BD9*")), :boruvka, 0)
+    .contains("\n1. Round 1: 4 groups each pick a link out\n2. Accept B–D at 9 (must be built)\n")
+}
