@@ -4,6 +4,10 @@ import ./network { Network, Spot, X, Y }
 
 const version = "v1"
 
+// This follows the price of a link that must be built. It isn't a star, which chat programs take
+// for bold, or leave off the end of an address.
+const tick = "m"
+
 pub fn write(network: Network) -> Text {
   var text: Text = version
   for town in network.towns() {
@@ -11,7 +15,11 @@ pub fn write(network: Network) -> Text {
     text.add("_{letter(town)}{spot.x}x{spot.y}")
   }
 
-  for link in network.links { text.add("_{letter(link.a)}{letter(link.b)}{link.price}") }
+  for link in network.links {
+    text.add("_{letter(link.a)}{letter(link.b)}{link.price}")
+    if link.is_ticked { text.add(tick) }
+  }
+
   text
 }
 
@@ -39,7 +47,8 @@ fn parse_town(part: Str) -> (Town, Spot)? {
 fn parse_link(part: Str) -> Link? {
   (a, b) = (try town_at(part, 0), try town_at(part, 1))
   if a >= b { return none }
-  Link { a, b, price: try Price.of(try part[2..].to_int()) }
+  price = try Price.of(try part[2..].trim_suffix(tick).to_int())
+  Link { a, b, price, is_ticked: part.ends_with(tick) }
 }
 
 fn town_at(part: [u8], at: Int) -> Town? { Town.of(Int(try part.get(at)) - 'A') }

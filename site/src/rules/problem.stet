@@ -1,5 +1,5 @@
-// A network as homework gives it: towns and prices, but no spots, and nothing about what came
-// first.
+// A network as homework gives it: towns, prices and ticks, but no spots, and nothing about what
+// came first.
 import ./invent { free_spot }
 import ./links { Link, Town, are_between_different_pairs, every_town, max_towns }
 import ./network { Network }
@@ -56,7 +56,7 @@ pub fn Problem.laid_over(self, network: Network) -> Network {
   changed
 }
 
-// The network has just these towns, and just these links at these prices.
+// The network has just these towns, and just these links, with these prices and ticks.
 pub spec fn Problem.is_on(self, network: Network) -> Bool {
   (every town: Town { network.has(town) == @towns.has(town) })
     and every link: Link { network.links.has(link) == @links.has(link) }

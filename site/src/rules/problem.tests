@@ -17,6 +17,11 @@ test "links that stay keep their order, even at a new price" {
   expect Problem([], links_of("AB8 AC1 CD6")).laid_over(before).links == links_of("CD6 AB8 AC1")
 }
 
+test "a changed map has just the problem's ticks" {
+  before = map_of("v1_A300x100_B700x100_C700x500_BC5m_AB4_AC8m")
+  expect Problem([], links_of("AB4* AC8* BC5")).laid_over(before).links == links_of("BC5 AB4* AC8*")
+}
+
 test "there's room for the last letter when the rest stand between the places to build" {
   var before = Network()
   for n in 0..24 {

@@ -1,4 +1,4 @@
-// A map as a list of links and lone towns, such as "A-B 4, C".
+// A map as a list of links and lone towns, such as "A-B 4, B-D 9*, C". A star ticks a link.
 import ../rules/links { Link, Town, letter }
 import ../rules/problem { Problem }
 import ./mistakes { Fault, Mistake }
@@ -12,7 +12,9 @@ pub fn write_list(problem: Problem) -> Text {
   (linked + lone.map(letter)).join("\n")
 }
 
-fn write_link(link: Link) -> Text { "{letter(link.a)}-{letter(link.b)} {link.price}" }
+fn write_link(link: Link) -> Text {
+  "{letter(link.a)}-{letter(link.b)} {link.price}{if link.is_ticked { "*" } else { "" }}"
+}
 
 pub proof fn entries_read_back(link: Link, town: Town) {
   claim read_link(write_link(link)) == link
@@ -43,9 +45,9 @@ fn read_link(entry: Str) -> Link {
   one = town_at_start(entry) else fail Fault.not_an_entry(entry)
   rest = entry[1..].trim_start().trim_prefix("-").trim_start()
   other = town_at_start(rest) else fail Fault.not_an_entry(entry)
-  price = rest[1..].trim_start()
+  price = rest[1..].trim_suffix("*").trim()
 
   // "Leeds York 24" wasn't meant as L–E with a strange price.
   if price.is_empty() or town_at_start(price) is not none { fail Fault.not_an_entry(entry) }
-  link_of(one, other, read_price(price))
+  Link { ..link_of(one, other, read_price(price)), is_ticked: entry.ends_with("*") }
 }

@@ -5,6 +5,7 @@ pub type Fault =
   | no_towns
   | not_an_entry(Text)
   | not_a_price(Text)
+  | stray_star
   | linked_to_itself(Town)
   | two_prices(first: Link, second: Price)
   | two_columns(Town)
@@ -27,6 +28,7 @@ fn explain(fault: Fault) -> Text {
     :not_an_entry(entry) =>
       "“{entry}” isn't a town's letter, or two letters and a price such as A-B 4."
     :not_a_price(word) => "“{word}” isn't a price. Use a whole number from 0 to {max_price}."
+    :stray_star => "A star can only go once after a price in a list, as in B-D 9*."
     :linked_to_itself(town) => "{letter(town)} can't be linked to itself."
     :two_prices(first, second) => "{first.name()} has two prices, {first.price} and {second}."
     :two_columns(town) => "This begins a table, but it has {letter(town)} twice."

@@ -1,5 +1,5 @@
 import random
-import ../rules/helpers { Sketch, links_of, networks_from, wide_links }
+import ../rules/helpers { Sketch, links_of, networks_with_ticks, wide_links, with_ticks }
 import ../rules/links { Link, Town, every_town, letter, max_price }
 import ./lists { write_list }
 
@@ -34,10 +34,32 @@ test "a list is refused at its first bad line, counting blank ones" {
   expect meaning("AA 3") == "Line 1: A can't be linked to itself."
 }
 
+expect meaning(each("BD9*", "B-D 9 *", " d b 9\t* ", "BD9*, DB9", "BD9; DB9*; BD9", "BD9*\nBD9*"))
+  == "B-D 9*"
+
+test "a star is refused anywhere but after a price in a list" {
+  for entry in ["C*", "C *", "*", "*AB 4", "A*B 4", "A-*B 4", "AB*", "AB *", "A B*"] {
+    expect meaning("AB 4, {entry}").starts_with("Line 1: “{entry}” isn't a town's letter")
+  }
+
+  stray = "A star can only go once after a price in a list, as in B-D 9*."
+  for entry in ["AB* 4", "AB *4", "AB *4*", "AB 4**", "AB 4* *", "AB 4*5", "AB 4* BC 5"] {
+    expect meaning(entry) == "Line 1: {stray}"
+  }
+
+  for cells in ["3* -", "3 *", "3 -*", "*\t"] {
+    expect meaning("A B\nA -\nB {cells}") == "Line 3: {stray}"
+  }
+
+  expect meaning("A B\nA -\nB 3 * -").starts_with("Line 3: ")
+  expect meaning("A B\nA* -\nB 3 -").starts_with("Line 2: ")
+  expect meaning("AB 4*, BA 5") == "Line 1: A–B has two prices, 4 and 5."
+}
+
 expect meaning(each("", " \n\t\n", ",;")).starts_with("There are no towns.")
 
 test "any map's own list reads back" (sketch: Sketch, seed: Int, lone: List<Town>, one: Town) {
-  for offered in networks_from(sketch, seed) {
+  for offered in networks_with_ticks(sketch, seed) {
     problem = Problem(lone + [one], offered)
     expect read_problem(write_list(problem)) == problem
   }
@@ -70,6 +92,18 @@ test "a list means the same however it's spelled" (seed: Int, lone: Town) {
   }
 
   expect read_problem(text + letter(lone)) == Problem([lone], offered)
+}
+
+test "a repeated link is ticked if any copy is" (seed: Int) {
+  var generator = random.new(seed)
+  offered = with_ticks(wide_links(seed), seed)
+  copies = offered + offered.map(link => Link { ..link, is_ticked: false })
+  entries = generator.sample(copies, copies.size).map(link => {
+    star = if link.is_ticked { ["*", " *"][link.a % 2] } else { "" }
+    "{link.name()} {link.price}{star}"
+  })
+
+  expect read_problem("A, {entries.join(", ")}") == Problem([0], offered)
 }
 
 test "a table may be full, a triangle or from a spreadsheet" {
@@ -128,5 +162,5 @@ test "a table gives the links that its cells show, and no others" (seed: Int, lo
 }
 
 test "no text makes the reader panic" (text: Text) {
-  for start in ["", "A", "A-B", "A B\n", "A B\nA\t"] { _ = meaning(start + text) }
+  for start in ["", "A", "A-B", "A-B 4*", "A B\n", "A B\nA\t"] { _ = meaning(start + text) }
 }

@@ -25,6 +25,7 @@ pub fn town_named(word: Str) -> Town? {
 }
 
 pub fn read_price(word: Str) -> Price {
+  if word.has('*') { fail Fault.stray_star }
   number = word.parse_digits(10) else fail Fault.not_a_price(word)
   Price.of(number) else fail Fault.not_a_price(word)
 }
@@ -40,15 +41,27 @@ pub type Prices { pub readonly links: List<Link> }
 
 pub fn Prices.new() -> Prices { Prices { links: [] } }
 
-// A repeat counts once. If the pair already has another price, this returns that link.
+// A repeat counts once, and is ticked if any copy is. If the pair already has another price, this
+// returns that link.
 pub fn Prices.note(edit self, link: Link) -> Link? {
+  spec is_ticked = link.is_ticked or old @links.has(Link { ..link, is_ticked: true })
   claim (result is none)
-    == every other in old @links { other == link or not other.joins(link.a, link.b) }
+    == every other in old @links { other.price == link.price or not other.joins(link.a, link.b) }
   claim every other: Link {
-    @links.has(other) == (old @links.has(other) or (other == link and result is none))
+    @links.has(other)
+      == if result is none and other.joins(link.a, link.b) {
+        other.price == link.price and other.is_ticked == is_ticked
+      } else {
+        old @links.has(other)
+      }
   }
 
-  earlier = copy @links.first_where(it => it.joins(link.a, link.b))
-  if earlier is none { @links.push(link) }
-  if earlier == link { none } else { earlier }
+  at = @links.find_where(it => it.joins(link.a, link.b)) else {
+    @links.push(link)
+    return none
+  }
+
+  if @links[at].price != link.price { return @links[at] }
+  if link.is_ticked { @links[at] = link }
+  none
 }
