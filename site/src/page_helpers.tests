@@ -3,6 +3,9 @@ import test_tabs { BrowserTab, css }
 // Its answer is A–B, B–C and C–D, for 15.
 pub const square_map = "/?map=v1_A300x100_B700x100_C700x500_D300x500_AB4_BC5_CD6_AD7_AC8_BD9"
 
+// With B–D ticked, its answer is A–B, B–C and B–D, for 18.
+pub const ticked_square_map = "{square_map}m"
+
 // The prices on the map that have these classes, in the order that their links were drawn.
 pub fn prices(tab: BrowserTab, classes: Str = "") -> Text {
   tab.texts(css(".tag{classes}")).join(" ")

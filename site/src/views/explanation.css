@@ -29,6 +29,7 @@ li { margin: 0 }
 .legend { gap: 0.25rem 1.125rem; margin-top: 0.75rem; color: var(--muted-foreground) }
 .legend li { display: flex; align-items: center; gap: 0.4rem }
 .legend li::before { content: ""; width: 1.5rem }
+.legend .for-tick::before { content: none }
 .for-accepted::before { border-top: 5px solid var(--ink) }
 .for-rejected::before { border-top: 3px dotted var(--track) }
 .for-divide::before { border-top: 3px dashed var(--divide) }

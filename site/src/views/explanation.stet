@@ -1,5 +1,8 @@
 import ../drawing/scene { Scene }
+import ../rules/links { has_ticks }
+import ../state/board
 import ../words/phrases { Caption }
+import ./star { Star, star }
 
 pub view Explanation(caption: Caption, shown: Scene? = none) {
   <div class="explanation {caption.tone.name}">
@@ -21,7 +24,9 @@ view Evidence(shown: Scene) {
       if shown.reason is some(:divide(_)) { "Across the divide" } else { "Round the loop" }
     </li>
     for link in shown.evidence() key link.name() {
-      <li class="exhibit as-{shown.role(link).name}">"{link.name()} " <b>"{link.price}"</b></li>
+      <li class="exhibit as-{shown.role(link).name}">
+        "{link.name()} " <b>"{link.price}"</b><Star link={link}/>
+      </li>
     }
   </ul>
 }
@@ -30,6 +35,7 @@ view Legend() {
   <ul class="legend" aria-hidden="true">
     <li class="for-accepted">"Accepted"</li>
     <li class="for-rejected">"Rejected"</li>
+    if has_ticks(board.offered) { <li class="for-tick">"{star} Must be built"</li> }
     <li class="for-divide">"Divide"</li>
     <li class="for-loop">"Loop"</li>
     <li class="for-group">"Joined towns share a color"</li>

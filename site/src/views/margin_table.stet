@@ -6,13 +6,14 @@ import ../rules/links { Link, Town, cheapest_first, max_price }
 import ../rules/margins { Range, margin_of }
 import ../state/board
 import ../state/player
+import ./star { Star }
 
 pub data Line { a: Town, b: Town, name: Text, price: Int, verdict: Text, holds: Text }
 pub Line is fields.Fields
 
 pub view MarginTable() {
   live columns = [
-    data_table.column("name", "Link", width: 60),
+    data_table.column("name", "Link", width: 70),
     data_table.column("price", "Price", width: 70, numeric: true),
     data_table.column("verdict", "Stays", width: 82),
     data_table.column("holds", "At prices", sortable: false, width: 108),
@@ -33,6 +34,7 @@ pub view MarginTable() {
           on.click={board.select(:link(line.a, line.b))}
         >
           {line.name}
+          if board.as_tried.link_between(line.a, line.b) is some(link) { <Star link={link}/> }
         </button>
         "verdict" => <span class={if line.verdict == "accepted" { "kept" } else { "dropped" }}>
           {line.verdict}

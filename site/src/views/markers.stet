@@ -3,11 +3,12 @@ import ../drawing/labels { tag_half_height, tag_half_width, town_radius }
 import ../drawing/points { Point, path_through, point_along }
 import ../drawing/roads { Road, course_from, road_between }
 import ../drawing/scene { Layer, Scene }
-import ../rules/links { Link, Price, Town, letter }
+import ../rules/links { Link, Town, letter }
 import ../rules/steps { Pick }
 import ../state/board
 import ../state/gestures
 import ../words/phrases { priced }
+import ./star { star }
 
 pub view RoadLine(road: Road, shown: Scene, on.press) {
   link = road.link
@@ -73,7 +74,7 @@ pub view RaisedLinks(layer: Layer, shown: Scene, on.press: Link) {
         transform="translate({road.label.at.x} {road.label.at.y})"
         on.pointerdown={on.press(road.link)}
       >
-        <PriceFace price={road.link.price}/>
+        <PriceFace link={road.link}/>
       </g>
     }
   </g>
@@ -81,6 +82,7 @@ pub view RaisedLinks(layer: Layer, shown: Scene, on.press: Link) {
 
 pub view PriceTag(road: Road, shown: Scene, on.press) {
   link = road.link
+  tick = if link.is_ticked { ", must be built" } else { "" }
 
   <g
     class="tag price {shown.verdict(link).name} as-{shown.role(link).name}"
@@ -88,17 +90,17 @@ pub view PriceTag(road: Road, shown: Scene, on.press) {
     data-link={link.name()}
     role="button"
     tabindex="0"
-    aria-label="Link {priced(link)}, {shown.verdict(link).name}"
+    aria-label="Link {priced(link)}{tick}, {shown.verdict(link).name}"
     on.pointerdown={on.press()}
     on.keydown.enter={gestures.activate(:link(link.a, link.b))}
     on.keydown.space.prevent={gestures.activate(:link(link.a, link.b))}
   >
-    <PriceFace price={link.price}/>
+    <PriceFace link={link}/>
   </g>
 }
 
-view PriceFace(price: Price) {
-  half_width = tag_half_width(price)
+view PriceFace(link: Link) {
+  half_width = tag_half_width(link)
 
   <rect
     x={-half_width}
@@ -107,7 +109,7 @@ view PriceFace(price: Price) {
     height={2 * tag_half_height}
     rx="8"
   />
-  <text>"{price}"</text>
+  <text>"{link.price}{if link.is_ticked { star } else { "" }}"</text>
 }
 
 pub view TownMarker(town: Town, at: Point, shown: Scene, on.press) {

@@ -1,9 +1,10 @@
 // What each method keeps track of: a sorted list, a priority queue or merging groups.
 import icons { Icon }
 import ../drawing/scene { Scene }
-import ../rules/links { Link, Town, letter }
+import ../rules/links { Link, Town, has_ticks, letter }
 import ../state/board
 import ../state/player
+import ./star { Star, star }
 
 const row_pixels = 30
 
@@ -23,7 +24,16 @@ view SortedList(shown: Scene) {
     Window.scroll("sorted", 0, max(player.position - 5, 0) * row_pixels)
   }
 
-  <hgroup><h2>"Sorted list"</h2><p>"Cheapest first, with ties in alphabetical order."</p></hgroup>
+  <hgroup>
+    <h2>"Sorted list"</h2>
+    if has_ticks(board.offered) {
+      <p>
+        "Links that must be built ({star}) come first. After that it's by price, with ties in alphabetical order."
+      </p>
+    } else {
+      <p>"Cheapest first, with ties in alphabetical order."</p>
+    }
+  </hgroup>
   <ol id="sorted" class="entries">
     for link in player.run[0].waiting key link.name() {
       verdict = shown.verdict(link)
@@ -37,7 +47,13 @@ view SortedList(shown: Scene) {
 }
 
 view PriorityQueue(shown: Scene) {
-  <hgroup><h2>"Priority queue"</h2><p>"A link joins it when the tree reaches one end."</p></hgroup>
+  <hgroup>
+    <h2>"Priority queue"</h2>
+    <p>
+      "A link joins it when the tree reaches one end."
+      if has_ticks(board.offered) { " Those that must be built ({star}) go to the front." }
+    </p>
+  </hgroup>
   if shown.subject is some(link) {
     <ul class="entries taken" aria-label="Just taken from the queue">
       <Entry link={link} shown={shown} note={shown.verdict(link).name}/>
@@ -69,7 +85,7 @@ view Entry(link: Link, shown: Scene, note: Str) {
     class.current={shown.subject == link}
     style.height="{row_pixels}px"
   >
-    <span class="name">{link.name()}</span>
+    <span class="name">{link.name()}<Star link={link}/></span>
     <b>"{link.price}"</b>
     <span class="bar" style.width="{100 * link.price / max(dearest, 1)}%"></span>
     <small>{note}</small>
@@ -78,12 +94,15 @@ view Entry(link: Link, shown: Scene, note: Str) {
 
 view MergingGroups(shown: Scene) {
   leaders = shown.forest.leaders_among(board.towns)
+  wanted = if has_ticks(board.offered) {
+    "a link out that must be built ({star}), or else its cheapest"
+  } else {
+    "its cheapest link out"
+  }
 
   <hgroup>
     <h2>"Merging groups"</h2>
-    <p>
-      "{leaders.size.with_noun("group", "groups")} now. In a round, each picks its cheapest link out."
-    </p>
+    <p>"{leaders.size.with_noun("group", "groups")} now. In a round, each picks {wanted}."</p>
   </hgroup>
   <ul class="entries">
     for leader in leaders { <Group leader={leader} shown={shown}/> }
@@ -99,7 +118,9 @@ view Group(leader: Town, shown: Scene) {
     </span>
     if shown.picks.first_where(it => shown.forest.are_joined(it.town, leader)) is some(pick) {
       <span class="choice">
-        <Icon name={icons.arrow_right}/>"{pick.link.name()} at {pick.link.price}"
+        <Icon name={icons.arrow_right}/>
+        "{pick.link.name()} at {pick.link.price}"
+        <Star link={pick.link}/>
       </span>
     }
   </li>

@@ -1,0 +1,1 @@
+.star { margin-left: 0.125em }
