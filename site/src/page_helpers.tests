@@ -17,6 +17,15 @@ pub fn towns(tab: BrowserTab, classes: Str = "") -> Text {
 
 pub fn text_of(tab: BrowserTab, selector: Str) -> Text { tab.texts(css(selector)).join(" | ") }
 
+pub fn has_total(tab: BrowserTab, total: Int) -> Bool {
+  text_of(tab, ".subtotal") == "Total {total} | Total {total} | Total {total}"
+}
+
+pub fn working(tab: BrowserTab) -> Text {
+  tab.click("Copy the working")
+  tab.copied() else panic("nothing was copied")
+}
+
 pub fn choose_method(tab: BrowserTab, title: Str) { tab.click(css("[role=tab]", showing: title)) }
 
 pub fn choose_link(tab: BrowserTab, name: Str) { tab.click(css(".tag[data-link='{name}']")) }

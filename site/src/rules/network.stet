@@ -136,6 +136,16 @@ pub fn Network.set_price(edit self, link: Link, price: Price) {
   @links[at] = Link { ..link, price }
 }
 
+pub fn Network.set_tick(edit self, link: Link, is_ticked: Bool) {
+  claim @spots == old @spots
+  claim if old @links.has(link) {
+    is_replaced(link, Link { ..link, is_ticked }, old @links, @links)
+  }
+
+  at = @links.find_where(other => other.joins(link.a, link.b)) else return
+  @links[at].is_ticked = is_ticked
+}
+
 // Links that stay keep their order, so asking for the same links in another order changes nothing.
 pub fn Network.set_links(edit self, wanted: [Link]) {
   proved require are_between_different_pairs(wanted)

@@ -138,6 +138,8 @@ pub fn set_price(link: Link, price: Price) {
   settle()
 }
 
+pub fn set_tick(link: Link, is_ticked: Bool) { change((edit it) => it.set_tick(link, is_ticked)) }
+
 pub fn try_price(price: Price) {
   claim never uses Storage
 

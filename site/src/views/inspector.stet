@@ -42,7 +42,7 @@ view LinkInspector(link: Link) {
     detail = "Once the run has finished, you can see how far its price could move."
     <Explanation caption={Caption { headline: "Link {priced(link)}", detail }}/>
   }
-  <div class="controls">
+  <div class="controls for-link">
     <div class="buttons">
       <PriceField
         price={@real.price}
@@ -51,6 +51,10 @@ view LinkInspector(link: Link) {
           player.type_price(@real, value)
         }
       />
+      <label class="tick">
+        <input type="checkbox" checked={link.is_ticked} on.change={board.set_tick(@real, checked)}/>
+        "Must be built"
+      </label>
       <SelectionButtons/>
     </div>
     if player.margin is some(margin) {

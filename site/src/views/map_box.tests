@@ -1,5 +1,7 @@
 import test_tabs { BrowserTab, css, open_tab }
-import ../page_helpers { choose_link, choose_method, open_map, prices, square_map, text_of, towns }
+import ../page_helpers {
+  choose_link, choose_method, has_total, open_map, prices, square_map, text_of, towns, working,
+}
 import ../rules/links { every_town, letter }
 
 with test_tabs
@@ -20,11 +22,6 @@ fn type_map(tab: BrowserTab, text: Str, button: Str) {
 
 fn saved(tab: BrowserTab) -> Text {
   tab.stored(:unsent, "network") else panic("nothing is saved")
-}
-
-fn working(tab: BrowserTab) -> Text {
-  tab.click("Copy the working")
-  tab.copied() else panic("nothing was copied")
 }
 
 expect read_problem(list_example) == read_problem(table_example)
@@ -74,6 +71,9 @@ test "a refused text stays in the box, and nothing else changes" {
     ("AB -4", "Line 1: “-4”"),
     ("AB 1,200", "Line 1: “200”"),
     ("AA 3", "Line 1: A can't"),
+    ("AB 4, C*", "Line 1: “C*”"),
+    ("AB* 4", "Line 1: A star"),
+    ("AB 4**", "Line 1: A star"),
     ("Leeds York 24", "Line 1: “Leeds York 24”"),
     ("A B C\nA - 3 5\nB 3 - 2\nC - 2 -", "Line 4: The two cells for A–C"),
     ("A B C\nA - 3\nB 3 - 2\nC 5 2 -", "Line 2: A's row has 2 cells"),
@@ -112,6 +112,41 @@ test "an unfinished run starts again for a new price, but not for a lone town" {
   expect towns(tab) == "ABCDZ" and tab.value("Step") == "2"
   type_map(tab, square_list.replace("9", "10"), "Change this map")
   expect towns(tab) == "ABCD" and tab.value("Step") == "0"
+}
+
+test "a change leaves just the text's ticks, and the box writes their stars" {
+  set_time_limit(120s)
+  tab = open_tab(square_map)
+  tab.click("Go to the end")
+  type_map(tab, "AB4, BC5, CD6, AD7, ca 8 *, BD9, DB9*", "Change this map")
+  expect prices(tab, ".accepted") == "4 8★ 9★" and has_total(tab, 21)
+  tab.click("Type the map")
+  expect tab.value(field) == "A-B 4\nA-C 8*\nA-D 7\nB-C 5\nB-D 9*\nC-D 6"
+  enter(tab, each(square_list, "A B C D\nA -\nB 4 -\nC 8 5 -\nD 7 9 6 -"))
+  tab.click("Change this map")
+  expect prices(tab) == "4 5 6 7 8 9" and has_total(tab, 15)
+  tab.click("Undo")
+  expect has_total(tab, 21)
+}
+
+test "seven towns open with two ticks, which can be taken off" {
+  set_time_limit(120s)
+  distances = """
+    AB48, AC117, AD92, AE70, AF141*, AG66, BC92, BD63, BE55, BF109, BG81
+    CD35, CE88, CF42, CG130, DE63, DF57, DG104*, EF96, EG39, FG125
+    """
+
+  tab = open_tab("/")
+  type_map(tab, distances, "Open as a new map")
+  tab.click("Go to the end")
+  expect has_total(tab, 409)
+  expect working(tab).ends_with("\nAccepted in order: D–G, A–F, C–D, E–G, C–F, A–B")
+  for name in ["A–F", "D–G"] {
+    choose_link(tab, name)
+    tab.click("Must be built")
+  }
+
+  expect has_total(tab, 282)
 }
 
 test "the text isn't lost when another tab's map turns out to be newer" {

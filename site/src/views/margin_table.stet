@@ -13,7 +13,7 @@ pub Line is fields.Fields
 
 pub view MarginTable() {
   live columns = [
-    data_table.column("name", "Link", width: 70),
+    data_table.column("name", "Link", width: 66),
     data_table.column("price", "Price", width: 70, numeric: true),
     data_table.column("verdict", "Stays", width: 82),
     data_table.column("holds", "At prices", sortable: false, width: 108),

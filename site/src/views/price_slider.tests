@@ -1,6 +1,6 @@
 import test_tabs { BrowserTab, css, open_tab }
 import ../drawing/map_helpers { scattered }
-import ../page_helpers { choose_link, prices, square_map, text_of }
+import ../page_helpers { choose_link, has_total, prices, square_map, text_of }
 import ../rules/notation
 
 with test_tabs
@@ -14,10 +14,6 @@ fn finished_square() -> BrowserTab {
 fn try_price(tab: BrowserTab, name: Str, price: Int) {
   choose_link(tab, name)
   tab.type("Try another price", "{price}")
-}
-
-fn has_total(tab: BrowserTab, total: Int) -> Bool {
-  text_of(tab, ".subtotal") == "Total {total} | Total {total} | Total {total}"
 }
 
 test "the page follows a tried price, until another link is selected" {
@@ -138,6 +134,7 @@ type Move =
   | remove
   | retype
   | mistype
+  | tick
   | new_map
   | other_tab
   | reload
@@ -161,6 +158,7 @@ fn make(tab: BrowserTab, wanted: Move) {
     :remove => tab.click("Remove")
     :retype => tab.paste(css("#price"), "12")
     :mistype => tab.type(css("#price"), "x")
+    :tick => tab.click("Must be built")
     :new_map => page_helpers.open_map(tab, "Five towns")
     :other_tab => tab.store(:unsent, "network", `"v1_A100x100_B400x100_AB30"`)
     :reload => tab.reload()
