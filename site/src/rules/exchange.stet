@@ -1,5 +1,6 @@
 // The exchange argument. Each accepted link in turn takes the place of one of a rival's links that
-// crosses its divide. That keeps the same towns joined, and never raises the price.
+// crosses its divide. That keeps the same towns joined, and never raises the price, so long as
+// the rival has the ticked links, each of which just takes its own place.
 part of theorems
 
 // `rest` is what's left of the rival once the first `done` accepted links have been swapped in.
@@ -7,7 +8,10 @@ proof fn is_no_dearer_from(done: Int, forest: Forest, rest: [Link]) {
   require 0 <= done <= forest.accepted.size
   require every link in rest { forest.offered.has(link) }
   require every link in forest.offered { is_joined_by(forest.accepted[..done], rest, link) }
-  claim price_of(forest.accepted[done..]) <= price_of(rest)
+  claim if keeps_ticks_of(forest.accepted[done..], rest) {
+    price_of(forest.accepted[done..]) <= price_of(rest)
+  }
+
   claim rank_of(forest.accepted[done..]) <= rank_of(rest)
   claim if rank_of(forest.accepted[done..]) == rank_of(rest) {
     every link in forest.accepted[done..] { rest.has(link) }
@@ -17,7 +21,7 @@ proof fn is_no_dearer_from(done: Int, forest: Forest, rest: [Link]) {
 
   if done < forest.accepted.size {
     (kept, link) = (forest.accepted[..done], forest.accepted[done])
-    at = place_for(link, forest.reasons[done], kept, rest)
+    at = rest.find(link) else place_for(link, forest.reasons[done], kept, rest)
     prove link.rank() <= rest[at].rank()
 
     // After the swap, the same towns are joined.
@@ -28,6 +32,12 @@ proof fn is_no_dearer_from(done: Int, forest: Forest, rest: [Link]) {
     }
 
     is_no_dearer_from(done + 1, forest, rest.without(at))
+  }
+}
+
+spec fn keeps_ticks_of(chosen: [Link], rival: [Link]) -> Bool {
+  every link in chosen {
+    if link.is_ticked { rival.has(link) }
   }
 }
 

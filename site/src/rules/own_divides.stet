@@ -50,7 +50,7 @@ pub proof fn comes_first(link: Link, other: Link, divide: Divide, forest: Forest
 
 // If only dearer links crossed the divide, they could all be cancelled out in the same way. That
 // would leave a divide between the link's ends that no accepted link crosses.
-proof fn is_outranked_from(done: Int, link: Link, divide: Divide, forest: Forest) {
+pub proof fn is_outranked_from(done: Int, link: Link, divide: Divide, forest: Forest) {
   require 0 <= done <= forest.accepted.size
   require every i in 0..done { not divide.is_crossed_by(forest.accepted[i]) }
   require forest.offered.has(link) and forest.would_loop(link) and divide.is_crossed_by(link)

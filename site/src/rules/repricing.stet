@@ -26,6 +26,9 @@ pub proof fn range_is_exact(
   spec is_inside = margin.range(link).lowest <= price <= margin.range(link).highest
   claim (after.accepted.has(Link { ..link, price }) == before.accepted.has(link)) == is_inside
   claim is_inside or margin.rival() is some(rival) and rival != link and before.offered.has(rival)
+
+  // No price makes a ticked link give way to one that isn't, or take its place.
+  claim is_inside or margin.rival()?.is_ticked == link.is_ticked
   claim every other in before.offered {
     if other != link {
       (after.accepted.has(other) == before.accepted.has(other))

@@ -3,6 +3,7 @@
 import ./divides { Divide, are_connected, difference, joins_ends, none_crosses, spans }
 import ./forest { Forest }
 import ./links { Link, Town }
+import ./own_divides { is_outranked_from }
 
 part exchange
 
@@ -53,15 +54,33 @@ pub proof fn has_a_tree_for_each_piece(forest: Forest, one: Town, other: Town) {
   prove none_crosses(forest.offered, forest.divide_around(one))
 }
 
-// The total is what the accepted links cost, and no other choice of links joins the same towns for
-// less.
+// The total is what the accepted links cost, and no other choice that includes the ticked links
+// joins the same towns for less. It needn't even include a ticked link that was rejected.
 pub proof fn is_cheapest(forest: Forest, rival: [Link]) {
   require forest.is_finished()
   require (every link in rival { forest.offered.has(link) }) and spans(rival, forest.offered)
   claim forest.total() == price_of(forest.accepted)
-  claim forest.total() <= rival.sum(link => link.price)
+  claim if keeps_ticks_of(forest.accepted, rival) {
+    forest.total() <= rival.sum(link => link.price)
+  }
 
   is_no_dearer_from(0, forest, rival)
+}
+
+// A ticked link is accepted whatever it costs, unless other ticked links that are accepted already
+// join its ends.
+pub proof fn ticked_is_accepted(forest: Forest, link: Link) {
+  require forest.is_finished() and forest.offered.has(link) and link.is_ticked
+  claim forest.accepted.has(link)
+    or joins_ends(forest.accepted.filter(other => other.is_ticked), link)
+
+  prove every divide: Divide {
+    if divide.is_crossed_by(link) {
+      any other in forest.accepted { other.is_ticked and divide.is_crossed_by(other) }
+    }
+  } by {
+    is_outranked_from(0, link, divide, forest)
+  }
 }
 
 // However two forests were grown, they end with the same links and the same total.
