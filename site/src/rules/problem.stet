@@ -67,5 +67,11 @@ pub proof fn order_is_forgotten(one: Network, other: Network) {
   require every link: Link { one.links.has(link) == other.links.has(link) }
   claim Problem.on(one) == Problem.on(other)
 
+  filter_same(
+    every_town,
+    town => one.towns().has(town) or one.links.any(link => link.touches(town)),
+    town => other.towns().has(town) or other.links.any(link => link.touches(town)),
+  )
+
   same_members_sorted(Problem.on(one).links, Problem.on(other).links, (x, y) => x.pair() < y.pair())
 }
