@@ -13,6 +13,7 @@ It's a web page with no server, written in Stet. Stet's pages are experimental, 
 
 - **Watch.** Choose a method, and press Play or step with the arrow keys. The panel at the side has its sorted list, priority queue or merging groups. The tabs show all three methods after the same number of accepted links. Select a link that's been judged to see its divide or loop again.
 - **Draw.** Click to build a town, and drag from a town to link it. A new link is priced by its length, and you can type over that. New map has examples, a random network and a blank one.
+- **Tick "Must be built"** on a selected link, to find the cheapest way that includes it.
 - **Type the map** as a list of links or a table of distances, to change your map or to open a new one.
 - **Copy the working** of the chosen method's whole run, as plain text.
 - **Ask "what if?"** When the run has finished, select a link to see how far its price could move, and which link it would swap with. Slide its price past that point to watch the answer change. That's only a trial, until you press "Keep this price".
@@ -22,32 +23,33 @@ One map is kept in your browser, even through a crash, and New map asks before i
 
 ## The rules that it keeps
 
-These are proved, for every network that can be drawn. The files are in site/src/rules.
+These are proved, for every network that can be drawn. The files are in site/src/rules. A link is called the cheapest or the dearest here if it ranks first or last, so a ticked link counts as cheaper than any that isn't.
 
 | Rule | Where |
 |-|-|
 | At every step, the accepted links form no loop. | `has_no_loop` in theorems.stet |
 | All three methods end with the same total, and the same links, wherever Prim's starts. | `run_all` in methods.stet |
-| The total is what the accepted links cost, and no other choice of links joins the same towns for less. | `is_cheapest` in theorems.stet |
+| The total is what the accepted links cost, and no other choice that includes the ticked links joins the same towns for less. That holds even against a choice that leaves out a rejected one. | `is_cheapest` in theorems.stet |
+| A ticked link is accepted, unless other ticked links that are accepted already join its ends. | `ticked_is_accepted` |
 | At the end, accepted links join two towns just when the network does, so each piece has one tree. | `has_a_tree_for_each_piece` |
-| Links are ranked by price and then by name, and no two share a rank. | `ties_are_broken` in links.stet |
+| Ticked links rank ahead of the rest, then links go by price and then by name, and no two share a rank. | `ties_are_broken` in links.stet |
 | An accepted link ranks first of those across the divide that its step gives. | `Step` in steps.stet |
 | A rejected link always has a loop to show. It goes from one end to the other by accepted links, comes to no town twice, and the rejected link ranks last on it. | `loop_closed_by` in loops.stet |
-| The scene that the map is given for a verdict has that divide or that loop. It lists a link as rejected from its verdict on, and not before. | `Scene.at` in ../drawing/scene.stet |
+| The scene that the map is given for a verdict has that divide or that loop, except that an accepted ticked link has no divide. It lists a link as rejected from its verdict on, and not before. | `Scene.at` in ../drawing/scene.stet |
 | Each method gives every link just one verdict, which agrees with its answer. Each step holds the links accepted up to then, and no others. | `judges_each_once` in steps.stet |
 | In a round of Borůvka's method, every group with a way out picks once, and picks the cheapest. | `are_picks_for` |
 | The round accepts all of its picks and nothing else. Each one's divide is round a group that picked it, as that group was when it picked. | `keeps_to_picks` in boruvka.stet |
 | Every link of a finished run has a range of prices. An accepted link's rival is the cheapest other link across the gap that it would leave, if there is one. A rejected link's is the dearest other link on its loop. | `margin_of` in margins.stet |
-| At any price inside that range, solving again changes no verdict. At any price outside it, the link and its rival swap, and nothing else changes. | `range_is_exact` in repricing.stet |
-| The scene for a range is about the selected link, and picks out its rival. | `Scene.about` in ../drawing/scene.stet |
-| Building, moving, linking, repricing or removing changes nothing else in the network, except that a removed town takes its links. | network.stet |
+| At any price inside that range, solving again changes no verdict. At any price outside it, the link and its rival swap, and nothing else changes. A ticked link never swaps with one that isn't. | `range_is_exact` in repricing.stet |
+| The scene for a range is about the selected link, and picks out its rival. If the link is ticked and its rival isn't, it has no divide. | `Scene.about` in ../drawing/scene.stet |
+| Building, moving, linking, repricing, ticking or removing changes nothing else in the network, so a new price keeps a tick. The one exception is that a removed town takes its links. | network.stet |
 | Laying a tried price over a network replaces just that link's price, and the rules above hold for the result. That the page uses it, and keeps it apart from the student's map, is only tested. | `Network.with_price` in network.stet |
 | Setting a tried price saves nothing. | `try_price` in ../state/board.stet |
 | A selected link has a higher layer than every other link. The judged link's is next, and then that of the rest of the divide or loop. | `explained_is_on_top` in ../drawing/scene.stet |
-| Once a text has been read, the map that's made from it has just those towns, links and prices, whether it's changed or new. | `Problem.laid_over` in problem.stet, `lay_out` in ../drawing/layout.stet |
-| In a changed map, the towns that stay keep their spots. If it's given the towns and prices that it had, in any order, it comes out exactly as it was. | `Problem.laid_over` |
-| Any one link or town, as the box writes it, reads back as itself. Cutting a whole text into its entries is only tested. | `entries_read_back` in ../typing/lists.stet |
-| Two maps with the same towns and prices, in whatever order, are the same `Problem`. That's all that the list, the working and the layout are told about a map. | `order_is_forgotten` in problem.stet |
+| Once a text has been read, the map that's made from it has just those towns, links, prices and ticks, whether it's changed or new. | `Problem.laid_over` in problem.stet, `lay_out` in ../drawing/layout.stet |
+| In a changed map, the towns that stay keep their spots. If it's given the towns, prices and ticks that it had, in any order, it comes out exactly as it was. | `Problem.laid_over` |
+| Any one link or town, as the box writes it, reads back as itself, with its tick. Cutting a whole text into its entries is only tested. | `entries_read_back` in ../typing/lists.stet |
+| Two maps with the same towns, prices and ticks, in whatever order, are the same `Problem`. That's all that the list, the working and the layout are told about a map. | `order_is_forgotten` in problem.stet |
 | Looking back finds a link's verdict just when the run has reached it. Showing an earlier step's divide or loop changes no verdict on the map. | `judged_by` in steps.stet, `Scene.recalling` in ../drawing/scene.stet |
 | No method runs forever. | `Method.run` in methods.stet |
 
@@ -55,24 +57,24 @@ Finding a loop or a range is also proved not to panic. That a range is only aske
 
 The proofs stop at those values, and say nothing about how they're drawn or worded. These are only tested:
 
-- **Each method's order:** Kruskal's sorted list, Prim's queue and where it starts, and the numbers of Borůvka's rounds and the order within each. The generated networks use every letter, and prices at both ends of their range and between.
+- **Each method's order:** Kruskal's sorted list, Prim's queue and where it starts, and the numbers of Borůvka's rounds and the order within each. The generated networks use every letter, and prices at both ends of their range and between. They come with no ticks, a few, and enough to make loops.
 - **The border.** A link goes over it an odd number of times just when it crosses the divide. That's tested on generated maps, including tangled ones, with the divides of all three methods and of the ranges.
 - **The links and prices.** On generated maps, including ones packed as tightly as they can be, a link stays more than 26 units from the middle of any third town, which clears its marker at full size. In a smaller window the markers are enlarged, and may touch it. No town covers a price at any of the three marker sizes, which is measured with nothing highlighted.
 - **Clear prices.** On those maps and at those sizes, a price is on another link only if its own has no clear place. Both are measured point by point.
 - **What's on top,** and the order of Tab: at every step of each method on the first example, and at a few steps of a crowded map.
-- **Trials.** On a few generated maps, a tried price shows the same verdicts, totals and ranges as a typed one. After each of 17 ways to end a trial, the page, the saved map, Undo and Redo match a page that never had it.
+- **Trials.** On a few generated maps, a tried price shows the same verdicts, totals and ranges as a typed one. After each of 18 ways to end a trial, the page, the saved map, Undo and Redo match a page that never had it.
 - **The toolbar and the hint** are whole and apart in 50 sizes of window, from 360 by 560 up.
 - **The islands.** On generated maps, there's always water between two pieces, and a link's ends are on one island unless another piece has a town near it.
-- **The captions.** Those of the verdicts are compared, on generated networks, with the links that the map picks out. The rest have fixed examples.
-- **Reading a text.** Generated lists and tables, in many spellings, give the links that they were made from, and generated maps' own lists read back. Refusals and their line numbers have fixed examples, and so does their leaving the page as it was.
+- **The captions.** Those of the verdicts are compared, on generated networks with and without ticks, with the links that the map picks out. The rest have fixed examples.
+- **Reading a text.** Generated lists and tables, in many spellings, give the links that they were made from, and generated maps' own lists read back with the same ticks. Refusals and their line numbers have fixed examples, and so does their leaving the page as it was.
 - **A typed map's layout.** On generated problems, each piece is one island, and there's room for each new town. The first example and ten random maps get at most two crossings. Up to seven towns, all linked at one price of up to three digits, have no price on another at full size. The search isn't sure to find the fewest crossings.
 - **The working.** Its wording has fixed examples. No method's steps depend on the order of the links, on generated networks, so they're the ones that the page shows.
-- **The rest of the page:** its markers, lists, gestures, undo, saving and sharing.
+- **The rest of the page:** its markers, stars, tick box, lists, gestures, undo, saving and sharing. No test can read a line's width or a color, so those were only checked in pictures.
 
 ## Choices that the brief left open
 
 - There are up to 26 towns, named A to Z, and at most one link between any two. Prices are whole numbers from 0 to 9999, so totals are exact.
-- Of two links at one price, the first in the alphabet counts as the cheaper.
+- Of two links at one price, the first in the alphabet counts as the cheaper, unless just one of them is ticked.
 - "The answer changes" means that different links are accepted. The total, of course, follows any accepted link's price.
 - Kruskal's and Prim's methods go on until every link has its verdict, and Borůvka's rejects the links inside a group at the end of each round. Textbooks often skip those steps, but then some links would have no reason.
 - Changing the links in the middle of a run starts it again, but typing that leaves a price as it began leaves the run at its step. A finished run stays finished, and follows the change.
@@ -95,8 +97,8 @@ No other choice that includes your ticked links joins the same towns for less. W
 - Every method ranks ticked links ahead of the rest, and among themselves by price and then name. A ticked link is accepted whatever it costs, its price counts in the total, and no other link can replace it. Its step says that it must be built, and shows no divide.
 - **Ticked links that make a loop by themselves can't all be accepted,** since accepted links never form a loop. The last of them in rank is rejected, and left out of the total. It keeps its tick, and its step, the working and the last caption all say why. Only then does a ticked link have a rival, which is another ticked link.
 - An unticked link whose loop is otherwise all ticked stays rejected at any price.
-- A ticked link has a star beside its price, on the map and in the panels.
-- Ticking or unticking is one step to undo, and the run responds as to a new price. Like any edit, it ends a trial. Ticks are saved and shared, and outlast a typed, tried or kept price.
+- A ticked link has a ★, beside its price on the map and beside its name or price in the panels. Its price takes more room, so it may shift along the link.
+- Ticking or unticking is one step to undo, and the run responds as to a new price. Like any edit, it ends a trial. Ticks are saved and shared, and outlast a typed, tried or kept price. An address has an `m` after a ticked link's price, as in `BD9m`.
 - In a typed list, a star after the price ticks the link, as in `B-D 9*` or `B-D 9 *`. A repeated link is ticked if any copy is. The box writes the stars, and "Change this map" leaves just the text's ticks. A table has none, and a star anywhere else is refused.
 
 ## Typing a map, and copying its working
@@ -109,7 +111,7 @@ You get exactly the towns, prices and ticks that you typed, or the map doesn't c
 - Lower case is fine, and blank lines and empty entries are ignored. A dash may be `-`, `–`, `—` or `−`, and a no-break space counts as a space. A price is only digits.
 - Anything else is refused, with the first bad line's number, counting blank lines. A missing row is reported at the table's first line.
 - **"Change this map"** keeps the spots of the towns that stay, and the run responds as to any edit. If the text means the present map, the run, Undo and Redo stay as they were.
-- **"Open as a new map"** asks and starts as New map does, and the same towns and prices always get the same spots. A typed map is the student's own, so New map asks before it replaces one.
+- **"Open as a new map"** asks and starts as New map does, and the same towns and prices always get the same spots, whatever is ticked. A typed map is the student's own, so New map asks before it replaces one.
 - Either button ends a trial, even if the text is refused. Opening the box, Cancel and "Copy the working" don't, and the box and the working always have the real prices.
 - In the box, Tab goes to the buttons and Escape cancels, but a click outside does nothing. If the edit is dropped for another tab's newer map, the box stays open with its text.
 

@@ -1,5 +1,5 @@
 import ../rules/examples { Example }
-import ../rules/helpers { links_of, wide_links }
+import ../rules/helpers { links_of, wide_links, with_ticks }
 import ../rules/invent
 import ../rules/links { every_town }
 import ./roads { Road, roads_of }
@@ -92,4 +92,11 @@ test "the towns are spread over the map" {
 test "the order of the links makes no difference to the spots" {
   offered = wide_links(each(0..5))
   expect lay_out(Problem([], offered)) == lay_out(Problem([], offered.reversed()))
+}
+
+test "ticks make no difference to the spots" {
+  seed = each(0..4)
+  offered = wide_links(seed)
+  (plain, ticked) = (lay_out(Problem([], offered)), lay_out(Problem([], with_ticks(offered, seed))))
+  expect plain.towns().all(town => plain.spot(town) == ticked.spot(town))
 }

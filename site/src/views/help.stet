@@ -2,6 +2,7 @@ import icons { Icon }
 import widgets/dialog
 import widgets/shortcuts
 import ../state/keys
+import ./star { star }
 
 pub view Help(on.close) {
   <dialog.Dialog class="help" aria-label="How it works" on.close={on.close()}>
@@ -33,16 +34,25 @@ pub view Help(on.close) {
         <p>"Of two links at one price, the first in the alphabet always counts as the cheaper."</p>
       </div>
     </div>
+    <h3>"Links that must be built"</h3>
+    <p>
+      "Select a link and tick " <b>"Must be built"</b> ", and it's accepted whatever it costs. "
+      "It gets a {star}, and its price counts in the total. "
+      "Ticked links rank ahead of the rest, so the three rules treat them as if they were cheaper. "
+      "If they make a loop by themselves, the dearest one on it is still rejected."
+    </p>
     <h3>"Reading the map"</h3>
     <p>
       "A price stands clear of other links if there's room. "
       "Where it's crowded, select a link to bring it and its price to the top. "
-      "In the middle of a run, select a link that's been judged to see its divide or loop again."
+      "In the middle of a run, select a link that's been judged to see its divide or loop again. "
+      "A thick violet link crosses that divide, and has since been accepted."
     </p>
     <h3>"Homework"</h3>
     <p>
       <b>"Type the map"</b> " takes a list of links, such as " <code>"A-B 4, B-C 5"</code>
       ", or a table of distances, in which a dash or 0 means no link. "
+      "In a list, a star after the price ticks the link, as in " <code>"B-D 9*"</code> ". "
       <b>"Change this map"</b> " leaves your towns where they are, and "
       <b>"Open as a new map"</b> " spreads them out afresh."
     </p>
