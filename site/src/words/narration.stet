@@ -187,5 +187,5 @@ fn outcome_of_ticks(answer: Forest) -> Text? {
   }
 
   named = if left_out.size <= 3 { list_links(left_out) } else { "{left_out.size} of them" }
-  "Ticked links can't make a loop, so the total leaves out {named}. It's the cheapest with the other links that must be built. "
+  "The ticked links make a loop, so the total leaves out {named}. It's the cheapest with the other links that must be built. "
 }

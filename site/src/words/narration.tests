@@ -78,7 +78,7 @@ test "a ticked link that's rejected says why, and the total says that it's left 
   )
   expect said(:kruskal, "AB4* BC4* AC4* CD1", 3).contains("This one ties as the dearest, and loses")
   expect said(:kruskal, "AB4* BC5* AC8* CD1", 5)
-    .contains("total of 10. Ticked links can't make a loop, so the total leaves out A–C. ")
+    .contains("total of 10. The ticked links make a loop, so the total leaves out A–C. ")
   expect said(:kruskal, "AB1* AC1* AD1* AE1* BC2* BD2* CD2* DE2*", 9)
     .contains("leaves out 4 of them. ")
 }
