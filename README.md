@@ -97,7 +97,7 @@ No other choice that includes your ticked links joins the same towns for less. W
 - Every method ranks ticked links ahead of the rest, and among themselves by price and then name. A ticked link is accepted whatever it costs, its price counts in the total, and no other link can replace it. Its step says that it must be built, and shows no divide.
 - **Ticked links that make a loop by themselves can't all be accepted,** since accepted links never form a loop. The last of them in rank is rejected, and left out of the total. It keeps its tick, and its step, the working and the last caption all say why. Only then does a ticked link have a rival, which is another ticked link.
 - An unticked link whose loop is otherwise all ticked stays rejected at any price.
-- A ticked link has a ★, beside its price on the map and beside its name or price in the panels. Its price takes more room, so it may shift along the link.
+- A ticked link has a ★, beside its price on the map and beside its name or price in the panels. Its price tag has square corners, and keeps its size and place.
 - Ticking or unticking is one step to undo, and the run responds as to a new price. Like any edit, it ends a trial. Ticks are saved and shared, and outlast a typed, tried or kept price. An address has an `m` after a ticked link's price, as in `BD9m`.
 - In a typed list, a star after the price ticks the link, as in `B-D 9*` or `B-D 9 *`. A repeated link is ticked if any copy is. The box writes the stars, and "Change this map" leaves just the text's ticks. A table has none, and a star anywhere else is refused.
 

@@ -1,5 +1,5 @@
 // Where a link's price goes. That's at its middle, unless something else is in the way.
-import ../rules/links { Link }
+import ../rules/links { Price }
 import ../rules/network { map_height, map_width }
 import ./points { Point, length_of, point_along }
 import ./stretches { Stretches }
@@ -8,10 +8,7 @@ import ./stretches { Stretches }
 pub const town_radius = 19
 pub const tag_half_height = 12
 
-// A ticked link's price has a star after it.
-pub fn tag_half_width(link: Link) -> Int {
-  8 + 5 * "{link.price}".size + if link.is_ticked { 7 } else { 0 }
-}
+pub fn tag_half_width(price: Price) -> Int { 8 + 5 * "{price}".size }
 
 const shares = [0.5, 0.4, 0.6, 0.3, 0.7]
 const turns = [-90.0, 90.0, -60.0, 60.0, -120.0, 120.0, -30.0, 30.0, -150.0, 150.0]
@@ -39,11 +36,11 @@ pub fn marker_scale_for(width: Int, height: Int) -> F64 {
   if width < 600 { 1.6 } else if width < 1200 or height < 760 { 1.2 } else { 1.0 }
 }
 
-pub fn place_label(link: Link, course: [Point], obstacles: Obstacles, scale: F64) -> Label {
+pub fn place_label(price: Price, course: [Point], obstacles: Obstacles, scale: F64) -> Label {
   length = length_of(course)
   usual = Label {
     at: point_along(course, length / 2.0),
-    half_width: F64(tag_half_width(link)) * scale,
+    half_width: F64(tag_half_width(price)) * scale,
     half_height: F64(tag_half_height) * scale,
   }
 

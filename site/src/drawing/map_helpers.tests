@@ -1,5 +1,5 @@
 import random
-import ../rules/helpers { wide_links, with_ticks }
+import ../rules/helpers { wide_links }
 import ../rules/links { every_town }
 import ../rules/network { Network, Spot }
 import ../rules/notation
@@ -41,11 +41,4 @@ pub fn packed(seed: Int) -> Network {
 
   for link in wide_links(seed) { drawn.add_link(link) }
   drawn
-}
-
-pub fn ticked(drawn: Network, seed: Int) -> Network {
-  var changed = copy drawn
-  for link in drawn.links { changed.remove_link(link) }
-  for link in with_ticks(drawn.links, seed) { changed.add_link(link) }
-  changed
 }

@@ -23,7 +23,7 @@ pub fn roads_of(network: Network, marker_scale: F64 = 1.0) -> List<Road> {
   for at, link in network.links {
     course = all_courses[at]
     obstacles = Obstacles { towns, lines, own_line: at, placed }
-    label = place_label(link, course, obstacles, marker_scale)
+    label = place_label(link.price, course, obstacles, marker_scale)
     placed.push(label)
     roads.push(Road { link, course, label })
   }

@@ -1,7 +1,7 @@
 import ../rules/examples { Example }
 import ../rules/invent
 import ../rules/notation
-import ./map_helpers { packed, scattered, ticked }
+import ./map_helpers { packed, scattered }
 
 test "two links that cross at their middles keep both prices off the crossing" {
   square = notation.parse("v1_A100x100_B400x100_C400x400_D100x400_AC1_BD2") else panic("unread")
@@ -48,7 +48,7 @@ test "a link joins its own two towns, touches no other, and stays on the map" (s
 
 test "a price is clear of the towns, and is on its link or tied to it" (seed: Int, is_phone: Bool) {
   scale = if is_phone { 1.6 } else { 1.0 }
-  for drawn in [scattered(seed), packed(seed), ticked(packed(seed), seed)] {
+  for drawn in [scattered(seed), packed(seed)] {
     for Road { link, course, label } in roads_of(drawn, marker_scale: scale) {
       foot = label.anchor else label.at
       gaps = List.filled_by(
@@ -57,7 +57,7 @@ test "a price is clear of the towns, and is on its link or tied to it" (seed: In
       )
       expect gaps.any(gap => gap < 0.01)
 
-      reach = F64(labels.tag_half_width(link)) * scale
+      reach = F64(labels.tag_half_width(link.price)) * scale
       for town in drawn.towns().map(it => Point.at(drawn.spot(it))) {
         x = town.x.clamp(label.at.x - reach, label.at.x + reach)
         y = town.y.clamp(label.at.y - 12.0 * scale, label.at.y + 12.0 * scale)

@@ -41,6 +41,7 @@ path { stroke-linecap: round; stroke-linejoin: round }
 
 .price rect { fill: var(--paper); stroke: var(--track); stroke-width: 1.2 }
 .price text { fill: var(--ink); font-size: 15px }
+.price tspan { font-size: 13px }
 .price.accepted rect { fill: var(--ink); stroke: var(--ink) }
 .price.accepted text { fill: var(--paper) }
 .price.rejected rect { stroke: none; fill-opacity: 0.75 }

@@ -99,17 +99,22 @@ pub view PriceTag(road: Road, shown: Scene, on.press) {
   </g>
 }
 
+// A star has to fit in the price's own margins, since a wider tag might find no clear place. Square
+// corners make room for it, and show the tick where the map is small.
 view PriceFace(link: Link) {
-  half_width = tag_half_width(link)
+  half_width = tag_half_width(link.price)
 
   <rect
     x={-half_width}
     y={-tag_half_height}
     width={2 * half_width}
     height={2 * tag_half_height}
-    rx="8"
+    rx={if link.is_ticked { 2 } else { 8 }}
   />
-  <text>"{link.price}{if link.is_ticked { star } else { "" }}"</text>
+  <text>
+    "{link.price}"
+    if link.is_ticked { <tspan>{star}</tspan> }
+  </text>
 }
 
 pub view TownMarker(town: Town, at: Point, shown: Scene, on.press) {

@@ -48,3 +48,12 @@ test "with nothing ticked, nothing speaks of links that must be built" {
     expect not tab.screen().contains("be built") and not tab.screen().contains("★")
   }
 }
+
+test "a star fits on the tag of any price, and moves none" {
+  address = "/?map=v1_A300x100_B700x100_C700x500_D300x500_AB4m_BC55m_AC8888m_BD999m"
+  (ticked, plain) =
+    (open_tab(address), open_tab(address.replace("m_", "_").trim_suffix("m"), browser: "plain"))
+  tags = ticked.bounding_boxes(css(".tag rect"))
+  expect prices(plain) == "4 55 8888 999" and plain.bounding_boxes(css(".tag rect")) == tags
+  for at, words in ticked.bounding_boxes(css(".tag text")) { expect words.width < tags[at].width }
+}
