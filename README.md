@@ -95,7 +95,7 @@ The proofs stop at those values, and say nothing about how they're drawn or word
 No other choice that includes your ticked links joins the same towns for less. With nothing ticked, every answer is what it was before there were ticks, and older saved maps and addresses still open.
 
 - Every method ranks ticked links ahead of the rest, and among themselves by price and then name. A ticked link is accepted whatever it costs, its price counts in the total, and no other link can replace it. Its step says that it must be built, and shows no divide.
-- **Ticked links that make a loop by themselves can't all be accepted,** since accepted links never form a loop. The last of them in rank is rejected, and left out of the total. It keeps its tick, and its step, the working and the last caption all say why. Only then does a ticked link have a rival, which is another ticked link.
+- **Ticked links that make a loop by themselves can't all be accepted,** since accepted links never form a loop. The one that ranks last on that loop is rejected, and left out of the total. It keeps its tick, and its step, the working and the last caption all say why. Only then can a price make a ticked link give way, and only to another ticked link.
 - An unticked link whose loop is otherwise all ticked stays rejected at any price.
 - A ticked link has a ★, beside its price on the map and beside its name or price in the panels. Its price tag has square corners, and keeps its size and place.
 - Ticking or unticking is one step to undo, and the run responds as to a new price. Like any edit, it ends a trial. Ticks are saved and shared, and outlast a typed, tried or kept price. An address has an `m` after a ticked link's price, as in `BD9m`.
