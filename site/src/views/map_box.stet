@@ -66,7 +66,10 @@ pub view MapBox(on.close) {
       </div>
       <div class="examples">
         <figure>
-          <figcaption><b>"A list"</b> " has links, and any towns without one. If a link must be built, put a star after its price, as in A-B 3*."</figcaption>
+          <figcaption>
+            <b>"A list"</b>
+            " has links, and any towns without one. If a link must be built, put a star after its price, as in A-B 3*."
+          </figcaption>
           <pre>{list_example}</pre>
         </figure>
         <figure>
