@@ -23,39 +23,42 @@ One map is kept in your browser, even through a crash, and New map asks before i
 
 ## The rules that it keeps
 
-These are proved, for every network that can be drawn. The files are in site/src/rules. A link is called the cheapest or the dearest here if it ranks first or last, so a ticked link counts as cheaper than any that isn't.
+These are proved, for every network that can be drawn. The files are in site/src/rules.
+
+"Cheapest" and "dearest" mean first and last in this order: ticked links ahead of the rest, then by price, and then by name. A ticked link still counts in the total at its own price.
 
 | Rule | Where |
 |-|-|
+| Links rank in that order, and no two share a place in it. | `ties_are_broken` in links.stet |
 | At every step, the accepted links form no loop. | `has_no_loop` in theorems.stet |
 | All three methods end with the same total, and the same links, wherever Prim's starts. | `run_all` in methods.stet |
-| The total is what the accepted links cost, and no other choice that includes the ticked links joins the same towns for less. That holds even against a choice that leaves out a rejected one. | `is_cheapest` in theorems.stet |
-| A ticked link is accepted, unless other ticked links that are accepted already join its ends. | `ticked_is_accepted` |
-| At the end, accepted links join two towns just when the network does, so each piece has one tree. | `has_a_tree_for_each_piece` |
-| Ticked links rank ahead of the rest, then links go by price and then by name, and no two share a rank. | `ties_are_broken` in links.stet |
-| An accepted link ranks first of those across the divide that its step gives. | `Step` in steps.stet |
-| A rejected link always has a loop to show. It goes from one end to the other by accepted links, comes to no town twice, and the rejected link ranks last on it. | `loop_closed_by` in loops.stet |
-| The scene that the map is given for a verdict has that divide or that loop, except that an accepted ticked link has no divide. It lists a link as rejected from its verdict on, and not before. | `Scene.at` in ../drawing/scene.stet |
-| Each method gives every link just one verdict, which agrees with its answer. Each step holds the links accepted up to then, and no others. | `judges_each_once` in steps.stet |
-| In a round of Borůvka's method, every group with a way out picks once, and picks the cheapest. | `are_picks_for` |
-| The round accepts all of its picks and nothing else. Each one's divide is round a group that picked it, as that group was when it picked. | `keeps_to_picks` in boruvka.stet |
-| Every link of a finished run has a range of prices. An accepted link's rival is the cheapest other link across the gap that it would leave, if there is one. A rejected link's is the dearest other link on its loop. | `margin_of` in margins.stet |
-| At any price inside that range, solving again changes no verdict. At any price outside it, the link and its rival swap, and nothing else changes. A ticked link never swaps with one that isn't. | `range_is_exact` in repricing.stet |
-| The scene for a range is about the selected link, and picks out its rival. If the link is ticked and its rival isn't, it has no divide. | `Scene.about` in ../drawing/scene.stet |
-| Building, moving, linking, repricing, ticking or removing changes nothing else in the network, so a new price keeps a tick. The one exception is that a removed town takes its links. | network.stet |
-| Laying a tried price over a network replaces just that link's price, and the rules above hold for the result. That the page uses it, and keeps it apart from the student's map, is only tested. | `Network.with_price` in network.stet |
-| Setting a tried price saves nothing. | `try_price` in ../state/board.stet |
-| A selected link has a higher layer than every other link. The judged link's is next, and then that of the rest of the divide or loop. | `explained_is_on_top` in ../drawing/scene.stet |
-| Once a text has been read, the map that's made from it has just those towns, links, prices and ticks, whether it's changed or new. | `Problem.laid_over` in problem.stet, `lay_out` in ../drawing/layout.stet |
-| In a changed map, the towns that stay keep their spots. If it's given the towns, prices and ticks that it had, in any order, it comes out exactly as it was. | `Problem.laid_over` |
-| Any one link or town, as the box writes it, reads back as itself, with its tick. Cutting a whole text into its entries is only tested. | `entries_read_back` in ../typing/lists.stet |
-| Two maps with the same towns, prices and ticks, in whatever order, are the same `Problem`. That's all that the list, the working and the layout are told about a map. | `order_is_forgotten` in problem.stet |
-| Looking back finds a link's verdict just when the run has reached it. Showing an earlier step's divide or loop changes no verdict on the map. | `judged_by` in steps.stet, `Scene.recalling` in ../drawing/scene.stet |
 | No method runs forever. | `Method.run` in methods.stet |
+| The total is what the accepted links cost. No other choice that includes the accepted ticked links joins the same towns for less. | `is_cheapest` in theorems.stet |
+| A ticked link is accepted, unless other accepted ticked links already join its ends. | `ticked_is_accepted` in theorems.stet |
+| At the end, accepted links join two towns just when the network does, so each piece has one tree. | `has_a_tree_for_each_piece` in theorems.stet |
+| Each method gives every link just one verdict, which agrees with its answer. Each step has the links accepted so far, and no others. | `judges_each_once` in steps.stet |
+| An accepted link is the cheapest across its step's divide. | `Step` in steps.stet |
+| A rejected link always has a loop, and is the dearest on it. The rest of the loop is accepted links, and it comes to no town twice. | `loop_closed_by` in loops.stet |
+| At each verdict, the map is given that divide or loop, or no divide for an accepted ticked link. It's told that a link is rejected from that step on, and not before. | `Scene.at` in ../drawing/scene.stet |
+| Looking back finds a link's verdict just when the run has reached it, and changes no verdict on the map. | `judged_by` in steps.stet, `Scene.recalling` in ../drawing/scene.stet |
+| In a round of Borůvka's method, every group with a way out picks once, and picks its cheapest link out. | `are_picks_for` in steps.stet |
+| The round accepts all of its picks and nothing else. Each one's divide goes round a group that picked it, as that group was then. | `keeps_to_picks` in boruvka.stet |
+| After a run, every link has a range of prices, which its rival sets. An accepted link's rival is the cheapest other link across the gap that it would leave, if there is one. A rejected link's is the dearest other link on its loop. | `margin_of` in margins.stet |
+| At any price inside that range, no verdict changes. At any price outside it, the link and its rival swap, and nothing else changes. A ticked link never swaps with an unticked one. | `range_is_exact` in repricing.stet |
+| With a range, the map is given a divide or loop that the rival is part of. A ticked link with an unticked rival gets none. | `Scene.about` in ../drawing/scene.stet |
+| A selected link is put in the top layer. The link that's being judged is next, and then the rest of its divide or loop. | `explained_is_on_top` in ../drawing/scene.stet |
+| Building, moving, linking, repricing, ticking or removing changes nothing else, so a new price keeps a tick. The one exception is that a removed town takes its links. | network.stet |
+| Trying a price replaces just that link's price, so the rules above still hold. Setting it saves nothing. | `Network.with_price` in network.stet, `try_price` in ../state/board.stet |
+| A typed map, changed or new, has just the towns, links, prices and ticks that were read from the text. | `Problem.laid_over` in problem.stet, `lay_out` in ../drawing/layout.stet |
+| "Change this map" moves no town that stays. Given the towns, prices and ticks that the map has already, in any order, it leaves the map as it was. | `Problem.laid_over` in problem.stet |
+| Any one link or town, as the box writes it, reads back as itself, with its tick. | `entries_read_back` in ../typing/lists.stet |
+| The box's list and the working are made from a copy of the map that's the same whatever order its links were added in. | `order_is_forgotten` in problem.stet |
 
-Finding a loop or a range is also proved not to panic. That a range is only asked for a link of the solved network is checked on every call. The other proofs cover calls that don't panic.
+Finding a loop or a range is also proved not to panic, given a link of the solved network, which is checked on every call. The other proofs say nothing about a call that panics.
 
-The proofs stop at those values, and say nothing about how they're drawn or worded. These are only tested:
+The proofs stop short of the page. It's only tested that the page gives these rules the right map, link and price, and that it draws and words their answers rightly. That includes which links it colors as accepted, rejected, or part of a divide or loop, and keeping a tried price out of your own map. Reading a whole list or any table isn't proved either, and REVIEWS.md has a table that's misread.
+
+These are only tested:
 
 - **Each method's order:** Kruskal's sorted list, Prim's queue and where it starts, and the numbers of Borůvka's rounds and the order within each. The generated networks use every letter, and prices at both ends of their range and between. They come with no ticks, a few, and enough to make loops.
 - **The border.** A link goes over it an odd number of times just when it crosses the divide. That's tested on generated maps, including tangled ones, with the divides of all three methods and of the ranges.
