@@ -137,6 +137,19 @@ test "a table is refused at its first bad line" {
   }
 }
 
+test "in a row with tabs, a space may be around a cell but not inside it" {
+  space = each(" ", "\u{a0}")
+  expect meaning("\tA\tB\tC\nA\t-\nB\t1{space}000\t-\nC\t500\t-\t-")
+    == "Line 3: “1 000” isn't a price. Use a whole number from 0 to 9999."
+  expect meaning("\tA\tB\tC\nA\t-\nB\t{space}1000{space}\t-\nC\t500\t-\t-") == "A-B 1000, A-C 500"
+}
+
+test "spaces part the cells of a row whose only tabs are at its start" {
+  indent = each("", "\t", " \t\t")
+  lines = ["A B C", "A -", "B 3 -", "C 5 2 -"].map(line => "{indent}{line}")
+  expect meaning(lines.join("\n")) == "A-B 3, A-C 5, B-C 2"
+}
+
 test "a table gives the links that its cells show, and no others" (seed: Int, lone: Town) {
   var generator = random.new(seed)
   offered = wide_links(seed).filter(link => link.price > 0)

@@ -90,6 +90,22 @@ test "a refused text stays in the box, and nothing else changes" {
   expect tab.is_disabled("Undo") and saved(tab) == before
 }
 
+test "a spreadsheet's price with a space in it is refused by either button" {
+  set_time_limit(120s)
+  cells = "\tA\tB\tC\tD\nA\t0\nB\t900\t0\nC\t1 200\t0\t0\nD\t400\t0\t0\t0"
+  tab = open_tab(square_map)
+  tab.click("Go to the end")
+  type_map(tab, cells, each("Change this map", "Open as a new map"))
+  expect text_of(tab, "dialog [role=alert]").starts_with("Line 4: “1 200” isn't a price.")
+  tab.click("Cancel")
+  expect has_total(tab, 15)
+
+  type_map(tab, cells.replace("1 200", "1200"), "Change this map")
+  expect has_total(tab, 2500)
+  tab.click("Type the map")
+  expect tab.value(field) == "A-B 900\nA-C 1200\nA-D 400"
+}
+
 test "a change keeps the old towns' spots, is saved, and is one step to undo" {
   set_time_limit(120s)
   tab = open_tab(square_map)
