@@ -174,6 +174,45 @@ test "a table gives the links that its cells show, and no others" (seed: Int, lo
   expect read_problem(text) == Problem(columns, offered.filter(link => shown.has(link)))
 }
 
+fn spreadsheet(columns: [Town], rows: [List<Text>]) -> Text {
+  var text = "\t{columns.map(letter).join("\t")}"
+  for at, cells in rows { text.add("\n{letter(columns[at])}\t{cells.join("\t")}") }
+  text
+}
+
+test "each of a spreadsheet's cells is one price, or else its line is refused" (seed: Int) {
+  var generator = random.new(seed)
+  columns = generator.sample(every_town, 2 + generator.below(4))
+  padding = ["", " ", "\u{a0} "]
+  var rows = List<List<Text>>(), typed = List<Link>()
+  for at, town in columns {
+    var cells = List<Text>()
+    for other in columns[..at] {
+      price = 1 + generator.below(max_price)
+      typed.push(Link { a: min(town, other), b: max(town, other), price })
+      cells.push("{padding[generator.below(3)]}{price}{padding[generator.below(3)]}")
+    }
+
+    cells.push("0")
+    if generator.chance(0.5) { cells.grow_by(columns.size - cells.size, "") }
+    rows.push(cells)
+  }
+
+  expect read_problem(spreadsheet(columns, rows)) == Problem(columns, typed)
+
+  // Each cell in turn is broken in two. Its halves might make up for a cell that's left off.
+  for at, cells in rows {
+    for column in 0..cells.size {
+      for mark in [" ", "  ", "\u{a0}", "\u{202f}", "\u{c}", ",", ".", ";", "'", "-", " - "] {
+        var broken = copy rows
+        broken[at][column] = "{generator.below(10)}{mark}000"
+        if column + 1 < cells.size and generator.chance(0.5) { _ = broken[at].pop() }
+        expect meaning(spreadsheet(columns, broken)).starts_with("Line {at + 2}: ")
+      }
+    }
+  }
+}
+
 test "no text makes the reader panic" (text: Text) {
   for start in ["", "A", "A-B", "A-B 4*", "A B\n", "A B\nA\t"] { _ = meaning(start + text) }
 }
