@@ -56,7 +56,7 @@ These are proved, for every network that can be drawn. The files are in site/src
 
 Finding a loop or a range is also proved not to panic, given a link of the solved network, which is checked on every call. The other proofs say nothing about a call that panics.
 
-The proofs stop short of the page. It's only tested that the page gives these rules the right map, link and price, and that it draws and words their answers rightly. That includes which links it colors as accepted, rejected, or part of a divide or loop, and keeping a tried price out of your own map. Reading a whole list or any table isn't proved either, and REVIEWS.md has a table that's misread.
+The proofs stop short of the page. It's only tested that the page gives these rules the right map, link and price, and that it draws and words their answers rightly. That includes which links it colors as accepted, rejected, or part of a divide or loop, and keeping a tried price out of your own map. Reading a whole list or any table isn't proved either.
 
 These are only tested:
 
@@ -69,7 +69,7 @@ These are only tested:
 - **The toolbar and the hint** are whole and apart in 50 sizes of window, from 360 by 560 up.
 - **The islands.** On generated maps, there's always water between two pieces, and a link's ends are on one island unless another piece has a town near it.
 - **The captions.** Those of the verdicts are compared, on generated networks with and without ticks, with the links that the map picks out. The rest have fixed examples.
-- **Reading a text.** Generated lists and tables, in many spellings, give the links that they were made from, and generated maps' own lists read back with the same ticks. Refusals and their line numbers have fixed examples, and so does their leaving the page as it was.
+- **Reading a text.** Generated lists and tables, in many spellings, give the links that they were made from, and generated maps' own lists read back with the same ticks. In generated tables with tabs, any cell that's broken in two is refused at its line. Other refusals and their line numbers have fixed examples, and so does their leaving the page as it was.
 - **A typed map's layout.** On generated problems, each piece is one island, and there's room for each new town. The first example and ten random maps get at most two crossings. Up to seven towns, all linked at one price of up to three digits, have no price on another at full size. The search isn't sure to find the fewest crossings.
 - **The working.** Its wording has fixed examples. No method's steps depend on the order of the links, on generated networks, so they're the ones that the page shows.
 - **The rest of the page:** its markers, stars, tick box, lists, gestures, undo, saving and sharing. No test can read a line's width or a color, so those were only checked in pictures.
@@ -106,10 +106,12 @@ No other choice that includes your ticked links joins the same towns for less. W
 
 ## Typing a map, and copying its working
 
-You get exactly the towns, prices and ticks that you typed, or the map doesn't change. Any map's own list reads back as the same towns, prices and ticks, though a blank map's is empty, and so is refused. The working never depends on the order in which links were typed or drawn.
+You get exactly the towns, prices and ticks that you typed, or the map doesn't change. The one limit is a spaced price in a table without tabs, as given below. Any map's own list reads back as the same towns, prices and ticks, though a blank map's is empty, and so is refused. The working never depends on the order in which links were typed or drawn.
 
 - **A list** has entries parted by new lines, commas or semicolons. An entry is a lone town's letter, or two letters and a price: `AB4`, `a b 4`, `B–A 4` or `A-B 4`. A link that's repeated at the same price counts once.
-- **A table** begins with a line of two or more different letters, parted by spaces or tabs. A row follows for each, in that order: its letter, and then a cell for every column, or for those up to and including its own. In a row with tabs, a cell may be empty. A pair's two cells must agree, unless one is empty or left off. If both are, there's no link.
+- **A table** begins with a line of two or more different letters, parted by spaces or tabs. A row follows for each, in that order: its letter, and then a cell for every column, or for those up to and including its own. A pair's two cells must agree, unless one is empty or left off. If both are, there's no link.
+- In a row that has tabs, leading ones aside, only tabs part the cells. A cell may be empty, spaces around it are ignored, and one with a space inside is refused.
+- **A row with only spaces can't tell `1 200` from two cells,** and reads it as 1 and 200. It's refused only if the row then breaks another rule, so write `1200`.
 - **In a table, a dash or 0 means no link, so a table can't give a link that's free.** Use a list for that, as in `A-B 0`.
 - Lower case is fine, and blank lines and empty entries are ignored. A dash may be `-`, `–`, `—` or `−`, and a no-break space counts as a space. A price is only digits.
 - Anything else is refused, with the first bad line's number, counting blank lines. A missing row is reported at the table's first line.

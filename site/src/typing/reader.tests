@@ -47,10 +47,12 @@ test "a star is refused anywhere but after a price in a list" {
     expect meaning(entry) == "Line 1: {stray}"
   }
 
-  for cells in ["3* -", "3 *", "3 -*", "*\t"] {
+  for cells in ["3* -", "3 *", "3 -*", "\t*\t"] {
     expect meaning("A B\nA -\nB {cells}") == "Line 3: {stray}"
   }
 
+  expect meaning("A B\nA -\nB *\t")
+    == "Line 3: B's row comes next, so this should begin with that letter alone."
   expect meaning("A B\nA -\nB 3 * -").starts_with("Line 3: ")
   expect meaning("A B\nA* -\nB 3 -").starts_with("Line 2: ")
   expect meaning("AB 4*, BA 5") == "Line 1: A–B has two prices, 4 and 5."

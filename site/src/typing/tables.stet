@@ -49,12 +49,9 @@ fn read_row(row: Str, at: Size, columns: [Town], edit prices: Prices) {
   }
 }
 
-// A row's letter, and then its cells. Only a tab can mark off an empty one.
+// A row's letter, and then its cells. Where there are tabs, only they part the cells, so one may be
+// empty, and "1 200" is one cell and not two.
 fn parts_of(row: Str) -> List<Str> {
-  var parts = List<Str>()
-  for field in row.trim_start().split('\t') {
-    if field.is_blank() { parts.push("") } else { parts.extend(field.words().list()) }
-  }
-
-  parts
+  text = row.trim_start()
+  if text.has('\t') { text.split('\t').list().map(part => part.trim()) } else { text.words().list() }
 }
