@@ -1,4 +1,4 @@
-import test_tabs { BrowserTab, css }
+import test_tabs { BrowserTab, css, open_blank_tab }
 
 // Its answer is A–B, B–C and C–D, for 15.
 pub const square_map = "/?map=v1_A300x100_B700x100_C700x500_D300x500_AB4_BC5_CD6_AD7_AC8_BD9"
@@ -50,4 +50,13 @@ pub fn click_at(tab: BrowserTab, at: (Int, Int)) { drag(tab, at, at) }
 pub fn open_map(tab: BrowserTab, title: Str) {
   tab.click("New map")
   tab.click(title)
+}
+
+// A touch screen has larger text and buttons than a window of the same size.
+pub fn open_touch_screen(address: Str, width: Int, height: Int) -> BrowserTab {
+  tab = open_blank_tab()
+  tab.add_touch_screen()
+  tab.resize(width, height)
+  tab.visit(address)
+  tab
 }

@@ -1,5 +1,7 @@
 import test_tabs { css, open_tab }
-import ../page_helpers { choose_link, click_at, prices, start_drag, text_of, towns }
+import ../page_helpers {
+  choose_link, click_at, open_touch_screen, prices, start_drag, text_of, towns,
+}
 
 with test_tabs
 
@@ -114,4 +116,17 @@ test "a press is a click just when it barely moves, in any direction, at any cor
     expect towns(tab).size == 3
     tab.click("Undo")
   }
+}
+
+test "a phone on its side can be swiped off a map that fills its screen" {
+  (width, height) = each((844, 390), (780, 360))
+  tab = open_touch_screen("/", width, height)
+  tab.scroll_by(css(".toolbar"), 0.0, 177.0)
+  before = tab.bounding_box(css("#map"))
+  expect before.y <= 0.0 and before.y + before.height >= F64(height)
+
+  tab.finger_down(css("#map"), 60.0, 340.0)
+  tab.finger_move(css("#map"), 60.0, 140.0)
+  tab.finger_up()
+  expect tab.bounding_box("Play").y < F64(height - 44) and tab.is_disabled("Undo")
 }
