@@ -53,5 +53,9 @@ fn read_row(row: Str, at: Size, columns: [Town], edit prices: Prices) {
 // empty, and "1 200" is one cell and not two.
 fn parts_of(row: Str) -> List<Str> {
   text = row.trim_start()
-  if text.has('\t') { text.split('\t').list().map(part => part.trim()) } else { text.words().list() }
+  if text.has('\t') {
+    text.split('\t').list().map(part => part.trim())
+  } else {
+    text.words().list()
+  }
 }
