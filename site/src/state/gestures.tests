@@ -1,6 +1,6 @@
-import test_tabs { css, open_tab }
+import test_tabs { BoundingBox, BrowserTab, css, open_tab }
 import ../page_helpers {
-  choose_link, click_at, open_touch_screen, prices, start_drag, text_of, towns,
+  choose_link, click_at, open_touch_screen, prices, square_map, start_drag, text_of, towns,
 }
 
 with test_tabs
@@ -129,4 +129,89 @@ test "a phone on its side can be swiped off a map that fills its screen" {
   tab.finger_move(css("#map"), 60.0, 140.0)
   tab.finger_up()
   expect tab.bounding_box("Play").y < F64(height - 44) and tab.is_disabled("Undo")
+}
+
+fn scrolled(tab: BrowserTab) -> F64 { -tab.bounding_box(css(".app")).y }
+
+// Swipes between two heights on the screen. Returns true if the page followed the finger.
+fn swipe(tab: BrowserTab, x: F64, from: F64, to: F64) -> Bool {
+  before = scrolled(tab)
+  tab.finger_down(css(".app"), x, before + from)
+  tab.finger_move(css(".app"), x, before + to)
+  tab.finger_up()
+  (before - scrolled(tab)) * (to - from) > 0.0
+}
+
+test "one finger takes a phone's page to its end and back, and leaves the map alone" {
+  set_time_limit(120s)
+  (width, height, is_finished) =
+    each((844, 390, false), (780, 360, true), (915, 412, false), (360, 740, true))
+  tab = open_touch_screen("/", width, height)
+  if is_finished {
+    tab.tap("Go to the end")
+    tab.scroll_by("Replay", 0.0, -1000.0)
+  }
+
+  (x, bottom) = (F64(width / 2), F64(height - 1))
+  end = tab.bounding_box(css(".app")).height - F64(height)
+  for (down, goal) in [(-170.0, end), (170.0, 0.0)] {
+    while (scrolled(tab) - goal).abs() > 1.0 {
+      // A swipe from a town would draw, and one in a list may scroll just that list.
+      markers = tab.bounding_boxes(css(".town"))
+      starts = [bottom / 2.0, 40.0, bottom - 40.0].filter(y => {
+        not markers.any(it => it.overlaps(BoundingBox { x, y, width: 1.0, height: 1.0 }))
+      })
+
+      expect starts.any(y => swipe(tab, x, y, (y + down).clamp(0.0, bottom)))
+    }
+  }
+
+  expect tab.is_disabled("Undo")
+}
+
+test "with any tool, a swipe over the sea, the land, a link or a price only scrolls" {
+  set_time_limit(120s)
+  tab = open_touch_screen(square_map, 844, 390)
+  tab.reload()
+  tab.tap(each("Draw", "Move", "Erase"))
+  tab.scroll_by(css(".toolbar"), 0.0, 177.0)
+  for (x, y) in [(60.0, 300.0), (360.0, 300.0), (700.0, 220.0), (700.0, 300.0)] {
+    for down in [-60.0, 60.0] {
+      before = scrolled(tab)
+      tab.finger_down(css("#map"), x, y)
+      tab.finger_move(css("#map"), x, y + down)
+      tab.finger_up()
+      expect (before - scrolled(tab)) * down > 0.0
+    }
+  }
+
+  expect tab.is_disabled("Undo") and not tab.is_visible("Deselect")
+}
+
+// The page has to keep still under the finger.
+fn drag_by_finger(tab: BrowserTab, from: (F64, F64), to: (F64, F64)) {
+  tab.finger_down(css("#map"), from.0, from.1)
+  before = scrolled(tab)
+  tab.finger_move(css("#map"), to.0, to.1)
+  expect scrolled(tab) == before
+  tab.finger_up()
+}
+
+test "a finger still builds, links, moves and erases" {
+  set_time_limit(120s)
+  (width, height) = each((844, 390), (780, 360), (360, 740))
+  tab = open_touch_screen("/", width, height)
+  drag_by_finger(tab, (60.0, 60.0), (60.0, 60.0))
+  drag_by_finger(tab, (130.0, 210.0), (470.0, 205.0))
+  drag_by_finger(tab, (130.0, 210.0), (60.0, 60.0))
+  expect prices(tab, "[data-link='A–F']") == "34" and tab.count(css(".tag[data-link='A–M']")) == 1
+
+  tab.tap("Move")
+  drag_by_finger(tab, (470.0, 205.0), (470.0, 80.0))
+  expect tab.attribute("Town F", "transform") == "translate(470 80)"
+
+  tab.tap("Erase")
+  tab.tap("Town M")
+  tab.tap(css(".tag[data-link='A–B']"))
+  expect towns(tab) == "ABCDEFGHIJKL" and tab.count(css(".tag[data-link='A–B']")) == 0
 }
