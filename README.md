@@ -13,6 +13,7 @@ It's a web page with no server, written in Stet. Stet's pages are experimental, 
 
 - **Watch.** Choose a method, and press Play or step with the arrow keys. The panel at the side has its sorted list, priority queue or merging groups. The tabs show all three methods after the same number of accepted links. Select a link that's been judged to see its divide or loop again.
 - **Draw.** Click to build a town, and drag from a town to link it. A new link is priced by its length, and you can type over that. New map has examples, a random network and a blank one.
+- **On a touch screen,** a swipe over the map scrolls the page, unless it starts on a town with Draw or Move.
 - **Tick "Must be built"** on a selected link, to find the cheapest way that includes it.
 - **Type the map** as a list of links or a table of distances, to change your map or to open a new one.
 - **Copy the working** of the chosen method's whole run, as plain text.
@@ -67,6 +68,7 @@ These are only tested:
 - **What's on top,** and the order of Tab: at every step of each method on the first example, and at a few steps of a crowded map.
 - **Trials.** On a few generated maps, a tried price shows the same verdicts, totals and ranges as a typed one. After each of 18 ways to end a trial, the page, the saved map, Undo and Redo match a page that never had it.
 - **The toolbar and the hint** are whole and apart in 50 sizes of window, from 360 by 560 up.
+- **Scrolling by finger.** On four sizes of phone, one finger takes the page to its end and back without changing the map. A test's finger can't flick, so it was checked by hand that a touch which stops a flick changes nothing. Touch is emulated, and no real phone has been tried.
 - **The islands.** On generated maps, there's always water between two pieces, and a link's ends are on one island unless another piece has a town near it.
 - **The captions.** Those of the verdicts are compared, on generated networks with and without ticks, with the links that the map picks out. The rest have fixed examples.
 - **Reading a text.** Generated lists and tables, in many spellings, give the links that they were made from, and generated maps' own lists read back with the same ticks. In generated tables with tabs, any cell that's broken in two is refused at its line. Other refusals and their line numbers have fixed examples, and so does their leaving the page as it was.

@@ -63,7 +63,8 @@
 @media (width < 900px) {
   .sidebar { border-left: 0 }
   .sea { display: flex; flex-direction: column }
-  .workings { max-height: 32rem }
+  /* A list that filled the screen would take every swipe for itself. */
+  .workings { max-height: min(32rem, 75dvh) }
   .app { display: block; height: auto }
   .masthead { padding-inline: 0.75rem }
   .masthead h1 { font-size: 1.05rem }

@@ -19,6 +19,10 @@ pub data Gesture { pointer: Int, target: Selection?, from: Point, at: Spot, is_d
 pub var tool = Tool.draw
 var gesture: Gesture? = none
 
+// The map can fill a phone's screen, so a finger on it scrolls the page unless it has a town to
+// drag.
+pub live can_drag = @tool != :erase and @gesture is some(held) and held.target is some(:town(_))
+
 // The link that's being drawn, which snaps to a town that it could end at.
 pub live sketch: (Spot, Spot)? = if @tool == :draw
     and @gesture is some(held)

@@ -5,7 +5,7 @@
   overflow: visible;
   outline: none;
   user-select: none;
-  touch-action: none;
+  touch-action: manipulation;
 }
 
 .tool-draw { --town-cursor: crosshair; cursor: cell }

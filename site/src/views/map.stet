@@ -1,3 +1,4 @@
+import browser
 import ../drawing/land
 import ../drawing/points { Point, path_through }
 import ../drawing/roads { loop_round }
@@ -30,6 +31,8 @@ pub view NetworkMap() {
     on.pointermove={gestures.drag(event.id, point_under(event))}
     on.pointerup={release(event)}
     on.pointercancel={gestures.cancel()}
+    on.touchstart={if stops_a_flick(event) { gestures.cancel() }}
+    on.touchmove={if gestures.can_drag { event.prevent_default() }}
   >
     <Terrain territories={@territories} all_roads={board.all_roads} shown={@shown}/>
     if @shown.reason is some(:loop_through(route)) {
@@ -63,6 +66,10 @@ fn release(event: PointerEvent) {
   // A new link's price can be typed straight away, except where that would raise a keyboard.
   if gestures.release(event.id) and not event.touch { Window.focus("price") }
 }
+
+// While the page is still moving, the browser keeps a touch for itself, and it isn't meant as a
+// tap.
+fn stops_a_flick(touch: BasicEvent) -> Bool { browser.event_of(touch.handle)?.cancelable == false }
 
 // The map is scaled to fit its element, and centered there.
 fn point_under(event: PointerEvent) -> Point {
