@@ -60,3 +60,16 @@ pub fn open_touch_screen(address: Str, width: Int, height: Int) -> BrowserTab {
   tab.visit(address)
   tab
 }
+
+pub const field = "Towns and links"
+
+pub fn enter(tab: BrowserTab, text: Str) {
+  tab.type(field, "")
+  tab.paste(field, text)
+}
+
+pub fn type_map(tab: BrowserTab, text: Str, button: Str) {
+  tab.click("Type the map")
+  enter(tab, text)
+  tab.click(button)
+}

@@ -1,6 +1,6 @@
 import random
 import test_tabs { BrowserTab, css, open_tab }
-import ../page_helpers { choose_method, open_map, prices, square_map, text_of }
+import ../page_helpers { choose_method, open_map, prices, square_map, text_of, type_map, working }
 
 with test_tabs
 
@@ -40,6 +40,42 @@ test "on a new map, Prim's method starts at the first town" {
   open_map(tab, "Five towns")
   tab.click("Step forward")
   expect text_of(tab, ".caption h2") == "Start a tree at A"
+}
+
+fn starts_at(tab: BrowserTab, name: Str) -> Bool {
+  choose_method(tab, "Prim")
+  working(tab).starts_with("Prim's method\n1. Start a tree at {name}\n")
+}
+
+test "Prim's start goes back with Undo, and a chosen one holds until its town is removed" {
+  set_time_limit(120s)
+  tab = open_tab(square_map)
+  at_town(tab, "A", "Remove")
+  expect starts_at(tab, "B")
+  tab.click("Undo")
+  expect starts_at(tab, "A")
+  tab.reload()
+  expect starts_at(tab, "A")
+
+  at_town(tab, "C", "Start Prim's method here")
+  at_town(tab, "A", "Remove")
+  tab.click("Undo")
+  expect working(tab).ends_with("\nAccepted in order: B–C, A–B, C–D")
+  at_town(tab, "C", "Remove")
+  tab.click("Undo")
+  expect starts_at(tab, "A")
+}
+
+test "Prim's method starts at the first town that has a link, as the map now stands" {
+  set_time_limit(120s)
+  tab = open_tab("/")
+  type_map(tab, "BC1, CD2", "Open as a new map")
+  type_map(tab, "AB3, BC1, CD2", "Change this map")
+  expect starts_at(tab, "A")
+  expect working(tab).ends_with("a total of 6\nAccepted in order: A–B, B–C, C–D")
+  type_map(tab, "A, BC1, CD2", "Change this map")
+  expect starts_at(tab, "B")
+  expect working(tab).ends_with("a total of 3\nAccepted in order: B–C, C–D")
 }
 
 test "whatever is typed, an unfinished run starts again just when a price ends up different" {

@@ -1,24 +1,13 @@
 import test_tabs { BrowserTab, css, open_tab }
 import ../page_helpers {
-  choose_link, choose_method, has_total, open_map, prices, square_map, text_of, towns, working,
+  choose_link, choose_method, enter, field, has_total, open_map, prices, square_map, text_of, towns,
+  type_map, working,
 }
 import ../rules/links { every_town, letter }
 
 with test_tabs
 
-const field = "Towns and links"
 const square_list = "A-B 4\nA-C 8\nA-D 7\nB-C 5\nB-D 9\nC-D 6"
-
-fn enter(tab: BrowserTab, text: Str) {
-  tab.type(field, "")
-  tab.paste(field, text)
-}
-
-fn type_map(tab: BrowserTab, text: Str, button: Str) {
-  tab.click("Type the map")
-  enter(tab, text)
-  tab.click(button)
-}
 
 fn saved(tab: BrowserTab) -> Text {
   tab.stored(:unsent, "network") else panic("nothing is saved")
