@@ -1,6 +1,12 @@
 import random
 import test_tabs { BrowserTab, css, open_tab }
-import ../page_helpers { choose_method, open_map, prices, square_map, text_of, type_map, working }
+import ../page_helpers {
+  choose_method, open_map, prices, square_map, text_of, towns, field, type_map, working,
+}
+import ../rules/helpers { town }
+import ../rules/links { letter }
+import ../typing/reader { read_problem }
+import ../words/working as workings { working_for }
 
 with test_tabs
 
@@ -76,6 +82,50 @@ test "Prim's method starts at the first town that has a link, as the map now sta
   type_map(tab, "A, BC1, CD2", "Change this map")
   expect starts_at(tab, "B")
   expect working(tab).ends_with("a total of 3\nAccepted in order: B–C, C–D")
+}
+
+// A lone town, and some of the links between A and E.
+fn small_list(edit generator: random.Rng) -> Text {
+  entries = generator.sample(["AB3", "AD1", "BC2*", "BE2", "CD4", "DE1"], 1 + generator.below(3))
+  "{letter(generator.below(5))}, {entries.join(", ")}"
+}
+
+test "however a map was come by, only it and a chosen start decide Prim's working" {
+  set_time_limit(120s)
+  var generator = random.new(each(0..4))
+  tab = open_tab(square_map)
+  var chosen: Town? = none
+  for _ in 0..16 {
+    names = towns(tab)
+    at = generator.below(names.size)
+    name = names[at..at + 1]
+    match generator.below(9) {
+      0 | 1 if names.size > 1 => at_town(tab, name, "Remove")
+      2 if tab.is_enabled("Undo") => tab.click("Undo")
+      3 if tab.is_enabled("Redo") => tab.click("Redo")
+      4 => tab.press("t")
+      5 => {
+        at_town(tab, name, "Start Prim's method here")
+        chosen = town(name)
+      }
+      6 => {
+        type_map(tab, small_list(edit generator), "Open as a new map")
+        if tab.is_visible("Keep mine") { tab.click("Open") }
+        chosen = none
+      }
+      else => type_map(tab, small_list(edit generator), "Change this map")
+    }
+
+    tab.click("Type the map")
+    problem = read_problem(tab.value(field))
+    tab.click("Cancel")
+    if chosen is some(it) and not problem.towns.has(it) { chosen = none }
+    first = chosen else problem.links.map(link => link.a).min() else continue
+    choose_method(tab, "Prim")
+    expect working(tab) == working_for(problem, :prim, first)
+    tab.type("Step", "1")
+    expect text_of(tab, ".caption h2") == "Start a tree at {letter(first)}"
+  }
 }
 
 test "whatever is typed, an unfinished run starts again just when a price ends up different" {
