@@ -73,7 +73,7 @@ These are only tested:
 - **The captions.** Those of the verdicts are compared, on generated networks with and without ticks, with the links that the map picks out. The rest have fixed examples.
 - **Reading a text.** Generated lists and tables, in many spellings, give the links that they were made from, and generated maps' own lists read back with the same ticks. In generated tables with tabs, any cell that's broken in two is refused at its line. Other refusals and their line numbers have fixed examples, and so does their leaving the page as it was.
 - **A typed map's layout.** On generated problems, each piece is one island, and there's room for each new town. The first example and ten random maps get at most two crossings. Up to seven towns, all linked at one price of up to three digits, have no price on another at full size. The search isn't sure to find the fewest crossings.
-- **The working.** Its wording has fixed examples. No method's steps depend on the order of the links, on generated networks, so they're the ones that the page shows.
+- **The working.** Its wording has fixed examples. No method's steps depend on the order of the links, on generated networks, so they're the ones that the page shows. After random edits, Undo and Redo, Prim's working is the one for the map as it stands.
 - **The rest of the page:** its markers, stars, tick box, lists, gestures, undo, saving and sharing. No test can read a line's width or a color, so those were only checked in pictures.
 
 ## Choices that the brief left open
@@ -92,7 +92,7 @@ These are only tested:
 - Undo lasts until a reload, or until another tab changes the map.
 - All tabs show the same map. If one has slept through another's change, its next edit is dropped, and it shows the newer map with a notice.
 - If the saved map can't be read, the first example opens, and the next save sets the old text aside under the key "network.unread".
-- Prim's method starts at a map's first town, until another is chosen. If its start is removed, it moves to the first town that's left. Each later tree starts at the first town in the alphabet that has a link and isn't yet in a tree.
+- Each of Prim's trees starts at the first town in the alphabet that has a link and isn't yet in a tree, so a lone town is passed over. The exception is a start that you've chosen for the first tree. That's forgotten when its town is removed, even if Undo brings the town back, and on a new map or a reload.
 - In the middle of a run, a selected link that has been judged shows its verdict, with the divide or loop from its own step in place of the current step's. The other verdicts, the countries and the side panel stay at the current step. A link across that divide that has since been accepted stays thick, in the divide's color, and keeps an accepted link's price tag. A link that isn't judged yet gives nothing away.
 
 ## Links that must be built
@@ -108,7 +108,7 @@ No other choice that includes your ticked links joins the same towns for less. W
 
 ## Typing a map, and copying its working
 
-You get exactly the towns, prices and ticks that you typed, or the map doesn't change. The one limit is a spaced price in a table without tabs, as given below. Any map's own list reads back as the same towns, prices and ticks, though a blank map's is empty, and so is refused. The working never depends on the order in which links were typed or drawn.
+You get exactly the towns, prices and ticks that you typed, or the map doesn't change. The one limit is a spaced price in a table without tabs, as given below. Any map's own list reads back as the same towns, prices and ticks, though a blank map's is empty, and so is refused. Unless you've chosen a start, the same towns, prices and ticks give the same working, however you came by them.
 
 - **A list** has entries parted by new lines, commas or semicolons. An entry is a lone town's letter, or two letters and a price: `AB4`, `a b 4`, `B–A 4` or `A-B 4`. A link that's repeated at the same price counts once.
 - **A table** begins with a line of two or more different letters, parted by spaces or tabs. A row follows for each, in that order: its letter, and then a cell for every column, or for those up to and including its own. A pair's two cells must agree, unless one is empty or left off. If both are, there's no link.

@@ -12,8 +12,8 @@ pub table Method | title: Str {
   boruvka        | "Borůvka"
 }
 
-// Only Prim's method uses `start`.
-pub fn Method.run(self, offered: [Link], start: Town) -> List<Step> {
+// Only Prim's method uses `start`, which is none unless one was chosen.
+pub fn Method.run(self, offered: [Link], start: Town?) -> List<Step> {
   proved require are_distinct(offered)
   claim solves(result, offered)
   claim judges_each_once(result)
@@ -27,7 +27,7 @@ pub fn Method.run(self, offered: [Link], start: Town) -> List<Step> {
 }
 
 // The steps of each method, in the order of `Method.all`.
-pub fn run_all(network: Network, start: Town) -> [List<Step>; 3] {
+pub fn run_all(network: Network, start: Town?) -> [List<Step>; 3] {
   claim every steps in result { solves(steps, network.links) and judges_each_once(steps) }
   claim every steps in result { answer_of(steps).total() == answer_of(result[0]).total() }
   claim every steps in result {

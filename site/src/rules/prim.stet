@@ -3,7 +3,7 @@ import ./forest { Forest }
 import ./links { Link, Town, are_distinct, cheapest_first, max_towns }
 import ./steps { Step, has_judged, judges_each_once, solves }
 
-pub fn run(offered: [Link], start: Town) -> List<Step> {
+pub fn run(offered: [Link], start: Town?) -> List<Step> {
   proved require are_distinct(offered)
   claim solves(result, offered)
   claim judges_each_once(result)
@@ -11,9 +11,9 @@ pub fn run(offered: [Link], start: Town) -> List<Step> {
 
   var forest = Forest(offered)
   var steps: List<Step> = [Step(:begin, forest, [])]
-  if not offered.is_empty() { grow_tree(edit forest, edit steps, start) }
+  if start is some(chosen) and not offered.is_empty() { grow_tree(edit forest, edit steps, chosen) }
 
-  // Each piece that the first tree couldn't reach gets a tree of its own, from its first town.
+  // Each piece that has no tree yet gets one, from its first town.
   for town in 0..max_towns {
     invariant every link in offered { link.a >= town or forest.would_loop(link) }
     invariant has_judged(steps, forest, [])

@@ -14,6 +14,9 @@ test "each piece gets a tree, even if the start has no links" {
   expect story(run(links_of("AB1"), town("C"))) == "begin plant:C plant:A +AB/A finish"
 }
 
+expect story(run(links_of("XY1 DE2 CE3"), none))
+  == "begin plant:C +CE/C +DE/CE plant:X +XY/X finish"
+
 test "later trees start in alphabetical order, however the links were drawn" {
   expect story(run(links_of("XY1 ST2 PS3 AB4"), town("B")))
     == "begin plant:B +AB/B plant:P +PS/P +ST/PS plant:X +XY/X finish"
@@ -30,15 +33,16 @@ expect story(run([], town("A"))) == "begin finish"
 test "the queue has the tree's unjudged links in order, and its first goes next" (
   sketch: Sketch,
   seed: Int,
-  start: Town,
+  start: Town?,
 ) {
   for offered in networks_with_ticks(sketch, seed) {
     var unjudged = offered.sorted_by(place_of)
     var tree = List<Town>(), queue = List<Link>()
     for step in run(offered, start) {
       if step.event is :plant(root) {
-        expect queue.is_empty() and (root == start) == tree.is_empty()
-        if not tree.is_empty() { expect unjudged.map(link => link.a).min() == root }
+        is_chosen = tree.is_empty() and start is not none
+        expect queue.is_empty() and (root == start) == is_chosen
+        if not is_chosen { expect unjudged.map(link => link.a).min() == root }
         tree = [root]
       }
 

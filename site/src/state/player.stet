@@ -20,13 +20,10 @@ pub var speed = Speed.steady
 pub var is_playing = false
 var place = Place.step(0)
 var place_before_repricing = Place.step(0)
-var chosen_start: Town = 0
+var chosen_start: Town? = none
 
-pub live start: Town = if board.towns.has(@chosen_start) {
-  @chosen_start
-} else {
-  board.towns.first() else 0
-}
+// This is none unless the student has chosen a town that's still on the map.
+pub live start: Town? = board.towns.first_where(town => town == @chosen_start)
 
 pub live runs = methods.run_all(board.as_tried, @start)
 pub live run = @runs[Int(@method)]
@@ -91,7 +88,7 @@ pub fn start_prim_at(town: Town) {
 
 // Another map's towns have nothing to do with the start that was chosen.
 pub fn begin_new_map() {
-  @chosen_start = 0
+  @chosen_start = none
   go_to(0)
 }
 
@@ -144,7 +141,7 @@ task forget_a_removed_start {
   run while @chosen_start != @start
 
   if @method == :prim { start_again() }
-  @chosen_start = @start
+  @chosen_start = none
 }
 
 // What's said about the selection covers the steps' captions, so they'd be missed.

@@ -58,7 +58,7 @@ pub view Help(on.close) {
     </p>
     <p>
       <b>"Copy the working"</b> " copies every step of the chosen method as text. "
-      "To start Prim's method at another town, select that town first. "
+      "Prim's method starts at the first town that has a link. To start at another, select it first. "
       "Any later trees start in alphabetical order."
     </p>
     <h3>"What if?"</h3>

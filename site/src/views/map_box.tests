@@ -182,7 +182,7 @@ test "a list opens at the same spots when it's typed in the reverse order" {
   type_map(other, "M\nTS 7, PT 4, Q-T 4\n\np–q 2, SP3; s t 7\nY-X 0", "Open as a new map")
   expect towns(tab) == "MPQSTXY" and prices(tab) == "2 3 4 4 7 0" and saved(tab) == saved(other)
   choose_method(tab, "Prim")
-  expect working(tab).starts_with("Prim's method\n1. Start a tree at M\n2. Start a tree at P\n")
+  expect working(tab).starts_with("Prim's method\n1. Start a tree at P\n2. Accept P–Q at 2 ")
 }
 
 test "seven towns from a table have every price clear, and Prim's working follows its start" {

@@ -7,7 +7,7 @@ import ../rules/steps { Step, answer_of }
 import ./narration { narrate }
 import ./phrases { name_divide, name_loop }
 
-pub fn working_for(problem: Problem, method: Method, start: Town) -> Text {
+pub fn working_for(problem: Problem, method: Method, start: Town?) -> Text {
   run = method.run(problem.links, start)
   var text = "{method.title}'s method\n"
   for position in 1..run.size {
