@@ -33,6 +33,7 @@ These are proved, for every network that can be drawn. The files are in site/src
 | Links rank in that order, and no two share a place in it. | `ties_are_broken` in links.stet |
 | At every step, the accepted links form no loop. | `has_no_loop` in theorems.stet |
 | All three methods end with the same total, and the same links, wherever Prim's starts. | `run_all` in methods.stet |
+| Prim's first tree starts at the chosen town, or with no choice at the first town in the alphabet that has a link. | `run` in prim.stet |
 | No method runs forever. | `Method.run` in methods.stet |
 | The total is what the accepted links cost. No other choice that includes the accepted ticked links joins the same towns for less. | `is_cheapest` in theorems.stet |
 | A ticked link is accepted, unless other accepted ticked links already join its ends. | `ticked_is_accepted` in theorems.stet |
@@ -57,11 +58,11 @@ These are proved, for every network that can be drawn. The files are in site/src
 
 Finding a loop or a range is also proved not to panic, given a link of the solved network, which is checked on every call. The other proofs say nothing about a call that panics.
 
-The proofs stop short of the page. It's only tested that the page gives these rules the right map, link and price, and that it draws and words their answers rightly. That includes which links it colors as accepted, rejected, or part of a divide or loop, and keeping a tried price out of your own map. Reading a whole list or any table isn't proved either.
+The proofs stop short of the page. It's only tested that the page gives these rules the right map, link, price and chosen start, and that it draws and words their answers rightly. That includes which links it colors as accepted, rejected, or part of a divide or loop, and keeping a tried price out of your own map. Reading a whole list or any table isn't proved either.
 
 These are only tested:
 
-- **Each method's order:** Kruskal's sorted list, Prim's queue and where it starts, and the numbers of Borůvka's rounds and the order within each. The generated networks use every letter, and prices at both ends of their range and between. They come with no ticks, a few, and enough to make loops.
+- **Each method's order:** Kruskal's sorted list, Prim's queue and where its later trees start, and the numbers of Borůvka's rounds and the order within each. The generated networks use every letter, and prices at both ends of their range and between. They come with no ticks, a few, and enough to make loops.
 - **The border.** A link goes over it an odd number of times just when it crosses the divide. That's tested on generated maps, including tangled ones, with the divides of all three methods and of the ranges.
 - **The links and prices.** On generated maps, including ones packed as tightly as they can be, a link stays more than 26 units from the middle of any third town, which clears its marker at full size. In a smaller window the markers are enlarged, and may touch it. No town covers a price at any of the three marker sizes, which is measured with nothing highlighted.
 - **Clear prices.** On those maps and at those sizes, a price is on another link only if its own has no clear place. Both are measured point by point.

@@ -9,6 +9,9 @@ pub fn run(offered: [Link], start: Town?) -> List<Step> {
   claim judges_each_once(result)
   claim terminates
 
+  // The first tree starts at the chosen town, or else at the first town that has a link.
+  claim if not offered.is_empty() { begins_at(result, start, offered) }
+
   var forest = Forest(offered)
   var steps: List<Step> = [Step(:begin, forest, [])]
   if start is some(chosen) and not offered.is_empty() { grow_tree(edit forest, edit steps, chosen) }
@@ -17,6 +20,12 @@ pub fn run(offered: [Link], start: Town?) -> List<Step> {
   for town in 0..max_towns {
     invariant every link in offered { link.a >= town or forest.would_loop(link) }
     invariant has_judged(steps, forest, [])
+    invariant if steps.size == 1 {
+      (start is none or offered.is_empty())
+        and every link in offered { not forest.would_loop(link) }
+    } else {
+      begins_at(steps, start, offered)
+    }
 
     if offered.any(link => link.touches(town) and not forest.would_loop(link)) {
       grow_tree(edit forest, edit steps, town)
@@ -32,6 +41,8 @@ fn grow_tree(edit forest: Forest, edit steps: List<Step>, root: Town) {
   proved require has_judged(steps, forest, [])
   claim has_judged(steps, forest, [])
   claim forest.offered == old forest.offered
+  claim steps.size > old steps.size and steps[old steps.size].event == :plant(root)
+  claim every at in 0..old steps.size { steps[at].event == (old steps)[at].event }
   claim every link in forest.offered { not forest.leaves_group(link, root) }
   claim every link in forest.offered {
     if old forest.would_loop(link) { forest.would_loop(link) }
@@ -66,6 +77,13 @@ fn topped_up(queue: [Link], forest: Forest, root: Town) -> List<Link> {
 
   found = forest.offered.filter(link => forest.leaves_group(link, root) and not queue.has(link))
   cheapest_first(found + queue)
+}
+
+spec fn begins_at(steps: [Step], start: Town?, offered: [Link]) -> Bool {
+  steps.size > 1 and steps[1].event is :plant(root) and match start {
+    some(chosen) => root == chosen
+    none => (any link in offered { link.a == root }) and every link in offered { root <= link.a }
+  }
 }
 
 spec fn may_wait(link: Link, forest: Forest, root: Town) -> Bool {
