@@ -1,7 +1,7 @@
 import test_tabs { BrowserTab, css, open_tab }
 import ../page_helpers {
-  choose_link, choose_method, has_total, prices, square_map, text_of, ticked_square_map, towns,
-  working,
+  choose_link, choose_method, has_total, open_touch_screen, prices, square_map, text_of,
+  ticked_square_map, towns, working,
 }
 
 with test_tabs
@@ -304,4 +304,30 @@ test "the tick box works on a phone" {
   tab.tap(css(".tick"))
   expect has_total(tab, 18) and not tab.overflows_horizontally(css("html"))
   expect tab.bounding_box(css(".tick")).height >= 44.0
+}
+
+const warning = "Use a whole number from 0 to 9999."
+
+fn open_square_map(width: Int, height: Int, has_touch: Bool) -> BrowserTab {
+  if has_touch { return open_touch_screen(square_map, width, height) }
+  tab = open_tab(square_map)
+  tab.resize(width, height)
+  tab
+}
+
+fn refuse_a_price(tab: BrowserTab) {
+  choose_link(tab, "B–D")
+  tab.type(css("#price"), "2.5")
+  expect tab.is_visible(warning)
+}
+
+test "the first press on the tick box counts after a refused price" {
+  set_time_limit(120s)
+  (width, height, has_touch) =
+    each((1000, 700, false), (1180, 700, false), (1366, 768, false), (390, 800, true))
+  tab = open_square_map(width, height, has_touch)
+  tab.click("Go to the end")
+  refuse_a_price(tab)
+  if has_touch { tab.tap(tick_box) } else { tab.click(tick_box) }
+  expect prices(tab) == "4 5 6 7 8 9★" and has_total(tab, 18) and not tab.is_visible(warning)
 }
