@@ -1,4 +1,4 @@
-import test_tabs { BrowserTab, css, open_tab }
+import test_tabs { BoundingBox, BrowserTab, css, open_tab }
 import ../page_helpers {
   choose_link, choose_method, has_total, open_touch_screen, prices, square_map, text_of,
   ticked_square_map, towns, working,
@@ -330,4 +330,30 @@ test "the first press on the tick box counts after a refused price" {
   refuse_a_price(tab)
   if has_touch { tab.tap(tick_box) } else { tab.click(tick_box) }
   expect prices(tab) == "4 5 6 7 8 9★" and has_total(tab, 18) and not tab.is_visible(warning)
+}
+
+const controls = "button, input, select, [role=tab], [role=button]"
+
+// Where each control is on the page, however far that's been scrolled.
+fn control_boxes(tab: BrowserTab) -> List<BoundingBox> {
+  top = tab.bounding_box(css(".app")).y
+  tab.bounding_boxes(css(controls)).map(box => BoundingBox { ..box, y: (box.y - top).round() })
+}
+
+// A press takes the focus before it's let go, so it misses a control that then moves.
+test "no control is covered by a refused price's warning, or moves when the focus leaves" {
+  set_time_limit(120s)
+  tab = open_square_map(1280, 800, each(false, true))
+  if each(false, true) { tab.click("Go to the end") }
+  for (width, height) in [
+    (360, 740), (640, 360), (899, 700), (915, 412), (1199, 700), (1200, 700),
+  ] {
+    tab.resize(width, height)
+    refuse_a_price(tab)
+    shown = tab.bounding_box(css(".caption [role=alert]"))
+    expect not tab.bounding_boxes(css(controls)).any(box => box.overlaps(shown))
+    before = control_boxes(tab)
+    tab.press("tab")
+    expect not tab.is_visible(warning) and control_boxes(tab) == before
+  }
 }
