@@ -70,6 +70,7 @@ These are only tested:
 - **Trials.** On a few generated maps, a tried price shows the same verdicts, totals and ranges as a typed one. After each of 18 ways to end a trial, the page, the saved map, Undo and Redo match a page that never had it.
 - **The toolbar and the hint** are whole and apart in 50 sizes of window, from 360 by 560 up.
 - **Scrolling by finger.** On four sizes of phone, one finger takes the page to its end and back without changing the map. A test's finger can't flick, so it was checked by hand that a touch which stops a flick changes nothing. Touch is emulated, and no real phone has been tried.
+- **A refused price's warning** covers no control, and none moves when it goes, in six sizes of window, with a mouse and with a touch screen.
 - **The islands.** On generated maps, there's always water between two pieces, and a link's ends are on one island unless another piece has a town near it.
 - **The captions.** Those of the verdicts are compared, on generated networks with and without ticks, with the links that the map picks out. The rest have fixed examples.
 - **Reading a text.** Generated lists and tables, in many spellings, give the links that they were made from, and generated maps' own lists read back with the same ticks. In generated tables with tabs, any cell that's broken in two is refused at its line. Other refusals and their line numbers have fixed examples, and so does their leaving the page as it was.

@@ -16,6 +16,10 @@
 .link-menu { flex: 1 }
 .tick { display: flex; align-items: center; gap: 0.375rem; white-space: nowrap }
 
+/* A refused price's warning floats in the space above the field. */
+.for-link { gap: 0.25rem; padding-top: 0.5rem }
+.for-link .buttons { position: relative }
+
 /* The tick box goes beside the price where the panel is wide, and below it where it's tall. */
 @media (width >= 1200px) { .for-link { flex-basis: 20.5rem } }
 @media (width < 1200px) { .tick { order: 1; width: 100% } }

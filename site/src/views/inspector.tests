@@ -337,7 +337,8 @@ const controls = "button, input, select, [role=tab], [role=button]"
 // Where each control is on the page, however far that's been scrolled.
 fn control_boxes(tab: BrowserTab) -> List<BoundingBox> {
   top = tab.bounding_box(css(".app")).y
-  tab.bounding_boxes(css(controls)).map(box => BoundingBox { ..box, y: (box.y - top).round() })
+  tab.bounding_boxes(css(controls))
+    .map(box => BoundingBox { ..box, y: (box.y - top).round(), height: box.height.round() })
 }
 
 // A press takes the focus before it's let go, so it misses a control that then moves.
@@ -352,6 +353,7 @@ test "no control is covered by a refused price's warning, or moves when the focu
     refuse_a_price(tab)
     shown = tab.bounding_box(css(".caption [role=alert]"))
     expect not tab.bounding_boxes(css(controls)).any(box => box.overlaps(shown))
+    expect shown.y >= tab.bounding_box(css(".caption")).y
     before = control_boxes(tab)
     tab.press("tab")
     expect not tab.is_visible(warning) and control_boxes(tab) == before
