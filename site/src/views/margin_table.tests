@@ -1,5 +1,5 @@
 import test_tabs { css, open_tab }
-import ../page_helpers { text_of }
+import ../page_helpers { open_touch_screen, text_of }
 
 test "the finished run lists each link's margin, and a row selects its link" with test_tabs {
   tab = open_tab("/")
@@ -11,4 +11,15 @@ test "the finished run lists each link's margin, and a row selects its link" wit
 
   tab.click("J–L")
   expect text_of(tab, ".caption h2") == "J–L stays accepted up to 27"
+}
+
+test "a touch screen shows each verdict and range in full" with test_tabs {
+  set_time_limit(120s)
+  (width, height) = each((360, 740), (390, 800), (1024, 768), (915, 412), (920, 560))
+  address = "/?map=v1_A300x100_B700x100_C700x500_AB8888m_BC8889_AC9000"
+  tab = open_touch_screen(address, width, height)
+  tab.tap("Go to the end")
+  expect tab.texts(css("tbody td")).join(" ")
+    == "A–B★ 8888 accepted any B–C 8889 accepted up to 8999 A–C 9000 rejected down to 8890"
+  expect not tab.overflows_horizontally(css(".margins, .margins td"))
 }

@@ -1,4 +1,5 @@
 import test_tabs { BoundingBox, css, open_tab }
+import ../page_helpers { open_touch_screen }
 
 with test_tabs
 
@@ -11,6 +12,13 @@ test "the toolbar leaves the hint in view in a short window" {
 fn is_inside(inner: BoundingBox, outer: BoundingBox) -> Bool {
   outer.x <= inner.x <= outer.x + outer.width - inner.width
     and outer.y <= inner.y <= outer.y + outer.height - inner.height
+}
+
+test "all five buttons are whole on a touch screen" {
+  (width, height) = each((360, 740), (390, 800), (1024, 768), (915, 412), (920, 560))
+  tab = open_touch_screen("/", width, height)
+  sea = tab.bounding_box(css(".sea"))
+  expect tab.bounding_boxes(css(".toolbar button")).count(button => is_inside(button, sea)) == 5
 }
 
 // The sizes are the least that's allowed, and those on each side of where the layout changes.
