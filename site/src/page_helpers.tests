@@ -73,3 +73,6 @@ pub fn type_map(tab: BrowserTab, text: Str, button: Str) {
   enter(tab, text)
   tab.click(button)
 }
+
+// The least width that's allowed, and those on each side of where the layout changes.
+pub const widths = [360, 599, 600, 899, 900, 920, 1000, 1019, 1020, 1199, 1200, 1920]

@@ -1,5 +1,5 @@
 import test_tabs { css, open_tab }
-import ../page_helpers { open_touch_screen, text_of }
+import ../page_helpers { open_touch_screen, text_of, widths }
 
 test "the finished run lists each link's margin, and a row selects its link" with test_tabs {
   tab = open_tab("/")
@@ -22,4 +22,15 @@ test "a touch screen shows each verdict and range in full" with test_tabs {
   expect tab.texts(css("tbody td")).join(" ")
     == "A–B★ 8888 accepted any B–C 8889 accepted up to 8999 A–C 9000 rejected down to 8890"
   expect not tab.overflows_horizontally(css(".margins, .margins td"))
+}
+
+test "the widest name, price, verdict and ranges are whole at any width" with test_tabs {
+  set_time_limit(120s)
+  address = "/?map=v1_M300x100_Q700x100_W700x500_MW8888m_QW8889_MQ9000"
+  tab = if each(false, true) { open_touch_screen(address, 1280, 800) } else { open_tab(address) }
+  tab.click("Go to the end")
+  for width in widths {
+    tab.resize(width, 360)
+    expect not tab.overflows_horizontally(css("html, .margins, .margins :is(th, td), .subtotal"))
+  }
 }

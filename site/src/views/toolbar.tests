@@ -1,5 +1,5 @@
 import test_tabs { BoundingBox, css, open_tab }
-import ../page_helpers { open_touch_screen }
+import ../page_helpers { open_touch_screen, widths }
 
 with test_tabs
 
@@ -21,13 +21,13 @@ test "all five buttons are whole on a touch screen" {
   expect tab.bounding_boxes(css(".toolbar button")).count(button => is_inside(button, sea)) == 5
 }
 
-// The sizes are the least that's allowed, and those on each side of where the layout changes.
-test "the toolbar and each hint are whole and apart, in any window from 360 by 560" {
+// The heights are chosen as the widths are.
+test "the toolbar and each hint are whole and apart, in any window from 360 by 360" {
   set_time_limit(120s)
-  tab = open_tab("/")
+  tab = if each(false, true) { open_touch_screen("/", 1280, 800) } else { open_tab("/") }
   tab.click(Tool.all[each(0..Tool.all.size)].label)
-  for width in [360, 599, 600, 899, 900, 920, 1000, 1199, 1200, 1920] {
-    for height in [560, 600, 659, 660, 800] {
+  for width in widths {
+    for height in [360, 560, 600, 659, 660, 800] {
       tab.resize(width, height)
       [sea, tools, hint] =
         tab.bounding_boxes(css(".sea, .toolbar, .hint")) else panic("one is hidden")
