@@ -68,7 +68,7 @@ These are only tested:
 - **Clear prices.** On those maps and at those sizes, a price is on another link only if its own has no clear place. Both are measured point by point.
 - **What's on top,** and the order of Tab: at every step of each method on the first example, and at a few steps of a crowded map.
 - **Trials.** On a few generated maps, a tried price shows the same verdicts, totals and ranges as a typed one. After each of 18 ways to end a trial, the page, the saved map, Undo and Redo match a page that never had it.
-- **The toolbar and the hint** are whole and apart in 50 sizes of window, from 360 by 560 up.
+- **The toolbar and the hint** are whole and apart in 72 sizes of window, from 360 by 360 up. The widest text of "Room to move" is whole at 12 widths. Both are tried with a mouse and with a touch screen.
 - **Scrolling by finger.** On four sizes of phone, one finger takes the page to its end and back without changing the map. A test's finger can't flick, so it was checked by hand that a touch which stops a flick changes nothing. Touch is emulated, and no real phone has been tried.
 - **A refused price's warning** covers no control, and none moves when it goes, in six sizes of window, with a mouse and with a touch screen.
 - **The islands.** On generated maps, there's always water between two pieces, and a link's ends are on one island unless another piece has a town near it.

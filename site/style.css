@@ -18,9 +18,8 @@
 
 .app {
   display: grid;
-  grid-template: "masthead side" auto "stage side" minmax(0, 1fr) / minmax(0, 1fr) 24rem;
-  height: 100dvh;
-  min-height: 36rem;
+  grid-template: "masthead side" auto "stage side" 1fr / minmax(0, 1fr) 24rem;
+  min-height: max(100dvh, 36rem);
 }
 
 .masthead {
@@ -51,11 +50,14 @@
 .sea {
   display: grid;
   grid-template: "tools map" minmax(0, 1fr) "tools hint" auto / auto minmax(0, 1fr);
-  flex: 1;
-  min-height: 0;
+  flex: auto;
   overflow: hidden;
   background: var(--sea) url(/waves.svg);
 }
+
+/* The map and the side panel take what room there is. The rest can't shrink, so where the toolbar
+   wouldn't fit, the page grows. */
+@media (width >= 900px) { #map, .sidebar { contain: size } }
 
 /* Beside the side panel, a fourth label would push the title onto a third line. */
 @media (900px <= width < 1020px) { .type-the-map span { display: none } }
@@ -65,7 +67,7 @@
   .sea { display: flex; flex-direction: column }
   /* A list that filled the screen would take every swipe for itself. */
   .workings { max-height: min(32rem, 75dvh) }
-  .app { display: block; height: auto }
+  .app { display: block }
   .masthead { padding-inline: 0.75rem }
   .masthead h1 { font-size: 1.05rem }
 }

@@ -12,11 +12,12 @@ pub data Line { a: Town, b: Town, name: Text, price: Int, verdict: Text, holds: 
 pub Line is fields.Fields
 
 pub view MarginTable() {
+  // The last column also takes whatever width is left.
   live columns = [
     data_table.column("name", "Link", width: 66),
-    data_table.column("price", "Price", width: 70, numeric: true),
+    data_table.column("price", "Price", width: 66, numeric: true),
     data_table.column("verdict", "Stays", width: 82),
-    data_table.column("holds", "At prices", sortable: false, width: 108),
+    data_table.column("holds", "At prices", sortable: false, width: 64),
   ]
   live lines = cheapest_first(board.offered).map(link => line_for(link, player.answer))
   live table =

@@ -5,7 +5,7 @@
   flex-direction: column;
   align-self: center;
   gap: 0.125rem;
-  margin-left: 0.75rem;
+  margin: 0.25rem 0 0.25rem 0.75rem;
   padding: 0.25rem;
   border-radius: 0.75rem;
   background: var(--paper);
