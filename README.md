@@ -117,7 +117,7 @@ No other choice that includes your ticked links joins the same towns for less. W
 
 ## Typing a map, and copying its working
 
-You get exactly the towns, prices and ticks that you typed, or the map doesn't change. The one limit is a spaced price in a table without tabs, as given below. Any map's own list reads back as the same towns, prices and ticks, though a blank map's is empty, and so is refused. Unless you've chosen a start, the same towns, prices and ticks give the same working, however you came by them.
+You get exactly the towns, prices and ticks that you typed, or the map doesn't change. The one limit is a spaced price in a table's row that has only spaces, as given below. Any map's own list reads back as the same towns, prices and ticks, though a blank map's is empty, and so is refused. Unless you've chosen a start, the same towns, prices and ticks give the same working, however you came by them.
 
 - **A list** has entries parted by new lines, commas or semicolons. An entry is a lone town's letter, or two letters and a price: `AB4`, `a b 4`, `B–A 4` or `A-B 4`. A link that's repeated at the same price counts once.
 - **A table** begins with a line of two or more different letters, parted by spaces or tabs. A row follows for each, in that order: its letter, and then a cell for every column, or for those up to and including its own. A pair's two cells must agree, unless one is empty or left off. If both are, there's no link.
