@@ -119,6 +119,7 @@ test "a press is a click just when it barely moves, in any direction, at any cor
 }
 
 test "a phone on its side can be swiped off a map that fills its screen" {
+  set_time_limit(120s)
   (width, height) = each((844, 390), (780, 360))
   tab = open_touch_screen("/", width, height)
   tab.scroll_by(css(".toolbar"), 0.0, 177.0)

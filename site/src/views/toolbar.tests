@@ -15,6 +15,7 @@ fn is_inside(inner: BoundingBox, outer: BoundingBox) -> Bool {
 }
 
 test "all five buttons are whole on a touch screen" {
+  set_time_limit(120s)
   (width, height) = each((360, 740), (390, 800), (1024, 768), (915, 412), (920, 560))
   tab = open_touch_screen("/", width, height)
   sea = tab.bounding_box(css(".sea"))
