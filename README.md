@@ -22,12 +22,15 @@ It's a web page with no server, written in Stet. Stet's pages are experimental, 
 
 One map is kept in your browser, even through a crash, and New map asks before it replaces one of your own. Share copies an address that holds it. Help lists the keys.
 
-Four things could mislead you:
+These are its known limits:
 
 - **Just after a crash,** a shared address may show your own saved map, with no question or notice. Open the address again.
 - **An address that's cut short** may open as another map, with no warning. It can lack a link or a tick, or have only the first digits of its last price.
 - **An open "Type the map" box** doesn't follow another tab's change, so "Change this map" overrides that change, with no notice. Undo, in the box's tab, gets it back.
 - **After a click on a method,** the arrow keys change the method and don't step. They step again once the focus has left the methods, as it does with Tab.
+- **A double click on "Open"** also builds a town, since its second click lands on the map.
+- **A tap that slips about 6 px** is lost, and does nothing.
+- **Following "To keep both, first use Share"** loses the map that was being opened. Share can't be reached until you've declined that map, which throws away its typed text or its address.
 
 ## The rules that it keeps
 
