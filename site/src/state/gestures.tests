@@ -216,3 +216,17 @@ test "a finger still builds, links, moves and erases" {
   tab.tap(css(".tag[data-link='A–B']"))
   expect towns(tab) == "ABCDEFGHIJKL" and tab.count(css(".tag[data-link='A–B']")) == 0
 }
+
+test "towns without links say so, and a right click on the sea builds nothing" {
+  tab = open_tab("/?map=v1_A100x100_B400x100")
+  expect text_of(tab, ".caption h2") == "No links yet"
+  tab.click("Town A")
+  expect text_of(tab, ".caption :is(h2, p)") == "Town A | It has no links yet."
+  tab.click("Deselect")
+
+  // Both of these land in the middle of the map.
+  tab.right_click(css("#map"))
+  expect towns(tab) == "AB"
+  tab.click(css("#map"))
+  expect towns(tab) == "ABC"
+}

@@ -1,5 +1,7 @@
-import test_tabs { css, open_tab }
-import ../page_helpers { choose_link, choose_method, prices, start_drag, text_of, towns }
+import test_tabs { css, open_tab, wait }
+import ../page_helpers {
+  choose_link, choose_method, prices, square_map, start_drag, text_of, towns,
+}
 
 with test_tabs
 
@@ -108,4 +110,30 @@ test "Shift and an arrow do what a short drag does, up to an edge or another tow
 
   expect by_keys.attribute("Town A", "transform") == "translate(40 100)"
   expect by_keys.value("Step") == "1"
+}
+
+test "keys play and pause, go to the start, choose a tool and remove a town" {
+  set_time_limit(120s)
+  tab = open_tab(square_map)
+  tab.type("Speed", "Slow")
+  tab.press_in(css("#map"), "p")
+  expect text_of(tab, ".count") == "1 / 7"
+  wait(3s)
+  expect text_of(tab, ".count") == "1 / 7"
+  wait(1s)
+  expect text_of(tab, ".count") == "2 / 7"
+  tab.press("p")
+  wait(10s)
+  expect text_of(tab, ".count") == "2 / 7"
+  tab.press("home")
+  expect text_of(tab, ".count") == "0 / 7"
+
+  for (key, tool) in [("m", "Move"), ("e", "Erase"), ("d", "Draw")] {
+    tab.press(key)
+    expect text_of(tab, ".toolbar [aria-pressed=true]") == tool
+  }
+
+  tab.click("Town D")
+  tab.press("backspace")
+  expect towns(tab) == "ABC" and prices(tab) == "4 5 8"
 }

@@ -171,3 +171,36 @@ test "a run that's finished between two prices stays finished when the first com
   tab.type(css("#price"), "4")
   expect text_of(tab, ".count") == "7 / 7"
 }
+
+test "a price that comes back after another link was selected is an edit like any other" {
+  tab = open_tab(square_map)
+  tab.reload()
+  tab.type("Step", "2")
+  page_helpers.choose_link(tab, "A–B")
+  tab.type(css("#price"), "3")
+  expect tab.value("Step") == "0"
+
+  for name in ["C–D", "A–B"] { page_helpers.choose_link(tab, name) }
+  tab.type(css("#price"), "4")
+  expect tab.value("Step") == "0"
+  for price in ["3", "4"] {
+    tab.click("Undo")
+    expect prices(tab) == "{price} 5 6 7 8 9"
+  }
+
+  expect tab.is_disabled("Undo")
+}
+
+test "a refused price goes back only as far as the focus, but the step and Undo go further" {
+  tab = open_tab(square_map)
+  tab.reload()
+  tab.type("Step", "2")
+  page_helpers.choose_link(tab, "A–B")
+  tab.type(css("#price"), "3")
+  tab.focus("Deselect")
+  tab.type(css("#price"), "2.5")
+  expect prices(tab) == "3 5 6 7 8 9" and tab.value("Step") == "0"
+
+  tab.type(css("#price"), "4")
+  expect tab.value("Step") == "2" and tab.is_disabled("Undo")
+}

@@ -146,3 +146,17 @@ test "the working has the page's own steps, from Prim's chosen start" {
 test "there's no working to copy on a map without links" {
   expect open_tab(each("/?map=v1", "/?map=v1_A100x100_B400x100")).is_disabled("Copy the working")
 }
+
+test "a shared map asks only if it differs from the saved one, as it does by a tick" {
+  tab = open_tab(square_map)
+  tab.visit(square_map)
+  expect not tab.is_visible("Open the shared map?")
+  expect tab.is_disabled("Undo") and tab.address() == "/"
+
+  tab.visit(page_helpers.ticked_square_map)
+  expect tab.is_visible("Open the shared map?")
+  tab.click("Open")
+  expect prices(tab) == "4 5 6 7 8 9★"
+  tab.click("Undo")
+  expect prices(tab) == "4 5 6 7 8 9"
+}

@@ -1,5 +1,5 @@
 import test_tabs { css, open_tab }
-import ../page_helpers { open_touch_screen, text_of, widths }
+import ../page_helpers { choose_link, has_total, open_touch_screen, square_map, text_of, widths }
 
 test "the finished run lists each link's margin, and a row selects its link" with test_tabs {
   tab = open_tab("/")
@@ -32,5 +32,35 @@ test "the widest name, price, verdict and ranges are whole at any width" with te
   for width in widths {
     tab.resize(width, 360)
     expect not tab.overflows_horizontally(css("html, .margins, .margins :is(th, td), .subtotal"))
+  }
+}
+
+test "the table and the slider give a range that has a limit, or none on either side"
+    with test_tabs {
+  tab = open_tab("/?map=v1_A300x100_B700x100_C700x500_D300x500_AB0_AC0_BC5_CD6")
+  tab.click("Go to the end")
+  expect has_total(tab, 6)
+  expect tab.texts(css("tbody td")).join(" ")
+    == "A–B 0 accepted up to 5 A–C 0 accepted up to 5 B–C 5 rejected any C–D 6 accepted any"
+  for (name, zones) in [
+    ("A–B", "accepted to 5 | rejected from 6"),
+    ("B–C", "rejected from 0"),
+    ("C–D", "always accepted"),
+  ] {
+    choose_link(tab, name)
+    expect tab.texts(css(".zones small")).filter(it => not it.is_empty()).join(" | ") == zones
+  }
+}
+
+test "a heading sorts the rows, by name either way or by verdict" with test_tabs {
+  tab = open_tab(square_map)
+  tab.click("Go to the end")
+  for (heading, names) in [
+    ("Link", "A–B | A–C | A–D | B–C | B–D | C–D"),
+    ("Link", "C–D | B–D | B–C | A–D | A–C | A–B"),
+    ("Stays", "A–B | B–C | C–D | A–D | A–C | B–D"),
+  ] {
+    tab.click(heading)
+    expect text_of(tab, ".row-link") == names
   }
 }

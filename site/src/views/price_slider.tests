@@ -1,6 +1,6 @@
 import test_tabs { BrowserTab, css, open_tab }
 import ../drawing/map_helpers { scattered }
-import ../page_helpers { choose_link, has_total, prices, square_map, text_of }
+import ../page_helpers { choose_link, has_total, prices, square_map, text_of, towns }
 import ../rules/notation
 
 with test_tabs
@@ -188,4 +188,20 @@ test "whatever follows a trial, the page goes on as one does that never had it" 
     expect tried.stored(:unsent, "network") == untried.stored(:unsent, "network")
     for tab in [tried, untried] { tab.press(key) }
   }
+}
+
+test "an edit that's refused still ends a trial, and leaves nothing to undo" {
+  set_time_limit(120s)
+  tab = open_tab(square_map)
+  for _ in 0..22 { tab.press("t") }
+  tab.click("Go to the end")
+  expect text_of(tab, ".caption h2") == "23 trees with 3 links, for a total of 15"
+  try_price(tab, "A–B", 8)
+  expect has_total(tab, 18)
+
+  tab.press_in(css("#map"), "t")
+  expect tab.is_visible("The map is full: it has a town for every letter.")
+  expect not tab.is_visible("Trying 8 in place of 4") and has_total(tab, 15)
+  tab.click("Undo")
+  expect towns(tab) == "ABCDEFGHIJKLMNOPQRSTUVWXY"
 }
