@@ -1,5 +1,9 @@
 import test_tabs { css, open_tab, wait }
-import ./page_helpers { choose_method, prices, text_of, towns }
+import ./drawing/map_helpers { in_rows }
+import ./page_helpers { address_of, choose_method, prices, text_of, towns }
+import ./rules/helpers { all_linked }
+import ./rules/links { Link }
+import ./rules/network { Spot }
 
 with test_tabs
 
@@ -109,19 +113,9 @@ test "the page fits a phone, with a link selected" {
 
 test "the largest network opens and finishes" {
   set_time_limit(120s)
-  letters = "ABCDEFGHIJKLMNOPQRSTUVWXYZ"
-  var text = "v1"
-  for i in 0..26 {
-    text.add("_{letters[i..i + 1]}{100 + i % 7 * 130}x{90 + i / 7 * 140}")
-  }
-
-  for b in 0..26 {
-    for a in 0..b {
-      text.add("_{letters[a..a + 1]}{letters[b..b + 1]}{(b - a) * 100}")
-    }
-  }
-
-  tab = open_tab("/?map={text}")
+  offered = all_linked(26, 0).map(link => Link { ..link, price: (link.b - link.a) * 100 })
+  drawn = in_rows(offered, 7, Spot { x: 100, y: 90 }, (130, 140))
+  tab = open_tab(address_of(drawn))
   tab.click("Go to the end")
   expect text_of(tab, ".subtotal") == "Total 2500 | Total 2500 | Total 2500"
 }

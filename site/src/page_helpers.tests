@@ -1,10 +1,14 @@
 import test_tabs { BrowserTab, css, open_blank_tab }
+import ./rules/network { Network }
+import ./rules/notation
 
 // Its answer is A–B, B–C and C–D, for 15.
 pub const square_map = "/?map=v1_A300x100_B700x100_C700x500_D300x500_AB4_BC5_CD6_AD7_AC8_BD9"
 
 // With B–D ticked, its answer is A–B, B–C and B–D, for 18.
 pub const ticked_square_map = "{square_map}m"
+
+pub fn address_of(drawn: Network) -> Text { "/?map={notation.write(drawn)}" }
 
 // The prices on the map that have these classes, in the order that their links were drawn.
 pub fn prices(tab: BrowserTab, classes: Str = "") -> Text {

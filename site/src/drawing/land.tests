@@ -8,14 +8,10 @@ import ../rules/problem { Problem }
 import ../rules/routes { divide_without }
 import ../rules/steps { answer_of }
 import ./layout { lay_out }
-import ./map_helpers { map_of, packed, scattered }
+import ./map_helpers { is_left, map_of, packed, scattered }
 
 fn land_of(drawn: Network) -> List<Territory> {
   territories(drawn, answer_of(kruskal.run(drawn.links)))
-}
-
-fn turn(from: Point, to: Point, point: Point) -> Bool {
-  (to.x - from.x) * (point.y - from.y) > (to.y - from.y) * (point.x - from.x)
 }
 
 fn crossings(from: Point, to: Point, sides: [Side]) -> Int {
@@ -23,7 +19,7 @@ fn crossings(from: Point, to: Point, sides: [Side]) -> Int {
   for side in sides {
     for i in 1..side.points.size {
       (p, q) = (side.points[i - 1], side.points[i])
-      if turn(from, to, p) != turn(from, to, q) and turn(p, q, from) != turn(p, q, to) {
+      if is_left(from, to, p) != is_left(from, to, q) and is_left(p, q, from) != is_left(p, q, to) {
         count += 1
       }
     }
@@ -102,9 +98,8 @@ test "each town stands in its own territory and no other" (spots: List<network.S
     if town % 3 != 0 { drawn.connect(town, town - 1) }
   }
 
-  steps = kruskal.run(drawn.links)
   out_at_sea = Point { x: -701.3, y: -333.7 }
-  for territory in territories(drawn, steps[steps.size - 1].forest) {
+  for territory in land_of(drawn) {
     for town in drawn.towns() {
       is_inside = crossings(Point.at(drawn.spot(town)), out_at_sea, territory.sides) % 2 == 1
       expect is_inside == (town == territory.town)

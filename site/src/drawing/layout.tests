@@ -1,12 +1,9 @@
 import ../rules/examples { Example }
-import ../rules/helpers { links_of, wide_links, with_ticks }
+import ../rules/helpers { all_linked, links_of, wide_links, with_ticks }
 import ../rules/invent
 import ../rules/links { every_town }
+import ./map_helpers { is_left }
 import ./roads { Road, roads_of }
-
-fn is_left(from: Point, to: Point, point: Point) -> Bool {
-  (to.x - from.x) * (point.y - from.y) > (to.y - from.y) * (point.x - from.x)
-}
 
 fn meet(one: Road, other: Road) -> Bool {
   for i in 1..one.course.size {
@@ -45,15 +42,6 @@ fn relettered(offered: [Link], seed: Int) -> List<Link> {
     (one, other) = (letters[link.a], letters[link.b])
     Link { a: min(one, other), b: max(one, other), price: link.price }
   })
-}
-
-fn all_linked(count: Int, price: links.Price) -> List<Link> {
-  var offered = List<Link>()
-  for b in every_town[..count] {
-    for a in 0..b { offered.push(Link { a, b, price }) }
-  }
-
-  offered
 }
 
 expect count_pairs(links_of("CD4 AD5 BC2 AB3"), meet) == 0

@@ -1,10 +1,28 @@
 import random
 import ../rules/helpers { wide_links }
-import ../rules/links { every_town }
+import ../rules/links { Link, every_town }
 import ../rules/network { Network, Spot }
 import ../rules/notation
+import ./points { Point }
 
 pub fn map_of(text: Str) -> Network { notation.parse(text) else panic("{text} is miswritten") }
+
+// The links' towns stand in rows from a corner, with these steps across and down.
+pub fn in_rows(offered: [Link], columns: Int, corner: Spot, steps: (Int, Int)) -> Network {
+  var drawn = Network()
+  for town in every_town.filter(it => offered.any(link => link.touches(it))) {
+    (x, y) = (corner.x + town % columns * steps.0, corner.y + town / columns * steps.1)
+    drawn.place(town, Spot { x, y })
+  }
+
+  for link in offered { drawn.add_link(link) }
+  drawn
+}
+
+// Which side of a line a point is on. This shares no code with `lines_cross`.
+pub fn is_left(from: Point, to: Point, point: Point) -> Bool {
+  (to.x - from.x) * (point.y - from.y) > (to.y - from.y) * (point.x - from.x)
+}
 
 // Puts a wide network's towns anywhere, so its links and its pieces cross each other. Half of the
 // maps are on a grid, where towns line up and several borders meet at a point.

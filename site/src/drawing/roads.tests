@@ -1,22 +1,21 @@
 import ../rules/examples { Example }
 import ../rules/invent
-import ../rules/notation
-import ./map_helpers { packed, scattered }
+import ./map_helpers { map_of, packed, scattered }
 
 test "two links that cross at their middles keep both prices off the crossing" {
-  square = notation.parse("v1_A100x100_B400x100_C400x400_D100x400_AC1_BD2") else panic("unread")
+  square = map_of("v1_A100x100_B400x100_C400x400_D100x400_AC1_BD2")
   expect roads_of(square).map(road => (road.label.at.x, road.label.at.y))
     == [(220.0, 220.0), (280.0, 220.0)]
 }
 
 test "a link bows round a town that's in its way, and takes its price along" {
-  row = notation.parse("v1_A100x100_B200x100_C300x100_AB1_BC2_AC3") else panic("unread")
+  row = map_of("v1_A100x100_B200x100_C300x100_AB1_BC2_AC3")
   expect roads_of(row).map(road => (road.label.at.x.round(), road.label.at.y.round()))
     == [(150.0, 100.0), (250.0, 100.0), (200.0, 150.0)]
 }
 
 test "two links that bow along one row take opposite sides" {
-  row = map_helpers.map_of("v1_A100x300_B300x300_C500x300_D700x300_AC1_AD2")
+  row = map_of("v1_A100x300_B300x300_C500x300_D700x300_AC1_AD2")
   expect roads_of(row).map(road => road.label.at.y.round()) == [350.0, 250.0]
 }
 
@@ -118,7 +117,7 @@ test "a price is on another link only if its own has no clear place" (seed: Int,
 }
 
 test "a price finds the one gap on its link, even near an end" {
-  fence = map_helpers.map_of(
+  fence = map_of(
     "v1_A60x300_B460x300_C180x100_D180x500_E240x100_F240x500_G300x100_H300x500"
       + "_I360x100_J360x500_K420x100_L420x500_AB1234_CD1_EF1_GH1_IJ1_KL1"
   )

@@ -1,5 +1,5 @@
 import random
-import ./links { Link, Town, every_town, letter, max_price, max_towns }
+import ./links { Link, Price, Town, every_town, letter, max_price, max_towns }
 import ./steps { Step }
 
 pub fn town(name: Str) -> Town { Town(Int(name[0]) - 65) }
@@ -11,6 +11,16 @@ pub fn link(text: Str) -> Link {
 }
 
 pub fn links_of(text: Str) -> List<Link> { text.words().list().map(word => link(word)) }
+
+// A link for every pair of the first few towns, in the order A–B, A–C, B–C, A–D.
+pub fn all_linked(count: Int, price: Price) -> List<Link> {
+  var offered = List<Link>()
+  for b in every_town[..count] {
+    for a in 0..b { offered.push(Link { a, b, price }) }
+  }
+
+  offered
+}
 
 pub fn names(some_links: [Link]) -> Text {
   some_links.map(it => letter(it.a) + letter(it.b)).join(" ")

@@ -1,10 +1,8 @@
 import ./helpers { Sketch, link, links_of, networks_with_ticks, place_of }
 import ./kruskal
+import ./steps { answer_of }
 
-fn solve(offered: [Link]) -> Forest {
-  steps = kruskal.run(offered)
-  steps[steps.size - 1].forest
-}
+fn solve(offered: [Link]) -> Forest { answer_of(kruskal.run(offered)) }
 
 // Whether each link is accepted. This shares no code with the methods, not even their ranking.
 fn plain_verdicts(offered: [Link]) -> List<Bool> {

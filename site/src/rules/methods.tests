@@ -1,8 +1,9 @@
 import random
 import ./helpers {
-  Sketch, links_from, links_of, names, networks_with_ticks, story, wide_links, with_ticks,
+  Sketch, all_linked, links_from, links_of, names, networks_with_ticks, story, wide_links,
+  with_ticks,
 }
-import ./links { cheapest_first, every_town }
+import ./links { cheapest_first }
 
 // Counts the pieces by flooding each one, which shares no code with the forest.
 fn count_pieces(chosen: [Link]) -> Int {
@@ -43,8 +44,7 @@ test "each method finds the least total, with a tree for each piece" (sketch: Sk
   offered.truncate(10)
   least = least_total([], offered)
   for method in Method.all {
-    found = method.run(offered, start)
-    forest = found[found.size - 1].forest
+    forest = answer_of(method.run(offered, start))
     expect forest.total() == least
     expect forest.accepted.size == 26 - count_pieces(offered)
   }
@@ -106,13 +106,9 @@ test "no method's steps depend on the order of the links" (sketch: Sketch, seed:
 }
 
 test "the largest network, with every price the same, gives a star round A" {
-  var offered = List<Link>()
-  for b in every_town {
-    for a in 0..b { offered.push(Link { a, b, price: links.max_price }) }
-  }
-
+  offered = all_linked(26, links.max_price)
   found = each(Method.kruskal, Method.prim, Method.boruvka).run(offered, 25)
-  forest = found[found.size - 1].forest
+  forest = answer_of(found)
   expect verdicts(found).size == 325
   expect forest.total() == 25 * 9999 and forest.accepted.all(link => link.a == 0)
 }

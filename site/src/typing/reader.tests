@@ -1,5 +1,7 @@
 import random
-import ../rules/helpers { Sketch, links_of, networks_with_ticks, wide_links, with_ticks }
+import ../rules/helpers {
+  Sketch, all_linked, links_of, networks_with_ticks, wide_links, with_ticks,
+}
 import ../rules/links { Link, Town, every_town, letter, max_price }
 import ./lists { write_list }
 
@@ -70,12 +72,10 @@ test "any map's own list reads back" (sketch: Sketch, seed: Int, lone: List<Town
 test "every pair and every price reads back" {
   var price = 0
   while price <= max_price {
-    var offered = List<Link>()
-    for b in every_town {
-      for a in 0..b {
-        offered.push(Link { a, b, price: price % (max_price + 1) })
-        price += 1
-      }
+    var offered = all_linked(26, 0)
+    for edit link in offered {
+      link.price = price % (max_price + 1)
+      price += 1
     }
 
     expect read_problem(write_list(Problem([], offered))) == Problem([], offered)

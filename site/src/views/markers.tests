@@ -1,7 +1,8 @@
 import test_tabs { BoundingBox, BrowserTab, css, open_tab }
-import ../drawing/map_helpers { packed, scattered }
-import ../page_helpers { click_at, square_map, text_of }
-import ../rules/notation
+import ../drawing/map_helpers { in_rows, packed, scattered }
+import ../page_helpers { address_of, click_at, square_map, text_of }
+import ../rules/helpers { all_linked }
+import ../rules/network { Spot }
 
 with test_tabs
 
@@ -16,7 +17,7 @@ test "a long price between two close towns can be read in full" {
 test "no town covers any of a price, on a desktop, a small laptop or a phone" {
   set_time_limit(120s)
   seed = each(0..2)
-  tab = open_tab("/?map={notation.write(each(scattered(seed), packed(seed)))}")
+  tab = open_tab(address_of(each(scattered(seed), packed(seed))))
   for (width, height) in [(1280, 800), (1000, 700), (390, 800)] {
     tab.resize(width, height)
     towns = tab.bounding_boxes(css(".town circle"))
@@ -50,19 +51,9 @@ test "each diagonal of a square has its price on it, and clear of the other" {
 
 // Twelve towns in three rows, all linked, at prices from 100 up.
 fn grid_map() -> Text {
-  var text = "/?map=v1", price = 100
-  for town in 0..12 {
-    text.add("_{letter(town)}{200 + town % 4 * 200}x{100 + town / 4 * 200}")
-  }
-
-  for a in 0..12 {
-    for b in a + 1..12 {
-      text.add("_{letter(a)}{letter(b)}{price}")
-      price += 1
-    }
-  }
-
-  text
+  var offered = all_linked(12, 0).sorted_by(link => link.pair())
+  for at in 0..offered.size { offered[at].price = 100 + at }
+  address_of(in_rows(offered, 4, Spot { x: 200, y: 100 }, (200, 200)))
 }
 
 // Whatever comes later in the page is drawn on top.

@@ -1,6 +1,6 @@
 import test_tabs { BrowserTab, css, open_tab }
 import ../drawing/map_helpers { scattered }
-import ../page_helpers { choose_link, has_total, prices, square_map, text_of, towns }
+import ../page_helpers { address_of, choose_link, has_total, prices, square_map, text_of, towns }
 import ../rules/notation
 
 with test_tabs
@@ -96,7 +96,7 @@ test "a price that's kept is a step of its own, between two that are typed" {
 test "a trial shows every verdict, total and range just as typing that price does" {
   set_time_limit(120s)
   drawn = scattered(each(0..3))
-  address = "/?map={notation.write(drawn)}"
+  address = address_of(drawn)
   (trying, typing) = (open_tab(address), open_tab(address, browser: "typing"))
   for tab in [trying, typing] { tab.click("Go to the end") }
   for link in drawn.links[..min(drawn.links.size, 3)] {
