@@ -1,6 +1,8 @@
 import test_tabs { css, open_tab, wait }
 import ./drawing/map_helpers { in_rows }
-import ./page_helpers { address_of, choose_method, prices, text_of, towns }
+import ./page_helpers {
+  address_of, choose_method, click_at, has_total, open_finished, prices, text_of, towns,
+}
 import ./rules/helpers { all_linked }
 import ./rules/links { Link }
 import ./rules/network { Spot }
@@ -53,7 +55,7 @@ test "three towns in a row still show a loop" {
   expect tab.bounding_box(css(".loop")).height > tab.bounding_box("Town B").height
 
   // This is on B–C, which mustn't be hidden under A–C.
-  page_helpers.click_at(tab, (450, 150))
+  click_at(tab, (450, 150))
   expect text_of(tab, ".caption h2") == "B–C at 9 was rejected at step 3"
 }
 
@@ -98,7 +100,7 @@ test "the methods are compared link for link, and end on the same total" {
   for title in ["Borůvka", "Kruskal", "Prim"] {
     choose_method(tab, title)
     expect prices(tab, ".accepted") == "12 9 23 18 7 11 16 19 22 8 15"
-    expect text_of(tab, ".subtotal") == "Total 160 | Total 160 | Total 160"
+    expect has_total(tab, 160)
     expect text_of(tab, ".caption h2") == "The 12 towns are joined by 11 links, for a total of 160"
   }
 }
@@ -115,9 +117,8 @@ test "the largest network opens and finishes" {
   set_time_limit(120s)
   offered = all_linked(26, 0).map(link => Link { ..link, price: (link.b - link.a) * 100 })
   drawn = in_rows(offered, 7, Spot { x: 100, y: 90 }, (130, 140))
-  tab = open_tab(address_of(drawn))
-  tab.click("Go to the end")
-  expect text_of(tab, ".subtotal") == "Total 2500 | Total 2500 | Total 2500"
+  tab = open_finished(address_of(drawn))
+  expect has_total(tab, 2500)
 }
 
 test "nothing that's clicked or typed makes the page panic" {

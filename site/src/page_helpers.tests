@@ -1,4 +1,4 @@
-import test_tabs { BrowserTab, css, open_blank_tab }
+import test_tabs { BrowserTab, css, open_blank_tab, open_tab }
 import ./rules/network { Network }
 import ./rules/notation
 
@@ -25,7 +25,11 @@ pub fn has_total(tab: BrowserTab, total: Int) -> Bool {
   text_of(tab, ".subtotal") == "Total {total} | Total {total} | Total {total}"
 }
 
-pub fn working(tab: BrowserTab) -> Text {
+pub fn saved_text(tab: BrowserTab) -> Text {
+  tab.stored(:unsent, "network") else panic("nothing is saved")
+}
+
+pub fn copied_working(tab: BrowserTab) -> Text {
   tab.click("Copy the working")
   tab.copied() else panic("nothing was copied")
 }
@@ -33,6 +37,11 @@ pub fn working(tab: BrowserTab) -> Text {
 pub fn choose_method(tab: BrowserTab, title: Str) { tab.click(css("[role=tab]", showing: title)) }
 
 pub fn choose_link(tab: BrowserTab, name: Str) { tab.click(css(".tag[data-link='{name}']")) }
+
+pub fn slide_price(tab: BrowserTab, name: Str, price: Int) {
+  choose_link(tab, name)
+  tab.type("Try another price", "{price}")
+}
 
 pub fn move_pointer(tab: BrowserTab, to: (Int, Int)) {
   tab.point_at(css("#map"), F64(to.0), F64(to.1))
@@ -56,6 +65,12 @@ pub fn open_map(tab: BrowserTab, title: Str) {
   tab.click(title)
 }
 
+pub fn open_finished(address: Str) -> BrowserTab {
+  tab = open_tab(address)
+  tab.click("Go to the end")
+  tab
+}
+
 // A touch screen has larger text and buttons than a window of the same size.
 pub fn open_touch_screen(address: Str, width: Int, height: Int) -> BrowserTab {
   tab = open_blank_tab()
@@ -65,16 +80,24 @@ pub fn open_touch_screen(address: Str, width: Int, height: Int) -> BrowserTab {
   tab
 }
 
-pub const field = "Towns and links"
+pub fn open_window(address: Str, width: Int, height: Int, has_touch: Bool) -> BrowserTab {
+  if has_touch { return open_touch_screen(address, width, height) }
+  tab = open_tab(address)
+  tab.resize(width, height)
+  tab
+}
 
-pub fn enter(tab: BrowserTab, text: Str) {
-  tab.type(field, "")
-  tab.paste(field, text)
+// The field in the "Type the map" box.
+pub const map_box_field = "Towns and links"
+
+pub fn fill_map_box(tab: BrowserTab, text: Str) {
+  tab.type(map_box_field, "")
+  tab.paste(map_box_field, text)
 }
 
 pub fn type_map(tab: BrowserTab, text: Str, button: Str) {
   tab.click("Type the map")
-  enter(tab, text)
+  fill_map_box(tab, text)
   tab.click(button)
 }
 

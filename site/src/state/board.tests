@@ -1,6 +1,6 @@
 import random
 import test_tabs { BrowserTab, css, open_tab }
-import ../page_helpers { prices }
+import ../page_helpers { prices, towns }
 
 with test_tabs
 
@@ -37,7 +37,7 @@ fn type_price(tab: BrowserTab, text: Str) {
   tab.press("escape")
 }
 
-fn drawn_in(tab: BrowserTab) -> Text { "{page_helpers.towns(tab)} {prices(tab)}" }
+fn drawn_in(tab: BrowserTab) -> Text { "{towns(tab)} {prices(tab)}" }
 
 test "no edit loses a map that another tab has saved, heard or not" {
   tab = open_tab(triangle)

@@ -1,6 +1,7 @@
 import test_tabs { BoundingBox, BrowserTab, css, open_tab }
 import ../page_helpers {
-  choose_link, click_at, open_touch_screen, prices, square_map, start_drag, text_of, towns,
+  choose_link, click_at, has_total, move_pointer, open_finished, open_touch_screen, prices,
+  square_map, start_drag, text_of, towns,
 }
 
 with test_tabs
@@ -40,7 +41,7 @@ test "a drag back to its own town, a drag over the sea and a click to deselect c
   tab = open_tab("/")
   start_drag(tab, town_c, (400, 350))
   expect tab.count(css(".sketch")) == 2
-  page_helpers.move_pointer(tab, town_c)
+  move_pointer(tab, town_c)
   tab.pointer_up()
   page_helpers.drag(tab, (60, 60), (200, 50))
   choose_link(tab, "A–B")
@@ -54,7 +55,7 @@ test "moving a town keeps the prices and the step, and stops short of another to
   before = prices(tab)
   tab.click("Move")
   start_drag(tab, town_c, (400, 330))
-  page_helpers.move_pointer(tab, town_g)
+  move_pointer(tab, town_g)
   tab.pointer_up()
   expect tab.attribute("Town C", "transform") == "translate(400 330)"
   expect prices(tab) == before and text_of(tab, ".count") == "4 / 22"
@@ -75,13 +76,12 @@ test "a second finger calls off a move" {
 }
 
 test "erasing splits a finished network into a tree for each piece" {
-  tab = open_tab("/")
-  tab.click("Go to the end")
+  tab = open_finished("/")
   tab.click("Erase")
   tab.click("Town F")
   choose_link(tab, "E–G")
   expect text_of(tab, ".caption h2") == "2 trees with 9 links, for a total of 135"
-  expect text_of(tab, ".subtotal") == "Total 135 | Total 135 | Total 135"
+  expect has_total(tab, 135)
 }
 
 test "typing a price is one step to undo" {

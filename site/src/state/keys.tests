@@ -1,6 +1,7 @@
 import test_tabs { css, open_tab, wait }
 import ../page_helpers {
-  choose_link, choose_method, prices, square_map, start_drag, text_of, towns,
+  choose_link, choose_method, click_at, drag, prices, saved_text, square_map, start_drag, text_of,
+  towns,
 }
 
 with test_tabs
@@ -38,7 +39,7 @@ test "keys build, remove and undo, but not while a price is being typed or a men
 
 test "Escape calls off a drag, and so does undoing the town that it began at" {
   tab = open_tab("/")
-  page_helpers.click_at(tab, (900, 530))
+  click_at(tab, (900, 530))
   start_drag(tab, (900, 530), (680, 485))
   tab.press(each("escape", "ctrl+z"))
   tab.pointer_up()
@@ -56,11 +57,11 @@ test "the help lists the keys, and says how to keep a tried price and tick a lin
 
 test "the keys work straight after a link is drawn" {
   tab = open_tab("/")
-  page_helpers.drag(tab, (280, 305), (510, 390))
+  drag(tab, (280, 305), (510, 390))
   tab.press("ctrl+z")
   expect tab.count(css(".tag")) == 21
 
-  page_helpers.drag(tab, (280, 305), (510, 390))
+  drag(tab, (280, 305), (510, 390))
   for key in ["1", "enter", "right"] { tab.press(key) }
   expect text_of(tab, ".caption h2") == "Accept C–G at 1"
 }
@@ -103,9 +104,9 @@ test "Shift and an arrow do what a short drag does, up to an edge or another tow
     ("left", (50, 120), (30, 120)),
     ("up", (40, 120), (40, 100)),
   ] {
-    page_helpers.drag(by_hand, from, to)
+    drag(by_hand, from, to)
     by_keys.press("shift+{key}")
-    expect by_keys.stored(:unsent, "network") == by_hand.stored(:unsent, "network")
+    expect saved_text(by_keys) == saved_text(by_hand)
   }
 
   expect by_keys.attribute("Town A", "transform") == "translate(40 100)"

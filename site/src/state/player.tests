@@ -1,12 +1,13 @@
 import random
 import test_tabs { BrowserTab, css, open_tab }
 import ../page_helpers {
-  choose_method, open_map, prices, square_map, text_of, towns, field, type_map, working,
+  choose_link, choose_method, copied_working, map_box_field, open_map, prices, square_map, text_of,
+  towns, type_map,
 }
 import ../rules/helpers { town }
 import ../rules/links { letter }
 import ../typing/reader { read_problem }
-import ../words/working as workings { working_for }
+import ../words/working { working_for }
 
 with test_tabs
 
@@ -50,7 +51,7 @@ test "on a new map, Prim's method starts at the first town" {
 
 fn starts_at(tab: BrowserTab, name: Str) -> Bool {
   choose_method(tab, "Prim")
-  working(tab).starts_with("Prim's method\n1. Start a tree at {name}\n")
+  copied_working(tab).starts_with("Prim's method\n1. Start a tree at {name}\n")
 }
 
 test "Prim's start goes back with Undo, and a chosen one holds until its town is removed" {
@@ -66,7 +67,7 @@ test "Prim's start goes back with Undo, and a chosen one holds until its town is
   at_town(tab, "C", "Start Prim's method here")
   at_town(tab, "A", "Remove")
   tab.click("Undo")
-  expect working(tab).ends_with("\nAccepted in order: B–C, A–B, C–D")
+  expect copied_working(tab).ends_with("\nAccepted in order: B–C, A–B, C–D")
   at_town(tab, "C", "Remove")
   tab.click("Undo")
   expect starts_at(tab, "A")
@@ -78,10 +79,10 @@ test "Prim's method starts at the first town that has a link, as the map now sta
   type_map(tab, "BC1, CD2", "Open as a new map")
   type_map(tab, "AB3, BC1, CD2", "Change this map")
   expect starts_at(tab, "A")
-  expect working(tab).ends_with("a total of 6\nAccepted in order: A–B, B–C, C–D")
+  expect copied_working(tab).ends_with("a total of 6\nAccepted in order: A–B, B–C, C–D")
   type_map(tab, "A, BC1, CD2", "Change this map")
   expect starts_at(tab, "B")
-  expect working(tab).ends_with("a total of 3\nAccepted in order: B–C, C–D")
+  expect copied_working(tab).ends_with("a total of 3\nAccepted in order: B–C, C–D")
 }
 
 // A lone town, and some of the links between A and E.
@@ -117,12 +118,12 @@ test "however a map was come by, only it and a chosen start decide Prim's workin
     }
 
     tab.click("Type the map")
-    problem = read_problem(tab.value(field))
+    problem = read_problem(tab.value(map_box_field))
     tab.click("Cancel")
     if chosen is some(it) and not problem.towns.has(it) { chosen = none }
     first = chosen else problem.links.map(link => link.a).min() else continue
     choose_method(tab, "Prim")
-    expect working(tab) == working_for(problem, :prim, first)
+    expect copied_working(tab) == working_for(problem, :prim, first)
     tab.type("Step", "1")
     expect text_of(tab, ".caption h2") == "Start a tree at {letter(first)}"
   }
@@ -137,7 +138,7 @@ test "whatever is typed, an unfinished run starts again just when a price ends u
   for _ in 0..25 {
     if generator.below(4) > 0 { tab.type("Step", "{1 + generator.below(5)}") }
     (reached, before) = (tab.value("Step"), prices(tab))
-    page_helpers.choose_link(tab, ["A–B", "C–D"][generator.below(2)])
+    choose_link(tab, ["A–B", "C–D"][generator.below(2)])
 
     // Each of these may change the price on the way, and some bring it back.
     (price, digit) = (tab.value(css("#price")), "{generator.below(10)}")
@@ -165,7 +166,7 @@ test "whatever is typed, an unfinished run starts again just when a price ends u
 test "a run that's finished between two prices stays finished when the first comes back" {
   tab = open_tab(square_map)
   tab.type("Step", "2")
-  page_helpers.choose_link(tab, "A–B")
+  choose_link(tab, "A–B")
   tab.type(css("#price"), "3")
   tab.click("Finish the run")
   tab.type(css("#price"), "4")
@@ -176,11 +177,11 @@ test "a price that comes back after another link was selected is an edit like an
   tab = open_tab(square_map)
   tab.reload()
   tab.type("Step", "2")
-  page_helpers.choose_link(tab, "A–B")
+  choose_link(tab, "A–B")
   tab.type(css("#price"), "3")
   expect tab.value("Step") == "0"
 
-  for name in ["C–D", "A–B"] { page_helpers.choose_link(tab, name) }
+  for name in ["C–D", "A–B"] { choose_link(tab, name) }
   tab.type(css("#price"), "4")
   expect tab.value("Step") == "0"
   for price in ["3", "4"] {
@@ -195,7 +196,7 @@ test "a refused price goes back only as far as the focus, but the step and Undo 
   tab = open_tab(square_map)
   tab.reload()
   tab.type("Step", "2")
-  page_helpers.choose_link(tab, "A–B")
+  choose_link(tab, "A–B")
   tab.type(css("#price"), "3")
   tab.focus("Deselect")
   tab.type(css("#price"), "2.5")

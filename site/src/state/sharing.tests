@@ -1,5 +1,8 @@
 import test_tabs { css, open_blank_tab, open_tab }
-import ../page_helpers { choose_link, choose_method, open_map, prices, square_map, text_of, towns }
+import ../page_helpers {
+  choose_link, choose_method, copied_working, open_map, prices, saved_text, slide_price, square_map,
+  text_of, ticked_square_map, towns,
+}
 
 with test_tabs
 
@@ -91,7 +94,7 @@ test "a tab that was asleep doesn't save its old map over a newer one" {
   tab = open_tab("/")
   tab.store(:unsent, "network", newer, is_heard: false)
   tab.press("t")
-  expect tab.stored(:unsent, "network") == newer and towns(tab) == "AB"
+  expect saved_text(tab) == newer and towns(tab) == "AB"
   expect tab.is_visible("The map was changed in another tab, so here it is as it now stands.")
 }
 
@@ -111,12 +114,10 @@ test "the working is the whole run at the real prices, whichever step is showing
   tab = open_tab(square_map)
   if each(false, true) {
     tab.type("Step", "2")
-    tab.click("Copy the working")
-    expect tab.copied() == expected and tab.value("Step") == "2"
+    expect copied_working(tab) == expected and tab.value("Step") == "2"
   } else {
     tab.click("Go to the end")
-    choose_link(tab, "A–B")
-    tab.type("Try another price", "8")
+    slide_price(tab, "A–B", 8)
     tab.press_in("Copy the working", "enter")
     expect tab.copied() == expected and tab.is_visible("Trying 8 in place of 4")
   }
@@ -129,9 +130,8 @@ test "the working has the page's own steps, from Prim's chosen start" {
   tab.click("Start Prim's method here")
   method = each("Kruskal", "Prim", "Borůvka")
   choose_method(tab, method)
-  tab.click("Copy the working")
-  copied = tab.copied() else panic("nothing was copied")
-  lines = copied.lines()
+  working = copied_working(tab)
+  lines = working.lines()
   expect lines[0] == "{method}'s method"
   for step in 1..lines.size - 1 {
     tab.type("Step", "{step}")
@@ -153,7 +153,7 @@ test "a shared map asks only if it differs from the saved one, as it does by a t
   expect not tab.is_visible("Open the shared map?")
   expect tab.is_disabled("Undo") and tab.address() == "/"
 
-  tab.visit(page_helpers.ticked_square_map)
+  tab.visit(ticked_square_map)
   expect tab.is_visible("Open the shared map?")
   tab.click("Open")
   expect prices(tab) == "4 5 6 7 8 9★"

@@ -1,19 +1,13 @@
-import test_tabs { BoundingBox, BrowserTab, css, open_tab }
+import test_tabs { BoundingBox, BrowserTab, css, open_tab, wait }
 import ../page_helpers {
-  choose_link, choose_method, has_total, open_touch_screen, prices, square_map, text_of,
-  ticked_square_map, towns, working,
+  choose_link, choose_method, copied_working, has_total, open_finished, open_window, prices,
+  slide_price, square_map, text_of, ticked_square_map, towns,
 }
 
 with test_tabs
 
-fn finished() -> BrowserTab {
-  tab = open_tab("/")
-  tab.click("Go to the end")
-  tab
-}
-
 test "an accepted link holds to the price that the page gives, and no further" {
-  tab = finished()
+  tab = open_finished("/")
   choose_link(tab, "F–I")
   expect text_of(tab, ".caption h2") == "F–I stays accepted up to 20"
   expect text_of(tab, ".zones small") == "accepted to 20 | rejected from 21"
@@ -24,11 +18,11 @@ test "an accepted link holds to the price that the page gives, and no further" {
   tab.type("Try another price", "21")
   expect prices(tab, ".as-subject.rejected") == "21"
   expect text_of(tab, ".zones small") == "accepted to 20 | rejected from 21"
-  expect text_of(tab, ".subtotal") == "Total 161 | Total 161 | Total 161"
+  expect has_total(tab, 161)
 }
 
 test "a rejected link shows its loop, and the link that it could replace" {
-  tab = finished()
+  tab = open_finished("/")
   choose_link(tab, "E–G")
   expect text_of(tab, ".caption h2") == "E–G stays rejected down to 23"
   expect towns(tab, ".looping") == "ABCDEFG"
@@ -40,7 +34,7 @@ test "a rejected link shows its loop, and the link that it could replace" {
 
 test "a price that isn't allowed is refused, and the field goes back to the real one" {
   set_time_limit(120s)
-  tab = finished()
+  tab = open_finished("/")
   choose_link(tab, "A–B")
   for text in ["", "-3", "2.5", "10000", "cheap"] {
     tab.type(css("#price"), text)
@@ -83,10 +77,10 @@ test "selecting a link pauses the run" {
   tab = open_tab("/")
   tab.click("Play")
   choose_link(tab, "A–B")
-  test_tabs.wait(10s)
+  wait(10s)
   expect text_of(tab, ".count") == "1 / 22"
   tab.click("Play")
-  test_tabs.wait(2s)
+  wait(2s)
   expect text_of(tab, ".caption h2") == "Accept A–C at 9"
 }
 
@@ -113,9 +107,8 @@ test "towns can be linked without a pointer" {
 }
 
 test "the slider keeps its scale while it's dragged, and widens for a typed price" {
-  tab = finished()
-  choose_link(tab, "F–I")
-  tab.type("Try another price", "30")
+  tab = open_finished("/")
+  slide_price(tab, "F–I", 30)
   expect tab.attribute("Try another price", "max") == "30"
 
   // The track changes color between 20 and 21.
@@ -173,14 +166,13 @@ fn tick(tab: BrowserTab, name: Str) {
 
 test "a finished run follows a tick, which is one step to undo" {
   set_time_limit(120s)
-  tab = open_tab(square_map)
-  tab.click("Go to the end")
+  tab = open_finished(square_map)
   tick(tab, "B–D")
   expect tab.is_checked(tick_box) and has_total(tab, 18)
   tab.click("Deselect")
   expect text_of(tab, ".caption p")
     .starts_with("It's the cheapest with the links that must be built.")
-  expect working(tab) == """
+  expect copied_working(tab) == """
     Kruskal's method
     1. Accept B–D at 9 (must be built)
     2. Accept A–B at 4 (divide around A)
@@ -203,17 +195,16 @@ test "a tick in the middle of a run starts it again, and every method follows it
   tick(tab, "B–D")
   expect tab.value("Step") == "0"
   choose_method(tab, "Prim")
-  expect working(tab).ends_with("\nAccepted in order: A–B, B–D, B–C")
+  expect copied_working(tab).ends_with("\nAccepted in order: A–B, B–D, B–C")
   choose_method(tab, "Borůvka")
-  rounds = working(tab)
+  rounds = copied_working(tab)
   expect rounds.contains("Round 1") and not rounds.contains("Round 2")
   expect rounds.ends_with("\nAccepted in order: B–D, A–B, B–C")
 }
 
 test "no other link's range counts on replacing a ticked one" {
   set_time_limit(120s)
-  tab = open_tab(ticked_square_map)
-  tab.click("Go to the end")
+  tab = open_finished(ticked_square_map)
   for (name, range) in [
     ("B–D", "accepted at any price"),
     ("A–B", "accepted up to 7"),
@@ -235,8 +226,7 @@ test "no other link's range counts on replacing a ticked one" {
 
 test "a tick outlasts a new price, and is saved and shared" {
   set_time_limit(120s)
-  tab = open_tab(square_map)
-  tab.click("Go to the end")
+  tab = open_finished(square_map)
   tick(tab, "B–D")
   tab.type("Try another price", "12")
   expect tab.is_checked(tick_box) and has_total(tab, 21)
@@ -269,8 +259,7 @@ test "a tick is a step of its own between two typed prices, and another tab hear
 
 test "ticks that make a loop are all kept, but one link is rejected, and the page says why" {
   set_time_limit(120s)
-  tab = open_tab(square_map)
-  tab.click("Go to the end")
+  tab = open_finished(square_map)
   for name in ["A–B", "B–C", "A–C"] { tick(tab, name) }
   expect prices(tab, ".accepted") == "4★ 5★ 6" and has_total(tab, 15) and tab.is_checked(tick_box)
   expect text_of(tab, ".explanation p").starts_with("It's on a loop of ticked links")
@@ -283,8 +272,7 @@ test "ticks that make a loop are all kept, but one link is rejected, and the pag
 }
 
 test "the tick box works by keyboard, and keeps the focus" {
-  tab = open_tab(square_map)
-  tab.click("Go to the end")
+  tab = open_finished(square_map)
   tab.press_in("Link B–D at 9, rejected", "enter")
   tab.press_in(css("#price"), "tab")
   for total in [18, 15] {
@@ -308,13 +296,6 @@ test "the tick box works on a phone" {
 
 const warning = "Use a whole number from 0 to 9999."
 
-fn open_square_map(width: Int, height: Int, has_touch: Bool) -> BrowserTab {
-  if has_touch { return open_touch_screen(square_map, width, height) }
-  tab = open_tab(square_map)
-  tab.resize(width, height)
-  tab
-}
-
 fn refuse_a_price(tab: BrowserTab) {
   choose_link(tab, "B–D")
   tab.type(css("#price"), "2.5")
@@ -325,7 +306,7 @@ test "the first press on the tick box counts after a refused price" {
   set_time_limit(120s)
   (width, height, has_touch) =
     each((1000, 700, false), (1180, 700, false), (1366, 768, false), (390, 800, true))
-  tab = open_square_map(width, height, has_touch)
+  tab = open_window(square_map, width, height, has_touch)
   tab.click("Go to the end")
   refuse_a_price(tab)
   if has_touch { tab.tap(tick_box) } else { tab.click(tick_box) }
@@ -344,7 +325,7 @@ fn control_boxes(tab: BrowserTab) -> List<BoundingBox> {
 // A press takes the focus before it's let go, so it misses a control that then moves.
 test "no control is covered by a refused price's warning, or moves when the focus leaves" {
   set_time_limit(120s)
-  tab = open_square_map(1280, 800, each(false, true))
+  tab = open_window(square_map, 1280, 800, each(false, true))
   if each(false, true) { tab.click("Go to the end") }
   for (width, height) in [
     (360, 740), (640, 360), (899, 700), (915, 412), (1199, 700), (1200, 700),

@@ -1,17 +1,13 @@
-import test_tabs { BrowserTab, css, open_tab }
+import test_tabs { css, open_tab }
 import ../page_helpers {
-  choose_link, choose_method, enter, field, has_total, open_map, prices, square_map, text_of, towns,
-  type_map, working,
+  choose_link, choose_method, copied_working, fill_map_box, has_total, map_box_field, open_finished,
+  open_map, prices, saved_text, slide_price, square_map, text_of, towns, type_map,
 }
 import ../rules/links { every_town, letter }
 
 with test_tabs
 
 const square_list = "A-B 4\nA-C 8\nA-D 7\nB-C 5\nB-D 9\nC-D 6"
-
-fn saved(tab: BrowserTab) -> Text {
-  tab.stored(:unsent, "network") else panic("nothing is saved")
-}
 
 expect read_problem(list_example) == read_problem(table_example)
 
@@ -22,23 +18,23 @@ test "the map's own list, in any order, leaves the run, Undo and Redo as they we
   tab.press("t")
   tab.click("Undo")
   tab.type("Step", "2")
-  before = saved(tab)
+  before = saved_text(tab)
   tab.click("Type the map")
-  expect tab.value(field) == square_list
-  if each(false, true) { enter(tab, "dc6, db9, cb5, da7, ca8, ba4, a") }
+  expect tab.value(map_box_field) == square_list
+  if each(false, true) { fill_map_box(tab, "dc6, db9, cb5, da7, ca8, ba4, a") }
   tab.click("Change this map")
-  expect not tab.is_visible(field) and tab.value("Step") == "2" and saved(tab) == before
+  expect not tab.is_visible(map_box_field)
+    and tab.value("Step") == "2"
+    and saved_text(tab) == before
   expect tab.is_disabled("Undo") and not tab.is_disabled("Redo")
 }
 
 test "the box has the real price during a trial, which only an edit ends" {
   set_time_limit(120s)
-  tab = open_tab(square_map)
-  tab.click("Go to the end")
-  choose_link(tab, "A–B")
-  tab.type("Try another price", "8")
+  tab = open_finished(square_map)
+  slide_price(tab, "A–B", 8)
   tab.click("Type the map")
-  expect tab.value(field) == square_list
+  expect tab.value(map_box_field) == square_list
   tab.click("Cancel")
   expect prices(tab) == "8 5 6 7 8 9"
   type_map(tab, each(square_list, "nonsense"), "Change this map")
@@ -50,7 +46,7 @@ test "a refused text stays in the box, and nothing else changes" {
   tab = open_tab(square_map)
   tab.reload()
   tab.type("Step", "2")
-  before = saved(tab)
+  before = saved_text(tab)
   tab.click("Type the map")
   button = each("Change this map", "Open as a new map")
   for (text, complaint) in [
@@ -69,21 +65,21 @@ test "a refused text stays in the box, and nothing else changes" {
     ("A B C\nA - 3 5\nB 3 - 2", "C has no row"),
     ("", "There are no towns"),
   ] {
-    enter(tab, text)
+    fill_map_box(tab, text)
     tab.click(button)
-    expect text_of(tab, "dialog [role=alert]").contains(complaint) and tab.value(field) == text
+    expect text_of(tab, "dialog [role=alert]").contains(complaint)
+      and tab.value(map_box_field) == text
   }
 
   tab.click("Cancel")
   expect prices(tab) == "4 5 6 7 8 9" and towns(tab) == "ABCD" and tab.value("Step") == "2"
-  expect tab.is_disabled("Undo") and saved(tab) == before
+  expect tab.is_disabled("Undo") and saved_text(tab) == before
 }
 
 test "a spreadsheet's price with a space in it is refused by either button" {
   set_time_limit(120s)
   cells = "\tA\tB\tC\tD\nA\t0\nB\t900\t0\nC\t1 200\t0\t0\nD\t400\t0\t0\t0"
-  tab = open_tab(square_map)
-  tab.click("Go to the end")
+  tab = open_finished(square_map)
   type_map(tab, cells, each("Change this map", "Open as a new map"))
   expect text_of(tab, "dialog [role=alert]").starts_with("Line 4: “1 200” isn't a price.")
   tab.click("Cancel")
@@ -92,22 +88,21 @@ test "a spreadsheet's price with a space in it is refused by either button" {
   type_map(tab, cells.replace("1 200", "1200"), "Change this map")
   expect has_total(tab, 2500)
   tab.click("Type the map")
-  expect tab.value(field) == "A-B 900\nA-C 1200\nA-D 400"
+  expect tab.value(map_box_field) == "A-B 900\nA-C 1200\nA-D 400"
 }
 
 test "a change keeps the old towns' spots, is saved, and is one step to undo" {
   set_time_limit(120s)
-  tab = open_tab(square_map)
-  tab.click("Go to the end")
-  before = saved(tab)
+  tab = open_finished(square_map)
+  before = saved_text(tab)
   type_map(tab, square_list.replace("A-B 4", "A-B 8").replace("B-D 9", "D-E 1"), "Change this map")
-  expect saved(tab).contains("_A300x100_B700x100_C700x500_D300x500_E")
+  expect saved_text(tab).contains("_A300x100_B700x100_C700x500_D300x500_E")
   expect text_of(tab, ".caption h2") == "The 5 towns are joined by 4 links, for a total of 19"
 
   second = open_tab("/")
   expect towns(second) == "ABCDE" and prices(second) == "8 5 6 7 8 1"
   tab.click("Undo")
-  expect saved(tab) == before and text_of(tab, ".caption h2").ends_with("a total of 15")
+  expect saved_text(tab) == before and text_of(tab, ".caption h2").ends_with("a total of 15")
 }
 
 test "an unfinished run starts again for a new price, but not for a lone town" {
@@ -121,13 +116,12 @@ test "an unfinished run starts again for a new price, but not for a lone town" {
 
 test "a change leaves just the text's ticks, and the box writes their stars" {
   set_time_limit(120s)
-  tab = open_tab(square_map)
-  tab.click("Go to the end")
+  tab = open_finished(square_map)
   type_map(tab, "AB4, BC5, CD6, AD7, ca 8 *, BD9, DB9*", "Change this map")
   expect prices(tab, ".accepted") == "4 8★ 9★" and has_total(tab, 21)
   tab.click("Type the map")
-  expect tab.value(field) == "A-B 4\nA-C 8*\nA-D 7\nB-C 5\nB-D 9*\nC-D 6"
-  enter(tab, each(square_list, "A B C D\nA -\nB 4 -\nC 8 5 -\nD 7 9 6 -"))
+  expect tab.value(map_box_field) == "A-B 4\nA-C 8*\nA-D 7\nB-C 5\nB-D 9*\nC-D 6"
+  fill_map_box(tab, each(square_list, "A B C D\nA -\nB 4 -\nC 8 5 -\nD 7 9 6 -"))
   tab.click("Change this map")
   expect prices(tab) == "4 5 6 7 8 9" and has_total(tab, 15)
   tab.click("Undo")
@@ -145,7 +139,7 @@ test "seven towns open with two ticks, which can be taken off" {
   type_map(tab, distances, "Open as a new map")
   tab.click("Go to the end")
   expect has_total(tab, 409)
-  expect working(tab).ends_with("\nAccepted in order: D–G, A–F, C–D, E–G, C–F, A–B")
+  expect copied_working(tab).ends_with("\nAccepted in order: D–G, A–F, C–D, E–G, C–F, A–B")
   for name in ["A–F", "D–G"] {
     choose_link(tab, name)
     tab.click("Must be built")
@@ -158,7 +152,7 @@ test "the text isn't lost when another tab's map turns out to be newer" {
   tab = open_tab(square_map)
   tab.store(:unsent, "network", `"v1_A100x100_B400x100_AB30"`, is_heard: false)
   type_map(tab, "XY 1", "Change this map")
-  expect towns(tab) == "AB" and tab.value(field) == "XY 1"
+  expect towns(tab) == "AB" and tab.value(map_box_field) == "XY 1"
   tab.click("Change this map")
   expect towns(tab) == "XY"
 }
@@ -166,9 +160,9 @@ test "the text isn't lost when another tab's map turns out to be newer" {
 test "the box works by keyboard, and its keys aren't the map's" {
   tab = open_tab(square_map)
   tab.press_in("Type the map", "enter")
-  expect tab.is_focused(field)
+  expect tab.is_focused(map_box_field)
   for key in ["ctrl+z", "tab", "t"] { tab.press(key) }
-  expect tab.is_focused("Cancel") and tab.value(field) == square_list
+  expect tab.is_focused("Cancel") and tab.value(map_box_field) == square_list
   tab.press("escape")
   expect tab.is_focused("Type the map") and towns(tab) == "ABCD"
   for key in ["enter", "ctrl+a", "p", "t", "7", "shift+tab", "enter"] { tab.press(key) }
@@ -180,9 +174,11 @@ test "a list opens at the same spots when it's typed in the reverse order" {
   (tab, other) = (open_tab("/"), open_tab("/", browser: "friend"))
   type_map(tab, "Y-X 0\ns t 7; SP3, p–q 2\n\nQ-T 4, PT 4, TS 7,\nM", "Open as a new map")
   type_map(other, "M\nTS 7, PT 4, Q-T 4\n\np–q 2, SP3; s t 7\nY-X 0", "Open as a new map")
-  expect towns(tab) == "MPQSTXY" and prices(tab) == "2 3 4 4 7 0" and saved(tab) == saved(other)
+  expect towns(tab) == "MPQSTXY"
+    and prices(tab) == "2 3 4 4 7 0"
+    and saved_text(tab) == saved_text(other)
   choose_method(tab, "Prim")
-  expect working(tab).starts_with("Prim's method\n1. Start a tree at P\n2. Accept P–Q at 2 ")
+  expect copied_working(tab).starts_with("Prim's method\n1. Start a tree at P\n2. Accept P–Q at 2 ")
 }
 
 test "seven towns from a table have every price clear, and Prim's working follows its start" {
@@ -206,12 +202,12 @@ test "seven towns from a table have every price clear, and Prim's working follow
   for at, box in boxes { expect not boxes[..at].any(other => other.overlaps(box)) }
 
   tab.click("Go to the end")
-  expect text_of(tab, ".subtotal") == "Total 282 | Total 282 | Total 282"
+  expect has_total(tab, 282)
   choose_method(tab, "Prim")
-  expect working(tab).ends_with("\nAccepted in order: A–B, B–E, E–G, B–D, C–D, C–F")
+  expect copied_working(tab).ends_with("\nAccepted in order: A–B, B–E, E–G, B–D, C–D, C–F")
   tab.press_in("Town F", "enter")
   tab.click("Start Prim's method here")
-  expect working(tab).ends_with("\nAccepted in order: C–F, C–D, B–D, A–B, B–E, E–G")
+  expect copied_working(tab).ends_with("\nAccepted in order: C–F, C–D, B–D, A–B, B–E, E–G")
 }
 
 test "a list, a table and a spreadsheet's cells open the same map" {
@@ -225,7 +221,7 @@ test "a list, a table and a spreadsheet's cells open the same map" {
     tab = open_tab("/")
     type_map(tab, text, "Open as a new map")
     expect prices(tab) == "3 5 2 4"
-    _ = maps.add(saved(tab))
+    _ = maps.add(saved_text(tab))
     tab.click("Undo")
     tab.close()
   }
@@ -251,10 +247,11 @@ test "a full table of every letter opens, and outlasts a reload" {
 
   tab = open_tab("/")
   type_map(tab, text, "Open as a new map")
-  opened = saved(tab)
+  opened = saved_text(tab)
   tab.reload()
-  expect tab.count(css(".tag")) == 325 and saved(tab) == opened
-  expect working(tab).contains("326. The 26 towns are joined by 25 links, for a total of 175\n")
+  expect tab.count(css(".tag")) == 325 and saved_text(tab) == opened
+  expect copied_working(tab)
+    .contains("326. The 26 towns are joined by 25 links, for a total of 175\n")
 }
 
 test "opening asks first, keeps the text if declined, and makes a map that's the student's own" {
@@ -264,7 +261,7 @@ test "opening asks first, keeps the text if declined, and makes a map that's the
   tab.click("Go to the end")
   type_map(tab, "xy1, yz2", "Open as a new map")
   if each(false, true) { tab.click("Keep mine") } else { tab.press("escape") }
-  expect tab.value(field) == "xy1, yz2" and towns(tab) == "ABCD"
+  expect tab.value(map_box_field) == "xy1, yz2" and towns(tab) == "ABCD"
   expect tab.is_focused("Open as a new map")
 
   tab.press("enter")
@@ -282,13 +279,13 @@ test "the box fits a phone, with a long line and a complaint in it" {
   tab = open_tab("/")
   tab.resize(360, each(560, 740))
   tab.tap("Type the map")
-  enter(tab, "W".repeat(200))
+  fill_map_box(tab, "W".repeat(200))
   tab.tap("Open as a new map")
   box = tab.bounding_box(css("dialog"))
   expect box.x >= 0.0 and box.x + box.width <= 360.0
   expect not tab.overflows_horizontally(css("dialog"))
   expect box.overlaps(tab.bounding_box(css("dialog [role=alert]")))
-  enter(tab, "AB 4")
+  fill_map_box(tab, "AB 4")
   tab.tap("Open as a new map")
-  expect working(tab).ends_with("Accepted in order: A–B")
+  expect copied_working(tab).ends_with("Accepted in order: A–B")
 }

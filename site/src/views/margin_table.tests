@@ -1,9 +1,11 @@
-import test_tabs { css, open_tab }
-import ../page_helpers { choose_link, has_total, open_touch_screen, square_map, text_of, widths }
+import test_tabs { css }
+import ../page_helpers {
+  choose_link, has_total, open_finished, open_touch_screen, open_window, square_map, text_of,
+  widths,
+}
 
 test "the finished run lists each link's margin, and a row selects its link" with test_tabs {
-  tab = open_tab("/")
-  tab.click("Go to the end")
+  tab = open_finished("/")
   rows = tab.texts(css("tbody td")).filter(cell => not cell.is_empty()).join(" ")
   expect rows.starts_with("D–E 7 accepted up to 24 J–L 8 accepted up to 27 A–C 9 accepted up to 14")
   expect rows.contains("B–C 14 rejected down to 12")
@@ -27,7 +29,7 @@ test "a touch screen shows each verdict and range in full" with test_tabs {
 test "the widest name, price, verdict and ranges are whole at any width" with test_tabs {
   set_time_limit(120s)
   address = "/?map=v1_M300x100_Q700x100_W700x500_MW8888m_QW8889_MQ9000"
-  tab = if each(false, true) { open_touch_screen(address, 1280, 800) } else { open_tab(address) }
+  tab = open_window(address, 1280, 800, each(false, true))
   tab.click("Go to the end")
   for width in widths {
     tab.resize(width, 360)
@@ -37,8 +39,7 @@ test "the widest name, price, verdict and ranges are whole at any width" with te
 
 test "the table and the slider give a range that has a limit, or none on either side"
     with test_tabs {
-  tab = open_tab("/?map=v1_A300x100_B700x100_C700x500_D300x500_AB0_AC0_BC5_CD6")
-  tab.click("Go to the end")
+  tab = open_finished("/?map=v1_A300x100_B700x100_C700x500_D300x500_AB0_AC0_BC5_CD6")
   expect has_total(tab, 6)
   expect tab.texts(css("tbody td")).join(" ")
     == "A–B 0 accepted up to 5 A–C 0 accepted up to 5 B–C 5 rejected any C–D 6 accepted any"
@@ -53,8 +54,7 @@ test "the table and the slider give a range that has a limit, or none on either 
 }
 
 test "a heading sorts the rows, by name either way or by verdict" with test_tabs {
-  tab = open_tab(square_map)
-  tab.click("Go to the end")
+  tab = open_finished(square_map)
   for (heading, names) in [
     ("Link", "A–B | A–C | A–D | B–C | B–D | C–D"),
     ("Link", "C–D | B–D | B–C | A–D | A–C | A–B"),

@@ -1,6 +1,6 @@
 import test_tabs { BoundingBox, BrowserTab, css, open_tab }
 import ../drawing/map_helpers { in_rows, packed, scattered }
-import ../page_helpers { address_of, click_at, square_map, text_of }
+import ../page_helpers { address_of, choose_link, choose_method, click_at, square_map, text_of }
 import ../rules/helpers { all_linked }
 import ../rules/network { Spot }
 
@@ -82,7 +82,7 @@ test "nothing is drawn over the link that's being judged, and a press on it sele
 test "each method draws the verdict over its evidence, and that over the rest, in one Tab order" {
   set_time_limit(120s)
   tab = open_tab("/")
-  page_helpers.choose_method(tab, each("Kruskal", "Prim", "Borůvka"))
+  choose_method(tab, each("Kruskal", "Prim", "Borůvka"))
   stops = text_of(tab, "#map [tabindex]")
   for step in 1..22 {
     tab.type("Step", "{step}")
@@ -113,7 +113,7 @@ test "a selected link goes over everything, even the one that's being judged, an
 test "looking back, a link that has since been accepted is both accepted and across the divide" {
   tab = open_tab(square_map)
   tab.type("Step", "5")
-  page_helpers.choose_link(tab, "B–C")
+  choose_link(tab, "B–C")
   expect text_of(tab, ".raised .price.accepted.as-crossing") == "6"
   expect tab.attribute(css(".raised .accepted.as-crossing .line"), "d")
     == "M700.0,500.0 300.0,500.0"

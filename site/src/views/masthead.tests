@@ -1,5 +1,5 @@
 import test_tabs { css, open_tab }
-import ../page_helpers { choose_method, open_map, prices, text_of, towns }
+import ../page_helpers { choose_method, has_total, open_map, prices, text_of, towns }
 import ../rules/examples { Example }
 
 with test_tabs
@@ -9,7 +9,7 @@ test "separate islands get a tree each, by every method" {
   open_map(tab, "Separate islands")
   tab.click("Go to the end")
   expect text_of(tab, ".caption h2") == "4 trees with 8 links, for a total of 60"
-  expect text_of(tab, ".subtotal") == "Total 60 | Total 60 | Total 60"
+  expect has_total(tab, 60)
   expect tab.count(css(".territory.grouped")) == 11 and tab.count(css("td", text: "any")) == 1
 }
 

@@ -1,24 +1,16 @@
 import test_tabs { BrowserTab, css, open_tab }
 import ../drawing/map_helpers { scattered }
-import ../page_helpers { address_of, choose_link, has_total, prices, square_map, text_of, towns }
+import ../page_helpers {
+  address_of, choose_link, choose_method, drag, has_total, open_finished, open_map, prices,
+  saved_text, slide_price, square_map, text_of, towns,
+}
 import ../rules/notation
 
 with test_tabs
 
-fn finished_square() -> BrowserTab {
-  tab = open_tab(square_map)
-  tab.click("Go to the end")
-  tab
-}
-
-fn try_price(tab: BrowserTab, name: Str, price: Int) {
-  choose_link(tab, name)
-  tab.type("Try another price", "{price}")
-}
-
 test "the page follows a tried price, until another link is selected" {
-  tab = finished_square()
-  try_price(tab, "A–B", 8)
+  tab = open_finished(square_map)
+  slide_price(tab, "A–B", 8)
   expect tab.is_visible("Trying 8 in place of 4") and tab.value(css("#price")) == "4"
   expect tab.is_visible("Link A–B at 8, rejected") and tab.is_visible("Link A–D at 7, accepted")
   expect has_total(tab, 18)
@@ -32,8 +24,8 @@ test "the page follows a tried price, until another link is selected" {
 }
 
 test "a tried price isn't shared, seen by another tab or saved" {
-  tab = finished_square()
-  try_price(tab, "A–B", 8)
+  tab = open_finished(square_map)
+  slide_price(tab, "A–B", 8)
   tab.click("Share")
   expect tab.copied() is some(address) and address.ends_with(square_map)
   expect prices(open_tab("/")) == "4 5 6 7 8 9" and tab.is_visible("Trying 8 in place of 4")
@@ -43,8 +35,8 @@ test "a tried price isn't shared, seen by another tab or saved" {
 }
 
 test "a kept price is one step to undo, and one that's put back leaves Redo working" {
-  tab = finished_square()
-  try_price(tab, "A–B", 7)
+  tab = open_finished(square_map)
+  slide_price(tab, "A–B", 7)
   expect tab.is_visible("Link A–B at 7, accepted") and has_total(tab, 18)
   tab.type("Try another price", "8")
   tab.click("Keep this price")
@@ -54,7 +46,7 @@ test "a kept price is one step to undo, and one that's put back leaves Redo work
   tab.click("Undo")
   expect prices(tab) == "4 5 6 7 8 9" and has_total(tab, 15)
 
-  try_price(tab, "B–C", 7)
+  slide_price(tab, "B–C", 7)
   expect has_total(tab, 17)
   tab.click("Put it back")
   expect text_of(tab, ".caption h2") == "B–C stays accepted up to 6"
@@ -64,11 +56,11 @@ test "a kept price is one step to undo, and one that's put back leaves Redo work
 }
 
 test "Undo only ends a trial, and a typed price ends it first" {
-  tab = finished_square()
+  tab = open_finished(square_map)
   choose_link(tab, "C–D")
   tab.type(css("#price"), "3")
   expect has_total(tab, 12)
-  try_price(tab, "A–B", 8)
+  slide_price(tab, "A–B", 8)
   expect has_total(tab, 15)
   tab.click("Undo")
   expect prices(tab) == "4 5 3 7 8 9" and has_total(tab, 12)
@@ -81,7 +73,7 @@ test "Undo only ends a trial, and a typed price ends it first" {
 }
 
 test "a price that's kept is a step of its own, between two that are typed" {
-  tab = finished_square()
+  tab = open_finished(square_map)
   choose_link(tab, "A–B")
   tab.type(css("#price"), "3")
   tab.type("Try another price", "8")
@@ -111,7 +103,7 @@ test "a trial shows every verdict, total and range just as typing that price doe
         expect text_of(trying, part) == text_of(typing, part)
       }
 
-      expect trying.stored(:unsent, "network") == "\"{notation.write(drawn)}\""
+      expect saved_text(trying) == "\"{notation.write(drawn)}\""
     }
 
     typing.type(css("#price"), "{link.price}")
@@ -148,18 +140,18 @@ fn make(tab: BrowserTab, wanted: Move) {
     :deselect => tab.press("escape")
     :select_town => tab.click("Town C")
     :step_back => tab.click("Step back")
-    :change_method => page_helpers.choose_method(tab, "Prim")
+    :change_method => choose_method(tab, "Prim")
     :build => tab.press_in(css("#map"), "t")
-    :link => page_helpers.drag(tab, (280, 305), (510, 390))
+    :link => drag(tab, (280, 305), (510, 390))
     :drag_town => {
       tab.click("Move")
-      page_helpers.drag(tab, (280, 305), (330, 305))
+      drag(tab, (280, 305), (330, 305))
     }
     :remove => tab.click("Remove")
     :retype => tab.paste(css("#price"), "12")
     :mistype => tab.type(css("#price"), "x")
     :tick => tab.click("Must be built")
-    :new_map => page_helpers.open_map(tab, "Five towns")
+    :new_map => open_map(tab, "Five towns")
     :other_tab => tab.store(:unsent, "network", `"v1_A100x100_B400x100_AB30"`)
     :reload => tab.reload()
   }
@@ -185,7 +177,7 @@ test "whatever follows a trial, the page goes on as one does that never had it" 
       expect text_of(tried, part) == text_of(untried, part)
     }
 
-    expect tried.stored(:unsent, "network") == untried.stored(:unsent, "network")
+    expect saved_text(tried) == saved_text(untried)
     for tab in [tried, untried] { tab.press(key) }
   }
 }
@@ -196,7 +188,7 @@ test "an edit that's refused still ends a trial, and leaves nothing to undo" {
   for _ in 0..22 { tab.press("t") }
   tab.click("Go to the end")
   expect text_of(tab, ".caption h2") == "23 trees with 3 links, for a total of 15"
-  try_price(tab, "A–B", 8)
+  slide_price(tab, "A–B", 8)
   expect has_total(tab, 18)
 
   tab.press_in(css("#map"), "t")

@@ -1,5 +1,7 @@
 import test_tabs { css, open_tab }
-import ../page_helpers { choose_link, choose_method, prices, text_of, ticked_square_map, towns }
+import ../page_helpers {
+  choose_link, choose_method, prices, square_map, text_of, ticked_square_map, towns,
+}
 
 with test_tabs
 
@@ -42,7 +44,7 @@ test "a ticked link shows no divide at its step, on looking back or at the end" 
 }
 
 test "with nothing ticked, nothing speaks of links that must be built" {
-  tab = open_tab(page_helpers.square_map)
+  tab = open_tab(square_map)
   for method in ["Kruskal", "Prim", "Borůvka"] {
     choose_method(tab, method)
     expect not tab.screen().contains("be built") and not tab.screen().contains("★")

@@ -1,5 +1,5 @@
 import test_tabs { BoundingBox, css, open_tab }
-import ../page_helpers { open_touch_screen, widths }
+import ../page_helpers { open_touch_screen, open_window, widths }
 
 with test_tabs
 
@@ -25,7 +25,7 @@ test "all five buttons are whole on a touch screen" {
 // The heights are chosen as the widths are.
 test "the toolbar and each hint are whole and apart, in any window from 360 by 360" {
   set_time_limit(120s)
-  tab = if each(false, true) { open_touch_screen("/", 1280, 800) } else { open_tab("/") }
+  tab = open_window("/", 1280, 800, each(false, true))
   tab.click(Tool.all[each(0..Tool.all.size)].label)
   for width in widths {
     for height in [360, 560, 600, 659, 660, 800] {
