@@ -1,6 +1,4 @@
 // The network that's on the map, its history, and what's selected in it.
-import json
-import storage
 import viewport
 import extra/undo
 import widgets/dialog
@@ -10,25 +8,15 @@ import ../drawing/roads { roads_of }
 import ../rules/examples { Example }
 import ../rules/links { Link, Price, Town }
 import ../rules/network { Network, Refusal, Spot }
-import ../rules/notation
+import ../words/refusals
+import ./saving
 
 pub type Selection = town(Town) | link(Town, Town)
 
-// `:unsent` outlasts a crash. A map that an earlier version left in the usual area is still read.
-live saved = storage.slot<Text>(
-  "network",
-  "",
-  from_text: readable_map,
-  area: :unsent,
-  on.outside_change: follow_other_tab(),
-)
-
-live saved_earlier = storage.slot<Text>("network", "")
-live saved_network = notation.parse(@saved.found else @saved_earlier.value)
-pub live is_saved = @saved_network is not none
+pub live is_saved = saving.saved_map is not none
 
 // The student's own map, which is the only one that's saved, shared or kept for Undo.
-pub var settled = @saved_network else Example.island.network()
+pub var settled = saving.saved_map else Example.island.network()
 
 // Another price that's being tried for the selected link. `link` has the real one.
 pub data Trial { link: Link, price: Price }
@@ -135,7 +123,7 @@ pub fn set_price(link: Link, price: Price) {
   @history = before.history
   if @settled != before.network { @history.record(before.network) }
   @before_repricing = before
-  settle()
+  save_or_drop_edit()
 }
 
 pub fn set_tick(link: Link, is_ticked: Bool) { change((edit it) => it.set_tick(link, is_ticked)) }
@@ -179,13 +167,13 @@ pub fn undo_change() {
   if @trial is not none { return end_trial() }
   select(none)
   @history.undo(edit @settled)
-  settle()
+  save_or_drop_edit()
 }
 
 pub fn redo_change() {
   select(none)
   @history.redo(edit @settled)
-  settle()
+  save_or_drop_edit()
 }
 
 fn change(make_change: fn(edit Network) fails Refusal) {
@@ -193,44 +181,25 @@ fn change(make_change: fn(edit Network) fails Refusal) {
   @before_repricing = none
   var changed = copy @settled
   make_change(edit changed) catch refusal {
-    toasts.show(explain(refusal))
+    toasts.show(refusals.explain(refusal))
     return
   }
 
   if changed != @settled { @history.record(replace(edit @settled, changed)) }
-  settle()
+  save_or_drop_edit()
 }
 
-// A tab that was asleep may have missed another's save. That outweighs the one edit made here.
-fn settle() {
+// Another tab's newer map outweighs the one edit made here.
+fn save_or_drop_edit() {
   @preview = none
-  known = copy @saved.value
-  @saved.read_again()
-  if @saved.found is some(latest) and latest != known {
-    follow_other_tab()
+  if not saving.save_unless_outdated(@settled) {
     toasts.show("The map was changed in another tab, so here it is as it now stands.")
-    return
   }
-
-  @saved.set(notation.write(@settled))
 }
 
-// The slot keeps a copy of whatever this refuses.
-fn readable_map(stored: Str) -> Text? {
-  text = try json.try_decode<Text>(stored)
-  if notation.parse(text) is none { none } else { text }
-}
-
-fn follow_other_tab() {
-  @settled = notation.parse(@saved.value) else return
+pub fn give_way_to(newer: Network) {
+  @settled = newer
   select(none)
   @preview = none
   @history.clear()
-}
-
-table explain(refusal: Refusal) -> Str {
-  :no_letters_left => "The map is full: it has a town for every letter."
-  :too_close       => "That's too close to another town."
-  :no_such_town    => "That town is no longer on the map."
-  :already_linked  => "Those towns are linked already."
 }

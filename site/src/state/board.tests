@@ -1,78 +1,8 @@
-import random
-import test_tabs { BrowserTab, css, open_tab }
-import ../page_helpers { prices, towns }
+import test_tabs { open_tab }
+import ../page_helpers { prices }
+import ./edit_helpers { Edit, drawn_in, edits_from, make, triangle, type_price }
 
 with test_tabs
-
-const triangle = "/?map=v1_A100x100_B400x100_C250x400_AB3_AC4_BC5"
-
-// Each way in which a change reaches the saved map.
-type Edit = build | remove | reprice | mistype | undo | redo
-
-// A tab is slow to open, so these tests take a few long runs of edits, and not many short ones.
-fn edits_from(seed: Int) -> List<Edit> {
-  var generator = random.new(seed)
-  List.filled_by(15, _ => Edit.all[generator.below(Edit.all.size)])
-}
-
-fn make(tab: BrowserTab, wanted: Edit) {
-  match wanted {
-    :build => tab.press("t")
-    :remove => if tab.is_visible("Town C") {
-      tab.press_in("Town C", "enter")
-      tab.press("delete")
-    }
-    :reprice => type_price(tab, if prices(tab).starts_with("31") { "48" } else { "31" })
-    :mistype => type_price(tab, "2.5")
-    :undo => tab.press("ctrl+z")
-    :redo => tab.press("ctrl+shift+z")
-  }
-}
-
-// This presses keys, since the field goes partway through if another tab's map is found.
-fn type_price(tab: BrowserTab, text: Str) {
-  tab.press_in(css(".tag[data-link='A–B']"), "enter")
-  tab.press_in(css("#price"), "ctrl+a")
-  for key in text.chars { tab.press("{key}") }
-  tab.press("escape")
-}
-
-fn drawn_in(tab: BrowserTab) -> Text { "{towns(tab)} {prices(tab)}" }
-
-test "no edit loses a map that another tab has saved, heard or not" {
-  tab = open_tab(triangle)
-  for wanted in [Edit.build, :build, :undo] { make(tab, wanted) }
-  theirs = `"v1_A100x100_B400x100_Z700x300_AB3_BZ77"`
-  tab.store(:unsent, "network", theirs, is_heard: each(true, false))
-  make(tab, Edit.all[each(0..Edit.all.size)])
-  tab.reload()
-  expect tab.is_visible("Link B–Z at 77, undecided")
-}
-
-test "two tabs and a reload show the same map, whichever makes each edit" {
-  (one, other) = (open_tab(triangle), open_tab("/"))
-  for at, wanted in edits_from(each(0..3)) {
-    make(if at % 5 < 3 { one } else { other }, wanted)
-    expect drawn_in(one) == drawn_in(other)
-  }
-
-  other.reload()
-  expect drawn_in(one) == drawn_in(other)
-}
-
-test "edits do the same when the storage is full, and are saved once there's room" {
-  (full, roomy) = (open_tab(triangle), open_tab(triangle, browser: "roomy"))
-  full.set_storage_full(true)
-  for wanted in edits_from(each(0..3)) {
-    for tab in [full, roomy] { make(tab, wanted) }
-    expect drawn_in(full) == drawn_in(roomy)
-  }
-
-  full.set_storage_full(false)
-  for tab in [full, roomy] { make(tab, :build) }
-  full.reload()
-  expect drawn_in(full) == drawn_in(roomy)
-}
 
 test "a price that's refused leaves nothing to undo, and keeps what could be redone" {
   tab = open_tab("/")

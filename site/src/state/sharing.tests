@@ -1,38 +1,10 @@
-import test_tabs { css, open_blank_tab, open_tab }
+import test_tabs { open_tab }
 import ../page_helpers {
-  choose_link, choose_method, copied_working, open_map, prices, saved_text, slide_price, square_map,
-  text_of, ticked_square_map, towns,
+  choose_method, copied_working, open_map, pair_map, prices, slide_price, square_map, text_of,
+  ticked_square_map, towns,
 }
 
 with test_tabs
-
-const shared_pair = "/?map=v1_A100x100_B400x100_AB30"
-
-test "the map outlasts a reload, and one that can't be read gives way to the first example" {
-  tab = open_tab(shared_pair)
-  choose_link(tab, "A–B")
-  tab.type(css("#price"), "8")
-  tab.reload()
-  expect prices(tab) == "8" and tab.address() == "/"
-
-  tab.store(:unsent, "network", `"v1_AB3"`)
-  tab.reload()
-  expect towns(tab) == "ABCDEFGHIJKL"
-}
-
-test "another tab's change shows here, and Undo can't erase it" {
-  (one, other) = (open_tab("/"), open_tab("/"))
-  open_map(one, "Five towns")
-  open_map(other, "Every price the same")
-  expect towns(one) == "ABCDEFG" and one.is_disabled("Undo")
-}
-
-test "drawing goes on when the storage is full" {
-  tab = open_tab("/")
-  tab.set_storage_full(true)
-  open_map(tab, "Five towns")
-  expect towns(tab) == "ABCDE"
-}
 
 test "a copied address opens the same map for a friend" {
   tab = open_tab("/")
@@ -46,56 +18,14 @@ test "a copied address opens the same map for a friend" {
 test "a shared map asks before it replaces a saved one" {
   tab = open_tab("/")
   open_map(tab, "Five towns")
-  tab.visit(shared_pair)
+  tab.visit(pair_map)
   tab.click("Keep mine")
   expect towns(tab) == "ABCDE"
   tab.visit("/?map=nonsense")
   expect tab.is_visible("The map in that address couldn't be read.") and towns(tab) == "ABCDE"
-  tab.visit(shared_pair)
+  tab.visit(pair_map)
   tab.click("Open")
   expect towns(tab) == "AB"
-}
-
-// A test can't kill its browser, but this is the one area that Stet brings back afterward.
-test "the map is kept where it outlasts a crash" {
-  tab = open_tab(shared_pair)
-  expect tab.stored(:unsent, "network") == `"v1_A100x100_B400x100_AB30"`
-}
-
-test "a map that an earlier version saved still opens, and changes to it are kept" {
-  tab = open_blank_tab()
-  tab.store(:local, "network", `"v1_A100x100_B400x100_AB30"`)
-  tab.visit("/")
-  tab.press("t")
-  tab.reload()
-  expect towns(tab) == "ABC" and prices(tab) == "30"
-}
-
-test "a saved map that can't be read is set aside before it's saved over" {
-  newer = `"v2_A100x100_B400x100_AB30"`
-  tab = open_tab("/")
-  tab.store(:unsent, "network", newer)
-  tab.reload()
-  tab.press("t")
-  expect tab.stored(:unsent, "network.unread") == newer
-}
-
-test "the map on show stays if the saved one is damaged or cleared" {
-  tab = open_tab(shared_pair)
-  tab.store(:unsent, "network", each(some(`"v1_AB3"`), none))
-  expect towns(tab) == "AB"
-  tab.press("t")
-  tab.reload()
-  expect towns(tab) == "ABC"
-}
-
-test "a tab that was asleep doesn't save its old map over a newer one" {
-  newer = `"v1_A100x100_B400x100_AB30"`
-  tab = open_tab("/")
-  tab.store(:unsent, "network", newer, is_heard: false)
-  tab.press("t")
-  expect saved_text(tab) == newer and towns(tab) == "AB"
-  expect tab.is_visible("The map was changed in another tab, so here it is as it now stands.")
 }
 
 test "the working is the whole run at the real prices, whichever step is showing" {
