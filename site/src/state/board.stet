@@ -1,7 +1,6 @@
 // The network that's on the map, its history, and what's selected in it.
 import viewport
 import extra/undo
-import widgets/dialog
 import widgets/toasts
 import ../drawing/labels { marker_scale_for }
 import ../drawing/roads { roads_of }
@@ -68,13 +67,6 @@ pub fn select(wanted: Selection?) {
   @selection = wanted
   @before_repricing = none
   if @selected_link?.name() != @trial?.link.name() { end_trial() }
-}
-
-// Only one map is kept, and Undo doesn't outlast a reload.
-pub fn may_replace(question: Str) -> Bool {
-  detail =
-    "It takes the place of the map that you have here. To keep both, first use Share to copy yours."
-  await dialog.confirm(question, detail: detail, accept: "Open", decline: "Keep mine")
 }
 
 pub fn replace_with(other: Network) {

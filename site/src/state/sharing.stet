@@ -7,6 +7,7 @@ import ../rules/notation
 import ../rules/problem { Problem }
 import ../words/working { working_for }
 import ./board
+import ./new_maps
 import ./player
 
 pub action copy_address() {
@@ -32,22 +33,12 @@ pub action copy_working() {
 
 task open_shared_map {
   text = router.query("map") else return
-  await offer(text)
+  if notation.parse(text) is some(shared) {
+    await new_maps.open_shared(shared)
+  } else {
+    toasts.show("The map in that address couldn't be read.", kind: :error)
+  }
 
   // Otherwise a reload would bring the shared map back over any changes.
   router.replace("/")
-}
-
-fn offer(text: Str) {
-  shared = notation.parse(text) else {
-    toasts.show("The map in that address couldn't be read.", kind: :error)
-    return
-  }
-
-  if board.is_saved and board.settled != shared {
-    if not await board.may_replace("Open the shared map?") { return }
-  }
-
-  board.replace_with(shared)
-  player.begin_new_map()
 }

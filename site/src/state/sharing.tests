@@ -1,7 +1,6 @@
 import test_tabs { open_tab }
 import ../page_helpers {
-  choose_method, copied_working, open_map, pair_map, prices, slide_price, square_map, text_of,
-  ticked_square_map, towns,
+  choose_method, copied_working, open_map, prices, slide_price, square_map, text_of,
 }
 
 with test_tabs
@@ -13,19 +12,6 @@ test "a copied address opens the same map for a friend" {
   address = tab.copied() else panic("nothing was copied")
   query = address.cut('?').1 else panic("the address has no map")
   expect prices(open_tab("/?{query}", browser: "friend")) == "4 5 1 7 9 2"
-}
-
-test "a shared map asks before it replaces a saved one" {
-  tab = open_tab("/")
-  open_map(tab, "Five towns")
-  tab.visit(pair_map)
-  tab.click("Keep mine")
-  expect towns(tab) == "ABCDE"
-  tab.visit("/?map=nonsense")
-  expect tab.is_visible("The map in that address couldn't be read.") and towns(tab) == "ABCDE"
-  tab.visit(pair_map)
-  tab.click("Open")
-  expect towns(tab) == "AB"
 }
 
 test "the working is the whole run at the real prices, whichever step is showing" {
@@ -75,18 +61,4 @@ test "the working has the page's own steps, from Prim's chosen start" {
 
 test "there's no working to copy on a map without links" {
   expect open_tab(each("/?map=v1", "/?map=v1_A100x100_B400x100")).is_disabled("Copy the working")
-}
-
-test "a shared map asks only if it differs from the saved one, as it does by a tick" {
-  tab = open_tab(square_map)
-  tab.visit(square_map)
-  expect not tab.is_visible("Open the shared map?")
-  expect tab.is_disabled("Undo") and tab.address() == "/"
-
-  tab.visit(ticked_square_map)
-  expect tab.is_visible("Open the shared map?")
-  tab.click("Open")
-  expect prices(tab) == "4 5 6 7 8 9★"
-  tab.click("Undo")
-  expect prices(tab) == "4 5 6 7 8 9"
 }

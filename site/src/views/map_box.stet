@@ -39,7 +39,7 @@ pub view MapBox(on.close) {
 
   fn open_new_map() {
     typed = read_text() else return
-    if await new_maps.open(lay_out(typed)) { close_if_showing(typed) }
+    if await new_maps.open_new(lay_out(typed)) { close_if_showing(typed) }
   }
 
   // An edit gives way to another tab's newer map, and then the text is still wanted.

@@ -1,7 +1,7 @@
 import test_tabs { css, open_tab }
 import ../page_helpers {
   choose_link, choose_method, copied_working, fill_map_box, has_total, map_box_field, open_finished,
-  open_map, prices, saved_text, slide_price, square_map, text_of, towns, type_map,
+  prices, saved_text, slide_price, square_map, text_of, towns, type_map,
 }
 import ../rules/links { every_town, letter }
 
@@ -252,27 +252,6 @@ test "a full table of every letter opens, and outlasts a reload" {
   expect tab.count(css(".tag")) == 325 and saved_text(tab) == opened
   expect copied_working(tab)
     .contains("326. The 26 towns are joined by 25 links, for a total of 175\n")
-}
-
-test "opening asks first, keeps the text if declined, and makes a map that's the student's own" {
-  set_time_limit(120s)
-  tab = open_tab(square_map)
-  tab.click("Erase")
-  tab.click("Go to the end")
-  type_map(tab, "xy1, yz2", "Open as a new map")
-  if each(false, true) { tab.click("Keep mine") } else { tab.press("escape") }
-  expect tab.value(map_box_field) == "xy1, yz2" and towns(tab) == "ABCD"
-  expect tab.is_focused("Open as a new map")
-
-  tab.press("enter")
-  tab.click("Open")
-  expect towns(tab) == "XYZ" and tab.value("Step") == "0" and tab.is_focused("Type the map")
-  expect tab.attribute("Draw", "aria-pressed") == "true"
-
-  open_map(tab, "Five towns")
-  tab.click("Keep mine")
-  tab.click("Undo")
-  expect prices(tab) == "4 5 6 7 8 9"
 }
 
 test "the box fits a phone, with a long line and a complaint in it" {

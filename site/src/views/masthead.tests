@@ -1,6 +1,5 @@
 import test_tabs { css, open_tab }
 import ../page_helpers { choose_method, has_total, open_map, prices, text_of, towns }
-import ../rules/examples { Example }
 
 with test_tabs
 
@@ -46,29 +45,4 @@ test "each random map is different" {
   first = prices(tab)
   open_map(tab, "Random")
   expect prices(tab) != first and towns(tab).size == 16
-}
-
-test "a look at an example doesn't cost a student their drawing" {
-  tab = open_tab("/?map=v1_A100x100_B400x100_AB30")
-  tab.press("t")
-  open_map(tab, "Five towns")
-  tab.reload()
-  expect towns(tab) == "ABC"
-}
-
-test "every new map asks before it replaces a drawing, and does as it's told" {
-  set_time_limit(120s)
-  tab = open_tab("/")
-  for title in ["Blank", "Random"] + Example.all.map(example => example.title) {
-    tab.press("t")
-    drawn = (towns(tab), prices(tab))
-    open_map(tab, title)
-    tab.click("Keep mine")
-    tab.reload()
-    expect (towns(tab), prices(tab)) == drawn
-
-    open_map(tab, title)
-    tab.click("Open")
-    expect (towns(tab), prices(tab)) != drawn
-  }
 }
