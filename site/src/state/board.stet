@@ -1,55 +1,45 @@
-// The network that's on the map, its history, and what's selected in it.
+// The network that's on show, what's selected in it, and the edits that can be made to it.
 import viewport
-import extra/undo
 import widgets/toasts
 import ../drawing/labels { marker_scale_for }
 import ../drawing/roads { roads_of }
-import ../rules/examples { Example }
 import ../rules/links { Link, Price, Town }
 import ../rules/network { Network, Refusal, Spot }
 import ../words/refusals
-import ./saving
+import ./own_map { Checkpoint }
 
 pub type Selection = town(Town) | link(Town, Town)
-
-pub live is_saved = saving.saved_map is not none
-
-// The student's own map, which is the only one that's saved, shared or kept for Undo.
-pub var settled = saving.saved_map else Example.island.network()
 
 // Another price that's being tried for the selected link. `link` has the real one.
 pub data Trial { link: Link, price: Price }
 pub var trial: Trial? = none
 
 tested claim if @trial is some(tried) {
-  @settled.links.has(tried.link) and @selected_link?.name() == tried.link.name()
+  own_map.network.links.has(tried.link) and @selected_link?.name() == tried.link.name()
 }
 
 // The network that the methods solve, which has any tried price in place of the real one.
 pub live as_tried = match @trial {
-  some(tried) => @settled.with_price(tried.link, tried.price)
-  none => @settled
+  some(tried) => own_map.network.with_price(tried.link, tried.price)
+  none => own_map.network
 }
 
 // The network as it would be if the town that's being dragged were let go.
 var preview: Network? = none
-var history = undo.History<Network>.new()
 var selection: Selection? = none
 
 // Changes to the selected link's price make a single step to undo, or none if it ends where it
 // began.
-data Checkpoint { network: Network, history: undo.History<Network> }
 var before_repricing: Checkpoint? = none
 pub live is_repricing = @before_repricing is not none
-pub live is_price_back = @before_repricing is some(before) and before.network == @settled
+pub live is_price_back = @before_repricing is some(before) and before.network == own_map.network
 
-pub live network = @preview else @as_tried
+pub live as_drawn = @preview else @as_tried
 pub live marker_scale = marker_scale_for(viewport.width, viewport.height)
-pub live all_roads = roads_of(@network, marker_scale: @marker_scale)
+pub live all_roads = roads_of(@as_drawn, marker_scale: @marker_scale)
 pub live offered = @as_tried.links
-pub live towns = @settled.towns()
-pub live can_undo = @history.can_undo() or @trial is not none
-pub live can_redo = @history.can_redo()
+pub live towns = own_map.network.towns()
+pub live can_undo = own_map.can_undo or @trial is not none
 
 pub live selected_link: Link? = match @selection {
   some(:link(a, b)) => @as_tried.link_between(a, b)
@@ -57,7 +47,7 @@ pub live selected_link: Link? = match @selection {
 }
 
 pub live selected_town: Town? = match @selection {
-  some(:town(town)) if @settled.has(town) => town
+  some(:town(town)) if own_map.network.has(town) => town
   else => none
 }
 
@@ -80,7 +70,10 @@ pub fn add_town(spot: Spot) {
 
 // Links two towns, if they aren't linked already, and selects the link.
 pub fn connect(one: Town, other: Town) {
-  if @settled.link_between(one, other) is none { change((edit it) => it.connect(one, other)) }
+  if own_map.network.link_between(one, other) is none {
+    change((edit it) => it.connect(one, other))
+  }
+
   select(:link(one, other))
 }
 
@@ -110,12 +103,9 @@ pub fn remove_selected() {
 pub fn set_price(link: Link, price: Price) {
   end_trial()
   if price == link.price { return }
-  before = @before_repricing.take() else Checkpoint { network: @settled, history: @history }
-  @settled.set_price(link, price)
-  @history = before.history
-  if @settled != before.network { @history.record(before.network) }
+  before = @before_repricing.take() else own_map.checkpoint()
   @before_repricing = before
-  save_or_drop_edit()
+  own_map.change_since(before, own_map.network.with_price(link, price))
 }
 
 pub fn set_tick(link: Link, is_ticked: Bool) { change((edit it) => it.set_tick(link, is_ticked)) }
@@ -136,20 +126,20 @@ pub fn end_trial() { @trial = none }
 
 pub fn move_selected(across: Int, down: Int) {
   town = copy @selected_town else return
-  Spot { x, y } = @settled.spot(town)
+  Spot { x, y } = own_map.network.spot(town)
   change((edit it) => it.place(town, Spot.near(F64(x + across), F64(y + down))))
 }
 
 // A town that's dragged onto another stays at the last spot that had room.
 pub fn preview_move(town: Town, spot: Spot) {
   end_trial()
-  var moved = copy @settled
+  var moved = copy own_map.network
   moved.place(town, spot) catch _ { return }
   @preview = moved
 }
 
 pub fn finish_move() {
-  moved = copy (@preview else @settled)
+  moved = copy (@preview else own_map.network)
   change((edit it) => { it = moved })
 }
 
@@ -158,40 +148,22 @@ pub fn cancel_move() { @preview = none }
 pub fn undo_change() {
   if @trial is not none { return end_trial() }
   select(none)
-  @history.undo(edit @settled)
-  save_or_drop_edit()
+  own_map.undo_change()
 }
 
 pub fn redo_change() {
   select(none)
-  @history.redo(edit @settled)
-  save_or_drop_edit()
+  own_map.redo_change()
 }
 
 fn change(make_change: fn(edit Network) fails Refusal) {
   end_trial()
   @before_repricing = none
-  var changed = copy @settled
+  var changed = copy own_map.network
   make_change(edit changed) catch refusal {
     toasts.show(refusals.explain(refusal))
     return
   }
 
-  if changed != @settled { @history.record(replace(edit @settled, changed)) }
-  save_or_drop_edit()
-}
-
-// Another tab's newer map outweighs the one edit made here.
-fn save_or_drop_edit() {
-  @preview = none
-  if not saving.save_unless_outdated(@settled) {
-    toasts.show("The map was changed in another tab, so here it is as it now stands.")
-  }
-}
-
-pub fn give_way_to(newer: Network) {
-  @settled = newer
-  select(none)
-  @preview = none
-  @history.clear()
+  own_map.change_to(changed)
 }

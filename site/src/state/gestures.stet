@@ -28,8 +28,8 @@ pub live sketch: (Spot, Spot)? = if @tool == :draw
     and @gesture is some(held)
     and held.is_drag
     and held.target is some(:town(from)) {
-  end = board.network.town_near(held.at).map(town => board.network.spot(town)) else held.at
-  (board.network.spot(from), end)
+  end = board.as_drawn.town_near(held.at).map(town => board.as_drawn.spot(town)) else held.at
+  (board.as_drawn.spot(from), end)
 } else {
   none
 }
@@ -86,7 +86,7 @@ pub fn cancel() {
 }
 
 fn finish_link(from: Town, end: Spot) -> Bool {
-  match board.network.town_near(end) {
+  match board.as_drawn.town_near(end) {
     some(town) if town == from => return false
     some(town) => board.connect(from, town)
     none => board.connect_to_new_town(from, end)

@@ -71,7 +71,7 @@ fn perform(wanted: Action) {
     :start => player.go_to(0)
     :end => player.go_to(player.last)
     :tool(tool) => gestures.choose(tool)
-    :add_town => board.add_town(invent.free_spot(board.network))
+    :add_town => board.add_town(invent.free_spot(board.as_drawn))
     :nudge(across, down) => board.move_selected(across * nudge_length, down * nudge_length)
     :remove => board.remove_selected()
     :undo => board.undo_change()

@@ -6,6 +6,7 @@ import ../rules/examples { Example }
 import ../rules/network { Network }
 import ./board
 import ./gestures
+import ./own_map
 import ./player
 
 var last_ready_made: Network? = none
@@ -19,14 +20,14 @@ pub action open_ready_made(other: Network) {
 // The student has asked for this map, and can see the one that it replaces. So the page asks only
 // if their own work would go.
 pub fn open_new(other: Network) -> Bool {
-  must_ask = not is_ready_made(board.settled)
+  must_ask = not is_ready_made(own_map.network)
   await open(other, must_ask, "Open a new map?")
 }
 
 // Whoever follows an address hasn't asked to lose anything. So the page asks before any saved map
 // goes, even an example, but not on a first visit, or if the address has that same map.
 pub fn open_shared(other: Network) {
-  must_ask = board.is_saved and board.settled != other
+  must_ask = own_map.is_saved and own_map.network != other
   _ = await open(other, must_ask, "Open the shared map?")
 }
 

@@ -5,6 +5,7 @@ import ../rules/margins { Margin, margin_of }
 import ../rules/methods { Method }
 import ../rules/steps { answer_of, judged_by }
 import ./board
+import ./own_map
 
 pub table Speed | label: Str | pause: Duration {
   slow          | "Slow"     | 3500ms
@@ -130,7 +131,7 @@ fn start_again() {
 // The steps that have been shown may not be true of the new links. But typing can pass through
 // other prices and come back, as "2.5" does by way of 2, and then they're true again.
 task follow_the_links {
-  restart on board.settled.links
+  restart on own_map.network.links
 
   start_again()
   if board.is_price_back and @place != :end { @place = @place_before_repricing }

@@ -3,7 +3,7 @@ import json
 import storage
 import ../rules/network { Network }
 import ../rules/notation
-import ./board
+import ./own_map
 
 // `:unsent` outlasts a crash. A map that an earlier version left in the usual area is still read.
 live slot = storage.slot<Text>(
@@ -33,7 +33,7 @@ pub fn save_unless_outdated(edited: Network) -> Bool {
 }
 
 fn follow_other_tab() {
-  if notation.parse(@slot.value) is some(newer) { board.give_way_to(newer) }
+  if notation.parse(@slot.value) is some(newer) { own_map.give_way_to(newer) }
 }
 
 // The slot keeps a copy of whatever this refuses.

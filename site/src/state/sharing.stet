@@ -6,14 +6,15 @@ import widgets/toasts
 import ../rules/notation
 import ../rules/problem { Problem }
 import ../words/working { working_for }
-import ./board
 import ./new_maps
+import ./own_map
 import ./player
 
 pub action copy_address() {
   skip if running
 
-  address = "{window.location.origin}{window.location.pathname}?map={notation.write(board.settled)}"
+  address =
+    "{window.location.origin}{window.location.pathname}?map={notation.write(own_map.network)}"
   if await Clipboard.write(address) {
     toasts.show("Copied an address that opens this map.", kind: :success)
   } else {
@@ -24,7 +25,7 @@ pub action copy_address() {
 pub action copy_working() {
   skip if running
 
-  if await Clipboard.write(working_for(Problem.on(board.settled), player.method, player.start)) {
+  if await Clipboard.write(working_for(Problem.on(own_map.network), player.method, player.start)) {
     toasts.show("Copied the working.", kind: :success)
   } else {
     toasts.show("This browser wouldn't copy the working.", kind: :error)

@@ -74,7 +74,7 @@ view TownInspector(town: Town) {
 }
 
 view LinkMenu(town: Town) {
-  strangers = board.towns.filter(it => it != town and board.network.link_between(town, it) is none)
+  strangers = board.towns.filter(it => it != town and board.as_drawn.link_between(town, it) is none)
 
   <menus.Menu class="link-menu" disabled={strangers.is_empty()}>
     view label() { "Link to…" }

@@ -13,7 +13,7 @@ import ./terrain { Terrain }
 pub view NetworkMap() {
   // A marker notes here that it was pressed, and then the event bubbles up to the map.
   var pressed: Selection? = none
-  live territories = land.territories(board.network, player.answer)
+  live territories = land.territories(board.as_drawn, player.answer)
   live shown = player.moment
 
   <svg
@@ -53,7 +53,7 @@ pub view NetworkMap() {
       <RaisedLinks layer={layer} shown={@shown} on.press={@pressed = :link(value.a, value.b)}/>
     }
     for town in board.towns {
-      at = Point.at(board.network.spot(town))
+      at = Point.at(board.as_drawn.spot(town))
       <TownMarker town={town} at={at} shown={@shown} on.press={@pressed = :town(town)}/>
     }
   </svg>

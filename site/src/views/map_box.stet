@@ -5,6 +5,7 @@ import ../drawing/layout { lay_out }
 import ../rules/problem { Problem }
 import ../state/board
 import ../state/new_maps
+import ../state/own_map
 import ../typing/lists { write_list }
 import ../typing/mistakes { Mistake }
 import ../typing/reader { read_problem }
@@ -13,7 +14,7 @@ const list_example = "A-B 3\nA-C 5, B-C 2\nD"
 const table_example = "  A B C D\nA -\nB 3 -\nC 5 2 -\nD - - - -"
 
 pub view MapBox(on.close) {
-  var text = write_list(Problem.on(board.settled))
+  var text = write_list(Problem.on(own_map.network))
   var mistake: Mistake? = none
   var marks: List<Mark> = []
 
@@ -33,7 +34,7 @@ pub view MapBox(on.close) {
 
   fn change_map() {
     typed = read_text() else return
-    board.replace_with(typed.laid_over(board.settled))
+    board.replace_with(typed.laid_over(own_map.network))
     close_if_showing(typed)
   }
 
@@ -44,7 +45,7 @@ pub view MapBox(on.close) {
 
   // An edit gives way to another tab's newer map, and then the text is still wanted.
   fn close_if_showing(typed: Problem) {
-    if Problem.on(board.settled) == typed { on.close() }
+    if Problem.on(own_map.network) == typed { on.close() }
   }
 
   // A stray click outside mustn't throw the text away.

@@ -1,6 +1,7 @@
 import icons { Icon }
 import ../state/board
 import ../state/gestures { Tool }
+import ../state/own_map
 
 pub view Toolbar() {
   <div class="toolbar" role="group" aria-label="Tools">
@@ -17,7 +18,7 @@ pub view Toolbar() {
     <button class="ghost" disabled={not board.can_undo} on.click={board.undo_change()}>
       <Icon name={icons.undo_2}/>"Undo"
     </button>
-    <button class="ghost" disabled={not board.can_redo} on.click={board.redo_change()}>
+    <button class="ghost" disabled={not own_map.can_redo} on.click={board.redo_change()}>
       <Icon name={icons.redo_2}/>"Redo"
     </button>
   </div>
