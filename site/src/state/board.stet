@@ -6,7 +6,8 @@ import ../drawing/roads { roads_of }
 import ../rules/links { Link, Price, Town }
 import ../rules/network { Network, Refusal, Spot }
 import ../words/refusals
-import ./own_map { Checkpoint }
+import ./own_map
+import ./typed_price
 
 pub type Selection = town(Town) | link(Town, Town)
 
@@ -27,12 +28,6 @@ pub live as_tried = match @trial {
 // The network as it would be if the town that's being dragged were let go.
 var preview: Network? = none
 var selection: Selection? = none
-
-// Changes to the selected link's price make a single step to undo, or none if it ends where it
-// began.
-var before_repricing: Checkpoint? = none
-pub live is_repricing = @before_repricing is not none
-pub live is_price_back = @before_repricing is some(before) and before.network == own_map.network
 
 pub live as_drawn = @preview else @as_tried
 pub live marker_scale = marker_scale_for(viewport.width, viewport.height)
@@ -55,7 +50,7 @@ pub live has_selection = @selected_link is not none or @selected_town is not non
 
 pub fn select(wanted: Selection?) {
   @selection = wanted
-  @before_repricing = none
+  typed_price.forget_origin()
   if @selected_link?.name() != @trial?.link.name() { end_trial() }
 }
 
@@ -98,14 +93,6 @@ pub fn remove(unwanted: Selection) {
 
 pub fn remove_selected() {
   if @selection is some(unwanted) { remove(unwanted) }
-}
-
-pub fn set_price(link: Link, price: Price) {
-  end_trial()
-  if price == link.price { return }
-  before = @before_repricing.take() else own_map.checkpoint()
-  @before_repricing = before
-  own_map.change_since(before, own_map.network.with_price(link, price))
 }
 
 pub fn set_tick(link: Link, is_ticked: Bool) { change((edit it) => it.set_tick(link, is_ticked)) }
@@ -158,7 +145,7 @@ pub fn redo_change() {
 
 fn change(make_change: fn(edit Network) fails Refusal) {
   end_trial()
-  @before_repricing = none
+  typed_price.forget_origin()
   var changed = copy own_map.network
   make_change(edit changed) catch refusal {
     toasts.show(refusals.explain(refusal))

@@ -1,11 +1,12 @@
 // Which method is showing, and how far it has got.
 import ../drawing/scene { Scene }
-import ../rules/links { Link, Price, Town }
+import ../rules/links { Town }
 import ../rules/margins { Margin, margin_of }
 import ../rules/methods { Method }
 import ../rules/steps { answer_of, judged_by }
 import ./board
 import ./own_map
+import ./typed_price
 
 pub table Speed | label: Str | pause: Duration {
   slow          | "Slow"     | 3500ms
@@ -20,7 +21,6 @@ pub var method = Method.kruskal
 pub var speed = Speed.steady
 pub var is_playing = false
 var place = Place.step(0)
-var place_before_repricing = Place.step(0)
 var chosen_start: Town? = none
 
 // This is none unless the student has chosen a town that's still on the map.
@@ -93,11 +93,6 @@ pub fn begin_new_map() {
   go_to(0)
 }
 
-pub fn type_price(link: Link, price: Price) {
-  if not board.is_repricing { @place_before_repricing = @place }
-  board.set_price(link, price)
-}
-
 pub fn set_speed(wanted: Speed) { @speed = wanted }
 
 pub fn play_or_pause() {
@@ -123,25 +118,24 @@ task play {
   }
 }
 
-fn start_again() {
+fn rewind_to(step: Int) {
   @is_playing = false
-  if @place != :end { @place = :step(0) }
+  if @place != :end { @place = :step(step) }
 }
 
-// The steps that have been shown may not be true of the new links. But typing can pass through
-// other prices and come back, as "2.5" does by way of 2, and then they're true again.
+// The steps that have been shown may not be true of the new links, unless typing has brought back
+// the old ones.
 task follow_the_links {
   restart on own_map.network.links
 
-  start_again()
-  if board.is_price_back and @place != :end { @place = @place_before_repricing }
+  rewind_to(typed_price.step_to_resume else 0)
 }
 
 // Otherwise the next town to be built would take over as the start, along with its letter.
 task forget_a_removed_start {
   run while @chosen_start != @start
 
-  if @method == :prim { start_again() }
+  if @method == :prim { rewind_to(0) }
   @chosen_start = none
 }
 

@@ -44,13 +44,7 @@ view LinkInspector(link: Link) {
   }
   <div class="controls for-link">
     <div class="buttons">
-      <PriceField
-        price={@real.price}
-        on.enter={
-          @reach = value
-          player.type_price(@real, value)
-        }
-      />
+      <PriceField link={@real} on.enter={@reach = value}/>
       <label class="tick">
         <input type="checkbox" checked={link.is_ticked} on.change={board.set_tick(@real, checked)}/>
         "Must be built"

@@ -1,26 +1,11 @@
 import browser
-import ../rules/links { Price, max_price }
+import ../rules/links { Link, Price, max_price }
+import ../state/player
+import ../state/typed_price
 
-data Typing { text: Text, price_before: Price }
-
-fn Typing.entered(self) -> Price? { Price.of(try @text.trim().to_int()) }
-
-// Text that isn't a price puts the old one back, so that "2.5" doesn't leave it at 2.
-fn Typing.price(self) -> Price { @entered() else @price_before }
-
-// Each keystroke takes effect at once, so nothing is lost if the field goes while it has the focus.
-pub view PriceField(price: Price, on.enter: Price) {
-  var last_typed: Typing? = none
-
-  // What was typed is out of date once something else has changed the price.
-  live typing: Typing? = if @last_typed?.price() == price { @last_typed } else { none }
-  live is_wrong = @typing is some(typed) and typed.entered() is none
-
-  fn accept_text(text: Str) {
-    typed = Typing { text, price_before: @typing?.price_before else price }
-    @last_typed = typed
-    on.enter(typed.price())
-  }
+// `on.enter` is told each price, once the link has it.
+pub view PriceField(link: Link, on.enter: Price) {
+  live field = typed_price.field(link, player.position)
 
   <label>
     "Price"
@@ -28,17 +13,17 @@ pub view PriceField(price: Price, on.enter: Price) {
       id="price"
       inputmode="numeric"
       autocomplete="off"
-      aria-invalid={@is_wrong}
-      value={@typing?.text else "{price}"}
+      aria-invalid={@field.is_refused}
+      value={@field.text}
       on.mount={select_on_focus(element)}
-      on.input={accept_text(value)}
+      on.input={on.enter(@field.enter(value))}
       on.keydown.enter={Window.focus("map")}
-      on.blur={@last_typed = none}
+      on.blur={@field.leave()}
     />
   </label>
-  if @is_wrong {
+  if @field.is_refused {
     <small class="danger" role="alert">"Use a whole number from 0 to {max_price}."</small>
   }
 }
 
-fn select_on_focus(field: HTMLInputElement) { field.on_focus(_ => field.select()) }
+fn select_on_focus(input: HTMLInputElement) { input.on_focus(_ => input.select()) }
