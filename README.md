@@ -60,7 +60,7 @@ These are proved, for every network that can be drawn. The files are in site/src
 | With a range, the map is given a divide or loop that the rival is part of. A ticked link with an unticked rival gets none. | `Scene.about` in ../drawing/scene.stet |
 | A selected link is put in the top layer. The link that's being judged is next, and then the rest of its divide or loop. | `explained_is_on_top` in ../drawing/scene.stet |
 | Building, moving, linking, repricing, ticking or removing changes nothing else, so a new price keeps a tick. The one exception is that a removed town takes its links. | network.stet |
-| Trying a price replaces just that link's price, so the rules above still hold. Setting it saves nothing. | `Network.with_price` in network.stet, `try_price` in ../state/board.stet |
+| Trying a price replaces just that link's price, so the rules above still hold. Setting it saves nothing. | `Network.with_price` in network.stet, `try_price` in ../state/trial.stet |
 | A typed map, changed or new, has just the towns, links, prices and ticks that were read from the text. | `Problem.laid_over` in problem.stet, `lay_out` in ../drawing/layout.stet |
 | "Change this map" moves no town that stays. Given the towns, prices and ticks that the map has already, in any order, it leaves the map as it was. | `Problem.laid_over` in problem.stet |
 | Any one link or town, as the box writes it, reads back as itself, with its tick. | `entries_read_back` in ../typing/lists.stet |

@@ -1,4 +1,4 @@
-// The network that's on show, what's selected in it, and the edits that can be made to it.
+// The network that's on show, and the edits that can be made to it.
 import viewport
 import widgets/toasts
 import ../drawing/labels { marker_scale_for }
@@ -7,55 +7,28 @@ import ../rules/links { Link, Price, Town }
 import ../rules/network { Network, Refusal, Spot }
 import ../words/refusals
 import ./own_map
+import ./selection { Selection }
+import ./trial { Trial }
 import ./typed_price
 
-pub type Selection = town(Town) | link(Town, Town)
-
-// Another price that's being tried for the selected link. `link` has the real one.
-pub data Trial { link: Link, price: Price }
-pub var trial: Trial? = none
-
-tested claim if @trial is some(tried) {
-  own_map.network.links.has(tried.link) and @selected_link?.name() == tried.link.name()
-}
-
 // The network that the methods solve, which has any tried price in place of the real one.
-pub live as_tried = match @trial {
+pub live as_tried = match trial.current {
   some(tried) => own_map.network.with_price(tried.link, tried.price)
   none => own_map.network
 }
 
 // The network as it would be if the town that's being dragged were let go.
 var preview: Network? = none
-var selection: Selection? = none
 
 pub live as_drawn = @preview else @as_tried
 pub live marker_scale = marker_scale_for(viewport.width, viewport.height)
 pub live all_roads = roads_of(@as_drawn, marker_scale: @marker_scale)
 pub live offered = @as_tried.links
 pub live towns = own_map.network.towns()
-pub live can_undo = own_map.can_undo or @trial is not none
-
-pub live selected_link: Link? = match @selection {
-  some(:link(a, b)) => @as_tried.link_between(a, b)
-  else => none
-}
-
-pub live selected_town: Town? = match @selection {
-  some(:town(town)) if own_map.network.has(town) => town
-  else => none
-}
-
-pub live has_selection = @selected_link is not none or @selected_town is not none
-
-pub fn select(wanted: Selection?) {
-  @selection = wanted
-  typed_price.forget_origin()
-  if @selected_link?.name() != @trial?.link.name() { end_trial() }
-}
+pub live can_undo = own_map.can_undo or trial.current is not none
 
 pub fn replace_with(other: Network) {
-  select(none)
+  selection.clear()
   change((edit it) => { it = other })
 }
 
@@ -69,7 +42,7 @@ pub fn connect(one: Town, other: Town) {
     change((edit it) => it.connect(one, other))
   }
 
-  select(:link(one, other))
+  selection.select(:link(one, other))
 }
 
 pub fn connect_to_new_town(from: Town, spot: Spot) {
@@ -80,11 +53,11 @@ pub fn connect_to_new_town(from: Town, spot: Spot) {
     built = town
   })
 
-  select(built.map(town => Selection.link(from, town)))
+  selection.select(built.map(town => Selection.link(from, town)))
 }
 
 pub fn remove(unwanted: Selection) {
-  select(none)
+  selection.clear()
   change((edit it) => match unwanted {
     :town(town) => it.remove_town(town)
     :link(a, b) => if it.link_between(a, b) is some(link) { it.remove_link(link) }
@@ -92,34 +65,25 @@ pub fn remove(unwanted: Selection) {
 }
 
 pub fn remove_selected() {
-  if @selection is some(unwanted) { remove(unwanted) }
+  if selection.current is some(unwanted) { remove(unwanted) }
 }
 
 pub fn set_tick(link: Link, is_ticked: Bool) { change((edit it) => it.set_tick(link, is_ticked)) }
 
-pub fn try_price(price: Price) {
-  claim never uses Storage
-
-  link = copy (@trial?.link else @selected_link else return)
-  @trial = if price == link.price { none } else { Trial { link, price } }
-}
-
 pub fn keep_tried_price() {
-  Trial { link, price } = copy @trial else return
+  Trial { link, price } = copy trial.current else return
   change((edit it) => it.set_price(link, price))
 }
 
-pub fn end_trial() { @trial = none }
-
 pub fn move_selected(across: Int, down: Int) {
-  town = copy @selected_town else return
+  town = copy selection.town else return
   Spot { x, y } = own_map.network.spot(town)
   change((edit it) => it.place(town, Spot.near(F64(x + across), F64(y + down))))
 }
 
 // A town that's dragged onto another stays at the last spot that had room.
 pub fn preview_move(town: Town, spot: Spot) {
-  end_trial()
+  trial.end()
   var moved = copy own_map.network
   moved.place(town, spot) catch _ { return }
   @preview = moved
@@ -133,18 +97,18 @@ pub fn finish_move() {
 pub fn cancel_move() { @preview = none }
 
 pub fn undo_change() {
-  if @trial is not none { return end_trial() }
-  select(none)
+  if trial.current is not none { return trial.end() }
+  selection.clear()
   own_map.undo_change()
 }
 
 pub fn redo_change() {
-  select(none)
+  selection.clear()
   own_map.redo_change()
 }
 
 fn change(make_change: fn(edit Network) fails Refusal) {
-  end_trial()
+  trial.end()
   typed_price.forget_origin()
   var changed = copy own_map.network
   make_change(edit changed) catch refusal {

@@ -2,7 +2,8 @@
 import ../drawing/points { Point }
 import ../rules/links { Town }
 import ../rules/network { Spot }
-import ./board { Selection }
+import ./board
+import ./selection { Selection }
 
 pub table Tool | label: Str | hint: Str {
   draw         | "Draw"     | "Click to build a town. Drag from a town to link it."
@@ -62,7 +63,7 @@ pub fn release(pointer: Int) -> Bool {
   if held.pointer != pointer { return false }
   @gesture = none
   match (@tool, held.target) {
-    (:draw, none) if not held.is_drag and not board.has_selection => board.add_town(held.at)
+    (:draw, none) if not held.is_drag and selection.is_empty => board.add_town(held.at)
     _ if not held.is_drag => activate(held.target)
     (:draw, some(:town(from))) => return finish_link(from, held.at)
     (:move, some(:town(_))) => board.finish_move()
@@ -76,7 +77,7 @@ pub fn activate(target: Selection?) {
   if @tool == :erase and target is some(unwanted) {
     board.remove(unwanted)
   } else {
-    board.select(target)
+    selection.select(target)
   }
 }
 

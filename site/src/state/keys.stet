@@ -3,6 +3,7 @@ import ../rules/invent
 import ./board
 import ./gestures { Tool }
 import ./player
+import ./selection
 
 const nudge_length = 20
 
@@ -76,6 +77,6 @@ fn perform(wanted: Action) {
     :remove => board.remove_selected()
     :undo => board.undo_change()
     :redo => board.redo_change()
-    :deselect => board.select(none)
+    :deselect => selection.clear()
   }
 }

@@ -6,6 +6,7 @@ import ../rules/examples { Example }
 import ../rules/network { Network }
 import ./board
 import ./saving
+import ./selection
 
 pub var network = saving.saved_map else Example.island.network()
 var history = undo.History<Network>.new()
@@ -46,7 +47,7 @@ pub fn redo_change() {
 pub fn give_way_to(newer: Network) {
   @network = newer
   @history.clear()
-  board.select(none)
+  selection.clear()
   board.cancel_move()
 }
 

@@ -6,6 +6,7 @@ import ../rules/methods { Method }
 import ../rules/steps { answer_of, judged_by }
 import ./board
 import ./own_map
+import ./selection
 import ./typed_price
 
 pub table Speed | label: Str | pause: Duration {
@@ -35,13 +36,13 @@ pub live is_finished = @position == @last
 pub live answer = answer_of(@run)
 
 pub live margin: Margin? = if @is_finished {
-  board.selected_link.map(link => margin_of(link, @answer))
+  selection.link.map(link => margin_of(link, @answer))
 } else {
   none
 }
 
 // The step that judged the selected link, if the run has got that far.
-pub live verdict_position: Int? = if board.selected_link is some(link) {
+pub live verdict_position: Int? = if selection.link is some(link) {
   judged_by(@position, link, @run)
 } else {
   none
@@ -49,7 +50,7 @@ pub live verdict_position: Int? = if board.selected_link is some(link) {
 
 pub live step_scene = Scene.at(@run, @position)
 
-pub live moment = if board.selected_link is some(link) and @margin is some(margin) {
+pub live moment = if selection.link is some(link) and @margin is some(margin) {
   @step_scene.about(link, margin)
 } else if @verdict_position is some(earlier) {
   @step_scene.recalling(Scene.at(@run, earlier))
@@ -58,7 +59,7 @@ pub live moment = if board.selected_link is some(link) and @margin is some(margi
 }
 
 pub fn go_to(wanted: Int) {
-  board.select(none)
+  selection.clear()
   @is_playing = false
   move_to(wanted)
 }
@@ -96,7 +97,7 @@ pub fn begin_new_map() {
 pub fn set_speed(wanted: Speed) { @speed = wanted }
 
 pub fn play_or_pause() {
-  board.select(none)
+  selection.clear()
   @is_playing = not @is_playing
   if @is_playing {
     move_to(if @is_finished { 0 } else { @position + 1 })
@@ -141,7 +142,7 @@ task forget_a_removed_start {
 
 // What's said about the selection covers the steps' captions, so they'd be missed.
 task pause_for_selection {
-  run while board.has_selection
+  run while not selection.is_empty
 
   @is_playing = false
 }

@@ -9,8 +9,8 @@
 //   from there, in place of the one before. So if its own price comes back, nothing has happened:
 //   Undo and Redo are as they were, and the run is at its step.
 import ../rules/links { Link, Price }
-import ./board
 import ./own_map { Checkpoint }
+import ./trial
 
 data Entry { text: Text, fallback: Price }
 
@@ -53,7 +53,7 @@ pub helper field(link: Link, step: Int) {
 
 // Like any edit, this ends a trial. The others are in board.stet, and each forgets the origin.
 fn reprice(link: Link, price: Price, step: Int) {
-  board.end_trial()
+  trial.end()
   if price == link.price { return }
   from = @origin.take() else Origin { map: own_map.checkpoint(), step }
   @origin = from

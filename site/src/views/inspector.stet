@@ -4,6 +4,8 @@ import widgets/menus
 import ../rules/links { Link, Town, letter }
 import ../state/board
 import ../state/player
+import ../state/selection
+import ../state/trial
 import ../words/leeway
 import ../words/narration { introduce, narrate, recall }
 import ../words/phrases { Caption, priced }
@@ -13,9 +15,9 @@ import ./price_slider { PriceSlider }
 
 pub view Inspector() {
   <div class="caption">
-    if board.selected_link is some(link) {
+    if selection.link is some(link) {
       <LinkInspector key={link.name()} link={link}/>
-    } else if board.selected_town is some(town) {
+    } else if selection.town is some(town) {
       <TownInspector town={town}/>
     } else {
       <Explanation
@@ -29,7 +31,7 @@ pub view Inspector() {
 view LinkInspector(link: Link) {
   // The slider reaches at least this far. If it followed the price, it would rescale mid-drag.
   var reach = link.price
-  live real = board.trial?.link else link
+  live real = trial.current?.link else link
 
   if player.margin is some(margin) {
     <Explanation caption={leeway.describe(link, margin)} shown={player.moment}/>
@@ -94,12 +96,7 @@ view SelectionButtons() {
   >
     <Icon name={icons.trash_2}/>
   </button>
-  <button
-    class="icon ghost"
-    aria-label="Deselect"
-    data-tip="Deselect"
-    on.click={board.select(none)}
-  >
+  <button class="icon ghost" aria-label="Deselect" data-tip="Deselect" on.click={selection.clear()}>
     <Icon name={icons.x}/>
   </button>
 }

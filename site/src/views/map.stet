@@ -4,9 +4,10 @@ import ../drawing/points { Point, path_through }
 import ../drawing/roads { loop_round }
 import ../drawing/scene { Layer }
 import ../rules/network { map_height, map_width }
-import ../state/board { Selection }
+import ../state/board
 import ../state/gestures
 import ../state/player
+import ../state/selection { Selection }
 import ./markers { PickArrow, PriceTag, RaisedLinks, RoadLine, TownMarker }
 import ./terrain { Terrain }
 

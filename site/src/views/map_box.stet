@@ -6,6 +6,7 @@ import ../rules/problem { Problem }
 import ../state/board
 import ../state/new_maps
 import ../state/own_map
+import ../state/trial
 import ../typing/lists { write_list }
 import ../typing/mistakes { Mistake }
 import ../typing/reader { read_problem }
@@ -20,7 +21,7 @@ pub view MapBox(on.close) {
 
   // Like any other edit, this ends a trial even if it's refused.
   fn read_text() -> Problem? {
-    board.end_trial()
+    trial.end()
     @mistake = none
     read_problem(@text) catch found {
       @mistake = found

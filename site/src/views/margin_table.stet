@@ -6,6 +6,7 @@ import ../rules/links { Link, Town, cheapest_first, max_price }
 import ../rules/margins { Range, margin_of }
 import ../state/board
 import ../state/player
+import ../state/selection
 import ./star { Star }
 
 pub data Line { a: Town, b: Town, name: Text, price: Int, verdict: Text, holds: Text }
@@ -31,8 +32,8 @@ pub view MarginTable() {
       match field {
         "name" => <button
           class="plain row-link"
-          aria-current={board.selected_link?.name() == line.name}
-          on.click={board.select(:link(line.a, line.b))}
+          aria-current={selection.link?.name() == line.name}
+          on.click={selection.select(:link(line.a, line.b))}
         >
           {line.name}
           if board.as_tried.link_between(line.a, line.b) is some(link) { <Star link={link}/> }

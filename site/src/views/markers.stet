@@ -7,6 +7,7 @@ import ../rules/links { Link, Town, letter }
 import ../rules/steps { Pick }
 import ../state/board
 import ../state/gestures
+import ../state/selection
 import ../words/phrases { priced }
 import ./star { star }
 
@@ -15,7 +16,7 @@ pub view RoadLine(road: Road, shown: Scene, on.press) {
 
   <g
     class="road {shown.verdict(link).name} as-{shown.role(link).name}"
-    class.selected={board.selected_link == link}
+    class.selected={selection.link == link}
     on.pointerdown={on.press()}
   >
     <path class="verge" d={path_through(road.course)}/>
@@ -58,7 +59,7 @@ pub view PickArrow(pick: Pick, shown: Scene) {
 // SVG draws in the page's order, which is also Tab's. So a link that has to be on top stays where
 // it is, and a copy is drawn later, which Tab and screen readers pass over.
 pub view RaisedLinks(layer: Layer, shown: Scene, on.press: Link) {
-  live raised = board.all_roads.filter(road => shown.layer(road.link, board.selected_link) == layer)
+  live raised = board.all_roads.filter(road => shown.layer(road.link, selection.link) == layer)
   live is_crowded = board.all_roads.any(road => not road.label.is_clear)
 
   <g class="raised" class.crowded={@is_crowded} aria-hidden="true">
@@ -123,7 +124,7 @@ pub view TownMarker(town: Town, at: Point, shown: Scene, on.press) {
     class.inside={shown.reason is some(:divide(divide)) and divide.has(town)}
     class.looping={shown.reason is some(:loop_through(route)) and route.stops.has(town)}
     transform="translate({at.x} {at.y})"
-    class.selected={board.selected_town == town}
+    class.selected={selection.town == town}
     role="button"
     tabindex="0"
     aria-label="Town {letter(town)}"

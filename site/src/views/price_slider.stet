@@ -1,6 +1,7 @@
 import ../rules/links { Link, max_price }
 import ../rules/margins { Margin }
-import ../state/board { Trial }
+import ../state/board
+import ../state/trial { Trial }
 
 pub view PriceSlider(link: Link, margin: Margin, reach: Int) {
   range = margin.range(link)
@@ -17,7 +18,7 @@ pub view PriceSlider(link: Link, margin: Margin, reach: Int) {
       min="0"
       max={top}
       value={link.price}
-      on.input={board.try_price(value)}
+      on.input={trial.try_price(value)}
     />
     <div class="zones">
       <small class="cheap">
@@ -31,14 +32,14 @@ pub view PriceSlider(link: Link, margin: Margin, reach: Int) {
         if last_accepted < max_price { "rejected from {last_accepted + 1}" }
       </small>
     </div>
-    if board.trial is some(trial) { <TrialChoice trial={trial}/> }
+    if trial.current is some(tried) { <TrialChoice tried={tried}/> }
   </div>
 }
 
 // Either button goes once it's pressed, so it hands the focus back to the slider.
-view TrialChoice(trial: Trial) {
+view TrialChoice(tried: Trial) {
   <div class="trial">
-    <p>"Trying {trial.price} in place of {trial.link.price}"</p>
+    <p>"Trying {tried.price} in place of {tried.link.price}"</p>
     <button
       class="small"
       on.click={
@@ -52,7 +53,7 @@ view TrialChoice(trial: Trial) {
       class="small"
       on.click={
         Window.focus("tried-price")
-        board.end_trial()
+        trial.end()
       }
     >
       "Put it back"
