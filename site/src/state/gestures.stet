@@ -3,6 +3,7 @@ import ../drawing/points { Point }
 import ../rules/links { Town }
 import ../rules/network { Spot }
 import ./board
+import ./edits
 import ./selection { Selection }
 
 pub table Tool | label: Str | hint: Str {
@@ -63,10 +64,10 @@ pub fn release(pointer: Int) -> Bool {
   if held.pointer != pointer { return false }
   @gesture = none
   match (@tool, held.target) {
-    (:draw, none) if not held.is_drag and selection.is_empty => board.add_town(held.at)
+    (:draw, none) if not held.is_drag and selection.is_empty => edits.add_town(held.at)
     _ if not held.is_drag => activate(held.target)
     (:draw, some(:town(from))) => return finish_link(from, held.at)
-    (:move, some(:town(_))) => board.finish_move()
+    (:move, some(:town(_))) => edits.finish_move()
     else => {}
   }
 
@@ -75,7 +76,7 @@ pub fn release(pointer: Int) -> Bool {
 
 pub fn activate(target: Selection?) {
   if @tool == :erase and target is some(unwanted) {
-    board.remove(unwanted)
+    edits.remove(unwanted)
   } else {
     selection.select(target)
   }
@@ -89,8 +90,8 @@ pub fn cancel() {
 fn finish_link(from: Town, end: Spot) -> Bool {
   match board.as_drawn.town_near(end) {
     some(town) if town == from => return false
-    some(town) => board.connect(from, town)
-    none => board.connect_to_new_town(from, end)
+    some(town) => edits.connect(from, town)
+    none => edits.connect_to_new_town(from, end)
   }
 
   true

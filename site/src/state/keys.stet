@@ -1,6 +1,7 @@
 import widgets/shortcuts { Command }
 import ../rules/invent
 import ./board
+import ./edits
 import ./gestures { Tool }
 import ./player
 import ./selection
@@ -72,11 +73,11 @@ fn perform(wanted: Action) {
     :start => player.go_to(0)
     :end => player.go_to(player.last)
     :tool(tool) => gestures.choose(tool)
-    :add_town => board.add_town(invent.free_spot(board.as_drawn))
-    :nudge(across, down) => board.move_selected(across * nudge_length, down * nudge_length)
-    :remove => board.remove_selected()
-    :undo => board.undo_change()
-    :redo => board.redo_change()
+    :add_town => edits.add_town(invent.free_spot(board.as_drawn))
+    :nudge(across, down) => edits.move_selected(across * nudge_length, down * nudge_length)
+    :remove => edits.remove_selected()
+    :undo => edits.undo_change()
+    :redo => edits.redo_change()
     :deselect => selection.clear()
   }
 }

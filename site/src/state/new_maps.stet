@@ -4,7 +4,7 @@
 import widgets/dialog
 import ../rules/examples { Example }
 import ../rules/network { Network }
-import ./board
+import ./edits
 import ./gestures
 import ./own_map
 import ./player
@@ -42,7 +42,7 @@ fn is_ready_made(network: Network) -> Bool {
 fn open(other: Network, must_ask: Bool, question: Str) -> Bool {
   if must_ask and not await may_replace(question) { return false }
   gestures.choose(:draw)
-  board.replace_with(other)
+  edits.replace_with(other)
   player.begin_new_map()
   true
 }

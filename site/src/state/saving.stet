@@ -1,4 +1,5 @@
-// The one map that's kept in the browser, which all of its tabs share.
+// The one map that's kept in the browser, which all of its tabs share. Only own_map.stet imports
+// this file, so the slots are ready before its map gets a first value.
 import json
 import storage
 import ../rules/network { Network }

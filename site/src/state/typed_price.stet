@@ -51,7 +51,7 @@ pub helper field(link: Link, step: Int) {
   pub fn leave() { @last_entry = none }
 }
 
-// Like any edit, this ends a trial. The others are in board.stet, and each forgets the origin.
+// Like any edit, this ends a trial. The others are in edits.stet, and each forgets the origin.
 fn reprice(link: Link, price: Price, step: Int) {
   trial.end()
   if price == link.price { return }

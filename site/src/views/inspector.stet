@@ -3,6 +3,7 @@ import icons { Icon }
 import widgets/menus
 import ../rules/links { Link, Town, letter }
 import ../state/board
+import ../state/edits
 import ../state/player
 import ../state/selection
 import ../state/trial
@@ -48,7 +49,7 @@ view LinkInspector(link: Link) {
     <div class="buttons">
       <PriceField link={@real} on.enter={@reach = value}/>
       <label class="tick">
-        <input type="checkbox" checked={link.is_ticked} on.change={board.set_tick(@real, checked)}/>
+        <input type="checkbox" checked={link.is_ticked} on.change={edits.set_tick(@real, checked)}/>
         "Must be built"
       </label>
       <SelectionButtons/>
@@ -77,7 +78,7 @@ view LinkMenu(town: Town) {
     for other in strangers {
       <menus.MenuItem
         on.click={
-          board.connect(town, other)
+          edits.connect(town, other)
           Window.focus("price")
         }
       >
@@ -92,7 +93,7 @@ view SelectionButtons() {
     class="icon ghost"
     aria-label="Remove"
     data-tip="Remove"
-    on.click={board.remove_selected()}
+    on.click={edits.remove_selected()}
   >
     <Icon name={icons.trash_2}/>
   </button>

@@ -3,7 +3,7 @@ import extra/code_view { CodeField, Mark }
 import widgets/dialog
 import ../drawing/layout { lay_out }
 import ../rules/problem { Problem }
-import ../state/board
+import ../state/edits
 import ../state/new_maps
 import ../state/own_map
 import ../state/trial
@@ -35,7 +35,7 @@ pub view MapBox(on.close) {
 
   fn change_map() {
     typed = read_text() else return
-    board.replace_with(typed.laid_over(own_map.network))
+    edits.replace_with(typed.laid_over(own_map.network))
     close_if_showing(typed)
   }
 

@@ -1,6 +1,6 @@
 import ../rules/links { Link, max_price }
 import ../rules/margins { Margin }
-import ../state/board
+import ../state/edits
 import ../state/trial { Trial }
 
 pub view PriceSlider(link: Link, margin: Margin, reach: Int) {
@@ -44,7 +44,7 @@ view TrialChoice(tried: Trial) {
       class="small"
       on.click={
         Window.focus("tried-price")
-        board.keep_tried_price()
+        edits.keep_tried_price()
       }
     >
       "Keep this price"

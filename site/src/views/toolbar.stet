@@ -1,7 +1,6 @@
 import icons { Icon }
-import ../state/board
+import ../state/edits
 import ../state/gestures { Tool }
-import ../state/own_map
 
 pub view Toolbar() {
   <div class="toolbar" role="group" aria-label="Tools">
@@ -15,10 +14,10 @@ pub view Toolbar() {
         {tool.label}
       </button>
     }
-    <button class="ghost" disabled={not board.can_undo} on.click={board.undo_change()}>
+    <button class="ghost" disabled={not edits.can_undo} on.click={edits.undo_change()}>
       <Icon name={icons.undo_2}/>"Undo"
     </button>
-    <button class="ghost" disabled={not own_map.can_redo} on.click={board.redo_change()}>
+    <button class="ghost" disabled={not edits.can_redo} on.click={edits.redo_change()}>
       <Icon name={icons.redo_2}/>"Redo"
     </button>
   </div>
