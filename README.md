@@ -55,7 +55,7 @@ These are proved, for every network that can be drawn. The files are in site/src
 | Looking back finds a link's verdict just when the run has reached it, and changes no verdict on the map. | `judged_by` in steps.stet, `Scene.recalling` in ../drawing/scene.stet |
 | In a round of Borůvka's method, every group with a way out picks once, and picks its cheapest link out. | `are_picks_for` in steps.stet |
 | The round accepts all of its picks and nothing else. Each one's divide goes round a group that picked it, as that group was then. | `keeps_to_picks` in boruvka.stet |
-| After a run, every link has a range of prices, which its rival sets. An accepted link's rival is the cheapest other link across the gap that it would leave, if there is one. A rejected link's is the dearest other link on its loop. | `margin_of` in margins.stet |
+| After a run, every link has a range of prices, which its rival sets. An accepted link's rival is the cheapest other link across the gap that it would leave, if there is one. A rejected link's is the dearest other link on its loop. | `range_of` in ranges.stet |
 | At any price inside that range, no verdict changes. At any price outside it, the link and its rival swap, and nothing else changes. A ticked link never swaps with an unticked one. | `range_is_exact` in repricing.stet |
 | With a range, the map is given a divide or loop that the rival is part of. A ticked link with an unticked rival gets none. | `Scene.about` in ../drawing/scene.stet |
 | A selected link is put in the top layer. The link that's being judged is next, and then the rest of its divide or loop. | `explained_is_on_top` in ../drawing/scene.stet |

@@ -9,9 +9,9 @@ import ./state/player
 import ./state/sharing
 import ./views/inspector { Inspector }
 import ./views/map { NetworkMap }
-import ./views/margin_table { MarginTable }
 import ./views/masthead { Masthead }
 import ./views/method_tabs { MethodTabs }
+import ./views/range_table { RangeTable }
 import ./views/toolbar { Toolbar }
 import ./views/transport { Transport }
 import ./views/workings { Workings }
@@ -35,7 +35,7 @@ view Page() {
       </button>
       <tabs.Panel id="methods" class="workings">
         if player.is_finished and not board.offered.is_empty() {
-          <MarginTable/>
+          <RangeTable/>
         } else {
           <Workings/>
         }

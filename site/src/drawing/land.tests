@@ -28,7 +28,7 @@ fn crossings(from: Point, to: Point, sides: [Side]) -> Int {
   count
 }
 
-// Tries the divides of all three methods, and those that go with the margins.
+// Tries the divides of all three methods, and those that go with the ranges.
 fn expect_true_borders(drawn: Network, start: Town) {
   (land, all_roads) = (land_of(drawn), roads.roads_of(drawn))
   answers = methods.run_all(drawn, start).map(steps => answer_of(steps))

@@ -3,7 +3,7 @@ import ../rules/divides { Divide }
 import ../rules/forest { Forest }
 import ../rules/links { Link, Town, cheapest_first }
 import ../rules/loops { is_loop_for, loop_closed_by }
-import ../rules/margins { Margin, is_margin_of }
+import ../rules/ranges { Range, is_range_of }
 import ../rules/routes { Route }
 import ../rules/steps { Pick, Step }
 
@@ -65,9 +65,9 @@ pub fn Scene.at(steps: [Step], position: Int) -> Scene {
 
 // The same scene, with the divide or the loop that limits a link's price, unless it rests on a
 // tick.
-pub fn Scene.about(self, link: Link, margin: Margin) -> Scene {
+pub fn Scene.about(self, link: Link, range: Range) -> Scene {
   claim result.subject == link and result.forest == @forest and result.rejected == @rejected
-  claim if is_margin_of(link, margin, @forest) and margin.rival() is some(rival) {
+  claim if is_range_of(link, range, @forest) and range.rival() is some(rival) {
     if link.is_ticked and not rival.is_ticked {
       result.reason is none
     } else {
@@ -75,8 +75,8 @@ pub fn Scene.about(self, link: Link, margin: Margin) -> Scene {
     }
   }
 
-  if margin.rests_on_tick(link) { return Scene { ..self, subject: link, reason: none } }
-  reason: Reason = match margin {
+  if range.rests_on_tick(link) { return Scene { ..self, subject: link, reason: none } }
+  reason: Reason = match range {
     :bridge(divide) | :may_rise(divide, _) => :divide(divide)
     :may_fall(route, _) => :loop_through(route)
   }

@@ -1,5 +1,5 @@
 // Each accepted link has a divide of its own, which no other accepted link crosses. The proofs
-// about loops and margins rest on that. None of this code runs.
+// about loops and ranges rest on that. None of this code runs.
 import ./divides { Divide, difference, is_cheapest_across, none_crosses }
 import ./forest { Forest }
 import ./links { Link }

@@ -1,9 +1,9 @@
-// What a margin promises about the answer that a new price would give. None of this code runs.
+// What a range promises about the answer that a new price would give. None of this code runs.
 import ./divides { Divide, difference, is_cheapest_across, none_crosses }
 import ./forest { Forest }
 import ./links { Link, Price, is_replaced }
 import ./loops
-import ./margins { Margin, is_margin_of }
+import ./ranges { Range, is_range_of }
 import ./own_divides {
   cheapest_is_accepted, comes_first, is_cheapest_across_own, is_own_divide, own_divide,
 }
@@ -11,41 +11,35 @@ import ./routes { Route }
 
 // Reprice one link and solve again, by any method. Inside the range no verdict changes, and outside
 // it just two do: the link's and its rival's.
-pub proof fn range_is_exact(
-  link: Link,
-  margin: Margin,
-  price: Price,
-  before: Forest,
-  after: Forest,
-) {
+pub proof fn range_is_exact(link: Link, range: Range, price: Price, before: Forest, after: Forest) {
   require before.is_finished() and after.is_finished()
   require is_replaced(link, Link { ..link, price }, before.offered, after.offered)
 
-  require is_margin_of(link, margin, before)  // `margin_of` claims this.
+  require is_range_of(link, range, before)  // `range_of` claims this.
 
-  spec is_inside = margin.range(link).lowest <= price <= margin.range(link).highest
+  spec is_inside = range.bounds(link).lowest <= price <= range.bounds(link).highest
   claim (after.accepted.has(Link { ..link, price }) == before.accepted.has(link)) == is_inside
-  claim is_inside or margin.rival() is some(rival) and rival != link and before.offered.has(rival)
+  claim is_inside or range.rival() is some(rival) and rival != link and before.offered.has(rival)
 
   // No price makes a ticked link give way to one that isn't, or take its place.
-  claim is_inside or margin.rival()?.is_ticked == link.is_ticked
+  claim is_inside or range.rival()?.is_ticked == link.is_ticked
   claim every other in before.offered {
     if other != link {
       (after.accepted.has(other) == before.accepted.has(other))
-        == (is_inside or margin.rival() != other)
+        == (is_inside or range.rival() != other)
     }
   }
 
   change = Change { link, moved: Link { ..link, price }, before, after }
 
   // Inside the range, the link stays on the same side of its rival.
-  prove if margin.rival() is some(rival) {
+  prove if range.rival() is some(rival) {
     is_inside == ((change.moved.rank() < rival.rank()) == (link.rank() < rival.rank()))
   }
 
-  if margin is :may_rise(divide, rival) { comes_first(link, rival, divide, before) }
+  if range is :may_rise(divide, rival) { comes_first(link, rival, divide, before) }
 
-  match margin {
+  match range {
     :bridge(divide) => accepted_link_moves(change, divide, change.moved)
     :may_rise(divide, rival) =>
       accepted_link_moves(change, divide, if is_inside { change.moved } else { rival })
@@ -92,8 +86,7 @@ proof fn accepted_link_moves(change: Change, divide: Divide, winner: Link) {
 
 // The link competes with its rival, across the rival's own divide.
 proof fn rejected_link_moves(change: Change, route: Route, rival: Link, winner: Link) {
-  require change.is_repricing()
-    and is_margin_of(change.link, :may_fall(route, rival), change.before)
+  require change.is_repricing() and is_range_of(change.link, :may_fall(route, rival), change.before)
   require winner == if change.moved.rank() < rival.rank() { change.moved } else { rival }
   claim change.swaps(rival, winner)
 

@@ -1,8 +1,8 @@
 // Which method is showing, and how far it has got.
 import ../drawing/scene { Scene }
 import ../rules/links { Town }
-import ../rules/margins { Margin, margin_of }
 import ../rules/methods { Method }
+import ../rules/ranges { Range, range_of }
 import ../rules/steps { answer_of, judged_by }
 import ./board
 import ./own_map
@@ -35,8 +35,8 @@ pub live step = @run[@position]
 pub live is_finished = @position == @last
 pub live answer = answer_of(@run)
 
-pub live margin: Margin? = if @is_finished {
-  selection.link.map(link => margin_of(link, @answer))
+pub live range: Range? = if @is_finished {
+  selection.link.map(link => range_of(link, @answer))
 } else {
   none
 }
@@ -50,8 +50,8 @@ pub live verdict_position: Int? = if selection.link is some(link) {
 
 pub live step_scene = Scene.at(@run, @position)
 
-pub live moment = if selection.link is some(link) and @margin is some(margin) {
-  @step_scene.about(link, margin)
+pub live moment = if selection.link is some(link) and @range is some(range) {
+  @step_scene.about(link, range)
 } else if @verdict_position is some(earlier) {
   @step_scene.recalling(Scene.at(@run, earlier))
 } else {

@@ -7,9 +7,9 @@ import ../state/edits
 import ../state/player
 import ../state/selection
 import ../state/trial
-import ../words/leeway
 import ../words/narration { introduce, narrate, recall }
 import ../words/phrases { Caption, priced }
+import ../words/range_wording
 import ./explanation { Explanation }
 import ./price_field { PriceField }
 import ./price_slider { PriceSlider }
@@ -34,8 +34,8 @@ view LinkInspector(link: Link) {
   var reach = link.price
   live real = trial.current?.link else link
 
-  if player.margin is some(margin) {
-    <Explanation caption={leeway.describe(link, margin)} shown={player.moment}/>
+  if player.range is some(range) {
+    <Explanation caption={range_wording.describe(link, range)} shown={player.moment}/>
   } else if player.verdict_position is some(position) {
     <Explanation
       caption={recall(player.run, position, player.method, board.towns)}
@@ -54,8 +54,8 @@ view LinkInspector(link: Link) {
       </label>
       <SelectionButtons/>
     </div>
-    if player.margin is some(margin) {
-      <PriceSlider link={link} margin={margin} reach={@reach}/>
+    if player.range is some(range) {
+      <PriceSlider link={link} range={range} reach={@reach}/>
     } else {
       <button on.click={player.finish()}>"Finish the run"</button>
     }

@@ -1,12 +1,12 @@
 import ../rules/links { Link, max_price }
-import ../rules/margins { Margin }
+import ../rules/ranges { Range }
 import ../state/edits
 import ../state/trial { Trial }
 
-pub view PriceSlider(link: Link, margin: Margin, reach: Int) {
-  range = margin.range(link)
-  last_accepted = if margin is :may_fall(_, _) { range.lowest - 1 } else { Int(range.highest) }
-  rival_price = margin.rival()?.price else 0
+pub view PriceSlider(link: Link, range: Range, reach: Int) {
+  bounds = range.bounds(link)
+  last_accepted = if range is :may_fall(_, _) { bounds.lowest - 1 } else { Int(bounds.highest) }
+  rival_price = range.rival()?.price else 0
   top = (max(reach, rival_price) * 3 / 2).clamp(10, max_price)
   share = ((F64(last_accepted) + 0.5) / F64(top)).clamp(-0.1, 1.1)
 

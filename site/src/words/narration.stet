@@ -3,7 +3,7 @@ import ../rules/divides { Divide }
 import ../rules/forest { Forest }
 import ../rules/links { Link, Town, cheapest_first, has_ticks, letter }
 import ../rules/loops { loop_closed_by }
-import ../rules/margins { runner_up }
+import ../rules/ranges { runner_up }
 import ../rules/methods { Method }
 import ../rules/steps { Pick, Step }
 import ./phrases { Caption, list_links, list_towns, name_divide, name_loop, priced }

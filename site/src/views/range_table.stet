@@ -1,9 +1,9 @@
-// Every link's margin at a glance, once the run has finished.
+// Every link's range at a glance, once the run has finished.
 import fields
 import extra/data_table
 import ../rules/forest { Forest }
 import ../rules/links { Link, Town, cheapest_first, max_price }
-import ../rules/margins { Range, margin_of }
+import ../rules/ranges { Bounds, range_of }
 import ../state/board
 import ../state/player
 import ../state/selection
@@ -12,7 +12,7 @@ import ./star { Star }
 pub data Line { a: Town, b: Town, name: Text, price: Int, verdict: Text, holds: Text }
 pub Line is fields.Fields
 
-pub view MarginTable() {
+pub view RangeTable() {
   // The last column also takes whatever width is left.
   live columns = [
     data_table.column("name", "Link", width: 66),
@@ -27,7 +27,7 @@ pub view MarginTable() {
   <hgroup>
     <h2>"Room to move"</h2><p>"How far each price could go, if the others stay put."</p>
   </hgroup>
-  <data_table.Table table={@table} label="Room to move" class="margins" cards={false}>
+  <data_table.Table table={@table} label="Room to move" class="ranges" cards={false}>
     view cell(line, field) {
       match field {
         "name" => <button
@@ -54,11 +54,11 @@ fn line_for(link: Link, answer: Forest) -> Line {
     name: link.name(),
     price: link.price,
     verdict: if answer.accepted.has(link) { "accepted" } else { "rejected" },
-    holds: range_text(margin_of(link, answer).range(link)),
+    holds: range_text(range_of(link, answer).bounds(link)),
   }
 }
 
-fn range_text(range: Range) -> Text {
-  if range.highest < max_price { return "up to {range.highest}" }
-  if range.lowest > 0 { "down to {range.lowest}" } else { "any" }
+fn range_text(bounds: Bounds) -> Text {
+  if bounds.highest < max_price { return "up to {bounds.highest}" }
+  if bounds.lowest > 0 { "down to {bounds.lowest}" } else { "any" }
 }

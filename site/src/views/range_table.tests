@@ -4,12 +4,12 @@ import ../page_helpers {
   widths,
 }
 
-test "the finished run lists each link's margin, and a row selects its link" with test_tabs {
+test "the finished run lists each link's range, and a row selects its link" with test_tabs {
   tab = open_finished("/")
   rows = tab.texts(css("tbody td")).filter(cell => not cell.is_empty()).join(" ")
   expect rows.starts_with("D–E 7 accepted up to 24 J–L 8 accepted up to 27 A–C 9 accepted up to 14")
   expect rows.contains("B–C 14 rejected down to 12")
-  expect not tab.overflows_horizontally(css(".margins"))
+  expect not tab.overflows_horizontally(css(".ranges"))
 
   tab.click("J–L")
   expect text_of(tab, ".caption h2") == "J–L stays accepted up to 27"
@@ -23,7 +23,7 @@ test "a touch screen shows each verdict and range in full" with test_tabs {
   tab.tap("Go to the end")
   expect tab.texts(css("tbody td")).join(" ")
     == "A–B★ 8888 accepted any B–C 8889 accepted up to 8999 A–C 9000 rejected down to 8890"
-  expect not tab.overflows_horizontally(css(".margins, .margins td"))
+  expect not tab.overflows_horizontally(css(".ranges, .ranges td"))
 }
 
 test "the widest name, price, verdict and ranges are whole at any width" with test_tabs {
@@ -33,7 +33,7 @@ test "the widest name, price, verdict and ranges are whole at any width" with te
   tab.click("Go to the end")
   for width in widths {
     tab.resize(width, 360)
-    expect not tab.overflows_horizontally(css("html, .margins, .margins :is(th, td), .subtotal"))
+    expect not tab.overflows_horizontally(css("html, .ranges, .ranges :is(th, td), .subtotal"))
   }
 }
 

@@ -1,19 +1,19 @@
 // Says how far a link's price can move, and what happens beyond that.
 import ../rules/links { Link, max_price }
-import ../rules/margins { Margin }
+import ../rules/ranges { Range }
 import ./phrases { Caption, priced }
 
-pub fn describe(link: Link, margin: Margin) -> Caption {
-  if margin.rests_on_tick(link) {
+pub fn describe(link: Link, range: Range) -> Caption {
+  if range.rests_on_tick(link) {
     return always_accepted(link, "It must be built, so nothing could take its place.")
   }
 
-  range = margin.range(link)
-  match margin {
+  bounds = range.bounds(link)
+  match range {
     :bridge(_) =>
       always_accepted(link, "No other link crosses this divide, so nothing could take its place.")
-    :may_rise(_, rival) => rising(link, rival, range.highest)
-    :may_fall(_, rival) => falling(link, rival, range.lowest)
+    :may_rise(_, rival) => rising(link, rival, bounds.highest)
+    :may_fall(_, rival) => falling(link, rival, bounds.lowest)
   }
 }
 

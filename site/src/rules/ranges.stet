@@ -6,7 +6,8 @@ import ./loops { is_loop_for, loop_closed_by }
 import ./own_divides { is_own_divide, own_divide }
 import ./routes { Route }
 
-pub type Margin =
+// A link's range, as the divide or loop and the rival that set it. `bounds` gives its prices.
+pub type Range =
   // The link is accepted, and nothing else crosses its divide.
   | bridge(divide: Divide)
   // The link is accepted until it comes after the next cheapest across its divide.
@@ -15,10 +16,10 @@ pub type Margin =
   | may_fall(route: Route, rival: Link)
 
 // The prices that give the same answer, including both ends.
-pub data Range { lowest: Price, highest: Price }
+pub data Bounds { lowest: Price, highest: Price }
 
-pub spec fn is_margin_of(link: Link, margin: Margin, answer: Forest) -> Bool {
-  match margin {
+pub spec fn is_range_of(link: Link, range: Range, answer: Forest) -> Bool {
+  match range {
     :bridge(divide) =>
       is_own_divide(divide, link, answer) and is_alone_across(link, divide, answer.offered)
     :may_rise(divide, rival) =>
@@ -40,9 +41,9 @@ pub spec fn is_runner_up(rival: Link, link: Link, divide: Divide, offered: [Link
   }
 }
 
-pub fn margin_of(link: Link, answer: Forest) -> Margin {
+pub fn range_of(link: Link, answer: Forest) -> Range {
   require answer.offered.has(link) and answer.would_loop(link)
-  claim is_margin_of(link, result, answer)
+  claim is_range_of(link, result, answer)
   claim never panics
   claim terminates
 
@@ -70,7 +71,7 @@ pub fn runner_up(link: Link, divide: Divide, offered: [Link]) -> Link? {
   others.min_by(other => other.rank())
 }
 
-pub fn Margin.rival(self) -> Link? {
+pub fn Range.rival(self) -> Link? {
   match self {
     :bridge(_) => none
     :may_rise(_, rival) | :may_fall(_, rival) => rival
@@ -78,32 +79,32 @@ pub fn Margin.rival(self) -> Link? {
 }
 
 // The link is ticked, and is on no loop of ticked links, so its tick is all the reason it needs.
-pub fn Margin.rests_on_tick(self, link: Link) -> Bool {
+pub fn Range.rests_on_tick(self, link: Link) -> Bool {
   link.is_ticked and @rival()?.is_ticked != true
 }
 
-pub fn Margin.range(self, link: Link) -> Range {
+pub fn Range.bounds(self, link: Link) -> Bounds {
   claim result.lowest <= link.price <= result.highest
   claim never panics
 
-  rival = @rival() else return Range { lowest: 0, highest: max_price }
-  range_against(link, rival)
+  rival = @rival() else return Bounds { lowest: 0, highest: max_price }
+  bounds_against(link, rival)
 }
 
 // The prices at which a link stays on the same side of its rival. Whether that includes the
 // rival's own price depends on which of them wins a tie. No price gets past a tick.
-fn range_against(link: Link, rival: Link) -> Range {
+fn bounds_against(link: Link, rival: Link) -> Bounds {
   claim every price: Price {
     (result.lowest <= price <= result.highest)
       == ((Link { ..link, price }.rank() < rival.rank()) == (link.rank() < rival.rank()))
   }
 
-  if link.is_ticked != rival.is_ticked { return Range { lowest: 0, highest: max_price } }
+  if link.is_ticked != rival.is_ticked { return Bounds { lowest: 0, highest: max_price } }
   wins_tie = (link.a, link.b) < (rival.a, rival.b)
   last_winning_price = if wins_tie { Int(rival.price) } else { rival.price - 1 }
   if link.rank() < rival.rank() {
-    Range { lowest: 0, highest: last_winning_price }
+    Bounds { lowest: 0, highest: last_winning_price }
   } else {
-    Range { lowest: last_winning_price + 1, highest: max_price }
+    Bounds { lowest: last_winning_price + 1, highest: max_price }
   }
 }

@@ -4,7 +4,7 @@ import ../rules/steps { answer_of }
 
 fn said(network: Str, chosen: Str) -> Text {
   answer = answer_of(kruskal.run(links_of(network)))
-  caption = describe(link(chosen), margins.margin_of(link(chosen), answer))
+  caption = describe(link(chosen), ranges.range_of(link(chosen), answer))
   "{caption.headline}. {caption.detail}"
 }
 
