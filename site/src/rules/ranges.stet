@@ -6,7 +6,7 @@ import ./loops { is_loop_for, loop_closed_by }
 import ./own_divides { is_own_divide, own_divide }
 import ./routes { Route }
 
-// A link's range, as the divide or loop and the rival that set it. `bounds` gives its prices.
+// A link's range, as the divide or loop and the rival that set it.
 pub type Range =
   // The link is accepted, and nothing else crosses its divide.
   | bridge(divide: Divide)
@@ -17,6 +17,14 @@ pub type Range =
 
 // The prices that give the same answer, including both ends.
 pub data Bounds { lowest: Price, highest: Price }
+
+// What a range comes to: the link's verdict, and the price beyond which that changes, if there is
+// one. This is what the page puts into words.
+pub type Limit =
+  | always_accepted
+  | accepted_up_to(highest: Price, rival: Link)
+  | rejected_down_to(lowest: Price, rival: Link)
+  | always_rejected(rival: Link)
 
 pub spec fn is_range_of(link: Link, range: Range, answer: Forest) -> Bool {
   match range {
@@ -89,6 +97,28 @@ pub fn Range.bounds(self, link: Link) -> Bounds {
 
   rival = @rival() else return Bounds { lowest: 0, highest: max_price }
   bounds_against(link, rival)
+}
+
+pub fn Range.limit(self, link: Link) -> Limit {
+  Bounds { lowest, highest } = @bounds(link)
+  match self {
+    :may_rise(_, rival) if highest < max_price => :accepted_up_to(highest, rival)
+    :may_rise(_, _) | :bridge(_) => :always_accepted
+    :may_fall(_, rival) if lowest > 0 => :rejected_down_to(lowest, rival)
+    :may_fall(_, rival) => :always_rejected(rival)
+  }
+}
+
+pub fn Limit.is_accepted(self) -> Bool { self is :always_accepted | :accepted_up_to(_, _) }
+
+// The highest price at which the link would be accepted, which is -1 if there's none.
+pub fn Limit.last_accepted(self) -> Int {
+  match self {
+    :always_accepted => max_price
+    :accepted_up_to(highest, _) => highest
+    :rejected_down_to(lowest, _) => lowest - 1
+    :always_rejected(_) => -1
+  }
 }
 
 // The prices at which a link stays on the same side of its rival. Whether that includes the

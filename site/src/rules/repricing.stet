@@ -30,6 +30,10 @@ pub proof fn range_is_exact(link: Link, range: Range, price: Price, before: Fore
     }
   }
 
+  // The limit that the page gives says the same.
+  claim range.limit(link).is_accepted() == before.accepted.has(link)
+  claim after.accepted.has(Link { ..link, price }) == (price <= range.limit(link).last_accepted())
+
   change = Change { link, moved: Link { ..link, price }, before, after }
 
   // Inside the range, the link stays on the same side of its rival.

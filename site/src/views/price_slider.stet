@@ -2,13 +2,14 @@ import ../rules/links { Link, max_price }
 import ../rules/ranges { Range }
 import ../state/edits
 import ../state/trial { Trial }
+import ../words/range_wording
 
 pub view PriceSlider(link: Link, range: Range, reach: Int) {
-  bounds = range.bounds(link)
-  last_accepted = if range is :may_fall(_, _) { bounds.lowest - 1 } else { Int(bounds.highest) }
+  limit = range.limit(link)
+  (cheap, dear) = range_wording.zones(limit)
   rival_price = range.rival()?.price else 0
   top = (max(reach, rival_price) * 3 / 2).clamp(10, max_price)
-  share = ((F64(last_accepted) + 0.5) / F64(top)).clamp(-0.1, 1.1)
+  share = ((F64(limit.last_accepted()) + 0.5) / F64(top)).clamp(-0.1, 1.1)
 
   <div class="slider" style.--share={share}>
     <input
@@ -21,16 +22,8 @@ pub view PriceSlider(link: Link, range: Range, reach: Int) {
       on.input={trial.try_price(value)}
     />
     <div class="zones">
-      <small class="cheap">
-        if last_accepted == max_price {
-          "always accepted"
-        } else if last_accepted >= 0 {
-          "accepted to {last_accepted}"
-        }
-      </small>
-      <small class="dear">
-        if last_accepted < max_price { "rejected from {last_accepted + 1}" }
-      </small>
+      <small class="cheap">{cheap}</small>
+      <small class="dear">{dear}</small>
     </div>
     if trial.current is some(tried) { <TrialChoice tried={tried}/> }
   </div>

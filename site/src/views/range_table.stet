@@ -1,15 +1,17 @@
 // Every link's range at a glance, once the run has finished.
 import fields
 import extra/data_table
+import ../drawing/scene { Verdict }
 import ../rules/forest { Forest }
-import ../rules/links { Link, Town, cheapest_first, max_price }
-import ../rules/ranges { Bounds, range_of }
+import ../rules/links { Link, Town, cheapest_first }
+import ../rules/ranges { range_of }
 import ../state/board
 import ../state/player
 import ../state/selection
+import ../words/range_wording
 import ./star { Star }
 
-pub data Line { a: Town, b: Town, name: Text, price: Int, verdict: Text, holds: Text }
+pub data Line { a: Town, b: Town, name: Text, price: Int, verdict: Verdict, holds: Text }
 pub Line is fields.Fields
 
 pub view RangeTable() {
@@ -38,9 +40,7 @@ pub view RangeTable() {
           {line.name}
           if board.as_tried.link_between(line.a, line.b) is some(link) { <Star link={link}/> }
         </button>
-        "verdict" => <span class={if line.verdict == "accepted" { "kept" } else { "dropped" }}>
-          {line.verdict}
-        </span>
+        "verdict" => <span class={line.verdict.name}>{line.verdict.name}</span>
         else => "{@table.cell_text(line, field)}"
       }
     }
@@ -48,17 +48,13 @@ pub view RangeTable() {
 }
 
 fn line_for(link: Link, answer: Forest) -> Line {
+  limit = range_of(link, answer).limit(link)
   Line {
     a: link.a,
     b: link.b,
     name: link.name(),
     price: link.price,
-    verdict: if answer.accepted.has(link) { "accepted" } else { "rejected" },
-    holds: range_text(range_of(link, answer).bounds(link)),
+    verdict: if limit.is_accepted() { :accepted } else { :rejected },
+    holds: range_wording.in_brief(limit),
   }
-}
-
-fn range_text(bounds: Bounds) -> Text {
-  if bounds.highest < max_price { return "up to {bounds.highest}" }
-  if bounds.lowest > 0 { "down to {bounds.lowest}" } else { "any" }
 }

@@ -2,9 +2,12 @@ import ../rules/helpers { link, links_of }
 import ../rules/kruskal
 import ../rules/steps { answer_of }
 
+fn range_in(network: Str, chosen: Str) -> Range {
+  ranges.range_of(link(chosen), answer_of(kruskal.run(links_of(network))))
+}
+
 fn said(network: Str, chosen: Str) -> Text {
-  answer = answer_of(kruskal.run(links_of(network)))
-  caption = describe(link(chosen), ranges.range_of(link(chosen), answer))
+  caption = describe(link(chosen), range_in(network, chosen))
   "{caption.headline}. {caption.detail}"
 }
 
@@ -38,4 +41,18 @@ test "a ticked link whose price matters says that it's on a loop of ticked links
   expect said("AB4* AC7* BC1*", "AC7*").starts_with("A–C stays rejected down to 4. {why} Its price")
   expect said("AB1* AC1* BC9999*", "AB1*").starts_with("A–B stays accepted at any price. {why}")
   expect said("AB0* AC0* BC5*", "BC5*").starts_with("B–C stays rejected at any price. {why}")
+}
+
+fn labels(network: Str, chosen: Str) -> Text {
+  limit = range_in(network, chosen).limit(link(chosen))
+  "{in_brief(limit)} | {zones(limit).0} | {zones(limit).1}"
+}
+
+test "the table and the slider give a limit, even next to an end of the prices" {
+  expect labels("AB0 AC0 BC0", "AB0") == "up to 0 | accepted to 0 | rejected from 1"
+  expect labels("AB0 AC0 BC0", "BC0") == "any |  | rejected from 0"
+  expect labels("AB5 AC0 BC0", "AB5") == "down to 1 | accepted to 0 | rejected from 1"
+  expect labels("AB9999 AC1 BC1", "BC1") == "up to 9998 | accepted to 9998 | rejected from 9999"
+  expect labels("AB1 AC1 BC9999", "AB1") == "any | always accepted | "
+  expect labels("AB9* AC7 BC1", "AB9*") == "any | always accepted | "
 }
