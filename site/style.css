@@ -42,10 +42,10 @@
 }
 
 .copy-working { flex: none; margin: 0 0.75rem 0.5rem }
-.workings { display: flex; flex: 1; flex-direction: column; min-height: 0; margin: 0; padding: 0 }
-.workings hgroup { margin: 0.25rem 1.25rem 0.625rem }
-.workings h2 { font-size: 1.15rem }
-.workings hgroup p { margin: 0; font-size: 0.8125rem }
+.side-panel { display: flex; flex: 1; flex-direction: column; min-height: 0; margin: 0; padding: 0 }
+.side-panel hgroup { margin: 0.25rem 1.25rem 0.625rem }
+.side-panel h2 { font-size: 1.15rem }
+.side-panel hgroup p { margin: 0; font-size: 0.8125rem }
 
 .sea {
   display: grid;
@@ -66,7 +66,7 @@
   .sidebar { border-left: 0 }
   .sea { display: flex; flex-direction: column }
   /* A list that filled the screen would take every swipe for itself. */
-  .workings { max-height: min(32rem, 75dvh) }
+  .side-panel { max-height: min(32rem, 75dvh) }
   .app { display: block }
   .masthead { padding-inline: 0.75rem }
   .masthead h1 { font-size: 1.05rem }

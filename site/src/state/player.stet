@@ -50,7 +50,8 @@ pub live verdict_position: Int? = if selection.link is some(link) {
 
 pub live step_scene = Scene.at(@run, @position)
 
-pub live moment = if selection.link is some(link) and @range is some(range) {
+// What the map shows: the step, or else the selected link's range or its verdict.
+pub live scene = if selection.link is some(link) and @range is some(range) {
   @step_scene.about(link, range)
 } else if @verdict_position is some(earlier) {
   @step_scene.recalling(Scene.at(@run, earlier))

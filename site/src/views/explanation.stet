@@ -4,27 +4,27 @@ import ../state/board
 import ../words/phrases { Caption }
 import ./star { Star, star }
 
-pub view Explanation(caption: Caption, shown: Scene? = none) {
+pub view Explanation(caption: Caption, scene: Scene? = none) {
   <div class="explanation {caption.tone.name}">
     <div role="status">
       <h2>{caption.headline}</h2>
       <p>{caption.detail}</p>
     </div>
-    if shown is some(moment) and moment.reason is not none {
-      <Evidence shown={moment}/>
+    if scene is some(it) and it.reason is not none {
+      <Evidence scene={it}/>
     } else {
       <Legend/>
     }
   </div>
 }
 
-view Evidence(shown: Scene) {
+view Evidence(scene: Scene) {
   <ul class="evidence">
     <li class="muted">
-      if shown.reason is some(:divide(_)) { "Across the divide" } else { "Round the loop" }
+      if scene.reason is some(:divide(_)) { "Across the divide" } else { "Round the loop" }
     </li>
-    for link in shown.evidence() key link.name() {
-      <li class="exhibit as-{shown.role(link).name}">
+    for link in scene.evidence() key link.name() {
+      <li class="exhibit as-{scene.role(link).name}">
         "{link.name()} " <b>"{link.price}"</b><Star link={link}/>
       </li>
     }

@@ -21,10 +21,7 @@ pub view Inspector() {
     } else if selection.town is some(town) {
       <TownInspector town={town}/>
     } else {
-      <Explanation
-        caption={narrate(player.step, player.method, board.towns)}
-        shown={player.moment}
-      />
+      <Explanation caption={narrate(player.step, player.method, board.towns)} scene={player.scene}/>
     }
   </div>
 }
@@ -35,11 +32,11 @@ view LinkInspector(link: Link) {
   live real = trial.current?.link else link
 
   if player.range is some(range) {
-    <Explanation caption={range_wording.describe(link, range)} shown={player.moment}/>
+    <Explanation caption={range_wording.describe(link, range)} scene={player.scene}/>
   } else if player.verdict_position is some(position) {
     <Explanation
       caption={recall(player.run, position, player.method, board.towns)}
-      shown={player.moment}
+      scene={player.scene}
     />
   } else {
     detail = "Once the run has finished, you can see how far its price could move."

@@ -15,7 +15,7 @@ pub view NetworkMap() {
   // A marker notes here that it was pressed, and then the event bubbles up to the map.
   var pressed: Selection? = none
   live territories = land.territories(board.as_drawn, player.answer)
-  live shown = player.moment
+  live scene = player.scene
 
   <svg
     id="map"
@@ -35,27 +35,27 @@ pub view NetworkMap() {
     on.touchstart={if stops_a_flick(event) { gestures.cancel() }}
     on.touchmove={if gestures.can_drag { event.prevent_default() }}
   >
-    <Terrain territories={@territories} all_roads={board.all_roads} shown={@shown}/>
-    if @shown.reason is some(:loop_through(route)) {
+    <Terrain territories={@territories} all_roads={board.all_roads} scene={@scene}/>
+    if @scene.reason is some(:loop_through(route)) {
       <path class="loop" d="{path_through(loop_round(route, board.all_roads))}Z"/>
     }
     for road in board.all_roads key road.link.name() {
-      <RoadLine road={road} shown={@shown} on.press={@pressed = :link(road.link.a, road.link.b)}/>
+      <RoadLine road={road} scene={@scene} on.press={@pressed = :link(road.link.a, road.link.b)}/>
     }
-    for pick in @shown.picks key pick.town { <PickArrow pick={pick} shown={@shown}/> }
+    for pick in @scene.picks key pick.town { <PickArrow pick={pick} scene={@scene}/> }
     if gestures.sketch is some((from, to)) {
       <path class="sketch" d={path_through([Point.at(from), Point.at(to)])}/>
       <circle class="sketch" cx={to.x} cy={to.y} r="25"/>
     }
     for road in board.all_roads key road.link.name() {
-      <PriceTag road={road} shown={@shown} on.press={@pressed = :link(road.link.a, road.link.b)}/>
+      <PriceTag road={road} scene={@scene} on.press={@pressed = :link(road.link.a, road.link.b)}/>
     }
     for layer in Layer.all.filter(it => it != :ground) {
-      <RaisedLinks layer={layer} shown={@shown} on.press={@pressed = :link(value.a, value.b)}/>
+      <RaisedLinks layer={layer} scene={@scene} on.press={@pressed = :link(value.a, value.b)}/>
     }
     for town in board.towns {
       at = Point.at(board.as_drawn.spot(town))
-      <TownMarker town={town} at={at} shown={@shown} on.press={@pressed = :town(town)}/>
+      <TownMarker town={town} at={at} scene={@scene} on.press={@pressed = :town(town)}/>
     }
   </svg>
 }

@@ -11,18 +11,18 @@ import ../state/selection
 import ../words/phrases { priced }
 import ./star { star }
 
-pub view RoadLine(road: Road, shown: Scene, on.press) {
+pub view RoadLine(road: Road, scene: Scene, on.press) {
   link = road.link
 
   <g
-    class="road {shown.verdict(link).name} as-{shown.role(link).name}"
+    class="road {scene.verdict(link).name} as-{scene.role(link).name}"
     class.selected={selection.link == link}
     on.pointerdown={on.press()}
   >
     <path class="verge" d={path_through(road.course)}/>
     <path
       class="line"
-      pathLength={if shown.verdict(link) is :accepted { some(1) } else { none }}
+      pathLength={if scene.verdict(link) is :accepted { some(1) } else { none }}
       d={path_through(road.course)}
     />
     if road.label.anchor is some(anchor) {
@@ -32,9 +32,9 @@ pub view RoadLine(road: Road, shown: Scene, on.press) {
 }
 
 // Points out of a group, along the link that it has picked.
-pub view PickArrow(pick: Pick, shown: Scene) {
+pub view PickArrow(pick: Pick, scene: Scene) {
   link = pick.link
-  ends = if shown.forest.are_joined(link.a, pick.town) {
+  ends = if scene.forest.are_joined(link.a, pick.town) {
     [link.a, link.b]
   } else {
     [link.b, link.a]
@@ -58,20 +58,20 @@ pub view PickArrow(pick: Pick, shown: Scene) {
 
 // SVG draws in the page's order, which is also Tab's. So a link that has to be on top stays where
 // it is, and a copy is drawn later, which Tab and screen readers pass over.
-pub view RaisedLinks(layer: Layer, shown: Scene, on.press: Link) {
-  live raised = board.all_roads.filter(road => shown.layer(road.link, selection.link) == layer)
+pub view RaisedLinks(layer: Layer, scene: Scene, on.press: Link) {
+  live raised = board.all_roads.filter(road => scene.layer(road.link, selection.link) == layer)
   live is_crowded = board.all_roads.any(road => not road.label.is_clear)
 
   <g class="raised" class.crowded={@is_crowded} aria-hidden="true">
     for road in @raised key road.link.name() {
-      <RoadLine road={road} shown={shown} on.press={on.press(road.link)}/>
+      <RoadLine road={road} scene={scene} on.press={on.press(road.link)}/>
     }
-    for pick in shown.picks key pick.town {
-      if @raised.any(road => road.link == pick.link) { <PickArrow pick={pick} shown={shown}/> }
+    for pick in scene.picks key pick.town {
+      if @raised.any(road => road.link == pick.link) { <PickArrow pick={pick} scene={scene}/> }
     }
     for road in @raised key road.link.name() {
       <g
-        class="price {shown.verdict(road.link).name} as-{shown.role(road.link).name}"
+        class="price {scene.verdict(road.link).name} as-{scene.role(road.link).name}"
         transform="translate({road.label.at.x} {road.label.at.y})"
         on.pointerdown={on.press(road.link)}
       >
@@ -81,17 +81,17 @@ pub view RaisedLinks(layer: Layer, shown: Scene, on.press: Link) {
   </g>
 }
 
-pub view PriceTag(road: Road, shown: Scene, on.press) {
+pub view PriceTag(road: Road, scene: Scene, on.press) {
   link = road.link
   tick = if link.is_ticked { ", must be built" } else { "" }
 
   <g
-    class="tag price {shown.verdict(link).name} as-{shown.role(link).name}"
+    class="tag price {scene.verdict(link).name} as-{scene.role(link).name}"
     transform="translate({road.label.at.x} {road.label.at.y})"
     data-link={link.name()}
     role="button"
     tabindex="0"
-    aria-label="Link {priced(link)}{tick}, {shown.verdict(link).name}"
+    aria-label="Link {priced(link)}{tick}, {scene.verdict(link).name}"
     on.pointerdown={on.press()}
     on.keydown.enter={gestures.activate(:link(link.a, link.b))}
     on.keydown.space.prevent={gestures.activate(:link(link.a, link.b))}
@@ -118,11 +118,11 @@ view PriceFace(link: Link) {
   </text>
 }
 
-pub view TownMarker(town: Town, at: Point, shown: Scene, on.press) {
+pub view TownMarker(town: Town, at: Point, scene: Scene, on.press) {
   <g
     class="town"
-    class.inside={shown.reason is some(:divide(divide)) and divide.has(town)}
-    class.looping={shown.reason is some(:loop_through(route)) and route.stops.has(town)}
+    class.inside={scene.reason is some(:divide(divide)) and divide.has(town)}
+    class.looping={scene.reason is some(:loop_through(route)) and route.stops.has(town)}
     transform="translate({at.x} {at.y})"
     class.selected={selection.town == town}
     role="button"

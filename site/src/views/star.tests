@@ -9,7 +9,8 @@ test "a ticked link has a star on the map, in the sorted list, on a loop and in 
   tab = open_tab(ticked_square_map)
   expect prices(tab) == "4 5 6 7 8 9★" and tab.is_visible("Link B–D at 9, must be built, undecided")
   expect text_of(tab, "#sorted .name") == "B–D★ | A–B | B–C | C–D | A–D | A–C"
-  expect text_of(tab, ".workings hgroup p").starts_with("Links that must be built (★) come first.")
+  expect text_of(tab, ".side-panel hgroup p")
+    .starts_with("Links that must be built (★) come first.")
   expect text_of(tab, ".legend").contains("★ Must be built")
   tab.type("Step", "4")
   expect text_of(tab, ".exhibit") == "B–D 9★ | B–C 5 | C–D 6"
@@ -27,7 +28,7 @@ test "Prim's queue and Borůvka's groups have the star too" {
   choose_method(tab, "Borůvka")
   tab.type("Step", "1")
   expect text_of(tab, ".choice").replace(" ", "") == "A–Bat4|B–Dat9★|B–Cat5|B–Dat9★"
-  expect text_of(tab, ".workings hgroup p").contains("a link out that must be built (★), or else")
+  expect text_of(tab, ".side-panel hgroup p").contains("a link out that must be built (★), or else")
 }
 
 test "a ticked link shows no divide at its step, on looking back or at the end" {

@@ -3,7 +3,7 @@ import ../drawing/points { path_through }
 import ../drawing/roads { Road }
 import ../drawing/scene { Scene }
 
-pub view Terrain(territories: [Territory], all_roads: [Road], shown: Scene) {
+pub view Terrain(territories: [Territory], all_roads: [Road], scene: Scene) {
   live coast = territories.map(territory => territory.outline()).join("")
 
   <g class="terrain" aria-hidden="true">
@@ -11,16 +11,16 @@ pub view Terrain(territories: [Territory], all_roads: [Road], shown: Scene) {
     <path class="surf" d={@coast}/>
     <path class="beach" d={@coast}/>
     for territory in territories {
-      hue = shown.hue_of(territory.town)
+      hue = scene.hue_of(territory.town)
       <path
         class="territory"
         class.grouped={hue is not none}
-        class.outside={shown.reason is some(:divide(divide)) and not divide.has(territory.town)}
+        class.outside={scene.reason is some(:divide(divide)) and not divide.has(territory.town)}
         style.--hue={hue else 0}
         d={territory.outline()}
       />
     }
-    if shown.reason is some(:divide(divide)) {
+    if scene.reason is some(:divide(divide)) {
       inside = territories.filter(territory => divide.has(territory.town))
       line = border(territories, divide, all_roads).map(side => path_through(side.points)).join("")
       <pattern
