@@ -22,12 +22,13 @@ pub var method = Method.kruskal
 pub var speed = Speed.steady
 pub var is_playing = false
 var place = Place.step(0)
-var chosen_start: Town? = none
 
-// This is none unless the student has chosen a town that's still on the map.
-pub live start: Town? = board.towns.first_where(town => town == @chosen_start)
+// This is none unless the student has chosen a town for Prim's method to start at.
+pub var chosen_start: Town? = none
 
-pub live runs = methods.run_all(board.as_tried, @start)
+tested claim if @chosen_start is some(town) { own_map.network.has(town) }
+
+pub live runs = methods.run_all(board.as_tried, @chosen_start)
 pub live run = @runs[Int(@method)]
 pub live last = @run.size - 1
 pub live position = if @place is :step(index) { min(index, @last) } else { @last }
@@ -135,7 +136,7 @@ task follow_the_links {
 
 // Otherwise the next town to be built would take over as the start, along with its letter.
 task forget_a_removed_start {
-  run while @chosen_start != @start
+  run while @chosen_start is some(town) and not own_map.network.has(town)
 
   if @method == :prim { rewind_to(0) }
   @chosen_start = none

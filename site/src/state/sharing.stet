@@ -25,7 +25,8 @@ pub action copy_address() {
 pub action copy_working() {
   skip if running
 
-  if await Clipboard.write(working_for(Problem.on(own_map.network), player.method, player.start)) {
+  text = working_for(Problem.on(own_map.network), player.method, player.chosen_start)
+  if await Clipboard.write(text) {
     toasts.show("Copied the working.", kind: :success)
   } else {
     toasts.show("This browser wouldn't copy the working.", kind: :error)

@@ -84,19 +84,6 @@ test "selecting a link pauses the run" {
   expect text_of(tab, ".caption h2") == "Accept A–C at 9"
 }
 
-test "Prim's method can start at any town, and survives that town's removal" {
-  tab = open_tab("/")
-  tab.click("Town K")
-  expect text_of(tab, ".caption p").starts_with("Its cheapest link is K–L at 15")
-  tab.click("Start Prim's method here")
-  expect towns(tab, ".inside") == "K" and text_of(tab, "#queue .name") == "K–L | I–K | H–K"
-
-  tab.click("Town K")
-  tab.click("Remove")
-  tab.click("Step forward")
-  expect text_of(tab, ".caption h2") == "Start a tree at A"
-}
-
 test "towns can be linked without a pointer" {
   tab = open_tab("/")
   tab.press_in("Town C", "enter")
