@@ -31,6 +31,14 @@ pub view RoadLine(road: Road, scene: Scene, on.press) {
   </g>
 }
 
+// The sizes of a pick's arrow. Each barb of its head sticks out from the side of its shaft.
+const shaft_half_width = 3.5
+const barb = 7.0
+const head_length = 19.0
+const least_shaft_length = 20.0
+const shaft_length_on_a_bend = 30.0
+const tip_to_price = 17.0
+
 // Points out of a group, along the link that it has picked.
 pub view PickArrow(pick: Pick, scene: Scene) {
   link = pick.link
@@ -46,14 +54,26 @@ pub view PickArrow(pick: Pick, scene: Scene) {
   // The arrow stops short of the price. It's straight, so on a link that bends it's kept shorter.
   label = road_between(link.a, link.b, board.all_roads).label
   to_price = from.distance_to(label.anchor else label.at)
-  length = if course.size > 2 { 30.0 } else { max(to_price - 36.0, 20.0) }
-  degrees = from.degrees_to(point_along(course, length + 19.0))
+  shaft_length = if course.size > 2 {
+    shaft_length_on_a_bend
+  } else {
+    max(to_price - (tip_to_price + head_length), least_shaft_length)
+  }
+
+  degrees = from.degrees_to(point_along(course, shaft_length + head_length))
 
   <path
     class="pick"
     transform="translate({from.x} {from.y}) rotate({degrees.to_fixed(0)})"
-    d="M0,-3.5 H{length} v-7 l19,10.5 l-19,10.5 v-7 H0 Z"
+    d={arrow_outline(shaft_length)}
   />
+}
+
+// An arrow that starts at the origin, and points right.
+fn arrow_outline(shaft_length: F64) -> Text {
+  half_width = shaft_half_width + barb
+  head = "v-{barb} l{head_length},{half_width} l-{head_length},{half_width} v-{barb}"
+  "M0,-{shaft_half_width} H{shaft_length} {head} H0 Z"
 }
 
 // SVG draws in the page's order, which is also Tab's. So a link that has to be on top stays where
@@ -70,13 +90,7 @@ pub view RaisedLinks(layer: Layer, scene: Scene, on.press: Link) {
       if @raised.any(road => road.link == pick.link) { <PickArrow pick={pick} scene={scene}/> }
     }
     for road in @raised key road.link.name() {
-      <g
-        class="price {scene.verdict(road.link).name} as-{scene.role(road.link).name}"
-        transform="translate({road.label.at.x} {road.label.at.y})"
-        on.pointerdown={on.press(road.link)}
-      >
-        <PriceFace link={road.link}/>
-      </g>
+      <PriceFace road={road} scene={scene} on.pointerdown={on.press(road.link)}/>
     }
   </g>
 }
@@ -85,9 +99,10 @@ pub view PriceTag(road: Road, scene: Scene, on.press) {
   link = road.link
   tick = if link.is_ticked { ", must be built" } else { "" }
 
-  <g
-    class="tag price {scene.verdict(link).name} as-{scene.role(link).name}"
-    transform="translate({road.label.at.x} {road.label.at.y})"
+  <PriceFace
+    road={road}
+    scene={scene}
+    class="tag"
     data-link={link.name()}
     role="button"
     tabindex="0"
@@ -95,27 +110,32 @@ pub view PriceTag(road: Road, scene: Scene, on.press) {
     on.pointerdown={on.press()}
     on.keydown.enter={gestures.activate(:link(link.a, link.b))}
     on.keydown.space.prevent={gestures.activate(:link(link.a, link.b))}
-  >
-    <PriceFace link={link}/>
-  </g>
+  />
 }
 
 // A star has to fit in the price's own margins, since a wider tag might find no clear place. Square
 // corners make room for it, and show the tick where the map is small.
-view PriceFace(link: Link) {
+view PriceFace(road: Road, scene: Scene, ...g) {
+  link = road.link
   half_width = tag_half_width(link.price)
 
-  <rect
-    x={-half_width}
-    y={-tag_half_height}
-    width={2 * half_width}
-    height={2 * tag_half_height}
-    rx={if link.is_ticked { 2 } else { 8 }}
-  />
-  <text>
-    "{link.price}"
-    if link.is_ticked { <tspan>{star}</tspan> }
-  </text>
+  <g
+    class="price {scene.verdict(link).name} as-{scene.role(link).name}"
+    transform="translate({road.label.at.x} {road.label.at.y})"
+    ...
+  >
+    <rect
+      x={-half_width}
+      y={-tag_half_height}
+      width={2 * half_width}
+      height={2 * tag_half_height}
+      rx={if link.is_ticked { 2 } else { 8 }}
+    />
+    <text>
+      "{link.price}"
+      if link.is_ticked { <tspan>{star}</tspan> }
+    </text>
+  </g>
 }
 
 pub view TownMarker(town: Town, at: Point, scene: Scene, on.press) {

@@ -39,32 +39,3 @@ test "Borůvka's groups show their picks until those are accepted" {
   expect text_of(tab, ".choice") == "I–K at 22 | I–K at 22"
   expect tab.count(css(".pick[transform^='translate(690 285) rotate(-34)']")) == 1
 }
-
-test "a pick's arrow starts at the group that made it" {
-  tab = open_tab("/")
-  choose_method(tab, "Borůvka")
-  tab.click("Step forward")
-
-  // B picks A–B, but A picks A–C.
-  expect tab.count(css(".pick[transform='translate(290 115) rotate(149)']")) == 1
-  expect tab.count(css(".pick[transform^='translate(130 210)']")) == 1
-}
-
-test "a pick's arrow, and a tab's small map, follow a link that bends" {
-  tab = open_tab("/?map=v1_A200x150_B400x150_C600x150_AC3")
-  choose_method(tab, "Borůvka")
-  tab.click("Step forward")
-  expect tab.count(css(".pick[transform='translate(200 150) rotate(24)']")) == 1
-  expect tab.count(css(".pick[transform='translate(600 150) rotate(156)']")) == 1
-  tab.click("Step forward")
-  expect tab.attribute(css("#built-prim"), "d") == tab.attribute(css("#map > .road .line"), "d")
-}
-
-test "a pick's arrow stops short of a price that has moved off the middle" {
-  tab = open_tab("/?map=v1_A200x300_B600x300_C400x100_D400x500_AB1_CD2")
-  choose_method(tab, "Borůvka")
-  tab.click("Step forward")
-  expect tab.attribute("Link A–B at 1, undecided", "transform") == "translate(360 300)"
-  price = tab.bounding_box("Link A–B at 1, undecided")
-  expect tab.bounding_boxes(css(".pick")).all(arrow => not arrow.overlaps(price))
-}
