@@ -40,6 +40,8 @@ pub fn choose_method(tab: BrowserTab, title: Str) { tab.click(css("[role=tab]", 
 
 pub fn choose_link(tab: BrowserTab, name: Str) { tab.click(css(".tag[data-link='{name}']")) }
 
+pub const tick_box = "Must be built"
+
 pub fn slide_price(tab: BrowserTab, name: Str, price: Int) {
   choose_link(tab, name)
   tab.type("Try another price", "{price}")

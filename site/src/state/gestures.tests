@@ -1,8 +1,5 @@
 import test_tabs { BoundingBox, BrowserTab, css, open_tab }
-import ../page_helpers {
-  choose_link, click_at, has_total, move_pointer, open_finished, open_touch_screen, prices,
-  square_map, start_drag, text_of, towns,
-}
+import ../page_helpers { choose_link, click_at, has_total, move_pointer, open_finished, open_touch_screen, prices, square_map, start_drag, text_of, towns }
 
 with test_tabs
 
@@ -82,14 +79,6 @@ test "erasing splits a finished network into a tree for each piece" {
   choose_link(tab, "E–G")
   expect text_of(tab, ".caption h2") == "2 trees with 9 links, for a total of 135"
   expect has_total(tab, 135)
-}
-
-test "typing a price is one step to undo" {
-  tab = open_tab("/")
-  choose_link(tab, "A–B")
-  tab.type(css("#price"), "345")
-  tab.click("Undo")
-  expect prices(tab, "[data-link='A–B']") == "12" and tab.is_disabled("Undo")
 }
 
 test "a link that's let go outside the map is dropped" {

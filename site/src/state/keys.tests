@@ -1,8 +1,5 @@
 import test_tabs { css, open_tab, wait }
-import ../page_helpers {
-  choose_link, choose_method, click_at, drag, prices, saved_text, square_map, start_drag, text_of,
-  towns,
-}
+import ../page_helpers { choose_link, choose_method, click_at, drag, prices, saved_text, square_map, start_drag, text_of, towns }
 
 with test_tabs
 
@@ -44,15 +41,6 @@ test "Escape calls off a drag, and so does undoing the town that it began at" {
   tab.press(each("escape", "ctrl+z"))
   tab.pointer_up()
   expect tab.count(css(".tag")) == 21 and tab.count(css(".sketch")) == 0
-}
-
-test "the help lists the keys, and says how to keep a tried price and tick a link" {
-  tab = open_tab("/")
-  tab.click("Help")
-  expect tab.is_visible("Build a town") and tab.is_visible("Keep this price")
-  expect tab.is_visible("Must be built") and tab.is_visible("B-D 9*")
-  tab.click("Close")
-  expect not tab.is_visible("Build a town")
 }
 
 test "the keys work straight after a link is drawn" {

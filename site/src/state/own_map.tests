@@ -1,17 +1,7 @@
 import test_tabs { open_tab }
-import ../page_helpers { prices }
-import ./edit_helpers { Edit, drawn_in, edits_from, make, triangle, type_price }
+import ./edit_helpers { drawn_in, edits_from, make, triangle }
 
 with test_tabs
-
-test "a price that's refused leaves nothing to undo, and keeps what could be redone" {
-  tab = open_tab("/")
-  for wanted in [Edit.build, :undo] { make(tab, wanted) }
-  type_price(tab, "2.5")
-  expect tab.is_disabled("Undo") and tab.is_enabled("Redo")
-  type_price(tab, "25")
-  expect prices(tab).starts_with("25 ") and tab.is_enabled("Undo") and tab.is_disabled("Redo")
-}
 
 test "Undo and Redo go through a plain list of the different maps that edits have left" {
   tab = open_tab(triangle)

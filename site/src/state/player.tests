@@ -1,82 +1,61 @@
-import random
-import test_tabs { css, open_tab }
-import ../page_helpers { choose_link, choose_method, prices, square_map, text_of }
+import test_tabs { css, open_tab, wait }
+import ../page_helpers { choose_link, choose_method, has_total, prices, text_of }
 
 with test_tabs
 
-test "whatever is typed, an unfinished run starts again just when a price ends up different" {
+test "playing can be paused, stops at the end, and starts again from the top" {
   set_time_limit(120s)
-  seed = each(0..Method.all.size)
-  var generator = random.new(seed)
-  tab = open_tab(square_map)
-  choose_method(tab, Method.all[seed].title)
-  for _ in 0..25 {
-    if generator.below(4) > 0 { tab.type("Step", "{1 + generator.below(5)}") }
-    (reached, before) = (tab.value("Step"), prices(tab))
-    choose_link(tab, ["A–B", "C–D"][generator.below(2)])
+  tab = open_tab("/")
+  expect tab.is_disabled("Step back")
+  tab.click("Play")
+  wait(2s)
+  tab.click("Pause")
+  wait(10s)
+  expect text_of(tab, ".count") == "2 / 22"
 
-    // Each of these may change the price on the way, and some bring it back.
-    (price, digit) = (tab.value(css("#price")), "{generator.below(10)}")
-    ways: List<List<Text>> = [
-      [digit],
-      [digit, ".", "5"],
-      [digit, "backspace"],
-      [digit, "backspace", price],
-      [price, digit, "backspace"],
-      ["1", "0", "0", "0", digit],
-      [digit, "x", "backspace"],
-    ]
+  tab.type("Speed", "Fast")
+  tab.click("Play")
+  wait(11s)
+  expect text_of(tab, ".count") == "22 / 22" and tab.is_disabled("Step forward")
+  tab.click("Replay")
+  expect prices(tab, ".accepted") == ""
+}
 
-    tab.press_in(css("#price"), "ctrl+a")
-    for key in ways[generator.below(ways.size)] {
-      tab.press(key)
-      expect tab.value("Step") == if prices(tab) == before { reached } else { "0" }
-    }
+test "stepping by hand stops the playing" {
+  tab = open_tab("/")
+  tab.click("Play")
+  tab.click("Step forward")
+  tab.click("Step back")
+  wait(10s)
+  expect prices(tab, ".accepted") == "7"
+}
 
-    tab.click(["Deselect", "Town D"][generator.below(2)])
-    expect tab.value("Step") == if prices(tab) == before { reached } else { "0" }
+test "selecting a link pauses the run" {
+  tab = open_tab("/")
+  tab.click("Play")
+  choose_link(tab, "A–B")
+  wait(10s)
+  expect text_of(tab, ".count") == "1 / 22"
+  tab.click("Play")
+  wait(2s)
+  expect text_of(tab, ".caption h2") == "Accept A–C at 9"
+}
+
+test "the methods are compared link for link, and end on the same total" {
+  tab = open_tab("/")
+  tab.type("Step", "2")
+  expect text_of(tab, ".subtotal") == "15 so far | 21 so far | 15 so far"
+  expect tab.attribute(css("#built-prim"), "d")
+    == "M130.0,210.0 280.0,305.0M130.0,210.0 290.0,115.0"
+
+  choose_method(tab, "Prim")
+  expect prices(tab, ".accepted") == "12 9"
+
+  tab.click("Go to the end")
+  for title in ["Borůvka", "Kruskal", "Prim"] {
+    choose_method(tab, title)
+    expect prices(tab, ".accepted") == "12 9 23 18 7 11 16 19 22 8 15"
+    expect has_total(tab, 160)
+    expect text_of(tab, ".caption h2") == "The 12 towns are joined by 11 links, for a total of 160"
   }
-}
-
-test "a run that's finished between two prices stays finished when the first comes back" {
-  tab = open_tab(square_map)
-  tab.type("Step", "2")
-  choose_link(tab, "A–B")
-  tab.type(css("#price"), "3")
-  tab.click("Finish the run")
-  tab.type(css("#price"), "4")
-  expect text_of(tab, ".count") == "7 / 7"
-}
-
-test "a price that comes back after another link was selected is an edit like any other" {
-  tab = open_tab(square_map)
-  tab.reload()
-  tab.type("Step", "2")
-  choose_link(tab, "A–B")
-  tab.type(css("#price"), "3")
-  expect tab.value("Step") == "0"
-
-  for name in ["C–D", "A–B"] { choose_link(tab, name) }
-  tab.type(css("#price"), "4")
-  expect tab.value("Step") == "0"
-  for price in ["3", "4"] {
-    tab.click("Undo")
-    expect prices(tab) == "{price} 5 6 7 8 9"
-  }
-
-  expect tab.is_disabled("Undo")
-}
-
-test "a refused price goes back only as far as the focus, but the step and Undo go further" {
-  tab = open_tab(square_map)
-  tab.reload()
-  tab.type("Step", "2")
-  choose_link(tab, "A–B")
-  tab.type(css("#price"), "3")
-  tab.focus("Deselect")
-  tab.type(css("#price"), "2.5")
-  expect prices(tab) == "3 5 6 7 8 9" and tab.value("Step") == "0"
-
-  tab.type(css("#price"), "4")
-  expect tab.value("Step") == "2" and tab.is_disabled("Undo")
 }

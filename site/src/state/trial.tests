@@ -1,9 +1,6 @@
 import test_tabs { BrowserTab, css, open_tab }
 import ../drawing/map_helpers { scattered }
-import ../page_helpers {
-  address_of, choose_link, choose_method, drag, has_total, open_finished, open_map, prices,
-  saved_text, slide_price, square_map, text_of, towns,
-}
+import ../page_helpers { address_of, choose_link, choose_method, drag, has_total, open_finished, open_map, prices, saved_text, slide_price, square_map, text_of, towns }
 import ../rules/notation
 
 with test_tabs

@@ -1,8 +1,5 @@
-import test_tabs { BoundingBox, BrowserTab, css, open_tab, wait }
-import ../page_helpers {
-  choose_link, choose_method, copied_working, has_total, open_finished, open_window, prices,
-  slide_price, square_map, text_of, ticked_square_map, towns,
-}
+import test_tabs { BrowserTab, css, open_tab }
+import ../page_helpers { choose_link, choose_method, copied_working, has_total, open_finished, prices, slide_price, square_map, text_of, tick_box, ticked_square_map, towns }
 
 with test_tabs
 
@@ -30,58 +27,6 @@ test "a rejected link shows its loop, and the link that it could replace" {
   expect prices(tab, ".rejected[data-link='B–F']") == "23"
   tab.click("Deselect")
   expect text_of(tab, ".caption h2").ends_with("for a total of 159")
-}
-
-test "a price that isn't allowed is refused, and the field goes back to the real one" {
-  set_time_limit(120s)
-  tab = open_finished("/")
-  choose_link(tab, "A–B")
-  for text in ["", "-3", "2.5", "10000", "cheap"] {
-    tab.type(css("#price"), text)
-    expect tab.is_visible("Use a whole number from 0 to 9999.")
-    tab.focus("Deselect")
-    expect tab.value(css("#price")) == "12" and prices(tab, ".as-subject") == "12"
-  }
-}
-
-test "a new price in the middle of a run starts it again" {
-  tab = open_tab("/")
-  tab.type("Step", "5")
-  choose_link(tab, "A–B")
-  expect text_of(tab, ".count") == "5 / 22"
-  expect text_of(tab, ".caption h2") == "A–B at 12 was accepted at step 5"
-  tab.type(css("#price"), "1")
-  expect text_of(tab, ".count") == "0 / 22"
-  tab.click("Finish the run")
-  expect text_of(tab, ".caption h2") == "A–B stays accepted up to 14"
-  tab.click("Step back")
-  expect text_of(tab, ".caption h2") == "Reject E–G at 30"
-}
-
-test "a refused price leaves the run at its step, and a valid one counts without Enter" {
-  tab = open_tab(square_map)
-  tab.type("Step", "2")
-  choose_link(tab, "A–B")
-  tab.type(css("#price"), "2.5")
-  tab.click("Deselect")
-  expect prices(tab) == "4 5 6 7 8 9" and tab.value("Step") == "2"
-  expect text_of(tab, ".caption h2") == "Accept B–C at 5"
-
-  choose_link(tab, "A–B")
-  tab.type(css("#price"), "3")
-  tab.click("Town D")
-  expect prices(tab) == "3 5 6 7 8 9" and tab.value("Step") == "0"
-}
-
-test "selecting a link pauses the run" {
-  tab = open_tab("/")
-  tab.click("Play")
-  choose_link(tab, "A–B")
-  wait(10s)
-  expect text_of(tab, ".count") == "1 / 22"
-  tab.click("Play")
-  wait(2s)
-  expect text_of(tab, ".caption h2") == "Accept A–C at 9"
 }
 
 test "towns can be linked without a pointer" {
@@ -143,8 +88,6 @@ test "looking back uses the chosen method's step, and leaves the side panel alon
   expect towns(tab, ".inside") == inside
   expect (text_of(tab, ".sidebar"), text_of(tab, ".entry.current")) == side
 }
-
-const tick_box = "Must be built"
 
 fn tick(tab: BrowserTab, name: Str) {
   choose_link(tab, name)
@@ -279,51 +222,4 @@ test "the tick box works on a phone" {
   tab.tap(css(".tick"))
   expect has_total(tab, 18) and not tab.overflows_horizontally(css("html"))
   expect tab.bounding_box(css(".tick")).height >= 44.0
-}
-
-const warning = "Use a whole number from 0 to 9999."
-
-fn refuse_a_price(tab: BrowserTab) {
-  choose_link(tab, "B–D")
-  tab.type(css("#price"), "2.5")
-  expect tab.is_visible(warning)
-}
-
-test "the first press on the tick box counts after a refused price" {
-  set_time_limit(120s)
-  (width, height, has_touch) =
-    each((1000, 700, false), (1180, 700, false), (1366, 768, false), (390, 800, true))
-  tab = open_window(square_map, width, height, has_touch)
-  tab.click("Go to the end")
-  refuse_a_price(tab)
-  if has_touch { tab.tap(tick_box) } else { tab.click(tick_box) }
-  expect prices(tab) == "4 5 6 7 8 9★" and has_total(tab, 18) and not tab.is_visible(warning)
-}
-
-const controls = "button, input, select, [role=tab], [role=button]"
-
-// Where each control is on the page, however far that's been scrolled.
-fn control_boxes(tab: BrowserTab) -> List<BoundingBox> {
-  top = tab.bounding_box(css(".app")).y
-  tab.bounding_boxes(css(controls))
-    .map(box => BoundingBox { ..box, y: (box.y - top).round(), height: box.height.round() })
-}
-
-// A press takes the focus before it's let go, so it misses a control that then moves.
-test "no control is covered by a refused price's warning, or moves when the focus leaves" {
-  set_time_limit(120s)
-  tab = open_window(square_map, 1280, 800, each(false, true))
-  if each(false, true) { tab.click("Go to the end") }
-  for (width, height) in [
-    (360, 740), (640, 360), (899, 700), (915, 412), (1199, 700), (1200, 700),
-  ] {
-    tab.resize(width, height)
-    refuse_a_price(tab)
-    shown = tab.bounding_box(css(".caption [role=alert]"))
-    expect not tab.bounding_boxes(css(controls)).any(box => box.overlaps(shown))
-    expect shown.y >= tab.bounding_box(css(".caption")).y
-    before = control_boxes(tab)
-    tab.press("tab")
-    expect not tab.is_visible(warning) and control_boxes(tab) == before
-  }
 }

@@ -1,8 +1,5 @@
 import test_tabs { css, open_tab }
-import ../page_helpers {
-  choose_link, choose_method, copied_working, fill_map_box, has_total, map_box_field, open_finished,
-  prices, saved_text, slide_price, square_map, text_of, towns, type_map,
-}
+import ../page_helpers { choose_link, choose_method, copied_working, fill_map_box, has_total, map_box_field, open_finished, prices, saved_text, slide_price, square_map, text_of, towns, type_map }
 import ../rules/links { every_town, letter }
 
 with test_tabs

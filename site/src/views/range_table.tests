@@ -1,8 +1,5 @@
 import test_tabs { css }
-import ../page_helpers {
-  choose_link, has_total, open_finished, open_touch_screen, open_window, square_map, text_of,
-  widths,
-}
+import ../page_helpers { choose_link, has_total, open_finished, open_touch_screen, open_window, square_map, text_of, widths }
 
 test "the finished run lists each link's range, and a row selects its link" with test_tabs {
   tab = open_finished("/")
