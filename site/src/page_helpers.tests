@@ -8,6 +8,7 @@ pub const square_map = "/?map=v1_A300x100_B700x100_C700x500_D300x500_AB4_BC5_CD6
 // With B–D ticked, its answer is A–B, B–C and B–D, for 18.
 pub const ticked_square_map = "{square_map}m"
 
+// Two towns, and a link at 30.
 pub const pair_map = "/?map=v1_A100x100_B400x100_AB30"
 
 pub fn address_of(drawn: Network) -> Text { "/?map={notation.write(drawn)}" }

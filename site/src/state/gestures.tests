@@ -1,5 +1,8 @@
 import test_tabs { BoundingBox, BrowserTab, css, open_tab }
-import ../page_helpers { choose_link, click_at, has_total, move_pointer, open_finished, open_touch_screen, prices, square_map, start_drag, text_of, towns }
+import ../page_helpers {
+  choose_link, click_at, has_total, move_pointer, open_finished, open_touch_screen, prices,
+  square_map, start_drag, text_of, towns,
+}
 
 with test_tabs
 

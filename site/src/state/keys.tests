@@ -1,5 +1,8 @@
 import test_tabs { css, open_tab, wait }
-import ../page_helpers { choose_link, choose_method, click_at, drag, prices, saved_text, square_map, start_drag, text_of, towns }
+import ../page_helpers {
+  choose_link, choose_method, click_at, drag, prices, saved_text, square_map, start_drag, text_of,
+  towns,
+}
 
 with test_tabs
 

@@ -1,5 +1,7 @@
 import test_tabs { open_tab }
-import ../page_helpers { map_box_field, open_map, pair_map, prices, square_map, ticked_square_map, towns, type_map }
+import ../page_helpers {
+  map_box_field, open_map, pair_map, prices, square_map, ticked_square_map, towns, type_map,
+}
 
 with test_tabs
 

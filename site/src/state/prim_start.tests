@@ -1,7 +1,10 @@
 // Where Prim's method starts, as the map changes.
 import random
 import test_tabs { BrowserTab, open_tab }
-import ../page_helpers { choose_method, copied_working, map_box_field, open_map, prices, square_map, text_of, towns, type_map }
+import ../page_helpers {
+  choose_method, copied_working, map_box_field, open_map, prices, square_map, text_of, towns,
+  type_map,
+}
 import ../rules/helpers { town }
 import ../rules/links { Town, letter }
 import ../typing/reader { read_problem }

@@ -1,5 +1,7 @@
 import test_tabs { open_tab }
-import ../page_helpers { choose_method, copied_working, open_map, prices, slide_price, square_map, text_of }
+import ../page_helpers {
+  choose_method, copied_working, open_map, prices, slide_price, square_map, text_of,
+}
 
 with test_tabs
 

@@ -1,6 +1,9 @@
 import test_tabs { BrowserTab, css, open_tab }
 import ../drawing/map_helpers { scattered }
-import ../page_helpers { address_of, choose_link, choose_method, drag, has_total, open_finished, open_map, prices, saved_text, slide_price, square_map, text_of, towns }
+import ../page_helpers {
+  address_of, choose_link, choose_method, drag, has_total, open_finished, open_map, prices,
+  saved_text, slide_price, square_map, text_of, tick_box, towns,
+}
 import ../rules/notation
 
 with test_tabs
@@ -147,7 +150,7 @@ fn make(tab: BrowserTab, wanted: Move) {
     :remove => tab.click("Remove")
     :retype => tab.paste(css("#price"), "12")
     :mistype => tab.type(css("#price"), "x")
-    :tick => tab.click("Must be built")
+    :tick => tab.click(tick_box)
     :new_map => open_map(tab, "Five towns")
     :other_tab => tab.store(:unsent, "network", `"v1_A100x100_B400x100_AB30"`)
     :reload => tab.reload()

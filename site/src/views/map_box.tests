@@ -1,5 +1,8 @@
 import test_tabs { css, open_tab }
-import ../page_helpers { choose_link, choose_method, copied_working, fill_map_box, has_total, map_box_field, open_finished, prices, saved_text, slide_price, square_map, text_of, towns, type_map }
+import ../page_helpers {
+  choose_link, choose_method, copied_working, fill_map_box, has_total, map_box_field, open_finished,
+  prices, saved_text, slide_price, square_map, text_of, tick_box, towns, type_map,
+}
 import ../rules/links { every_town, letter }
 
 with test_tabs
@@ -139,7 +142,7 @@ test "seven towns open with two ticks, which can be taken off" {
   expect copied_working(tab).ends_with("\nAccepted in order: D–G, A–F, C–D, E–G, C–F, A–B")
   for name in ["A–F", "D–G"] {
     choose_link(tab, name)
-    tab.click("Must be built")
+    tab.click(tick_box)
   }
 
   expect has_total(tab, 282)

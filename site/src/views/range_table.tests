@@ -1,7 +1,12 @@
 import test_tabs { css }
-import ../page_helpers { choose_link, has_total, open_finished, open_touch_screen, open_window, square_map, text_of, widths }
+import ../page_helpers {
+  choose_link, has_total, open_finished, open_touch_screen, open_window, square_map, text_of,
+  widths,
+}
 
-test "the finished run lists each link's range, and a row selects its link" with test_tabs {
+with test_tabs
+
+test "the finished run lists each link's range, and a row selects its link" {
   tab = open_finished("/")
   rows = tab.texts(css("tbody td")).filter(cell => not cell.is_empty()).join(" ")
   expect rows.starts_with("D–E 7 accepted up to 24 J–L 8 accepted up to 27 A–C 9 accepted up to 14")
@@ -12,7 +17,7 @@ test "the finished run lists each link's range, and a row selects its link" with
   expect text_of(tab, ".caption h2") == "J–L stays accepted up to 27"
 }
 
-test "a touch screen shows each verdict and range in full" with test_tabs {
+test "a touch screen shows each verdict and range in full" {
   set_time_limit(120s)
   (width, height) = each((360, 740), (390, 800), (1024, 768), (915, 412), (920, 560))
   address = "/?map=v1_A300x100_B700x100_C700x500_AB8888m_BC8889_AC9000"
@@ -23,7 +28,7 @@ test "a touch screen shows each verdict and range in full" with test_tabs {
   expect not tab.overflows_horizontally(css(".ranges, .ranges td"))
 }
 
-test "the widest name, price, verdict and ranges are whole at any width" with test_tabs {
+test "the widest name, price, verdict and ranges are whole at any width" {
   set_time_limit(120s)
   address = "/?map=v1_M300x100_Q700x100_W700x500_MW8888m_QW8889_MQ9000"
   tab = open_window(address, 1280, 800, each(false, true))
@@ -34,8 +39,7 @@ test "the widest name, price, verdict and ranges are whole at any width" with te
   }
 }
 
-test "the table and the slider give a range that has a limit, or none on either side"
-    with test_tabs {
+test "the table and the slider give a range that has a limit, or none on either side" {
   tab = open_finished("/?map=v1_A300x100_B700x100_C700x500_D300x500_AB0_AC0_BC5_CD6")
   expect has_total(tab, 6)
   expect tab.texts(css("tbody td")).join(" ")
@@ -50,7 +54,7 @@ test "the table and the slider give a range that has a limit, or none on either 
   }
 }
 
-test "a heading sorts the rows, by name either way or by verdict" with test_tabs {
+test "a heading sorts the rows, by name either way or by verdict" {
   tab = open_finished(square_map)
   for (heading, names) in [
     ("Link", "A–B | A–C | A–D | B–C | B–D | C–D"),

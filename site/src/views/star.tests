@@ -1,5 +1,7 @@
 import test_tabs { css, open_tab }
-import ../page_helpers { choose_link, choose_method, prices, square_map, text_of, ticked_square_map, towns }
+import ../page_helpers {
+  choose_link, choose_method, prices, square_map, text_of, ticked_square_map, towns,
+}
 
 with test_tabs
 
